@@ -1,0 +1,89 @@
+// Finds where messages begin and end in a sender's bytes. A message is a prefix, which is an
+// eight-digit length and a two-letter type, and then that many bytes, from SOH through ETX.
+must not panic
+
+pub const soh: u8 = 0x01
+pub const etx: u8 = 0x03
+pub const prefix_size = 10
+
+const length_digits = 8
+const max_length = 500_000  // The most that the procedure allows a bulletin of any type.
+
+// What the input begins with. Each size counts the prefix too.
+pub type Piece = text(size: Size) | damage(size: Size) | incomplete
+
+// Whether bytes[start..end] is one whole text message, with its own length and no part of another.
+pub spec fn is_text_message(bytes: [u8], start: Int, end: Int) -> Bool {
+  0 <= start
+    and start + 12 <= end <= bytes.size
+    and end - start - 10 <= 500_000
+    and bytes[start..start + 8].parse_digits(10) is some(length)
+    and length == end - start - 10
+    and bytes[start + 8] == 'A'
+    and bytes[start + 9] == 'N'
+    and bytes[start + 10] == 0x01
+    and bytes[end - 1] == 0x03
+    and every i in start + 11..end - 1 { bytes[i] != 0x01 and bytes[i] != 0x03 }
+}
+
+pub fn first_piece(input: [u8]) -> Piece {
+  // What's taken for a message is a whole one, and a whole one is never taken for anything else.
+  claim if result is :text(size) { is_text_message(input, 0, size) }
+  claim every end: Int {
+    if is_text_message(input, 0, end) { result is :text(size) and size == end }
+  }
+
+  // Skipping damage makes progress, and never passes the start of a later message, even one that
+  // has only partly arrived: each place that's skipped is known to have no SOH after its prefix.
+  claim if result is :damage(size) {
+    1 <= size <= input.size - 10 and every start in 1..size { input[start + 10] != 0x01 }
+  }
+
+  // No whole message is kept waiting, however long the one before it claims to be.
+  claim if result is :incomplete {
+    every start: Int, end: Int { not is_text_message(input, start, end) }
+  }
+
+  // No length can make the switch hold more than one message's worth of input.
+  claim if result is :incomplete { input.size < 500_010 }
+
+  if input.size <= prefix_size { return :incomplete }
+  end = declared_end(input) else return damage(input)
+  if input[length_digits] != 'A' or input[length_digits + 1] != 'N' { return damage(input) }
+
+  // Text holds neither SOH nor ETX, so the first of them shows whether the length is right. There's
+  // no need to wait for all the bytes that a wrong length promises.
+  arrived = min(end, input.size)
+  boundary = next_boundary(input[..arrived])
+  if boundary == arrived and arrived < end { return :incomplete }
+  if boundary == end - 1 and input[boundary] == etx { :text(end) } else { damage(input) }
+}
+
+// However TCP splits a whole message, its first part is waited on, and isn't taken for damage.
+pub proof fn waits_for_the_rest(message: [u8], arrived: Size) {
+  require is_text_message(message, 0, message.size) and arrived < message.size
+  claim first_piece(message[..arrived]) is :incomplete
+}
+
+// Where the message at the start of the input says that it ends, if it has a length and an SOH.
+fn declared_end(input: [u8]) -> Size? {
+  if input.get(prefix_size) != soh { return none }
+  length = try input[..length_digits].parse_digits(10)
+  if 2 <= length <= max_length { prefix_size + length } else { none }
+}
+
+// The position of the first SOH or ETX after the message's own SOH, or else the message's size.
+fn next_boundary(message: [u8]) -> Size {
+  proved require message.size > prefix_size
+
+  body = message[prefix_size + 1..]
+  prefix_size + 1 + body[..body.find_or_end(soh)].find_or_end(etx)
+}
+
+// Gives up on the input's start, as far as the prefix before the next SOH. If there's no SOH yet,
+// the last ten bytes are kept, since they may be that prefix.
+fn damage(input: [u8]) -> Piece {
+  proved require input.size > prefix_size
+
+  :damage(1 + input[prefix_size + 1..].find_or_end(soh))
+}

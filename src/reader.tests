@@ -1,0 +1,81 @@
+import ./samples { message, synop_heading, with_length }
+
+fn first() -> Text { message(synop_heading) }
+
+fn second() -> Text {
+  message("SAUK31 EGGY 061220", "METAR EGLL 061220Z 24010KT CAVOK=", "002")
+}
+
+// The messages that are found in a stream that arrives `chunk_size` bytes at a time.
+fn found_in(stream: Str, chunk_size: Int = 1 << 20) -> List<Text> {
+  var reader = Reader.new(), found = List<Text>()
+  for chunk in stream.bytes.chunks(chunk_size) {
+    for event in reader.read(chunk) {
+      if event is :text(bytes) { found.push(bytes.utf8_lossy()) }
+    }
+  }
+
+  found
+}
+
+test "messages are found however the stream is split" {
+  expect found_in(first() + second(), each(1..200)) == [first(), second()]
+}
+
+test "a wrong length costs only its own message, even if it reaches to a later ETX" {
+  length = each(0..400)
+  if length == first().size - 10 { return }
+  stream = with_length(first(), length) + second() + second()
+  expect found_in(stream, each(1, 1000)) == [second(), second()]
+}
+
+test "a garbled prefix costs only its own message" {
+  prefix =
+    each("0000x072AN", "+0000072AN", "      72AN", "99999999AN", "00500000AN", "00000072", "")
+  expect found_in(prefix + first()[10..] + second(), each(1, 1000)) == [second()]
+}
+
+test "a message that's cut off anywhere isn't passed on" {
+  expect found_in(first()[..each(0..first().size)] + second()) == [second()]
+}
+
+test "a cut message isn't completed by a next one that fills its length exactly" {
+  long = message(synop_heading, "9".repeat(200))
+  expect found_in(long[..long.size - second().size] + second()) == [second()]
+}
+
+test "a message may be 500,000 bytes long, and no longer" {
+  room = 500_000 - samples.body(synop_heading, "").size
+  longest = message(synop_heading, "9".repeat(room))
+  too_long = message(synop_heading, "9".repeat(room + 1))
+  expect found_in(too_long + longest, 65_536) == [longest]
+}
+
+test "a stretch of damage is reported once, with its size" {
+  var reader = Reader.new()
+  expect reader.read("noise \x01 and more noise \x01 and more") == [:lost_sync]
+  expect reader.read(second()) == [:regained_sync(33), :text(second().bytes)]
+  expect reader.leftover_size() == 0
+}
+
+type Part = sound(u8) | wrong_length(u8) | cut_short(u8) | noise(List<u8>)
+
+test "just the sound messages are found among damaged ones" (parts: List<Part>, split: u8) {
+  var stream = "", expected = List<Text>()
+  for part in parts {
+    match part {
+      :sound(size) => {
+        sound = message(synop_heading, "7".repeat(size))
+        stream.add(sound)
+        expected.push(sound)
+      }
+      // Its own is 72.
+      :wrong_length(length) => stream.add(with_length(first(), Int(length) * 2 + 1))
+      :cut_short(size) => stream.add(first()[..Int(size) % first().size])
+      // Noise that ended in ETX could complete a message that was cut short, so it has none.
+      :noise(bytes) => for byte in bytes { stream.add(["0", "AN", "\x01", "\r\r\n"][byte % 4]) }
+    }
+  }
+
+  expect found_in(stream, Int(split) + 1) == expected
+}
