@@ -19,7 +19,7 @@ test "the switch carries on after a wrong length" {
     since = checkpoint()
     send("sender", with_length(message(synop_heading), 9000) + message(synop_heading))
     expect since.was_logged("synchronized after 82 bytes")
-    expect since.was_logged("received 82 bytes")
+    expect since.was_logged(synop_heading)
   })
 }
 

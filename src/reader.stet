@@ -1,7 +1,12 @@
-// Turns one sender's bytes, however TCP splits them, into messages.
+// Turns one sender's bytes, however TCP splits them, into bulletins.
+import ./bulletins { Bulletin }
 import ./framing
 
-pub type Event = text(message: List<u8>) | lost_sync | regained_sync(bytes_skipped: Int)
+pub type Event =
+  | bulletin(Bulletin)
+  | malformed(bulletins.Malformed)
+  | lost_sync
+  | regained_sync(bytes_skipped: Int)
 
 pub type Reader {
   unread: List<u8> = [],
@@ -14,7 +19,8 @@ pub fn Reader.read(edit self, bytes: [u8]) -> List<Event> {
   @unread.extend(bytes)
   var events = List<Event>(), at = 0
   loop {
-    match framing.first_piece(@unread[at..]) {
+    rest = @unread[at..]
+    match framing.first_piece(rest) {
       :incomplete => break
       :damage(size) => {
         if @bytes_skipped == 0 { events.push(:lost_sync) }
@@ -23,7 +29,7 @@ pub fn Reader.read(edit self, bytes: [u8]) -> List<Event> {
       }
       :text(size) => {
         if @bytes_skipped > 0 { events.push(:regained_sync(replace(edit @bytes_skipped, 0))) }
-        events.push(:text(@unread[at..at + size]))
+        events.push(text_event(rest[..size]))
         at += size
       }
     }
@@ -31,6 +37,12 @@ pub fn Reader.read(edit self, bytes: [u8]) -> List<Event> {
 
   @unread.remove_range(0, at)
   events
+}
+
+fn text_event(message: [u8]) -> Event {
+  proved require framing.is_text_message(message, 0, message.size)
+
+  :bulletin(bulletins.parse(message) catch flaw { return :malformed(flaw) })
 }
 
 // How many bytes have come since the last sound message.

@@ -11,7 +11,7 @@ fn found_in(stream: Str, chunk_size: Int = 1 << 20) -> List<Text> {
   var reader = Reader.new(), found = List<Text>()
   for chunk in stream.bytes.chunks(chunk_size) {
     for event in reader.read(chunk) {
-      if event is :text(bytes) { found.push(bytes.utf8_lossy()) }
+      if event is :bulletin(bulletin) { found.push(bulletin.message.utf8_lossy()) }
     }
   }
 
@@ -54,8 +54,12 @@ test "a message may be 500,000 bytes long, and no longer" {
 test "a stretch of damage is reported once, with its size" {
   var reader = Reader.new()
   expect reader.read("noise \x01 and more noise \x01 and more") == [:lost_sync]
-  expect reader.read(second()) == [:regained_sync(33), :text(second().bytes)]
+  expect reader.read(second()) is [:regained_sync(33), :bulletin(_)]
   expect reader.leftover_size() == 0
+}
+
+test "a message with a bad heading costs only itself" {
+  expect found_in(message("NO HEADING") + second()) == [second()]
 }
 
 type Part = sound(u8) | wrong_length(u8) | cut_short(u8) | noise(List<u8>)

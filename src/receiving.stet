@@ -30,7 +30,8 @@ pub fn handle_connection(edit connection: listener.Connection) {
 
 fn handle_event(sender: Str, event: Event) {
   match event {
-    :text(message) => Log.line("sender {sender}: received {message.size} bytes")
+    :bulletin(bulletin) => Log.line("sender {sender}: received {bulletin.heading}")
+    :malformed(flaw) => Log.line("sender {sender}: dropped a message: {flaw}")
     :lost_sync => Log.line("sender {sender}: lost synchronization")
     :regained_sync(skipped) => Log.line("sender {sender}: synchronized after {skipped} bytes")
   }

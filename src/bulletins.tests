@@ -1,0 +1,39 @@
+import ./samples { framed, message, synop_heading }
+
+test "a heading's groups are read, under a sequence number of three or five digits" {
+  sent = message("FTUK31 EGGY 061100 AAB", number: each("000", "12345"))
+  bulletin = parse(sent)
+  expect bulletin.message == sent.bytes
+  expect bulletin.heading
+    == Heading { category: "FTUK31", center: "EGGY", time: "061100", marker: "AAB" }
+}
+
+test "the marker is optional, and spaces may follow the heading" {
+  expect "{parse(message(synop_heading + each("", " "))).heading}" == synop_heading
+}
+
+test "a malformed heading is refused" {
+  heading = each(
+    "",
+    "SMUK01 EGRR",
+    "SMUK1 EGRR 061200",
+    "SMU001 EGRR 061200",
+    "smuk01 EGRR 061200",
+    "SMUK01 EGRRR 061200",
+    "SMUK01 EGRR 06120Z",
+    "SMUK01  EGRR 061200",
+    "SMUK01 EGRR 061200 CC",
+    "SMUK01 EGRR 061200 CCA CCB",
+  )
+  expect parse(message(heading)) fails :heading
+}
+
+test "a heading has to end its line" {
+  expect parse(framed("\x01\r\r\n001\r\r\n{synop_heading}\x03")) fails :heading
+}
+
+test "a malformed starting line is refused" {
+  expect parse(message(synop_heading, number: each("", "01", "0001", "00A"))) fails :starting_line
+  expect parse(framed("\x01\x03")) fails :starting_line
+  expect parse(framed("\x01\r\n001\r\n{synop_heading}\r\nNIL\r\n\x03")) fails :starting_line
+}
