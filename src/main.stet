@@ -1,26 +1,23 @@
-// switch --listen HOST:PORT
+// switch --listen HOST:PORT --config FILE
 //
 // A switch for weather bulletins, which speaks the socket procedure of WMO-No. 386.
 
 import cli
-import net
 import tasks
 import server/listener
+import ./configuration
 import ./receiving
 
-data Options is cli.Cli {
-  listen: net.Address,  // where senders connect
-}
-
-// The exit code is 2 for a bad option, and 1 for any other failure.
+// The exit code is 2 for a bad option or configuration, and 1 for any other failure.
 fn main() {
-  Options { listen: address } = cli.read<Options>("switch")
+  address = cli.read<configuration.Options>("switch").listen
+  config = configuration.load()
   has_listened = listener.serve(
     address.host,
     address.port,
     receiving.options,
     port => Console.line("listening on {address.line_with_port(port)}"),
-    connection => receiving.handle_connection(edit connection),
+    connection => receiving.handle_connection(edit connection, config),
     (_, _) => {},  // The procedure has no message for the end of a connection.
   )
   if not has_listened { tasks.quit(1) }

@@ -1,0 +1,55 @@
+// Reads the operator's file. README.md describes it.
+import cli
+import json { Json }
+import net
+import settings
+import system
+import ./bulletins { Heading }
+import ./patterns { Pattern, Selection }
+
+pub data Options is cli.Cli {
+  listen: net.Address,  // where senders connect
+  config: cli.File,     // the JSON file that lists the peers and their heading patterns
+}
+
+pub data Peer { name: Text, address: settings.Peer, selection: Selection }
+
+pub data Configuration { peers: List<Peer> }
+
+data PeerEntry is Json {
+  name: Text,
+  address: system.Setting,
+  headings: List<Pattern>,
+  except: List<Pattern> = [],
+}
+
+data File is Json { peers: List<PeerEntry> }
+
+pub fn load() -> Configuration {
+  settings.load(() => {
+    file = settings.read_json<File>(cli.given<Options>().config.path())
+    var peers = List<Peer>()
+    for entry in file.peers {
+      if peers.any(peer => peer.name == entry.name) {
+        fail settings.invalid("peers", "two are named {entry.name}")
+      }
+
+      address = settings.parse_peer(entry.address)
+        else fail settings.invalid("peers", "the address of {entry.name} must be HOST:PORT")
+      selection = Selection { headings: entry.headings, exceptions: entry.except }
+      peers.push(Peer { name: entry.name, address, selection })
+    }
+
+    Configuration { peers }
+  })
+}
+
+// The names of the peers that ask for bulletins with this heading.
+pub fn Configuration.recipients(self, heading: Heading) -> List<Text> {
+  claim every name: Text {
+    result.has(name)
+      == any peer in @peers { peer.name == name and peer.selection.includes(heading) }
+  }
+
+  @peers.filter(peer => peer.selection.includes(heading)).map(peer => peer.name)
+}

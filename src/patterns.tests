@@ -1,0 +1,26 @@
+fn pattern(text: Str) -> Pattern { Pattern.read(text) else panic("a bad pattern") }
+
+const taf = Heading { category: "FTUK31", center: "EGGY", time: "061100", marker: none }
+
+test "a pattern matches group by group, and a group that's left out matches anything" {
+  text =
+    each("*", "F*", "FTUK31", "FTUK31*", "FT??31 EG*", "* EGGY", "* * ??11*", "FTUK31 EGGY 061100")
+  expect pattern(text).matches(taf)
+}
+
+test "every group that's given has to match" {
+  text = each("S*", "FTUK32", "FT??31 LF*", "* EGRR", "* * ??12*", "UK*", "EGGY*")
+  expect not pattern(text).matches(taf)
+}
+
+test "a pattern that could never match is refused" {
+  text = each("", "FT", "FTUK311*", "ft*", "F*31", "**", "FT* EG", "FT* * 11", "* * * CCA", "É*")
+  expect Pattern.read(text) is none
+}
+
+test "an exception overrides the patterns that match" {
+  headings = [pattern("S*"), pattern("F*")]
+  expect Selection { headings, exceptions: [pattern("FC*")] }.includes(taf)
+  expect not Selection { headings, exceptions: [pattern("* EGGY")] }.includes(taf)
+  expect not Selection { headings: [], exceptions: [] }.includes(taf)
+}
