@@ -18,6 +18,11 @@ pub Heading is Shown {
   }
 }
 
+// Whether it's a correction or an amendment.
+pub fn Heading.is_revision(self) -> Bool {
+  @marker is some(marker) and (marker.starts_with("CC") or marker.starts_with("AA"))
+}
+
 pub type Bulletin {
   pub readonly message: List<u8>,  // as it came, with its length and type
   pub readonly heading: Heading,

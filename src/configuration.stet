@@ -5,6 +5,7 @@ import net
 import settings
 import system
 import ./bulletins { Heading }
+import ./outboxes { Capacity }
 import ./patterns { Pattern, Selection }
 
 pub data Options is cli.Cli {
@@ -14,7 +15,7 @@ pub data Options is cli.Cli {
 
 pub data Peer { name: Text, address: settings.Peer, selection: Selection }
 
-pub data Configuration { peers: List<Peer> }
+pub data Configuration { peers: List<Peer>, outbox_bytes: Capacity }
 
 data PeerEntry is Json {
   name: Text,
@@ -23,11 +24,15 @@ data PeerEntry is Json {
   except: List<Pattern> = [],
 }
 
-data File is Json { peers: List<PeerEntry> }
+data File is Json { peers: List<PeerEntry>, outbox_bytes: Capacity = 32 << 20 }
 
 pub fn load() -> Configuration {
   settings.load(() => {
     file = settings.read_json<File>(cli.given<Options>().config.path())
+    if file.peers.is_empty() {
+      fail settings.invalid("peers", "there has to be at least one")
+    }
+
     var peers = List<Peer>()
     for entry in file.peers {
       if peers.any(peer => peer.name == entry.name) {
@@ -40,7 +45,7 @@ pub fn load() -> Configuration {
       peers.push(Peer { name: entry.name, address, selection })
     }
 
-    Configuration { peers }
+    Configuration { peers, outbox_bytes: file.outbox_bytes }
   })
 }
 

@@ -3,15 +3,29 @@
 // A switch for weather bulletins, which speaks the socket procedure of WMO-No. 386.
 
 import cli
+import net
+import shared_state
 import tasks
 import server/listener
-import ./configuration
+import ./configuration { Configuration }
+import ./delivering
+import ./exchange { Exchange, Shared }
 import ./receiving
 
 // The exit code is 2 for a bad option or configuration, and 1 for any other failure.
 fn main() {
   address = cli.read<configuration.Options>("switch").listen
   config = configuration.load()
+  empty = Exchange.new(config.peers.map(peer => peer.name), config.outbox_bytes)
+  with Shared = shared_state.new(empty, Exchange.visit_tables) {
+    tasks.cancel_when(
+      () => serve_senders(address, config),
+      () => delivering.serve_peers(config.peers),
+    )
+  }
+}
+
+fn serve_senders(address: net.Address, config: Configuration) {
   has_listened = listener.serve(
     address.host,
     address.port,

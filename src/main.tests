@@ -1,5 +1,7 @@
 // These tests run the real main on a simulated network and clock.
-import server/scenarios { checkpoint, run_command, send_sigterm, write_bytes }
+import server/scenarios {
+  checkpoint, close, listen_at, run_command, send_sigterm, wait, write_bytes,
+}
 import ./samples { message, synop_heading, with_length }
 
 with scenarios
@@ -11,13 +13,25 @@ const peers = `
   ]
   `
 
-fn with_switch(scenario: fn()) {
+const metar_heading = "SAUK31 EGGY 061220"
+
+// Starts the switch with no peer listening. `extra` is more of the configuration.
+fn with_lone_switch(extra: Str, scenario: fn()) {
   scenarios.run(
     main,
     settings: ["--listen", "127.0.0.1:8090", "--config", "switch.json"],
-    files: [("switch.json", "\{{peers}}")],
+    files: [("switch.json", "\{{extra}{peers}}")],
     scenario,
   )
+}
+
+fn with_switch(extra: Str = "", scenario: fn()) {
+  with_lone_switch(extra, () => {
+    listen_at("archive", 9001)
+    listen_at("airport", 9002)
+    expect receive("archive") == "" and receive("airport") == ""
+    scenario()
+  })
 }
 
 // Sends on the named connection, which has to stay open and silent.
@@ -26,20 +40,109 @@ fn send(sender: Str, stream: Str) {
   expect reply.bytes().is_empty() and not reply.is_closed()
 }
 
-test "the switch carries on after a wrong length" {
-  with_switch(() => {
+// What the switch sends a peer next.
+fn receive(peer: Str, timeout: Duration = 1s) -> Text {
+  write_bytes(peer, "", timeout).bytes().utf8_lossy()
+}
+
+// Ten kilobytes each, and all different.
+fn large_metars(count: Size) -> List<Text> {
+  List.filled_by(count, i => message(metar_heading, "{i.zero_pad(5)}".repeat(2000)))
+}
+
+test "bulletins go unchanged, and in order, to just the peers that ask for them" {
+  with_switch(scenario: () => {
     since = checkpoint()
-    send("sender", with_length(message(synop_heading), 9000) + message(synop_heading))
-    expect since.was_logged("synchronized after 82 bytes")
-    expect since.was_logged(synop_heading)
+    synop = message(synop_heading, number: "00017")
+    metar = message(metar_heading, "METAR EGLL 061220Z 24010KT CAVOK=", "018")
+    send("sender", synop + message("NOXX01 LSSW 061200") + metar)
+    expect receive("archive") == synop + metar
+    expect receive("airport") == metar
+    expect since.was_logged(`no peer asks for "NOXX01 LSSW 061200"`)
   })
 }
 
-test "a bulletin's recipients come from the configuration" {
-  with_switch(() => {
+test "the switch carries on after a wrong length" {
+  with_switch(scenario: () => {
     since = checkpoint()
-    send("sender", message("SAUK31 EGGY 061220"))
-    expect since.was_logged("archive,airport")
+    send("sender", with_length(message(synop_heading), each(20, 9000)) + message(metar_heading))
+    expect receive("archive") == message(metar_heading)
+    expect since.was_logged("synchronized after 82 bytes")
+  })
+}
+
+test "a message that's cut off by a disconnection isn't finished by the next connection" {
+  with_switch(scenario: () => {
+    send("sender", message(synop_heading)[..50])
+    close("sender")
+    send("sender", message(synop_heading)[50..] + message(metar_heading))
+    expect receive("archive") == message(metar_heading)
+  })
+}
+
+test "a circuit stays up through a long silence, even in the middle of a message" {
+  with_switch(scenario: () => {
+    send("sender", message(synop_heading)[..50])
+    wait(2h, jumps: 10)
+    send("sender", message(synop_heading)[50..])
+    expect receive("archive") == message(synop_heading)
+  })
+}
+
+test "a peer that was down gets what it missed, once" {
+  with_lone_switch("", () => {
+    send("sender", message(synop_heading))
+    wait(1m)
+    listen_at("archive", 9001)
+    expect receive("archive", 6s) == message(synop_heading)
+
+    close("archive")
+    send("sender", message(metar_heading))
+    listen_at("archive", 9001)
+    expect receive("archive", 6s) == message(metar_heading)
+  })
+}
+
+test "a peer that hangs up as soon as it's dialed loses nothing" {
+  with_lone_switch("", () => {
+    send("sender", message(synop_heading))
+    listen_at("archive", 9001)
+    while write_bytes("archive", "", 10ms).end is :refused {}
+    close("archive")
+    listen_at("archive", 9001)
+    expect receive("archive", 6s) == message(synop_heading)
+  })
+}
+
+test "a peer that stops reading delays no other, and catches up later" {
+  with_switch(scenario: () => {
+    stream = large_metars(50).join("")
+    send("sender", stream)
+    expect receive("archive") == stream
+    wait(5m)
+    expect receive("airport") == stream
+  })
+}
+
+test "after a break in the middle of a message, the next connection begins with a whole one" {
+  with_switch(scenario: () => {
+    long = message(metar_heading, "7".repeat(400_000))
+    send("sender", long)
+    close("airport")
+    listen_at("airport", 9002)
+    expect receive("airport", 6s) == long
+  })
+}
+
+test "a full outbox turns away routine bulletins, and still takes corrections and amendments" {
+  with_lone_switch(`"outbox_bytes": 25000,`, () => {
+    since = checkpoint()
+    routine = large_metars(4)
+    revisions = message("{metar_heading} CCA") + message("{metar_heading} AAA")
+    send("sender", routine.join("") + message("{metar_heading} RRA") + revisions)
+    listen_at("airport", 9002)
+    expect receive("airport", 6s) == routine[..3].join("") + revisions
+    expect since.was_logged(`peer airport: outbox full, so it missed "SAUK31 EGGY 061220"`)
   })
 }
 
@@ -50,6 +153,7 @@ test "a mistake in the configuration is named, and the switch doesn't start" {
     (peer.replace(":9001", ""), "must be HOST:PORT"),
     (peer.replace("headings", "headers"), "isn't allowed here"),
     ("{peer}, {peer}", "two are named a"),
+    ("", "at least one"),
   )
   scenarios.run(main, autostart: false, files: [("bad.json", "\{\"peers\": [{entries}]}")], () => {
     outcome = run_command("--listen 127.0.0.1:8090 --config bad.json")
@@ -59,7 +163,7 @@ test "a mistake in the configuration is named, and the switch doesn't start" {
 }
 
 test "a shutdown doesn't wait for an idle sender" {
-  with_switch(() => {
+  with_switch(scenario: () => {
     send("sender", message(synop_heading))
     since = checkpoint()
     send_sigterm()

@@ -1,7 +1,10 @@
 // Handles one sender's connection. The procedure has no replies, so nothing is written to it.
+import shared_state
 import tasks
 import server/listener
+import ./bulletins { Bulletin }
 import ./configuration { Configuration }
+import ./exchange { Shared }
 import ./reader { Event, Reader }
 
 const read_size = 64 << 10
@@ -25,18 +28,26 @@ pub fn handle_connection(edit connection: listener.Connection, config: Configura
       fail reason
     }
 
-    for event in input.read(bytes) { handle_event(sender, event, config) }
+    for event in take input.read(bytes) { handle_event(sender, event, config) }
   }
 }
 
-fn handle_event(sender: Str, event: Event, config: Configuration) {
-  match event {
-    :bulletin(bulletin) => {
-      recipients = config.recipients(bulletin.heading).join(",")
-      Log.line("sender {sender}: received {bulletin.heading} for {recipients}")
-    }
+fn handle_event(sender: Str, take event: Event, config: Configuration) {
+  match take event {
+    :bulletin(bulletin) => forward(sender, Frozen.of(bulletin), config)
     :malformed(flaw) => Log.line("sender {sender}: dropped a message: {flaw}")
     :lost_sync => Log.line("sender {sender}: lost synchronization")
     :regained_sync(skipped) => Log.line("sender {sender}: synchronized after {skipped} bytes")
   }
+}
+
+fn forward(sender: Str, bulletin: Frozen<Bulletin>, config: Configuration) {
+  heading = bulletin.heading
+  recipients = config.recipients(heading)
+  if recipients.is_empty() {
+    return Log.line("sender {sender}: no peer asks for {heading}")
+  }
+
+  missed = shared_state.change(Shared, (state, tx) => state.forward(edit tx, bulletin, recipients))
+  for peer in missed { Log.line("peer {peer}: outbox full, so it missed {heading}") }
 }
