@@ -1,4 +1,5 @@
 // A text message whose starting line and abbreviated heading have been read.
+import sha256
 import ./framing
 
 const line_end = "\r\r\n"
@@ -23,9 +24,14 @@ pub fn Heading.is_revision(self) -> Bool {
   @marker is some(marker) and (marker.starts_with("CC") or marker.starts_with("AA"))
 }
 
+// A digest of the heading, with its marker, and the text. It leaves out the starting line, so that
+// a repeat has the same one under any sequence number.
+pub type Fingerprint = [u8; 32]
+
 pub type Bulletin {
   pub readonly message: List<u8>,  // as it came, with its length and type
   pub readonly heading: Heading,
+  pub readonly fingerprint: Fingerprint,
 }
   // A fragment can't be made into a Bulletin, and neither can two messages that ran together.
   claim framing.is_text_message(@message, 0, @message.size)
@@ -48,10 +54,11 @@ pub fn parse(message: [u8]) -> Bulletin fails Malformed {
   after_soh = message[framing.prefix_size + 1..]
   (number, rest) = (after_soh.strip_prefix(line_end) else fail :starting_line).cut_bytes(line_end)
   if not is_sequence_number(number) { fail :starting_line }
-  (line, text) = (rest else fail :starting_line).cut_bytes(line_end)
-  if text is none { fail :heading }
+  (line, after_heading) = (rest else fail :starting_line).cut_bytes(line_end)
+  text = after_heading else fail :heading
   heading = parse_heading(line) else fail :heading
-  Bulletin { message, heading }
+  fingerprint = sha256.sha256(concat(["{heading}{line_end}", text]))
+  Bulletin { message, heading, fingerprint }
 }
 
 fn is_sequence_number(number: [u8]) -> Bool {

@@ -37,3 +37,17 @@ test "a malformed starting line is refused" {
   expect parse(framed("\x01\x03")) fails :starting_line
   expect parse(framed("\x01\r\n001\r\n{synop_heading}\r\nNIL\r\n\x03")) fails :starting_line
 }
+
+test "a fingerprint ignores the sequence number" {
+  again = message(synop_heading, number: each("002", "00001"))
+  expect parse(again).fingerprint == parse(message(synop_heading)).fingerprint
+}
+
+test "a fingerprint depends on every character of the heading and the text" {
+  original = message("{synop_heading} CCA")
+  at = each(20..original.size - 4)
+  var changed = copy original.bytes
+  if not changed[at].is_letter() and not changed[at].is_digit() { return }
+  changed[at] = if changed[at].is_digit() { '5' } else { 'Z' }
+  expect parse(changed).fingerprint != parse(original).fingerprint
+}

@@ -4,9 +4,11 @@ import json { Json }
 import net
 import settings
 import system
+import time
 import ./bulletins { Heading }
 import ./outboxes { Capacity }
 import ./patterns { Pattern, Selection }
+import ./repeats { Window }
 
 pub data Options is cli.Cli {
   listen: net.Address,  // where senders connect
@@ -15,7 +17,7 @@ pub data Options is cli.Cli {
 
 pub data Peer { name: Text, address: settings.Peer, selection: Selection }
 
-pub data Configuration { peers: List<Peer>, outbox_bytes: Capacity }
+pub data Configuration { peers: List<Peer>, outbox_bytes: Capacity, repeat_window: Window }
 
 data PeerEntry is Json {
   name: Text,
@@ -24,7 +26,11 @@ data PeerEntry is Json {
   except: List<Pattern> = [],
 }
 
-data File is Json { peers: List<PeerEntry>, outbox_bytes: Capacity = 32 << 20 }
+data File is Json {
+  peers: List<PeerEntry>,
+  outbox_bytes: Capacity = 32 << 20,
+  remember_seconds: time.Seconds = 24h,
+}
 
 pub fn load() -> Configuration {
   settings.load(() => {
@@ -45,7 +51,9 @@ pub fn load() -> Configuration {
       peers.push(Peer { name: entry.name, address, selection })
     }
 
-    Configuration { peers, outbox_bytes: file.outbox_bytes }
+    repeat_window = Window.of(file.remember_seconds)
+      else fail settings.invalid("remember_seconds", "must be from 1 second to 27 days")
+    Configuration { peers, outbox_bytes: file.outbox_bytes, repeat_window }
   })
 }
 

@@ -16,7 +16,8 @@ import ./receiving
 fn main() {
   address = cli.read<configuration.Options>("switch").listen
   config = configuration.load()
-  empty = Exchange.new(config.peers.map(peer => peer.name), config.outbox_bytes)
+  empty =
+    Exchange.new(config.peers.map(peer => peer.name), config.outbox_bytes, config.repeat_window)
   with Shared = shared_state.new(empty, Exchange.visit_tables) {
     tasks.cancel_when(
       () => serve_senders(address, config),

@@ -1,4 +1,5 @@
 // These tests run the real main on a simulated network and clock.
+import tasks
 import server/scenarios {
   checkpoint, close, listen_at, run_command, send_sigterm, wait, write_bytes,
 }
@@ -143,6 +144,81 @@ test "a full outbox turns away routine bulletins, and still takes corrections an
     listen_at("airport", 9002)
     expect receive("airport", 6s) == routine[..3].join("") + revisions
     expect since.was_logged(`peer airport: outbox full, so it missed "SAUK31 EGGY 061220"`)
+  })
+}
+
+test "a repeat is dropped under any sequence number, from any sender" {
+  with_switch(scenario: () => {
+    send("first", message(synop_heading) + message(synop_heading))
+    send("second", message(synop_heading, number: "002") + message(synop_heading, number: "00003"))
+    expect receive("archive") == message(synop_heading)
+  })
+}
+
+test "each new correction or amendment gets through, and only its repeat is dropped" {
+  with_switch(scenario: () => {
+    stream = [
+      message(metar_heading, "CAVOK="),
+      message("{metar_heading} CCA", "CAVOK="),  // Only the marker is new.
+      message("{metar_heading} CCA", "FG="),     // Only the text is new.
+      message("{metar_heading} CCB", "FG="),
+      message("{metar_heading} AAA", "FG="),
+      message(metar_heading, "FG="),
+    ].join("")
+    send("sender", stream + stream)
+    expect receive("airport") == stream
+  })
+}
+
+test "a damaged copy doesn't make the sound one a repeat" {
+  with_switch(scenario: () => {
+    send("sender", with_length(message(synop_heading), 71) + message(synop_heading))
+    expect receive("archive") == message(synop_heading)
+  })
+}
+
+test "a bulletin is remembered for a set time from when it first came" {
+  with_switch(`"remember_seconds": 60,`, () => {
+    for number in ["001", "002", "003"] {
+      send("sender", message(synop_heading, number: number))
+      wait(40s)
+    }
+
+    expect receive("archive") == message(synop_heading) + message(synop_heading, number: "003")
+  })
+}
+
+test "sending a bulletin again gives it to just the peer that missed it" {
+  with_lone_switch(`"outbox_bytes": 1,`, () => {
+    listen_at("archive", 9001)
+    (early, late) = (message(metar_heading, "CAVOK="), message(metar_heading, "FG="))
+    for bulletin in [early, late] {
+      send("sender", bulletin)
+      expect receive("archive", 6s) == bulletin
+    }
+
+    listen_at("airport", 9002)
+    expect receive("airport", 6s) == early
+    for expected in [late, ""] {
+      send("sender", early + late)
+      expect receive("airport") == expected
+      expect receive("archive") == ""
+    }
+  })
+}
+
+test "senders that act at once get one copy of each bulletin through, and none is mixed up" {
+  with_switch(scenario: () => {
+    common = message(synop_heading)
+    own = List.filled_by(3, i => message(metar_heading, "METAR {i}="))
+    _ = simulate(only: [], () => tasks.map_index(3, i => {
+      send("sender-{i}", own[i][..30])
+      send("sender-{i}", own[i][30..] + common)
+    }))
+
+    received = receive("archive")
+    expect (own + [common]).all(bulletin => received.count(bulletin) == 1)
+    expect received.size == own.join("").size + common.size
   })
 }
 

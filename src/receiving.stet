@@ -48,6 +48,14 @@ fn forward(sender: Str, bulletin: Frozen<Bulletin>, config: Configuration) {
     return Log.line("sender {sender}: no peer asks for {heading}")
   }
 
-  missed = shared_state.change(Shared, (state, tx) => state.forward(edit tx, bulletin, recipients))
-  for peer in missed { Log.line("peer {peer}: outbox full, so it missed {heading}") }
+  now = Clock.monotonic()
+  match shared_state.change(
+    Shared,
+    (state, tx) => state.forward(edit tx, bulletin, recipients, now),
+  ) {
+    :repeat => Log.line("sender {sender}: dropped a repeat of {heading}")
+    :queued(missed_by) => for peer in missed_by {
+      Log.line("peer {peer}: outbox full, so it missed {heading}")
+    }
+  }
 }

@@ -1,0 +1,76 @@
+// Remembers which bulletins have been forwarded, so that a repeat can be dropped.
+import shared_state { Queue, Table, Visitor }
+import ./bulletins { Fingerprint }
+
+// A heading names a day of the month, so from 28 days on it may belong to a new bulletin.
+pub type Window = Duration where 1s <= it <= 648h
+
+pub data Sighting {
+  at: MonotonicTime,      // when the bulletin first came
+  missed_by: List<Text>,  // the peers whose outboxes have had no room for it
+}
+
+pub type Memory {
+  pub readonly sightings: Table<Fingerprint, Sighting> = Table(),
+  pub readonly window: Window,
+  pub readonly max_size: Size,
+
+  // Oldest first. A bulletin that came again after its window is here once for each time.
+  arrivals: Queue<(Fingerprint, MonotonicTime)> = Queue(),
+}
+
+pub fn Memory.new(window: Window, max_size: Size) -> Memory { Memory { window, max_size } }
+
+pub fn Memory.visit_tables(edit self, edit visitor: Visitor) {
+  @sightings.visit(edit visitor)
+  @arrivals.visit(edit visitor)
+}
+
+// The earlier sighting that makes this bulletin a repeat, if there is one.
+pub fn Memory.recall(self, fingerprint: Fingerprint, now: MonotonicTime) -> read Sighting? {
+  claim (result is not none)
+    == (@sightings.get(fingerprint) is some(seen) and now - seen.at < @window)
+
+  sighting = try @sightings.get(fingerprint)
+  if now - sighting.at < @window { sighting } else { none }
+}
+
+// A repeat doesn't restart the window, or a bulletin that's sent every hour would never be let
+// through again.
+pub fn Memory.record(edit self, fingerprint: Fingerprint, missed_by: [Text], now: MonotonicTime) {
+  claim @recall(fingerprint, now) is some(seen) and seen.missed_by == missed_by
+
+  // No other bulletin comes to be remembered, and none is forgotten early while there's room.
+  claim every other: Fingerprint {
+    if other != fingerprint and @sightings.has(other) {
+      @sightings.get(other) == (old @sightings).get(other)
+    }
+  }
+
+  claim every other: Fingerprint {
+    if (old self).recall(other, now) is not none and not (old self).is_full() {
+      @sightings.has(other)
+    }
+  }
+
+  if @recall(fingerprint, now) is not none {
+    @sightings.at_to_edit(fingerprint).missed_by = missed_by
+    return
+  }
+
+  // Forgetting up to two for each new one clears the old ones away, and keeps every change short.
+  is_full = @is_full()
+  @forget_oldest(now, is_forced: is_full)
+  @forget_oldest(now, is_forced: false)
+  @sightings.put(fingerprint, Sighting { at: now, missed_by })
+  @arrivals.push_back((fingerprint, now))
+}
+
+pub fn Memory.is_full(self) -> Bool { @arrivals.size() >= @max_size }
+
+fn Memory.forget_oldest(edit self, now: MonotonicTime, is_forced: Bool) {
+  (fingerprint, at) = @arrivals.first() else return
+  if now - at < @window and not is_forced { return }
+  if @sightings.get(fingerprint)?.at == at { @sightings.remove(fingerprint) }
+  @arrivals.pop_front()
+}
