@@ -10,7 +10,12 @@ const length_digits = 8
 const max_length = 500_000  // The most that the procedure allows a bulletin of any type.
 
 // What the input begins with. Each size counts the prefix too.
-pub type Piece = text(size: Size) | damage(size: Size) | incomplete
+pub type Piece =
+  | text(size: Size)
+  | binary(size: Size)  // a whole binary or fax message
+  | damage(size: Size)
+  | incomplete
+  | incomplete_binary  // which may turn out to be a wrong length, with sound messages behind it
 
 // Whether bytes[start..end] is one whole text message, with its own length and no part of another.
 pub spec fn is_text_message(bytes: [u8], start: Int, end: Int) -> Bool {
@@ -26,7 +31,8 @@ pub spec fn is_text_message(bytes: [u8], start: Int, end: Int) -> Bool {
     and every i in start + 11..end - 1 { bytes[i] != 0x01 and bytes[i] != 0x03 }
 }
 
-pub fn first_piece(input: [u8]) -> Piece {
+// Unless `waits_for_binary`, a binary or fax message that hasn't all arrived counts as damage.
+pub fn first_piece(input: [u8], waits_for_binary: Bool) -> Piece {
   // What's taken for a message is a whole one, and a whole one is never taken for anything else.
   claim if result is :text(size) { is_text_message(input, 0, size) }
   claim every end: Int {
@@ -39,30 +45,74 @@ pub fn first_piece(input: [u8]) -> Piece {
     1 <= size <= input.size - 10 and every start in 1..size { input[start + 10] != 0x01 }
   }
 
-  // No whole message is kept waiting, however long the one before it claims to be.
+  // Only a binary or fax message is skipped by its length, and not if that ends in a text message.
+  claim if result is :binary(size) {
+    12 <= size <= input.size
+      and input[..8].parse_digits(10) == size - 10
+      and (input[8..10] == "BI" or input[8..10] == "FX")
+      and every start: Int { not is_text_message(input, start, size) }
+  }
+
+  // No whole message is kept waiting, however long the one before it claims to be, except behind a
+  // binary or fax message that the caller chose to wait for.
+  claim if result is :incomplete_binary {
+    waits_for_binary and (input[8..10] == "BI" or input[8..10] == "FX")
+  }
+
   claim if result is :incomplete {
     every start: Int, end: Int { not is_text_message(input, start, end) }
   }
 
   // No length can make the switch hold more than one message's worth of input.
-  claim if result is :incomplete { input.size < 500_010 }
+  claim if result is :incomplete | :incomplete_binary { input.size < 500_010 }
 
   if input.size <= prefix_size { return :incomplete }
   end = declared_end(input) else return damage(input)
-  if input[length_digits] != 'A' or input[length_digits + 1] != 'N' { return damage(input) }
+  match (input[length_digits], input[length_digits + 1]) {
+    ('A', 'N') => text_piece(input, end)
+    ('B', 'I') | ('F', 'X') => binary_piece(input, end, waits_for_binary)
+    else => damage(input)
+  }
+}
 
-  // Text holds neither SOH nor ETX, so the first of them shows whether the length is right. There's
-  // no need to wait for all the bytes that a wrong length promises.
+// Text holds neither SOH nor ETX, so the first of them shows whether the length is right. There's
+// no need to wait for all the bytes that a wrong length promises.
+fn text_piece(input: [u8], end: Size) -> Piece {
+  proved require input.size > prefix_size and end > prefix_size
+
   arrived = min(end, input.size)
   boundary = next_boundary(input[..arrived])
   if boundary == arrived and arrived < end { return :incomplete }
   if boundary == end - 1 and input[boundary] == etx { :text(end) } else { damage(input) }
 }
 
+// Binary data may hold any bytes, even some that look like a text message, so it's skipped whole.
+// Its length can only be judged by where it ends.
+fn binary_piece(input: [u8], end: Size, may_wait: Bool) -> Piece {
+  proved require input.size > prefix_size
+
+  if input.size < end {
+    return if may_wait { :incomplete_binary } else { damage(input) }
+  }
+
+  message = input[..end]
+  is_sound = message.ends_with("\r\r\n\x03") and not ends_in_another_message(message)
+  if is_sound { :binary(end) } else { damage(input) }
+}
+
+// Whether the length was too long, and happened to reach just to the end of a later message.
+fn ends_in_another_message(message: [u8]) -> Bool {
+  for start in reverse 1..message.size {
+    if declared_end(message[start..]) == message.size - start { return true }
+  }
+
+  false
+}
+
 // However TCP splits a whole message, its first part is waited on, and isn't taken for damage.
-pub proof fn waits_for_the_rest(message: [u8], arrived: Size) {
+pub proof fn waits_for_the_rest(message: [u8], arrived: Size, waits_for_binary: Bool) {
   require is_text_message(message, 0, message.size) and arrived < message.size
-  claim first_piece(message[..arrived]) is :incomplete
+  claim first_piece(message[..arrived], waits_for_binary) is :incomplete
 }
 
 // Where the message at the start of the input says that it ends, if it has a length and an SOH.

@@ -3,7 +3,7 @@ import tasks
 import server/scenarios {
   checkpoint, close, listen_at, run_command, send_sigterm, wait, write_bytes,
 }
-import ./samples { message, synop_heading, with_length }
+import ./samples { binary, message, synop_heading, with_length }
 
 with scenarios
 
@@ -78,6 +78,31 @@ test "a message that's cut off by a disconnection isn't finished by the next con
     close("sender")
     send("sender", message(synop_heading)[50..] + message(metar_heading))
     expect receive("archive") == message(metar_heading)
+  })
+}
+
+test "binary and fax messages are dropped, and text goes on" {
+  with_switch(scenario: () => {
+    since = checkpoint()
+    send("sender", binary("GRIB\x01\x037777") + binary("chart", "FX") + message(synop_heading))
+    expect receive("archive") == message(synop_heading)
+    expect since.was_logged("dropped a binary or fax message")
+  })
+}
+
+test "a binary message whose length is too long holds up a bulletin for two seconds at most" {
+  with_switch(scenario: () => {
+    send("sender", with_length(binary("GRIB7777"), 400_000) + message(synop_heading))
+    sent_at = checkpoint().at
+    match each("stays silent", "keeps sending", "hangs up") {
+      "keeps sending" => while checkpoint().at < sent_at + 2000 {
+        send("sender", message("NOXX01 LSSW 061200"))
+      }
+      "hangs up" => close("sender")
+      else => wait(2s)
+    }
+
+    expect receive("archive", 200ms) == message(synop_heading)
   })
 }
 

@@ -1,4 +1,4 @@
-import ./samples { message, synop_heading, with_length }
+import ./samples { binary, message, synop_heading, with_length }
 
 fn first() -> Text { message(synop_heading) }
 
@@ -10,7 +10,7 @@ fn second() -> Text {
 fn found_in(stream: Str, chunk_size: Int = 1 << 20) -> List<Text> {
   var reader = Reader.new(), found = List<Text>()
   for chunk in stream.bytes.chunks(chunk_size) {
-    for event in reader.read(chunk) {
+    for event in reader.read(chunk, Clock.monotonic()) {
       if event is :bulletin(bulletin) { found.push(bulletin.message.utf8_lossy()) }
     }
   }
@@ -53,13 +53,25 @@ test "a message may be 500,000 bytes long, and no longer" {
 
 test "a stretch of damage is reported once, with its size" {
   var reader = Reader.new()
-  expect reader.read("noise \x01 and more noise \x01 and more") == [:lost_sync]
-  expect reader.read(second()) is [:regained_sync(33), :bulletin(_)]
+  expect reader.read("noise \x01 and more noise \x01 and more", Clock.monotonic()) == [:lost_sync]
+  expect reader.read(second(), Clock.monotonic()) is [:regained_sync(33), :bulletin(_)]
   expect reader.leftover_size() == 0
 }
 
 test "a message with a bad heading costs only itself" {
   expect found_in(message("NO HEADING") + second()) == [second()]
+}
+
+test "a binary or fax message is skipped whole, even if its data looks like a text message" {
+  stream = binary("GRIB{first()}7777", each("BI", "FX")) + second()
+  expect found_in(stream, each(1, 1000)) == [second()]
+}
+
+test "a binary message's wrong length costs only itself, even if it reaches to a later ETX" {
+  sound = binary("GRIB7777")
+  length = each(0..sound.size * 2 + first().size + second().size - 9)
+  stream = with_length(sound, length) + first() + sound + second()
+  expect found_in(stream, each(1, 1000)) == [first(), second()]
 }
 
 type Part = sound(u8) | wrong_length(u8) | cut_short(u8) | noise(List<u8>)

@@ -8,6 +8,7 @@ import ./exchange { Shared }
 import ./reader { Event, Reader }
 
 const read_size = 64 << 10
+const never_woken = tasks.Notify.new()
 
 pub const options: listener.Options = listener.Options {
   idle_timeout: forever,  // A circuit stays up between bulletins. TCP keepalive drops a dead one.
@@ -23,19 +24,32 @@ pub fn handle_connection(edit connection: listener.Connection, config: Configura
   var input = Reader.new()
   loop {
     connection.mark_idle()
-    bytes = connection.read_some(read_size) catch reason {
+    events = next_events(edit connection, edit input) catch reason {
+      for event in take input.stop_waiting() { handle_event(sender, event, config) }
+
       Log.line("sender {sender}: ended with {input.leftover_size()} bytes left over: {reason}")
       fail reason
     }
 
-    for event in take input.read(bytes) { handle_event(sender, event, config) }
+    for event in take events { handle_event(sender, event, config) }
   }
+}
+
+fn next_events(edit connection: listener.Connection, edit input: Reader) -> List<Event> {
+  if input.deadline is some(deadline) {
+    wake = connection.wait_for_input_or(never_woken, deadline - Clock.monotonic(), () => false)
+    if wake is :timed_out { return input.stop_waiting() }
+  }
+
+  bytes = connection.read_some(read_size)
+  input.read(bytes, Clock.monotonic())
 }
 
 fn handle_event(sender: Str, take event: Event, config: Configuration) {
   match take event {
     :bulletin(bulletin) => forward(sender, Frozen.of(bulletin), config)
     :malformed(flaw) => Log.line("sender {sender}: dropped a message: {flaw}")
+    :binary(size) => Log.line("sender {sender}: dropped a binary or fax message of {size} bytes")
     :lost_sync => Log.line("sender {sender}: lost synchronization")
     :regained_sync(skipped) => Log.line("sender {sender}: synchronized after {skipped} bytes")
   }

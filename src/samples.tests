@@ -17,3 +17,7 @@ pub fn message(heading: Str, text: Str = synop_text, number: Str = "001") -> Tex
 }
 
 pub fn with_length(sound: Str, length: Int) -> Text { "{length.zero_pad(8)}{sound[8..]}" }
+
+pub fn binary(contents: Str, kind: Str = "BI") -> Text {
+  framed(body("HTXA50 EGRR 061200", contents), kind)
+}
