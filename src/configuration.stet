@@ -1,4 +1,5 @@
 // Reads the operator's file. README.md describes it.
+import addr
 import cli
 import json { Json }
 import net
@@ -10,6 +11,10 @@ import ./outboxes { Capacity }
 import ./patterns { Pattern, Selection }
 import ./repeats { Window }
 
+const this_machine: List<addr.Net> = addr.parse_nets("127.0.0.0/8, ::1/128") catch _ {
+  panic("these are networks")
+}
+
 pub data Options is cli.Cli {
   listen: net.Address,  // where senders connect
   config: cli.File,     // the JSON file that lists the peers and their heading patterns
@@ -17,7 +22,12 @@ pub data Options is cli.Cli {
 
 pub data Peer { name: Text, address: settings.Peer, selection: Selection }
 
-pub data Configuration { peers: List<Peer>, outbox_bytes: Capacity, repeat_window: Window }
+pub data Configuration {
+  senders: List<addr.Net>,
+  peers: List<Peer>,
+  outbox_bytes: Capacity,
+  repeat_window: Window,
+}
 
 data PeerEntry is Json {
   name: Text,
@@ -27,6 +37,7 @@ data PeerEntry is Json {
 }
 
 data File is Json {
+  senders: List<addr.Net> = this_machine,
   peers: List<PeerEntry>,
   outbox_bytes: Capacity = 32 << 20,
   remember_seconds: time.Seconds = 24h,
@@ -53,7 +64,7 @@ pub fn load() -> Configuration {
 
     repeat_window = Window.of(file.remember_seconds)
       else fail settings.invalid("remember_seconds", "must be from 1 second to 27 days")
-    Configuration { peers, outbox_bytes: file.outbox_bytes, repeat_window }
+    Configuration { senders: file.senders, peers, outbox_bytes: file.outbox_bytes, repeat_window }
   })
 }
 
@@ -65,4 +76,9 @@ pub fn Configuration.recipients(self, heading: Heading) -> List<Text> {
   }
 
   @peers.filter(peer => peer.selection.includes(heading)).map(peer => peer.name)
+}
+
+// The procedure has no sign-in, so a sender is known only by its address.
+pub fn Configuration.admits(self, sender: addr.Addr) -> Bool {
+  @senders.any(network => network.contains(sender))
 }

@@ -247,6 +247,21 @@ test "senders that act at once get one copy of each bulletin through, and none i
   })
 }
 
+test "a sender whose address isn't listed is hung up on" {
+  with_switch(`"senders": ["192.0.2.0/24", "2001:db8::1"],`, () => {
+    expect write_bytes("stranger", message(synop_heading), 1s).is_closed()
+    expect receive("archive") == ""
+  })
+}
+
+test "a web page can't post a bulletin through its visitor's browser" {
+  with_switch(scenario: () => {
+    request = "POST / HTTP/1.1\r\nHost: 127.0.0.1\r\n\r\n{message(synop_heading)}"
+    expect write_bytes("browser", request, 1s).is_closed()
+    expect receive("archive") == ""
+  })
+}
+
 test "a mistake in the configuration is named, and the switch doesn't start" {
   peer = `{"name": "a", "address": "127.0.0.1:9001", "headings": ["SA*"]}`
   (entries, complaint) = each(

@@ -19,7 +19,12 @@ pub const options: listener.Options = listener.Options {
 }
 
 pub fn handle_connection(edit connection: listener.Connection, config: Configuration) {
-  sender = if connection.address() is some(address) { "{address}" } else { "local" }
+  address = connection.address() else return Log.line("refused a sender that has no IP address")
+  sender = "{address}"
+  if not config.admits(address) {
+    return Log.line("sender {sender}: refused, as it isn't listed")
+  }
+
   Log.line("sender {sender}: connected")
   var input = Reader.new()
   loop {
