@@ -12,6 +12,7 @@ import ./exchange { Shared }
 const batch_size = 64 << 10
 const first_redial_delay = 250ms
 const longest_redial_delay = 5s
+const shutdown_grace = 3s
 
 // Nothing is acknowledged, so a peer that accepts and hangs up at once, as a proxy does for a dead
 // server, would swallow the outbox. A new connection has to last this long before it's used,
@@ -20,6 +21,18 @@ const settling_time = 500ms
 
 // Runs until it's canceled.
 pub fn serve_peers(peers: [Peer]) { _ = tasks.map(peers, peer => serve_peer(peer)) }
+
+// Gives the peers a last chance to take what's waiting, while `serve_peers` is still running.
+pub fn finish(peers: [Peer]) {
+  _ = exchange.batch_written.wait_until(
+    shutdown_grace,
+    () => not peers.any(peer => has_waiting(peer.name)),
+  )
+  for peer in peers {
+    count = shared_state.read(Shared, state => state.outbox(peer.name).waiting.size())
+    if count > 0 { Log.line("peer {peer.name}: bulletins left unsent: {count}") }
+  }
+}
 
 fn serve_peer(peer: Peer) {
   var failures = 0  // since the last connection that settled
@@ -58,7 +71,7 @@ fn dial_and_deliver(peer: Peer, edit failures: Int) {
 
     // If this fails, the batch is still in the outbox, and the next connection begins with it.
     connection.send_while_reading(joined(batch), 4 * batch_size)
-    shared_state.change(Shared, (state, _) => state.mark_written(peer.name, batch.size))
+    shared_state.change(Shared, (state, tx) => state.mark_written(edit tx, peer.name, batch.size))
   }
 }
 

@@ -10,6 +10,7 @@ pub shared port Shared = SharedState<Exchange>
 
 const max_remembered = 1_000_000
 const outbox_filled = tasks.Notify.new()
+pub const batch_written = tasks.Notify.new()
 
 // Wakes the task that writes to this peer.
 pub fn news_for(peer: Str) -> tasks.Notify { outbox_filled.derive_from_text(peer) }
@@ -112,6 +113,7 @@ fn offer(
   missed_by
 }
 
-pub fn Exchange.mark_written(edit self, peer: Str, count: Size) {
+pub fn Exchange.mark_written(edit self, edit tx: Tx, peer: Str, count: Size) {
   @outboxes.at_to_edit(peer).remove_oldest(count)
+  tx.wake_all(batch_written)
 }

@@ -20,7 +20,10 @@ fn main() {
     Exchange.new(config.peers.map(peer => peer.name), config.outbox_bytes, config.repeat_window)
   with Shared = shared_state.new(empty, Exchange.visit_tables) {
     tasks.cancel_when(
-      () => serve_senders(address, config),
+      () => {
+        serve_senders(address, config)
+        delivering.finish(config.peers)
+      },
       () => delivering.serve_peers(config.peers),
     )
   }

@@ -287,3 +287,34 @@ test "a shutdown doesn't wait for an idle sender" {
     expect checkpoint().at - since.at < 1000
   })
 }
+
+test "a shutdown lets a peer that's behind catch up" {
+  with_switch(scenario: () => {
+    stream = large_metars(50).join("")
+    send("sender", stream)
+    expect receive("archive") == stream
+    since = checkpoint()
+    (_, received) = tasks.all(send_sigterm, () => {
+      _ = tasks.sleep(1s)
+      receive("airport")
+    })
+
+    expect received == stream
+    expect since.exit_codes() == [0]
+    expect not since.was_logged("left unsent")
+  })
+}
+
+test "a shutdown doesn't wait long for a peer that's down or stuck, and logs what it loses" {
+  with_lone_switch("", () => {
+    listen_at("airport", 9002)
+    expect receive("airport", 6s) == ""
+    send("sender", large_metars(50).join(""))
+    since = checkpoint()
+    send_sigterm()
+    expect since.exit_codes() == [0]
+    expect checkpoint().at - since.at < 4000
+    expect since.was_logged("peer archive: bulletins left unsent: 50")
+    expect since.was_logged("peer airport: bulletins left unsent")
+  })
+}
