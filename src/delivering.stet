@@ -52,7 +52,14 @@ fn serve_peer(peer: Peer) {
 
 fn dial_and_deliver(peer: Peer, edit failures: Int) {
   socket = net.connect(peer.address.host, peer.address.port)
+  deliver(peer, socket, edit failures) catch reason {
+    // A canceled task's socket is otherwise reset, which discards bulletins still on their way.
+    Net.shutdown(socket)
+    fail reason
+  }
+}
 
+fn deliver(peer: Peer, socket: net.Conn, edit failures: Int) {
   // Hanging up on a peer that has paused would leave it part of a message, so a write may wait for
   // as long as TCP says that the peer is there.
   var connection = listener.wrap_outgoing(socket.id(), forever)

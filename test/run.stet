@@ -65,8 +65,9 @@ fn main() {
     exec.start(command, exec.Start { output: :pipe }) else panic("the switch didn't start")
   if Exec.stream(server, :output)?.next() is none { panic("the switch didn't start") }
 
+  :ok(circuit) =
+    tasks.limit_waits(10s, () => Net.accept(reading_peer)) else panic("the switch didn't dial")
   tasks.limit_waits(50s, () => {
-    :ok(circuit) = Net.accept(reading_peer) else panic("the switch didn't dial")
     _ = tasks.all(
       () => tasks.map_index(sender_count, sender => send_all(port, sender)),
       () => check_received(circuit),
@@ -74,4 +75,7 @@ fn main() {
   })
 
   if exec.stop(server, :term, 10s) is not :exited(0) { panic("the switch didn't stop cleanly") }
+
+  // This fails if the circuit was reset, which would discard whatever was still on its way.
+  if circuit.next() is not none { panic("more was sent than the bulletins") }
 }
