@@ -68,11 +68,9 @@ pub fn first_piece(input: [u8], waits_for_binary: Bool) -> Piece {
 
   if input.size <= prefix_size { return :incomplete }
   end = declared_end(input) else return damage(input)
-  match (input[length_digits], input[length_digits + 1]) {
-    ('A', 'N') => text_piece(input, end)
-    ('B', 'I') | ('F', 'X') => binary_piece(input, end, waits_for_binary)
-    else => damage(input)
-  }
+  if has_binary_type(input) { return binary_piece(input, end, waits_for_binary) }
+  is_text = input[length_digits] == 'A' and input[length_digits + 1] == 'N'
+  if is_text { text_piece(input, end) } else { damage(input) }
 }
 
 // Text holds neither SOH nor ETX, so the first of them shows whether the length is right. There's
@@ -96,17 +94,27 @@ fn binary_piece(input: [u8], end: Size, may_wait: Bool) -> Piece {
   }
 
   message = input[..end]
-  is_sound = message.ends_with("\r\r\n\x03") and not ends_in_another_message(message)
+  is_sound = message.ends_with("\r\r\n\x03") and not overruns_another_message(message)
   if is_sound { :binary(end) } else { damage(input) }
 }
 
-// Whether the length was too long, and happened to reach just to the end of a later message.
-fn ends_in_another_message(message: [u8]) -> Bool {
-  for start in reverse 1..message.size {
-    if declared_end(message[start..]) == message.size - start { return true }
+// Whether a length that ends at an ETX seems to have reached past its own message. It has if a
+// later message ends there too, or if another binary or fax message begins on the way. Stopping at
+// that one also keeps nested prefixes from having the same bytes searched once for each.
+fn overruns_another_message(message: [u8]) -> Bool {
+  for start in 1..message.size {
+    rest = message[start..]
+    end = declared_end(rest) else continue
+    if end == rest.size or has_binary_type(rest) { return true }
   }
 
   false
+}
+
+fn has_binary_type(message: [u8]) -> Bool {
+  proved require message.size >= prefix_size
+
+  (message[length_digits], message[length_digits + 1]) is ('B', 'I') | ('F', 'X')
 }
 
 // However TCP splits a whole message, its first part is waited on, and isn't taken for damage.

@@ -74,6 +74,20 @@ test "a binary message's wrong length costs only itself, even if it reaches to a
   expect found_in(stream, each(1, 1000)) == [first(), second()]
 }
 
+test "a bulletin between two binary messages survives when both have wrong lengths" {
+  tail = first() + with_length(binary("GRIB7777"), 3)
+  head = binary("BUFR7777")
+  expect found_in(with_length(head, head.size - 10 + tail.size) + tail) == [first()]
+}
+
+test "thousands of nested binary prefixes are each looked at once" {
+  var stream = ""
+  for left in reverse 0..20_000 { stream.add("{(left * 11 + 250_001).zero_pad(8)}BI\x01") }
+
+  stream.add("7".repeat(249_996) + "\r\r\n\x03")
+  expect found_in(stream + second()) == [second()]
+}
+
 type Part = sound(u8) | wrong_length(u8) | cut_short(u8) | noise(List<u8>)
 
 test "just the sound messages are found among damaged ones" (parts: List<Part>, split: u8) {
