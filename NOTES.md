@@ -18,3 +18,24 @@
 5. A bulletin goes to just the peers whose patterns ask for it, and a correction goes wherever its
    original does.
 6. A slow or absent peer holds up nobody else, and gets what's waiting for it in order.
+
+## Other rules
+- The procedure has a receiver hang up when it loses synchronization. The spec asks the switch to
+  carry on, so it doesn't.
+- The procedure limits text bulletins to 15,000 bytes. The switch allows them what it allows binary.
+- A message with a right length and a malformed starting line or heading is dropped. Only the
+  heading's shape is checked, so a day of 32 passes, and so do spaces at the end of the line.
+- Texts are compared byte for byte. An exact repeat of a correction is a repeat like any other.
+- The time that a bulletin is remembered runs from its first arrival, and a repeat doesn't extend it.
+  At most a million are remembered, and after that the oldest is forgotten early.
+- A center that both sends and is a peer gets its own bulletins back, unless its `except` names them.
+- A sender may have several connections, and none is closed for being silent.
+- A connection that begins as HTTP, TLS or STUN does is closed, so a web page can't inject bulletins.
+- The rest of a binary or fax message is awaited for two seconds. If it's later than that, doesn't end
+  in CR CR LF ETX, or seems to run over another message, it's searched for sound messages as damage is.
+- A peer that's down is dialed again at least every five seconds, and a new connection has to last
+  half a second before it's used. What a peer writes back is ignored. If it closes its sending side,
+  that counts as hanging up.
+- A peer that stops reading is never hung up on. Its outbox just fills.
+- An outbox takes a bulletin as long as it's under its limit, so it can go over by one message.
+- At shutdown, peers have three seconds to take what's waiting. The number left unsent is logged.
