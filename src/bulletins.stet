@@ -67,7 +67,7 @@ fn is_sequence_number(number: [u8]) -> Bool {
 
 // Only the shape is checked. What the letters and the time mean is for the peers to judge.
 fn parse_heading(line: [u8]) -> Heading? {
-  heading = match (try line.utf8()).trim_end().split(' ').list() {
+  heading = match (try line.utf8()).trim_end_chars(" ").split(' ').list() {
     [category, center, time] => Heading { category, center, time, marker: none }
     [category, center, time, marker] => Heading { category, center, time, marker }
     else => return none

@@ -28,6 +28,12 @@ test "a malformed heading is refused" {
   expect parse(message(heading)) fails :heading
 }
 
+test "nothing but spaces may follow a heading" {
+  heading = synop_heading + each("", " CCA") + each("", " ")
+  padding = each("\t", "\r", "\n", "\r\n", "\x0b", "\x0c", "\x00") + each("", " ")
+  expect parse(message(heading + padding)) fails :heading
+}
+
 test "a heading has to end its line" {
   expect parse(framed("\x01\r\r\n001\r\r\n{synop_heading}\x03")) fails :heading
 }
@@ -41,6 +47,12 @@ test "a malformed starting line is refused" {
 test "a fingerprint ignores the sequence number" {
   again = message(synop_heading, number: each("002", "00001"))
   expect parse(again).fingerprint == parse(message(synop_heading)).fingerprint
+}
+
+test "a fingerprint ignores spaces after the heading, and not those in the text" {
+  original = parse(message(synop_heading, "NIL=")).fingerprint
+  expect parse(message("{synop_heading}  ", "NIL=")).fingerprint == original
+  expect parse(message(synop_heading, each(" NIL=", "NIL= ", "NIL=\r\r\n"))).fingerprint != original
 }
 
 test "a fingerprint depends on every character of the heading and the text" {
