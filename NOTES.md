@@ -33,6 +33,9 @@
 - A connection that begins as HTTP, TLS or STUN does is closed, so a web page can't inject bulletins.
 - The rest of a binary or fax message is awaited for two seconds. If it's later than that, doesn't end
   in CR CR LF ETX, or seems to run over another message, it's searched for sound messages as damage is.
+- A text message inside a binary one's length is taken for data only if no ETX comes just before it,
+  and no starting line after it. So a sound one is lost there only if the message before it has lost
+  its end, the one after it has lost its start, and the binary length happens to fit.
 - A peer that's down is dialed again at least every five seconds, and a new connection has to last
   half a second before it's used. What a peer writes back is ignored. If it closes its sending side,
   that counts as hanging up.

@@ -31,6 +31,14 @@ pub spec fn is_text_message(bytes: [u8], start: Int, end: Int) -> Bool {
     and every i in start + 11..end - 1 { bytes[i] != 0x01 and bytes[i] != 0x03 }
 }
 
+// Whether bytes[start..end] has only data around it: no message ends just before it, and none has a
+// starting line after it.
+pub spec fn is_buried(bytes: [u8], start: Int, end: Int) -> Bool {
+  0 < start <= end < bytes.size
+    and bytes[start - 1] != 0x03
+    and every at in end..bytes.size { not appears_at(bytes, "\x01\r\r\n", at) }
+}
+
 // Unless `waits_for_binary`, a binary or fax message that hasn't all arrived counts as damage.
 pub fn first_piece(input: [u8], waits_for_binary: Bool) -> Piece {
   // What's taken for a message is a whole one, and a whole one is never taken for anything else.
@@ -51,6 +59,15 @@ pub fn first_piece(input: [u8], waits_for_binary: Bool) -> Piece {
       and input[..8].parse_digits(10) == size - 10
       and (input[8..10] == "BI" or input[8..10] == "FX")
       and every start: Int { not is_text_message(input, start, size) }
+  }
+
+  // What's skipped with it can look like a text message only if that's buried in its data.
+  claim if result is :binary(size) {
+    every start: Int, end: Int {
+      if start < size and is_text_message(input, start, end) {
+        is_buried(input[..size], start, end)
+      }
+    }
   }
 
   // No whole message is kept waiting, however long the one before it claims to be, except behind a
@@ -99,13 +116,35 @@ fn binary_piece(input: [u8], end: Size, may_wait: Bool) -> Piece {
 }
 
 // Whether a length that ends at an ETX seems to have reached past its own message. It has if a
-// later message ends there too, or if another binary or fax message begins on the way. Stopping at
-// that one also keeps nested prefixes from having the same bytes searched once for each.
+// message inside it ends there too, or has a neighbor: an ETX just before it, or a starting line
+// after it. It also has if another binary or fax message begins on the way. Stopping at that one
+// keeps nested prefixes from having the same bytes searched once for each.
 fn overruns_another_message(message: [u8]) -> Bool {
+  claim if not result {
+    every start: Int, end: Int {
+      if start > 0 and is_text_message(message, start, end) { is_buried(message, start, end) }
+    }
+  }
+
+  var earliest_end = message.size  // of the messages that seem to begin inside this one
   for start in 1..message.size {
+    invariant every from: Int, to: Int {
+      if 0 < from < start and is_text_message(message, from, to) {
+        earliest_end <= to < message.size
+          and message[from - 1] != etx
+          and every at in to..start { not appears_at(message, "\x01\r\r\n", at) }
+      }
+    }
+
     rest = message[start..]
+    prove every to: Int {
+      if is_text_message(message, start, to) { declared_end(rest) == to - start }
+    }
+
+    if start >= earliest_end and rest.starts_with("\x01\r\r\n") { return true }
     end = declared_end(rest) else continue
-    if end == rest.size or has_binary_type(rest) { return true }
+    if end == rest.size or message[start - 1] == etx or has_binary_type(rest) { return true }
+    earliest_end = min(earliest_end, start + end)
   }
 
   false

@@ -8,14 +8,25 @@ fn second() -> Text {
 
 // The messages that are found in a stream that arrives `chunk_size` bytes at a time.
 fn found_in(stream: Str, chunk_size: Int = 1 << 20) -> List<Text> {
-  var reader = Reader.new(), found = List<Text>()
+  var reader = Reader.new()
+  read_all(edit reader, stream, chunk_size)
+}
+
+fn read_all(edit reader: Reader, stream: Str, chunk_size: Int = 1 << 20) -> List<Text> {
+  var found = List<Text>()
   for chunk in stream.bytes.chunks(chunk_size) {
-    for event in reader.read(chunk, Clock.monotonic()) {
-      if event is :bulletin(bulletin) { found.push(bulletin.message.utf8_lossy()) }
-    }
+    found += messages_in(reader.read(chunk, Clock.monotonic()))
   }
 
   found
+}
+
+fn messages_in(events: [Event]) -> List<Text> {
+  events.filter_map(event => if event is :bulletin(bulletin) {
+    bulletin.message.utf8_lossy()
+  } else {
+    none
+  })
 }
 
 test "messages are found however the stream is split" {
@@ -63,7 +74,7 @@ test "a message with a bad heading costs only itself" {
 }
 
 test "a binary or fax message is skipped whole, even if its data looks like a text message" {
-  stream = binary("GRIB{first()}7777", each("BI", "FX")) + second()
+  stream = binary("GRIB{first()}{each("", "\x01\x03")}7777", each("BI", "FX")) + second()
   expect found_in(stream, each(1, 1000)) == [second()]
 }
 
@@ -78,6 +89,23 @@ test "a bulletin between two binary messages survives when both have wrong lengt
   tail = first() + with_length(binary("GRIB7777"), 3)
   head = binary("BUFR7777")
   expect found_in(with_length(head, head.size - 10 + tail.size) + tail) == [first()]
+}
+
+// A binary message whose length takes in all that follows it.
+fn overrunning(head: Str, tail: Str) -> Text {
+  with_length(head, head.size - 10 + tail.size) + tail
+}
+
+test "a bulletin survives between a binary length that's too long and a garbled one" {
+  garbled = each("0000x072AN", "99999999AN", "00000003AN", "00000072", "") + second()[10..]
+  sound = binary("GRIB7777", each("BI", "FX"))
+  head = sound[..each(sound.size, sound.size - 1, 11)]
+  expect found_in(overrunning(head, first() + garbled), each(1, 1000)) == [first()]
+}
+
+test "a bulletin survives behind a binary length that reaches to a message with no start" {
+  stream = overrunning(binary("GRIB7777"), first() + second()[each(11, 40)..])
+  expect found_in(stream, each(1, 1000)) == [first()]
 }
 
 test "thousands of nested binary prefixes are each looked at once" {
@@ -108,4 +136,33 @@ test "just the sound messages are found among damaged ones" (parts: List<Part>, 
   }
 
   expect found_in(stream, Int(split) + 1) == expected
+}
+
+type Kind = text | binary
+type Length = right | garbled | too_short | too_long | reaches_last | reaches_next
+
+// A length that reaches to a later ETX looks right, and chance would seldom give one.
+test "no mix of wrong lengths, of text or binary, costs a sound message" {
+  var stream = "", expected = List<Text>(), next_size = 0
+  for number in ["004", "003", "002", "001"] {
+    kind = each(Kind.all)
+    sound = if kind is :text { message(synop_heading, number: number) } else { binary("GRIB7777") }
+    length = sound.size - 10
+    sent = match each(Length.all) {
+      :right => sound
+      :garbled => "x{sound[1..]}"
+      :too_short => with_length(sound, length - 1)
+      :too_long => with_length(sound, 400_000)
+      :reaches_last => with_length(sound, length + stream.size)
+      :reaches_next => with_length(sound, length + next_size)
+    }
+
+    if kind is :text and sent == sound { expected.insert(0, sound) }
+    stream = sent + stream
+    next_size = sent.size
+  }
+
+  var reader = Reader.new()
+  found = read_all(edit reader, stream)
+  expect found + messages_in(reader.stop_waiting()) == expected
 }
