@@ -106,6 +106,16 @@ test "a binary message whose length is too long holds up a bulletin for two seco
   })
 }
 
+test "the rest of a binary message is awaited for two seconds" {
+  with_switch(scenario: () => {
+    sent = binary("GRIB{message(synop_heading)}7777")
+    send("sender", sent[..sent.size - 1])
+    wait(1700ms)
+    send("sender", sent[sent.size - 1..] + message(metar_heading))
+    expect receive("archive") == message(metar_heading)
+  })
+}
+
 test "a circuit stays up through a long silence, even in the middle of a message" {
   with_switch(scenario: () => {
     send("sender", message(synop_heading)[..50])
@@ -126,6 +136,33 @@ test "a peer that was down gets what it missed, once" {
     send("sender", message(metar_heading))
     listen_at("archive", 9001)
     expect receive("archive", 6s) == message(metar_heading)
+  })
+}
+
+test "however long a peer has been down, it's dialed again within five seconds" {
+  with_lone_switch("", () => {
+    wait(5m + Duration.from_seconds(each(0..6)))
+    listen_at("archive", 9001)
+    expect write_bytes("archive", "", 5010ms).end is not :refused
+  })
+}
+
+test "a new connection to a peer isn't used for half a second" {
+  with_lone_switch("", () => {
+    send("sender", message(synop_heading))
+    listen_at("archive", 9001)
+    while write_bytes("archive", "", 10ms).end is :refused {}
+    expect receive("archive", 450ms) == ""
+    expect receive("archive", 100ms) == message(synop_heading)
+  })
+}
+
+test "what a peer writes back is ignored, even a bulletin" {
+  with_switch(scenario: () => {
+    expect write_bytes("archive", large_metars(50).join(""), 1s).bytes().is_empty()
+    send("sender", message(metar_heading))
+    expect receive("archive") == message(metar_heading)
+    expect receive("airport") == message(metar_heading)
   })
 }
 
@@ -172,6 +209,17 @@ test "a full outbox turns away routine bulletins, and still takes corrections an
   })
 }
 
+test "corrections have as much room again as routine bulletins, and no more" {
+  with_lone_switch(`"outbox_bytes": 25000,`, () => {
+    since = checkpoint()
+    corrections = List.filled_by(6, i => message("{metar_heading} CCA", "{i}".repeat(10_000)))
+    send("sender", corrections.join(""))
+    listen_at("airport", 9002)
+    expect receive("airport", 6s) == corrections[..5].join("")
+    expect since.was_logged(`peer airport: outbox full, so it missed "SAUK31 EGGY 061220 CCA"`)
+  })
+}
+
 test "a repeat is dropped under any sequence number, from any sender" {
   with_switch(scenario: () => {
     send("first", message(synop_heading) + message(synop_heading))
@@ -210,6 +258,19 @@ test "a bulletin is remembered for a set time from when it first came" {
     }
 
     expect receive("archive") == message(synop_heading) + message(synop_heading, number: "003")
+  })
+}
+
+test "by default, a bulletin is remembered for 24 hours" {
+  with_switch(scenario: () => {
+    send("sender", message(synop_heading))
+    expect receive("archive") == message(synop_heading)
+    wait(24h - 10s, jumps: 10)
+    send("sender", message(synop_heading, number: "002"))
+    expect receive("archive") == ""
+    wait(10s)
+    send("sender", message(synop_heading, number: "003"))
+    expect receive("archive") == message(synop_heading, number: "003")
   })
 }
 
@@ -275,6 +336,20 @@ test "a mistake in the configuration is named, and the switch doesn't start" {
     outcome = run_command("--listen 127.0.0.1:8090 --config bad.json")
     expect outcome.exit_code == 2
     expect outcome.stderr.contains(complaint)
+  })
+}
+
+test "a bulletin can be remembered for 1 second to 27 days" {
+  (seconds, is_allowed) = each((0, false), (1, true), (2_332_800, true), (2_332_801, false))
+  extra = "\"remember_seconds\": {seconds},"
+  if is_allowed {
+    return with_switch(extra, () => {})
+  }
+
+  scenarios.run(main, autostart: false, files: [("bad.json", "\{{extra}{peers}}")], () => {
+    outcome = run_command("--listen 127.0.0.1:8090 --config bad.json")
+    expect outcome.exit_code == 2
+    expect outcome.stderr.contains("remember_seconds")
   })
 }
 
