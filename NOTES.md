@@ -36,9 +36,10 @@
 - A text message inside a binary one's length is taken for data only if no ETX comes just before it,
   and no starting line after it. So a sound one is lost there only if the message before it has lost
   its end, the one after it has lost its start, and the binary length happens to fit.
-- A peer that's down is dialed again at least every five seconds, and a new connection has to last
-  half a second before it's used. What a peer writes back is ignored. If it closes its sending side,
-  that counts as hanging up.
+- A peer that's down is dialed again at least every five seconds. A dial that gets no answer at all
+  is kept up for ten, and the next begins a quarter of a second later.
+- A new connection has to last half a second before it's used. What a peer writes back is ignored. If
+  it closes its sending side, that counts as hanging up.
 - A peer that stops reading is never hung up on. Its outbox just fills.
 - An outbox takes a bulletin as long as it's under its limit, so it can go over by one message.
 - At shutdown, peers have three seconds to take what's waiting. The number left unsent is logged.

@@ -37,6 +37,7 @@ pub fn finish(peers: [Peer]) {
 fn serve_peer(peer: Peer) {
   var failures = 0  // since the last connection that settled
   loop {
+    dialed_at = Clock.monotonic()
     dial_and_deliver(peer, edit failures) catch why {
       if tasks.is_canceled() { return }
       if failures == 0 {
@@ -45,9 +46,19 @@ fn serve_peer(peer: Peer) {
     }
 
     failures += 1
-    delay = backoff.delay_after(failures, first_redial_delay, longest_redial_delay)
-    if tasks.sleep(delay) is not :woke { return }
+    if tasks.sleep(redial_delay(failures, Clock.monotonic() - dialed_at)) is not :woke { return }
   }
+}
+
+// An unanswered dial lasts ten seconds, in which the system keeps trying. That counts toward the
+// wait for the next one.
+fn redial_delay(failures: Int, since_last_dial: Duration) -> Duration {
+  // A peer is neither forgotten nor flooded with dials.
+  claim result >= 250ms
+  claim if since_last_dial >= 0s { result == 250ms or since_last_dial + result <= 5s }
+
+  delay = backoff.delay_after(failures, first_redial_delay, longest_redial_delay)
+  max(min(delay, longest_redial_delay - since_last_dial), first_redial_delay)
 }
 
 fn dial_and_deliver(peer: Peer, edit failures: Int) {
