@@ -42,4 +42,10 @@
   it closes its sending side, that counts as hanging up.
 - A peer that stops reading is never hung up on. Its outbox just fills.
 - An outbox takes a bulletin as long as it's under its limit, so it can go over by one message.
-- At shutdown, peers have three seconds to take what's waiting. The number left unsent is logged.
+- At shutdown, peers have three seconds to take what's waiting. The write that's then under way is
+  finished, so that the circuit ends between two bulletins, and the number left unsent is logged.
+- If that write can't be finished in half a second, because the peer is stuck and the system won't
+  hold the rest, the peer is reset. That's logged, and all that it hadn't acknowledged counts as unsent.
+- When a circuit ends or breaks, bulletins that were sent and not acknowledged are logged as ones that
+  "may not arrive". After a shutdown the system goes on delivering them, unless the peer writes back
+  or stays stuck for minutes.

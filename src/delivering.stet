@@ -5,7 +5,7 @@ import net
 import shared_state
 import tasks
 import server/listener
-import ./bulletins { Bulletin }
+import ./circuits { Circuit, Ending }
 import ./configuration { Peer }
 import ./exchange { Shared }
 
@@ -19,8 +19,10 @@ const shutdown_grace = 3s
 // which is longer than a round trip between continents.
 const settling_time = 500ms
 
-// Runs until it's canceled.
-pub fn serve_peers(peers: [Peer]) { _ = tasks.map(peers, peer => serve_peer(peer)) }
+// Runs until it's canceled, and then logs what each peer didn't get.
+pub fn serve_peers(peers: [Peer]) {
+  _ = tasks.map(peers, peer => log_remainder(peer.name, serve_peer(peer)))
+}
 
 // Gives the peers a last chance to take what's waiting, while `serve_peers` is still running.
 pub fn finish(peers: [Peer]) {
@@ -28,25 +30,45 @@ pub fn finish(peers: [Peer]) {
     shutdown_grace,
     () => not peers.any(peer => has_waiting(peer.name)),
   )
-  for peer in peers {
-    count = shared_state.read(Shared, state => state.outbox(peer.name).waiting.size())
-    if count > 0 { Log.line("peer {peer.name}: bulletins left unsent: {count}") }
+}
+
+fn log_remainder(peer: Str, ending: Ending?) {
+  var unsent: Int = shared_state.read(Shared, state => state.outbox(peer).waiting.size())
+  match ending {
+    some(:clean(unacknowledged)) => log_unacknowledged(peer, unacknowledged)
+    some(:reset(discarded)) => {
+      Log.line("peer {peer}: reset in the middle of a write, and may lose what it hasn't read")
+      unsent += discarded
+    }
+    none => {}
+  }
+
+  if unsent > 0 { Log.line("peer {peer}: bulletins left unsent: {unsent}") }
+}
+
+fn log_unacknowledged(peer: Str, count: Size) {
+  if count > 0 {
+    Log.line("peer {peer}: bulletins sent that may not arrive: {count}")
   }
 }
 
-fn serve_peer(peer: Peer) {
+// Returns how the peer's circuit ended at shutdown, if it had one.
+fn serve_peer(peer: Peer) -> Ending? {
   var failures = 0  // since the last connection that settled
   loop {
     dialed_at = Clock.monotonic()
-    dial_and_deliver(peer, edit failures) catch why {
-      if tasks.is_canceled() { return }
+    {
+      return dial_and_deliver(peer, edit failures)
+    } catch why {
+      if tasks.is_canceled() { return none }
       if failures == 0 {
         Log.line("peer {peer.name}: down, and will be dialed again: {why}")
       }
     }
 
     failures += 1
-    if tasks.sleep(redial_delay(failures, Clock.monotonic() - dialed_at)) is not :woke { return }
+    delay = redial_delay(failures, Clock.monotonic() - dialed_at)
+    if tasks.sleep(delay) is not :woke { return none }
   }
 }
 
@@ -61,18 +83,22 @@ fn redial_delay(failures: Int, since_last_dial: Duration) -> Duration {
   max(min(delay, longest_redial_delay - since_last_dial), first_redial_delay)
 }
 
-fn dial_and_deliver(peer: Peer, edit failures: Int) {
+// Returns at shutdown, and fails if the connection does.
+fn dial_and_deliver(peer: Peer, edit failures: Int) -> Ending {
   socket = net.connect(peer.address.host, peer.address.port)
-  deliver(peer, socket, edit failures) catch reason {
-    // A canceled task's socket is otherwise reset, which discards bulletins still on their way.
-    Net.shutdown(socket)
-    fail reason
+  var circuit = Circuit.new(socket.id())
+  deliver(peer, socket, edit circuit, edit failures) catch reason {
+    if not tasks.is_canceled() {
+      log_unacknowledged(peer.name, circuit.count_unacknowledged())
+      Net.shutdown(socket)
+      fail reason
+    }
   }
+
+  circuit.close()
 }
 
-fn deliver(peer: Peer, socket: net.Conn, edit failures: Int) {
-  // Hanging up on a peer that has paused would leave it part of a message, so a write may wait for
-  // as long as TCP says that the peer is there.
+fn deliver(peer: Peer, socket: net.Conn, edit circuit: Circuit, edit failures: Int) {
   var connection = listener.wrap_outgoing(socket.id(), forever)
   news = exchange.news_for(peer.name)
   if connection.wait_for(news, settling_time, () => false) is :peer_closed {
@@ -81,25 +107,18 @@ fn deliver(peer: Peer, socket: net.Conn, edit failures: Int) {
 
   failures = 0
   Log.line("peer {peer.name}: connected")
-  loop {
+  while not tasks.is_canceled() {
     connection.skip(connection.buffered_size())  // A circuit is one-way, so its input is ignored.
     _ = connection.wait_for_more_input_or(news, forever, () => has_waiting(peer.name))
     batch = shared_state.read(Shared, state => state.outbox(peer.name).next_batch(batch_size))
     if batch.is_empty() { continue }
 
     // If this fails, the batch is still in the outbox, and the next connection begins with it.
-    connection.send_while_reading(joined(batch), 4 * batch_size)
+    circuit.send(batch)
     shared_state.change(Shared, (state, tx) => state.mark_written(edit tx, peer.name, batch.size))
   }
 }
 
 fn has_waiting(peer: Str) -> Bool {
   shared_state.read(Shared, state => not state.outbox(peer).waiting.is_empty())
-}
-
-fn joined(batch: [Frozen<Bulletin>]) -> List<u8> {
-  var bytes = List<u8>()
-  for bulletin in batch { bytes.extend(bulletin.message) }
-
-  bytes
 }

@@ -14,7 +14,7 @@ test "a dial that gets no answer for ten seconds is followed by another at once"
       Shared = shared_state.new(Exchange.new(["archive"], 1, 1h), Exchange.visit_tables) {
   Network.set_recording(true)
   Network.dials(9001, 0, [:silent])
-  tasks.limit_waits(3m, () => serve_peer(archive()))
+  _ = tasks.limit_waits(3m, () => serve_peer(archive()))
   dials = Network.recorded_events().filter(event => event.kind is :silent)
   expect dials.size >= 17
   for i in 1..dials.size { expect dials[i].at - dials[i - 1].at <= 10_300 }

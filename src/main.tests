@@ -46,6 +46,10 @@ fn receive(peer: Str, timeout: Duration = 1s) -> Text {
   write_bytes(peer, "", timeout).bytes().utf8_lossy()
 }
 
+fn logged_of(peer: Str, since: scenarios.Checkpoint) -> List<Text> {
+  since.log_lines().filter_map(line => copy line.strip_prefix("peer {peer}: "))
+}
+
 // Ten kilobytes each, and all different.
 fn large_metars(count: Size) -> List<Text> {
   List.filled_by(count, i => message(metar_heading, "{i.zero_pad(5)}".repeat(2000)))
@@ -380,6 +384,27 @@ test "a shutdown lets a peer that's behind catch up" {
   })
 }
 
+test "a shutdown finishes the write that it interrupts, and counts exactly what's left" {
+  with_switch(scenario: () => {
+    bulletins = large_metars(50)
+    send("sender", bulletins.join(""))
+    expect receive("archive") == bulletins.join("")
+    since = checkpoint()
+    (_, received) = tasks.all(send_sigterm, () => {
+      _ = tasks.sleep(3200ms)
+      receive("airport")
+    })
+
+    count = received.count("\x03")
+    expect 0 < count < 50 and received == bulletins[..count].join("")
+    expect since.exit_codes() == [0]
+    expect logged_of("airport", since) == ["bulletins left unsent: {50 - count}"]
+    expect logged_of("archive", since) == []
+  })
+}
+
+// The simulated network can't enlarge a connection's buffer, so this is the last resort.
+// test/shutdown.stet has a stuck peer on a real one.
 test "a shutdown doesn't wait long for a peer that's down or stuck, and logs what it loses" {
   with_lone_switch("", () => {
     listen_at("airport", 9002)
@@ -389,7 +414,26 @@ test "a shutdown doesn't wait long for a peer that's down or stuck, and logs wha
     send_sigterm()
     expect since.exit_codes() == [0]
     expect checkpoint().at - since.at < 4000
-    expect since.was_logged("peer archive: bulletins left unsent: 50")
-    expect since.was_logged("peer airport: bulletins left unsent")
+    expect logged_of("archive", since) == ["bulletins left unsent: 50"]
+
+    // Its system had acknowledged 32 KB, which is three bulletins, and drops them at the reset.
+    expect logged_of("airport", since) == [
+      "reset in the middle of a write, and may lose what it hasn't read",
+      "bulletins left unsent: 47",
+    ]
+    reply = write_bytes("airport", "", 1s)
+    expect reply.end is :truncated and reply.bytes().is_empty()
+  })
+}
+
+test "bulletins that are still on their way at shutdown are logged, and delivered" {
+  with_switch(scenario: () => {
+    stream = large_metars(6).join("")
+    send("sender", stream)
+    expect receive("archive") == stream
+    since = checkpoint()
+    send_sigterm()
+    expect logged_of("airport", since) == ["bulletins sent that may not arrive: 3"]
+    expect receive("airport") == stream
   })
 }
