@@ -102,6 +102,8 @@ fn discard_input(socket: net.ConnId) {
 }
 
 fn joined(batch: [Frozen<Bulletin>]) -> List<u8> {
+  claim result == batch.flat_map(bulletin => bulletin.message)
+
   var bytes = List<u8>()
   for bulletin in batch { bytes.extend(bulletin.message) }
 

@@ -33,7 +33,7 @@ pub fn finish(peers: [Peer]) {
 }
 
 fn log_remainder(peer: Str, ending: Ending?) {
-  var unsent: Int = shared_state.read(Shared, state => state.outbox(peer).waiting.size())
+  var unsent = shared_state.read(Shared, state => state.outbox(peer).size())
   match ending {
     some(:clean(unacknowledged)) => log_unacknowledged(peer, unacknowledged)
     some(:reset(discarded)) => {
@@ -120,5 +120,5 @@ fn deliver(peer: Peer, socket: net.Conn, edit circuit: Circuit, edit failures: I
 }
 
 fn has_waiting(peer: Str) -> Bool {
-  shared_state.read(Shared, state => not state.outbox(peer).waiting.is_empty())
+  shared_state.read(Shared, state => state.outbox(peer).size() > 0)
 }

@@ -1,37 +1,80 @@
 // The bulletins that one peer has yet to be sent, oldest first.
-import shared_state { Queue, Visitor }
+import shared_state { Table, Visitor }
 import ./bulletins { Bulletin }
 
 // In bytes. A terabyte is more than any machine that runs this has.
 pub type Capacity = Int where 1 <= it <= 1 << 40
 
+// Bulletins are numbered as they're added. A shared_state.Queue works the same way, but has no
+// claims that would let a proof follow its order.
 pub type Outbox {
-  pub readonly waiting: Queue<Frozen<Bulletin>> = Queue(),
+  waiting: Table<Int, Frozen<Bulletin>> = Table(),
+  first_number: Int = 0,
+  next_number: Int = 0,
   pub readonly bytes_waiting: Int = 0,
+  pub readonly contents: ProofOnly<List<Frozen<Bulletin>>> = proof_only([]),  // `waiting`, in order
+}
+  claim 0 <= @first_number and @first_number + @contents.size == @next_number
+  claim every number: Int {
+    @waiting.has(number) == (@first_number <= number < @next_number)
+  }
+  claim every number in @first_number..@next_number {
+    @waiting.get(number) is some(held) and held == @contents[number - @first_number]
+  }
+
+  // The count of bytes can't drift, so an outbox that has been written out has room again.
+  claim @bytes_waiting == @contents.sum(bulletin => bulletin.message.size)
+
+pub fn Outbox.new() -> Outbox {
+  claim result.contents.is_empty()
+
+  Outbox {}
 }
 
-pub fn Outbox.new() -> Outbox { Outbox {} }
+pub fn Outbox.size(self) -> Int {
+  claim result == @contents.size
 
-pub fn Outbox.visit_tables(edit self, edit visitor: Visitor) { @waiting.visit(edit visitor) }
+  @next_number - @first_number
+}
+
+pub fn Outbox.visit_tables(edit self, edit visitor: Visitor) {
+  claim @contents == old @contents
+
+  @waiting.visit(edit visitor)
+}
 
 // Corrections and amendments have as much room again, which routine bulletins can't use up.
 pub fn Outbox.has_room_for(self, bulletin: Bulletin, capacity: Capacity) -> Bool {
   claim if @bytes_waiting < capacity { result }
   claim if bulletin.heading.is_revision() and @bytes_waiting < 2 * capacity { result }
+  claim if not bulletin.heading.is_revision() and @bytes_waiting >= capacity { not result }
   claim if @bytes_waiting >= 2 * capacity { not result }
+
+  // A peer that's up to date can be sent a bulletin of any size.
+  claim if @contents.is_empty() { result }
 
   @bytes_waiting < if bulletin.heading.is_revision() { 2 * capacity } else { capacity }
 }
 
 pub fn Outbox.add(edit self, take bulletin: Frozen<Bulletin>) {
+  claim @contents == old @contents + [old bulletin]
+
+  @contents = proof_only(@contents + [bulletin])
   @bytes_waiting += bulletin.message.size
-  @waiting.push_back(bulletin)
+  @waiting.put(@next_number, bulletin)
+  @next_number += 1
 }
 
 // The oldest bulletins, until they add up to `size` bytes. They stay here until they're written.
 pub fn Outbox.next_batch(self, size: Size) -> List<Frozen<Bulletin>> {
+  claim result.is_prefix_of(@contents)
+  claim if size > 0 and not @contents.is_empty() { not result.is_empty() }
+
   var batch = List<Frozen<Bulletin>>(), total = 0
-  while total < size and @waiting.get(batch.size) is some(bulletin) {
+  while total < size and @waiting.get(@first_number + batch.size) is some(bulletin) {
+    invariant batch.size <= @contents.size and (total == 0 or not batch.is_empty())
+    invariant every i in 0..batch.size { batch[i] == @contents[i] }
+
     total += bulletin.message.size
     batch.push(bulletin)
   }
@@ -40,8 +83,21 @@ pub fn Outbox.next_batch(self, size: Size) -> List<Frozen<Bulletin>> {
 }
 
 pub fn Outbox.remove_oldest(edit self, count: Size) {
-  for _ in 0..count {
-    written = @waiting.pop_front() else panic("only bulletins that were waiting are written")
-    @bytes_waiting -= written.message.size
+  claim count <= old @contents.size and @contents == (old @contents)[count..]
+
+  for removed in 0..count {
+    invariant removed <= old @contents.size and @contents == (old @contents)[removed..]
+
+    @remove_first()
   }
+}
+
+fn Outbox.remove_first(edit self) {
+  claim not (old @contents).is_empty() and @contents == (old @contents)[1..]
+
+  written = @waiting.get(@first_number) else panic("only bulletins that were waiting are written")
+  @bytes_waiting -= written.message.size
+  @waiting.remove(@first_number)
+  @first_number += 1
+  @contents = proof_only(@contents[1..])
 }
