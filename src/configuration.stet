@@ -9,7 +9,7 @@ import time
 import ./bulletins { Heading }
 import ./outboxes { Capacity }
 import ./patterns { Pattern, Selection }
-import ./repeats { Window }
+import ./repeats { Window, has_no_duplicates }
 
 const this_machine: List<addr.Net> = addr.parse_nets("127.0.0.0/8, ::1/128") catch _ {
   panic("these are networks")
@@ -22,11 +22,18 @@ pub data Options is cli.Cli {
 
 pub data Peer { name: Text, address: settings.Peer, selection: Selection }
 
-pub data Configuration {
-  senders: List<addr.Net>,
-  peers: List<Peer>,
-  outbox_bytes: Capacity,
-  repeat_window: Window,
+pub type Configuration {
+  pub readonly senders: List<addr.Net>,
+  pub readonly peers: List<Peer>,
+  pub readonly outbox_bytes: Capacity,
+  pub readonly repeat_window: Window,
+}
+  claim has_distinct_names(@peers)
+
+spec fn has_distinct_names(peers: [Peer]) -> Bool {
+  every j in 0..peers.size {
+    every i in 0..j { peers[i].name != peers[j].name }
+  }
 }
 
 data PeerEntry is Json {
@@ -52,6 +59,8 @@ pub fn load() -> Configuration {
 
     var peers = List<Peer>()
     for entry in file.peers {
+      invariant has_distinct_names(peers)
+
       if peers.any(peer => peer.name == entry.name) {
         fail settings.invalid("peers", "two are named {entry.name}")
       }
@@ -70,6 +79,7 @@ pub fn load() -> Configuration {
 
 // The names of the peers that ask for bulletins with this heading.
 pub fn Configuration.recipients(self, heading: Heading) -> List<Text> {
+  claim has_no_duplicates(result)
   claim every name: Text {
     result.has(name)
       == any peer in @peers { peer.name == name and peer.selection.includes(heading) }

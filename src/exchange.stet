@@ -2,9 +2,9 @@
 // bulletin with only some of its peers.
 import shared_state { SharedState, Table, Tx, Visitor }
 import tasks
-import ./bulletins { Bulletin }
+import ./bulletins { Bulletin, Fingerprint }
 import ./outboxes { Capacity, Outbox }
-import ./repeats { Memory, Window }
+import ./repeats { Memory, Window, has_no_duplicates }
 
 pub shared port Shared = SharedState<Exchange>
 
@@ -18,6 +18,13 @@ pub fn news_for(peer: Str) -> tasks.Notify { outbox_filled.derive_from_text(peer
 pub type Exchange { outboxes: Table<Text, Outbox>, capacity: Capacity, memory: Memory }
 
 pub fn Exchange.new(peers: [Text], capacity: Capacity, window: Window) -> Exchange {
+  claim every peer in peers {
+    result.outboxes.get(peer) is some(outbox) and outbox.contents.is_empty()
+  }
+
+  claim result.capacity == capacity and result.memory.window == window
+  claim every fingerprint: Fingerprint { not result.memory.sightings.has(fingerprint) }
+
   var empty = Table<Text, Outbox>()
   for peer in peers { empty.put(peer, Outbox.new()) }
 
@@ -33,6 +40,36 @@ pub fn Exchange.outbox(self, peer: Str) -> read Outbox { @outboxes.at(peer) }
 
 pub type Outcome = repeat | queued(missed_by: List<Text>)
 
+// Whether the bulletin went once, at the end, into the outbox of each of these peers that had room,
+// and no other outbox changed.
+spec fn was_offered(
+  earlier: Table<Text, Outbox>,
+  later: Table<Text, Outbox>,
+  bulletin: Frozen<Bulletin>,
+  peers: [Text],
+  capacity: Capacity,
+) -> Bool {
+  every peer: Text {
+    if earlier.get(peer) is some(before) {
+      later.get(peer) is some(after)
+        and if peers.has(peer) and before.has_room_for(bulletin, capacity) {
+          after.contents == before.contents + [bulletin]
+        } else {
+          identical(after, before)
+        }
+    }
+  }
+}
+
+spec fn lacks_room(
+  boxes: Table<Text, Outbox>,
+  peer: Text,
+  bulletin: Bulletin,
+  capacity: Capacity,
+) -> Bool {
+  boxes.get(peer) is some(outbox) and not outbox.has_room_for(bulletin, capacity)
+}
+
 // Queues a new bulletin for its recipients. A repeat is queued only for those that missed it, so
 // sending it again mends a gap and gives nobody a second copy.
 pub fn Exchange.forward(
@@ -42,31 +79,43 @@ pub fn Exchange.forward(
   recipients: [Text],
   now: MonotonicTime,
 ) -> Outcome {
+  proved require has_no_duplicates(recipients)
   spec earlier = (old @memory).recall(bulletin.fingerprint, now)
+
+  // A new bulletin is owed to its recipients, and a remembered one to the peers that missed it.
+  spec owed_to = if earlier is some(seen) { seen.missed_by[..] } else { recipients }
+
+  // The operator's settings stay as they were.
+  claim @capacity == old @capacity and @memory.window == old @memory.window
 
   // A bulletin is dropped just when it's remembered and every peer has had it.
   claim (result is :repeat) == (earlier is some(seen) and seen.missed_by.is_empty())
 
-  // A repeat doesn't reach a peer that has had it, and a new one reaches only its recipients.
-  claim every peer: Text {
-    if not (if earlier is some(seen) { seen.missed_by.has(peer) } else { recipients.has(peer) }) {
-      identical(@outboxes.get(peer), (old @outboxes).get(peer))
-    }
-  }
+  // It's queued for each peer that's owed it and has room, and for no other.
+  claim was_offered(old @outboxes, @outboxes, bulletin, owed_to, @capacity)
 
-  // A new bulletin is added for each recipient that has room for it.
-  claim every peer in recipients {
-    if earlier is none
-        and (old @outboxes).get(peer) is some(before)
-        and before.has_room_for(bulletin, @capacity) {
-      @outboxes.get(peer) is some(after)
-        and after.bytes_waiting >= before.bytes_waiting + bulletin.message.size
-    }
-  }
-
-  // Afterward it's remembered, along with the peers that are still owed it.
+  // Those that were owed it and had no room have missed it, and nobody else has.
   claim if result is :queued(missed_by) {
-    @memory.recall(bulletin.fingerprint, now) is some(seen) and seen.missed_by == missed_by
+    every peer: Text {
+      missed_by.has(peer)
+        == (owed_to.has(peer) and lacks_room(old @outboxes, peer, bulletin, @capacity))
+    }
+  }
+
+  // Afterward it's remembered from its first arrival, along with the peers that are still owed it.
+  claim @memory.recall(bulletin.fingerprint, now) is some(seen)
+    and seen.at == (earlier?.at else now)
+    and if result is :queued(missed_by) {
+      seen.missed_by == missed_by
+    } else {
+      seen.missed_by.is_empty()
+    }
+
+  // What's remembered of other bulletins stays as it was, unless the memory is full.
+  claim every other: Fingerprint {
+    if other != bulletin.fingerprint and not (old @memory).is_full() {
+      @memory.recall(other, now) == (old @memory).recall(other, now)
+    }
   }
 
   owed: List<Text> = match @memory.recall(bulletin.fingerprint, now) {
@@ -88,19 +137,24 @@ fn offer(
   peers: [Text],
   capacity: Capacity,
 ) -> List<Text> {
+  proved require has_no_duplicates(peers)
+  claim was_offered(old boxes, boxes, bulletin, peers, capacity)
+  claim has_no_duplicates(result)
+  claim every peer: Text {
+    result.has(peer) == (peers.has(peer) and lacks_room(old boxes, peer, bulletin, capacity))
+  }
+
   var missed_by = List<Text>()
   for at, peer in peers {
+    invariant was_offered(old boxes, boxes, bulletin, peers[..at], capacity)
+    invariant every name: Text { boxes.has(name) == (old boxes).has(name) }
+    invariant has_no_duplicates(missed_by)
     invariant every name: Text {
-      if (old boxes).get(name) is some(before) {
-        boxes.get(name) is some(after)
-          and if peers[..at].has(name) and before.has_room_for(bulletin, capacity) {
-            after.bytes_waiting >= before.bytes_waiting + bulletin.message.size
-          } else {
-            identical(after, before)
-          }
-      }
+      missed_by.has(name)
+        == (peers[..at].has(name) and lacks_room(old boxes, name, bulletin, capacity))
     }
 
+    prove not peers[..at].has(peer)
     edit outbox = boxes.at_to_edit(peer)
     if outbox.has_room_for(bulletin, capacity) {
       outbox.add(bulletin)
@@ -114,6 +168,16 @@ fn offer(
 }
 
 pub fn Exchange.mark_written(edit self, edit tx: Tx, peer: Str, count: Size) {
+  // Only that peer's oldest bulletins are taken away, and they're still remembered.
+  claim (old @outboxes).get(peer) is some(before)
+    and @outboxes.get(peer) is some(after)
+    and after.contents == before.contents[count..]
+  claim every other: Text {
+    if other != peer { identical(@outboxes.get(other), (old @outboxes).get(other)) }
+  }
+
+  claim identical(@memory, old @memory)
+
   @outboxes.at_to_edit(peer).remove_oldest(count)
   tx.wake_all(batch_written)
 }

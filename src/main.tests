@@ -297,6 +297,57 @@ test "sending a bulletin again gives it to just the peer that missed it" {
   })
 }
 
+type Report = original | correction | other
+type Step = send(Report) | send_damaged(Report) | let_time_pass
+type Steps = List<Step> where it.size <= 12
+
+fn report_message(report: Report, number: Str) -> Text {
+  match report {
+    :original => message(metar_heading, "CAVOK=", number)
+    :correction => message("{metar_heading} CCA", "CAVOK=", number)
+    :other => message(metar_heading, "FG=", number)
+  }
+}
+
+// An outbox is full after a bulletin or two. The archive keeps up, and the airport is down at
+// first.
+test "the switch agrees with a plain list of what each peer is owed" (steps: Steps) {
+  with_lone_switch(`"outbox_bytes": 50, "remember_seconds": 100,`, () => {
+    listen_at("archive", 9001)
+    expect receive("archive", 2s) == ""
+    var remembered = List<Report>(), missed = List<Report>(), for_airport = ""
+    for i, step in steps {
+      match step {
+        :send(report) => {
+          sent = report_message(report, i.zero_pad(3))
+          send("sender", sent)
+          is_new = not remembered.has(report)
+          expect receive("archive") == if is_new { sent } else { "" }
+          if is_new {
+            remembered.push(report)
+            has_room = for_airport.size < if report is :correction { 100 } else { 50 }
+            if has_room { for_airport.add(sent) } else { missed.push(report) }
+          }
+        }
+        :send_damaged(report) => send("sender", with_length(report_message(report, "999"), 400))
+        :let_time_pass => {
+          wait(100s)
+          (remembered, missed) = ([], [])
+        }
+      }
+    }
+
+    listen_at("airport", 9002)
+    expect receive("airport", 6s) == for_airport
+    for report in remembered {
+      again = report_message(report, "00000")
+      send("sender", again)
+      expect receive("airport") == if missed.has(report) { again } else { "" }
+      expect receive("archive") == ""
+    }
+  })
+}
+
 test "senders that act at once get one copy of each bulletin through, and none is mixed up" {
   with_switch(scenario: () => {
     common = message(synop_heading)

@@ -5,10 +5,17 @@ import ./bulletins { Fingerprint }
 // A heading names a day of the month, so from 28 days on it may belong to a new bulletin.
 pub type Window = Duration where 1s <= it <= 648h
 
-pub data Sighting {
-  at: MonotonicTime,      // when the bulletin first came
-  missed_by: List<Text>,  // the peers whose outboxes have had no room for it
+pub spec fn has_no_duplicates(peers: [Text]) -> Bool {
+  every j in 0..peers.size {
+    every i in 0..j { peers[i] != peers[j] }
+  }
 }
+
+pub type Sighting {
+  pub readonly at: MonotonicTime,      // when the bulletin first came
+  pub readonly missed_by: List<Text>,  // the peers whose outboxes have had no room for it
+}
+  claim has_no_duplicates(@missed_by)
 
 pub type Memory {
   pub readonly sightings: Table<Fingerprint, Sighting> = Table(),
@@ -38,7 +45,11 @@ pub fn Memory.recall(self, fingerprint: Fingerprint, now: MonotonicTime) -> read
 // A repeat doesn't restart the window, or a bulletin that's sent every hour would never be let
 // through again.
 pub fn Memory.record(edit self, fingerprint: Fingerprint, missed_by: [Text], now: MonotonicTime) {
-  claim @recall(fingerprint, now) is some(seen) and seen.missed_by == missed_by
+  proved require has_no_duplicates(missed_by)
+  claim @recall(fingerprint, now) is some(seen)
+    and seen.missed_by == missed_by
+    and seen.at == ((old self).recall(fingerprint, now)?.at else now)
+  claim @window == old @window and @max_size == old @max_size
 
   // No other bulletin comes to be remembered, and none is forgotten early while there's room.
   claim every other: Fingerprint {
