@@ -1,6 +1,7 @@
 // A text message whose starting line and abbreviated heading have been read.
 import sha256
 import ./framing
+import ./layouts { Layout, has_layout, is_well_formed, substance }
 
 const line_end = "\r\r\n"
 
@@ -47,46 +48,84 @@ pub Malformed is Shown {
   }
 }
 
+// Whether the heading's groups are those of bytes[at..end].
+spec fn is_spelled_by(heading: Heading, bytes: [u8], at: Int, end: Int) -> Bool {
+  0 <= at
+    and at + 18 <= end <= bytes.size
+    and heading.category.bytes == bytes[at..at + 6]
+    and heading.center.bytes == bytes[at + 7..at + 11]
+    and heading.time.bytes == bytes[at + 12..at + 18]
+    and if heading.marker is some(marker) {
+      end == at + 22 and marker.bytes == bytes[at + 19..end]
+    } else {
+      end == at + 18
+    }
+}
+
 pub fn parse(message: [u8]) -> Bulletin fails Malformed {
   proved require framing.is_text_message(message, 0, message.size)
   claim if succeeds { result.message == message }
+  claim succeeds == is_well_formed(message)
 
-  after_soh = message[framing.prefix_size + 1..]
-  (number, rest) = (after_soh.strip_prefix(line_end) else fail :starting_line).cut_bytes(line_end)
-  if not is_sequence_number(number) { fail :starting_line }
-  (line, after_heading) = (rest else fail :starting_line).cut_bytes(line_end)
-  text = after_heading else fail :heading
-  heading = parse_heading(line) else fail :heading
-  fingerprint = sha256.sha256(concat(["{heading}{line_end}", text]))
-  Bulletin { message, heading, fingerprint }
+  // Its heading and fingerprint come from its own bytes.
+  claim every at: Layout {
+    if has_layout(message, at) {
+      succeeds
+        and is_spelled_by(result.heading, message, at.heading_start, at.heading_end)
+        and result.fingerprint[..] == sha256.sha256_of(
+          substance(message[at.heading_start..at.heading_end], message[at.text_start..])
+        )
+    }
+  }
+
+  start = heading_start(message) else fail :starting_line
+  end = heading_end(message, start) else fail :heading
+  text = message[message.skip(end, " ")..].strip_prefix(line_end) else fail :heading
+  prove has_layout(message, Layout {
+    heading_start: start,
+    heading_end: end,
+    text_start: message.size - text.size,
+  })
+
+  line = message[start..end]
+  fingerprint = sha256.sha256(concat([line, line_end, text]))
+  Bulletin { message, heading: split_heading(line), fingerprint }
 }
 
-fn is_sequence_number(number: [u8]) -> Bool {
-  (number.size == 3 or number.size == 5) and number.all(byte => byte.is_digit())
+fn heading_start(message: [u8]) -> Size? {
+  at = framing.prefix_size + 1
+  shape_end(message, at, "\r\r\n999\r\r\n") else shape_end(message, at, "\r\r\n99999\r\r\n")
 }
 
 // Only the shape is checked. What the letters and the time mean is for the peers to judge.
-fn parse_heading(line: [u8]) -> Heading? {
-  heading = match (try line.utf8()).trim_end_chars(" ").split(' ').list() {
-    [category, center, time] => Heading { category, center, time, marker: none }
-    [category, center, time, marker] => Heading { category, center, time, marker }
-    else => return none
+fn heading_end(message: [u8], start: Size) -> Size? {
+  end = try shape_end(message, start, "AAAA99 AXXX 999999")
+  shape_end(message, end, " AAA") else end
+}
+
+// Where the shape ends, if the bytes have it at `start`.
+fn shape_end(bytes: [u8], start: Size, shape: [u8]) -> Size? {
+  group = try bytes.slice(start, start + shape.size)
+  for i, byte in group {
+    if not fits(byte, shape[i]) { return none }
   }
 
-  is_well_formed = has_shape(heading.category, "AAAA99")
-    and has_shape(heading.center, "AXXX")
-    and has_shape(heading.time, "999999")
-    and (heading.marker is not some(marker) or has_shape(marker, "AAA"))
-  if is_well_formed { heading } else { none }
+  start + shape.size
 }
 
 // In a shape, A stands for a capital letter, 9 for a digit and X for either.
-fn has_shape(group: [u8], shape: [u8]) -> Bool {
-  if group.size != shape.size { return false }
-  for i, byte in group {
-    fits = (byte is 'A'..='Z' and shape[i] != '9') or (byte.is_digit() and shape[i] != 'A')
-    if not fits { return false }
-  }
+table fits(byte: u8, symbol: u8) -> Bool {
+  'A'..='Z' | 'A' or 'X' => true
+  '0'..='9' | '9' or 'X' => true
+  _         | _          => byte == symbol
+}
 
-  true
+fn split_heading(line: [u8]) -> Heading {
+  marker = line.slice(19, 22).map(group => group.utf8_lossy())
+  Heading {
+    category: line[..6].utf8_lossy(),
+    center: line[7..11].utf8_lossy(),
+    time: line[12..18].utf8_lossy(),
+    marker,
+  }
 }

@@ -12,6 +12,12 @@ test "the marker is optional, and spaces may follow the heading" {
   expect "{parse(message(synop_heading + each("", " "))).heading}" == synop_heading
 }
 
+test "just the markers that begin CC or AA are corrections and amendments" {
+  expect parse(message("{synop_heading} {each("CCA", "CCZ", "AAA", "AAX")}")).heading.is_revision()
+  other = each("", " RRA", " PAA", " ACC", " CAA")
+  expect not parse(message(synop_heading + other)).heading.is_revision()
+}
+
 test "a malformed heading is refused" {
   heading = each(
     "",
