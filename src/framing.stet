@@ -162,6 +162,27 @@ pub proof fn waits_for_the_rest(message: [u8], arrived: Size, waits_for_binary: 
   claim first_piece(message[..arrived], waits_for_binary) is :incomplete
 }
 
+// However much of a stream has arrived, and wherever it's read from, no piece but a binary or fax
+// message takes in the start of a later text message.
+pub proof fn stops_before_the_next(
+  stream: [u8],
+  input: [u8],
+  at: Size,
+  waits_for_binary: Bool,
+  start: Int,
+  end: Int,
+) {
+  require input.is_prefix_of(stream) and at <= input.size
+  require at <= start and is_text_message(stream, start, end)
+  claim match first_piece(input[at..], waits_for_binary) {
+    :text(size) => at + size <= start or (at == start and at + size == end)
+    :damage(size) => at + size <= start
+    else => true
+  }
+
+  prove is_text_message(stream[at..], start - at, end - at)
+}
+
 // Where the message at the start of the input says that it ends, if it has a length and an SOH.
 fn declared_end(input: [u8]) -> Size? {
   if input.get(prefix_size) != soh { return none }
