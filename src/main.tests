@@ -122,10 +122,12 @@ test "the rest of a binary message is awaited for two seconds" {
 
 test "a circuit stays up through a long silence, even in the middle of a message" {
   with_switch(scenario: () => {
+    since = checkpoint()
     send("sender", message(synop_heading)[..50])
     wait(2h, jumps: 10)
     send("sender", message(synop_heading)[50..])
     expect receive("archive") == message(synop_heading)
+    expect logged_of("archive", since) == []
   })
 }
 
@@ -148,6 +150,20 @@ test "however long a peer has been down, it's dialed again within five seconds" 
     wait(5m + Duration.from_seconds(each(0..6)))
     listen_at("archive", 9001)
     expect write_bytes("archive", "", 5010ms).end is not :refused
+  })
+}
+
+test "each outage is logged once, and its dials start out quickly again" {
+  with_lone_switch("", () => {
+    wait(1m)
+    listen_at("archive", 9001)
+    expect receive("archive", 6s) == ""
+    since = checkpoint()
+    close("archive")
+    wait(300ms)
+    listen_at("archive", 9001)
+    expect write_bytes("archive", "", 500ms).end is not :refused
+    expect logged_of("archive", since).count(line => line.starts_with("down")) == 1
   })
 }
 

@@ -108,6 +108,14 @@ test "a bulletin survives behind a binary length that reaches to a message with 
   expect found_in(stream, each(1, 1000)) == [first()]
 }
 
+test "each binary message has two seconds of its own" {
+  var reader = Reader.new()
+  (sound, start) = (binary("GRIB7777"), Clock.monotonic())
+  expect reader.read(sound[..20], start) == [] and reader.deadline == start + 2s
+  expect reader.read(sound[20..] + sound[..20], start + 1s) == [:binary(sound.size)]
+  expect reader.deadline == start + 3s
+}
+
 test "thousands of nested binary prefixes are each looked at once" {
   var stream = ""
   for left in reverse 0..20_000 { stream.add("{(left * 11 + 250_001).zero_pad(8)}BI\x01") }

@@ -1,0 +1,43 @@
+import fake_net { FakeNet, Network }
+import ./bulletins
+import ./samples { message, synop_heading }
+
+with Network = fake_net.new_fake_network(fake_net.no_faults), Net = FakeNet {}
+
+// Several times what a connection holds.
+fn long_message() -> Text { message(synop_heading, "7".repeat(400_000)) }
+
+// What a peer gets of a long message, if it does something else before it starts to read.
+fn received_after(first: fn(net.Conn)) -> List<u8> {
+  door = net.listen("127.0.0.1", 9001)
+  socket = net.connect("127.0.0.1", 9001)
+  :ok(peer) = Net.accept(door) else panic("nobody dialed")
+  var received = List<u8>()
+  _ = tasks.all(
+    () => {
+      first(peer)
+      while peer.next() is some(bytes) { received.extend(bytes) }
+    },
+    () => {
+      var circuit = Circuit.new(socket.id())
+      circuit.send([Frozen.of(bulletins.parse(long_message()))])
+      expect circuit.close() is :clean(_)
+    },
+  )
+  received
+}
+
+test "a peer that writes a lot before it reads doesn't stall its circuit" {
+  expect received_after(peer => peer.add("7".repeat(2_000_000))) == long_message().bytes
+}
+
+test "a peer that closes its sending side during a write still gets all of it" {
+  expect received_after(peer => {
+    Net.shutdown(peer)
+    _ = tasks.sleep(1s)
+  }) == long_message().bytes
+}
+
+test "a peer that stops reading for a month isn't hung up on" {
+  expect received_after(_ => { _ = tasks.sleep(720h) }) == long_message().bytes
+}
