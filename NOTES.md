@@ -7,6 +7,12 @@
   since a wrong length looks just the same as text that was lost on the way.
 - **Does a correction "always" get through to a peer that stays down?** Memory is finite. Corrections
   and amendments have room of their own in a peer's outbox, and miss it only when that's full too.
+- **What should a peer get after its connection breaks in the middle of a write?** Nothing says how
+  much it read, so rules 1 and 3 can't be kept there. It may have had part of a bulletin, and the
+  whole write, about 64 KB, is made again, since a second copy does less harm than a gap.
+- **Should a shutdown wait for a peer however long it takes?** We wait three and a half seconds. A peer
+  that's still behind can then get part of a bulletin and a reset, but only in the cases that the
+  last two lines below give, which are logged.
 
 ## Rules that must always hold
 1. A peer is sent only whole bulletins, byte for byte as they came: never a fragment, and never two
