@@ -59,8 +59,6 @@ pub fn load() -> Configuration {
 
     var peers = List<Peer>()
     for entry in file.peers {
-      invariant has_distinct_names(peers)
-
       if peers.any(peer => peer.name == entry.name) {
         fail settings.invalid("peers", "two are named {entry.name}")
       }

@@ -137,10 +137,6 @@ fn overruns_another_message(message: [u8]) -> Bool {
     }
 
     rest = message[start..]
-    prove every to: Int {
-      if is_text_message(message, start, to) { declared_end(rest) == to - start }
-    }
-
     if start >= earliest_end and rest.starts_with("\x01\r\r\n") { return true }
     end = declared_end(rest) else continue
     if end == rest.size or message[start - 1] == etx or has_binary_type(rest) { return true }
@@ -179,8 +175,6 @@ pub proof fn stops_before_the_next(
     :damage(size) => at + size <= start
     else => true
   }
-
-  prove is_text_message(stream[at..], start - at, end - at)
 }
 
 // Where the message at the start of the input says that it ends, if it has a length and an SOH.

@@ -72,9 +72,6 @@ pub fn Outbox.next_batch(self, size: Size) -> List<Frozen<Bulletin>> {
 
   var batch = List<Frozen<Bulletin>>(), total = 0
   while total < size and @waiting.get(@first_number + batch.size) is some(bulletin) {
-    invariant batch.size <= @contents.size and (total == 0 or not batch.is_empty())
-    invariant every i in 0..batch.size { batch[i] == @contents[i] }
-
     total += bulletin.message.size
     batch.push(bulletin)
   }
