@@ -21,13 +21,16 @@ pub type Reader {
 }
 
 // Whether the reader keeps just the input that the events don't account for. That holds no whole
-// text message, unless the reader has a deadline.
+// text message, unless it begins with a binary or fax message and the reader has a deadline.
 spec fn has_read(input: [u8], events: [Event], reader: Reader) -> Bool {
   used = input.size - reader.unread.size
   accounts_for(events, input, used)
     and reader.unread == input[used..]
-    and (reader.deadline is not none
-      or every start: Int, end: Int { not is_text_message(reader.unread, start, end) })
+    and if reader.deadline is none {
+      every start: Int, end: Int { not is_text_message(reader.unread, start, end) }
+    } else {
+      reader.unread.size >= 10 and (reader.unread[8..10] == "BI" or reader.unread[8..10] == "FX")
+    }
 }
 
 // Whether the events account for input[..used]. Their bulletins come from there. And whatever
