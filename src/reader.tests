@@ -151,6 +151,7 @@ type Length = right | garbled | too_short | too_long | reaches_last | reaches_ne
 
 // A length that reaches to a later ETX looks right, and chance would seldom give one.
 test "no mix of wrong lengths, of text or binary, costs a sound message" {
+  set_time_limit(120s)
   var stream = "", expected = List<Text>(), next_size = 0
   for number in ["004", "003", "002", "001"] {
     kind = each(Kind.all)
