@@ -217,6 +217,18 @@ test "after a break in the middle of a message, the next connection begins with 
   })
 }
 
+test "a peer that hangs up while it's behind gets what its system hadn't acknowledged" {
+  with_switch(scenario: () => {
+    bulletins = large_metars(each(6, 50))
+    send("sender", bulletins.join(""))
+    close("airport")
+    listen_at("airport", 9002)
+
+    // Its system had acknowledged 32 KB, which is three bulletins.
+    expect receive("airport", 6s) == bulletins[3..].join("")
+  })
+}
+
 test "a full outbox turns away routine bulletins, and still takes corrections and amendments" {
   with_lone_switch(`"outbox_bytes": 25000,`, () => {
     since = checkpoint()
