@@ -3,6 +3,7 @@ import tasks
 import server/scenarios {
   checkpoint, close, listen_at, run_command, send_sigterm, wait, write_bytes,
 }
+import ./outages { break_connections }
 import ./samples { binary, message, synop_heading, with_length }
 
 with scenarios
@@ -221,6 +222,7 @@ test "a peer that hangs up while it's behind gets what its system hadn't acknowl
   with_switch(scenario: () => {
     bulletins = large_metars(each(6, 50))
     send("sender", bulletins.join(""))
+    break_connections(9002)
     close("airport")
     listen_at("airport", 9002)
 
