@@ -7,9 +7,11 @@
   since a wrong length looks just the same as text that was lost on the way.
 - **Does a correction "always" get through to a peer that stays down?** Memory is finite. Corrections
   and amendments have room of their own in a peer's outbox, and miss it only when that's full too.
-- **What should a peer get after its connection breaks in the middle of a write?** Nothing says how
-  much it read, so rules 1 and 3 can't be kept there. It may have had part of a bulletin, and the
-  whole write, about 64 KB, is made again, since a second copy does less harm than a gap.
+- **What should a peer get after its connection breaks?** Nothing says how much it read, so rules 1, 3
+  and 6 can't be kept exactly there. It's sent again all that its system hadn't acknowledged. So it
+  may have had part of a bulletin, and gets a second copy if an acknowledgment was lost. What its
+  system had acknowledged and it hadn't read is lost unseen, and a resend is dropped as a repeat. The
+  alternative is to replay the last few seconds after every break, at the price of more second copies.
 - **Should a shutdown wait for a peer however long it takes?** We wait three and a half seconds. A peer
   that's still behind can then get part of a bulletin and a reset, but only in the cases that the
   last two lines below give, which are logged.
@@ -47,11 +49,11 @@
 - A new connection has to last half a second before it's used. What a peer writes back is ignored. If
   it closes its sending side, that counts as hanging up.
 - A peer that stops reading is never hung up on. Its outbox just fills.
-- An outbox takes a bulletin as long as it's under its limit, so it can go over by one message.
+- An outbox takes a bulletin as long as it's under its limit, so it can go over by one message, and
+  by what's put back after a connection breaks.
 - At shutdown, peers have three seconds to take what's waiting. The write that's then under way is
   finished, so that the circuit ends between two bulletins, and the number left unsent is logged.
 - If that write can't be finished in half a second, because the peer is stuck and the system won't
   hold the rest, the peer is reset. That's logged, and all that it hadn't acknowledged counts as unsent.
-- When a circuit ends or breaks, bulletins that were sent and not acknowledged are logged as ones that
-  "may not arrive". After a shutdown the system goes on delivering them, unless the peer writes back
-  or stays stuck for minutes.
+- At shutdown, bulletins that were sent and not acknowledged are logged as ones that "may not arrive".
+  The system goes on delivering them, unless the peer writes back or stays stuck for minutes.

@@ -1,5 +1,5 @@
 // Writes bulletins to one peer's connection, and ends it between two of them. The system takes a
-// write long before the peer does, so a circuit also keeps count of those that are on their way.
+// write long before the peer does, so a circuit also keeps those that are on their way.
 import net
 import sockets { Sockets }
 import tasks
@@ -11,39 +11,52 @@ const acknowledgment_poll = 10ms
 const read_size = 64 << 10
 const room_to_finish = 4 << 20
 
+type Sent { bulletin: Frozen<Bulletin>, end: Int }  // `end` is a position in the stream.
+
 pub type Circuit {
   socket: net.ConnId,
   bytes_written: Int = 0,
-  ends: Deque<Int> = Deque(),  // where each bulletin ends in the stream, until it's acknowledged
-  unwritten: List<u8> = [],    // the rest of a batch that a shutdown interrupted
+  on_their_way: Deque<Sent> = Deque(),  // oldest first, until they're acknowledged
+  unwritten: List<u8> = [],             // the rest of a batch whose write was interrupted
 }
 
 pub fn Circuit.new(socket: net.ConnId) -> Circuit { Circuit { socket } }
 
-// If this fails, the batch has to be sent again. If it's canceled partway, `close` finishes it.
+// Fails if none of the batch was written. Otherwise the circuit keeps all of it until it's
+// acknowledged, even if the write was cut short.
 pub fn Circuit.send(edit self, batch: [Frozen<Bulletin>]) {
   bytes = joined(batch)
   var end = @bytes_written
   count = @write(bytes)
-  if count < bytes.size {
-    if count == 0 or not tasks.is_canceled() { fail listener.EndReason.aborted }
-    @unwritten = bytes[count..]
-  }
-
+  if count == 0 { fail listener.EndReason.aborted }
+  @unwritten = bytes[count..]
   for bulletin in batch {
     end += bulletin.message.size
-    @ends.push_back(end)
+    @on_their_way.push_back(Sent { bulletin, end })
   }
 
-  _ = @count_unacknowledged()  // This keeps `ends` short.
+  @forget_acknowledged()
 }
 
-// How many of the bulletins that were sent haven't wholly reached the peer's system.
-pub fn Circuit.count_unacknowledged(edit self) -> Size {
-  acknowledged = @bytes_written - Net.unacked_bytes(@socket)
-  while @ends.first() is some(end) and end <= acknowledged { _ = @ends.pop_front() }
+// Whether a break or a shutdown interrupted the last write. Only `close` may write any more.
+pub fn Circuit.is_cut_short(self) -> Bool { not @unwritten.is_empty() }
 
-  @ends.size
+// The bulletins that were sent and haven't wholly reached the peer's system, oldest first.
+pub fn Circuit.unacknowledged(edit self) -> List<Frozen<Bulletin>> {
+  @forget_acknowledged()
+  @on_their_way.map(sent => sent.bulletin)
+}
+
+fn Circuit.count_unacknowledged(edit self) -> Size {
+  @forget_acknowledged()
+  @on_their_way.size
+}
+
+fn Circuit.forget_acknowledged(edit self) {
+  acknowledged = @bytes_written - Net.unacked_bytes(@socket)
+  while @on_their_way.first() is some(sent) and sent.end <= acknowledged {
+    _ = @on_their_way.pop_front()
+  }
 }
 
 pub type Ending =
@@ -72,7 +85,7 @@ pub fn Circuit.close(edit self) -> Ending {
 }
 
 fn Circuit.finish_batch(edit self) -> Bool {
-  if @unwritten.is_empty() { return true }
+  if not @is_cut_short() { return true }
 
   // With these raised, the system takes the rest even if the peer isn't reading. If it won't raise
   // them, a peer that's only slow may still make the room in time.

@@ -5,6 +5,7 @@ import net
 import shared_state
 import tasks
 import server/listener
+import ./bulletins { Bulletin }
 import ./circuits { Circuit, Ending }
 import ./configuration { Peer }
 import ./exchange { Shared }
@@ -14,8 +15,8 @@ const first_redial_delay = 250ms
 const longest_redial_delay = 5s
 const shutdown_grace = 3s
 
-// Nothing is acknowledged, so a peer that accepts and hangs up at once, as a proxy does for a dead
-// server, would swallow the outbox. A new connection has to last this long before it's used,
+// Only its system acknowledges, so a peer that accepts and hangs up at once, as a proxy does for a
+// dead server, would swallow the outbox. A new connection has to last this long before it's used,
 // which is longer than a round trip between continents.
 const settling_time = 500ms
 
@@ -35,7 +36,9 @@ pub fn finish(peers: [Peer]) {
 fn log_remainder(peer: Str, ending: Ending?) {
   var unsent = shared_state.read(Shared, state => state.outbox(peer).size())
   match ending {
-    some(:clean(unacknowledged)) => log_unacknowledged(peer, unacknowledged)
+    some(:clean(unacknowledged)) => if unacknowledged > 0 {
+      Log.line("peer {peer}: bulletins sent that may not arrive: {unacknowledged}")
+    }
     some(:reset(discarded)) => {
       Log.line("peer {peer}: reset in the middle of a write, and may lose what it hasn't read")
       unsent += discarded
@@ -44,12 +47,6 @@ fn log_remainder(peer: Str, ending: Ending?) {
   }
 
   if unsent > 0 { Log.line("peer {peer}: bulletins left unsent: {unsent}") }
-}
-
-fn log_unacknowledged(peer: Str, count: Size) {
-  if count > 0 {
-    Log.line("peer {peer}: bulletins sent that may not arrive: {count}")
-  }
 }
 
 // Returns how the peer's circuit ended at shutdown, if it had one.
@@ -89,13 +86,21 @@ fn dial_and_deliver(peer: Peer, edit failures: Int) -> Ending {
   var circuit = Circuit.new(socket.id())
   deliver(peer, socket, edit circuit, edit failures) catch reason {
     if not tasks.is_canceled() {
-      log_unacknowledged(peer.name, circuit.count_unacknowledged())
+      send_again(peer.name, circuit.unacknowledged())
       Net.shutdown(socket)
       fail reason
     }
   }
 
   circuit.close()
+}
+
+// The peer may have had one whose acknowledgment was lost, but a second copy does less harm than a
+// gap.
+fn send_again(peer: Str, bulletins: [Frozen<Bulletin>]) {
+  if bulletins.is_empty() { return }
+  shared_state.change(Shared, (state, _) => state.put_back(peer, bulletins))
+  Log.line("peer {peer}: bulletins not acknowledged, to be sent again: {bulletins.size}")
 }
 
 fn deliver(peer: Peer, socket: net.Conn, edit circuit: Circuit, edit failures: Int) {
@@ -116,6 +121,7 @@ fn deliver(peer: Peer, socket: net.Conn, edit circuit: Circuit, edit failures: I
     // If this fails, the batch is still in the outbox, and the next connection begins with it.
     circuit.send(batch)
     shared_state.change(Shared, (state, tx) => state.mark_written(edit tx, peer.name, batch.size))
+    if circuit.is_cut_short() { fail listener.EndReason.aborted }
   }
 }
 

@@ -181,3 +181,18 @@ pub fn Exchange.mark_written(edit self, edit tx: Tx, peer: Str, count: Size) {
   @outboxes.at_to_edit(peer).remove_oldest(count)
   tx.wake_all(batch_written)
 }
+
+// Returns bulletins that were written and didn't arrive to the peer's outbox, even if it's full.
+pub fn Exchange.put_back(edit self, peer: Str, bulletins: [Frozen<Bulletin>]) {
+  // They go ahead of all that came after them, for that peer alone, and are still remembered.
+  claim (old @outboxes).get(peer) is some(before)
+    and @outboxes.get(peer) is some(after)
+    and after.contents == bulletins + before.contents
+  claim every other: Text {
+    if other != peer { identical(@outboxes.get(other), (old @outboxes).get(other)) }
+  }
+
+  claim identical(@memory, old @memory)
+
+  @outboxes.at_to_edit(peer).put_back(bulletins)
+}

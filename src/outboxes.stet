@@ -14,7 +14,7 @@ pub type Outbox {
   pub readonly bytes_waiting: Int = 0,
   pub readonly contents: ProofOnly<List<Frozen<Bulletin>>> = proof_only([]),  // `waiting`, in order
 }
-  claim 0 <= @first_number and @first_number + @contents.size == @next_number
+  claim @first_number + @contents.size == @next_number
   claim every number: Int {
     @waiting.has(number) == (@first_number <= number < @next_number)
   }
@@ -63,6 +63,25 @@ pub fn Outbox.add(edit self, take bulletin: Frozen<Bulletin>) {
   @bytes_waiting += bulletin.message.size
   @waiting.put(@next_number, bulletin)
   @next_number += 1
+}
+
+pub fn Outbox.put_back(edit self, bulletins: [Frozen<Bulletin>]) {
+  claim @contents == bulletins + old @contents
+
+  for at in reverse 0..bulletins.size {
+    invariant @contents == bulletins[at..] + old @contents
+
+    @add_first(bulletins[at])
+  }
+}
+
+fn Outbox.add_first(edit self, take bulletin: Frozen<Bulletin>) {
+  claim @contents == [old bulletin] + old @contents
+
+  @contents = proof_only([bulletin] + @contents)
+  @bytes_waiting += bulletin.message.size
+  @first_number -= 1
+  @waiting.put(@first_number, bulletin)
 }
 
 // The oldest bulletins, until they add up to `size` bytes. They stay here until they're written.

@@ -85,8 +85,8 @@ fn main() {
     if outcome is not :exited(0) { panic("the switch didn't stop cleanly") }
     check("slow", to_slow, log)
     check("stuck", read_to_end(stuck, 0s), log)
-    if not log.contains("peer broken: bulletins sent that may not arrive") {
-      panic("what was lost with a connection isn't logged:\n{log}")
+    if not log.contains("peer broken: bulletins not acknowledged, to be sent again") {
+      panic("what was on its way when a connection broke isn't logged:\n{log}")
     }
 
     if received + read_to_end(prompt, 0s) != stream.bytes { panic("prompt didn't get them all") }
