@@ -6,15 +6,16 @@ import ./patterns { Selection }
 import ./outages { break_connections }
 import ./samples { message, synop_heading }
 
+with Network = fake_net.new_fake_network(fake_net.no_faults),
+  Net = FakeNet {},
+  Shared = shared_state.new(Exchange.new(["archive"], 32 << 20, 1h), Exchange.visit_tables)
+
 fn archive() -> Peer {
   address = settings.parse_peer("127.0.0.1:9001") else panic("a bad address")
   Peer { name: "archive", address, selection: Selection { headings: [], exceptions: [] } }
 }
 
-test "a dial that gets no answer for ten seconds is followed by another at once"
-    with Network = fake_net.new_fake_network(fake_net.no_faults),
-      Net = FakeNet {},
-      Shared = shared_state.new(Exchange.new(["archive"], 1, 1h), Exchange.visit_tables) {
+test "a dial that gets no answer for ten seconds is followed by another at once" {
   Network.set_recording(true)
   Network.dials(9001, 0, [:silent])
   _ = tasks.limit_waits(3m, () => serve_peer(archive()))
@@ -33,6 +34,12 @@ fn queue_for_archive(sent: Str) {
   bulletin = Frozen.of(bulletins.parse(sent) catch _ { panic("a bad sample") })
   now = Clock.monotonic()
   _ = shared_state.change(Shared, (state, tx) => state.forward(edit tx, bulletin, ["archive"], now))
+}
+
+// Delivers to the archive for as long as `play` runs, which is given the archive's listener.
+fn with_archive(play: fn(net.Conn)) {
+  door = net.listen("127.0.0.1", 9001)
+  tasks.cancel_when(() => play(door), () => { _ = serve_peer(archive()) })
 }
 
 fn next_circuit(door: net.Conn) -> net.Conn {
@@ -77,10 +84,38 @@ fn play_peer(door: net.Conn, steps: [Step]) {
   expect read_up_to(circuit, sent.size + 1) == sent[position..]
 }
 
-test "each connection goes on from the first bulletin that wasn't acknowledged" (steps: Steps)
-    with Network = fake_net.new_fake_network(fake_net.no_faults),
-      Net = FakeNet {},
-      Shared = shared_state.new(Exchange.new(["archive"], 32 << 20, 1h), Exchange.visit_tables) {
-  door = net.listen("127.0.0.1", 9001)
-  tasks.cancel_when(() => play_peer(door, steps), () => { _ = serve_peer(archive()) })
+test "each connection goes on from the first bulletin that wasn't acknowledged" (steps: Steps) {
+  with_archive(door => play_peer(door, steps))
+}
+
+// Hangs up so many times without reading, and returns what's sent after that.
+fn received_after_breaks(door: net.Conn, count: Size) -> Text {
+  for _ in 0..count {
+    _circuit = next_circuit(door)
+    _ = tasks.sleep(600ms)
+    break_connections(9001)
+  }
+
+  read_up_to(next_circuit(door), 1 << 20)
+}
+
+test "an overlong bulletin that a peer keeps hanging up on is given up at the third break" {
+  long = List.filled_by(2, i => message(synop_heading, "{i}".repeat(400_000)))
+  sent = long + [message("{synop_heading} CCA")]
+  for bulletin in sent { queue_for_archive(bulletin) }
+
+  breaks = each(1..=6)
+  with_archive(door => {
+    expect received_after_breaks(door, breaks) == sent[breaks / 3..].join("")
+  })
+}
+
+test "a bulletin within the procedure's 15,000 bytes is never given up" {
+  Network.set_faults(fake_net.Faults { ..fake_net.no_faults, buffer_bytes: 4096 })
+  length = each(15_000, 15_001)
+  sent = message(synop_heading, "7".repeat(length - samples.body(synop_heading, "").size))
+  queue_for_archive(sent)
+  with_archive(door => {
+    expect received_after_breaks(door, 10) == if length == 15_000 { sent } else { "" }
+  })
 }
