@@ -30,7 +30,9 @@
 ## Other rules
 - The procedure has a receiver hang up when it loses synchronization. The spec asks the switch to
   carry on, so it doesn't.
-- The procedure limits text bulletins to 15,000 bytes. The switch allows them what it allows binary.
+- The procedure limits text bulletins to 15,000 bytes. The switch allows them what it allows binary,
+  but a peer may hang up on one. So one over that limit is given up for a peer, and logged, when three
+  of its connections have broken on it. One within the limit is tried for ever, and the rest wait.
 - A message with a right length and a malformed starting line or heading is dropped. Only the
   heading's shape is checked, so a day of 32 passes, and so do spaces at the end of the line.
 - Texts are compared byte for byte. An exact repeat of a correction is a repeat like any other.

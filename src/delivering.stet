@@ -5,10 +5,11 @@ import net
 import shared_state
 import tasks
 import server/listener
-import ./bulletins { Bulletin }
+import ./bulletins { Bulletin, Fingerprint }
 import ./circuits { Circuit, Ending }
 import ./configuration { Peer }
 import ./exchange { Shared }
+import ./framing
 
 const batch_size = 64 << 10
 const first_redial_delay = 250ms
@@ -19,6 +20,14 @@ const shutdown_grace = 3s
 // dead server, would swallow the outbox. A new connection has to last this long before it's used,
 // which is longer than a round trip between continents.
 const settling_time = 500ms
+
+// A peer may hang up on a bulletin that's longer than the procedure allows text to be. It would
+// then never get the ones behind it, so it's only sent such a bulletin a few times.
+const standard_size = framing.prefix_size + 15_000
+const tries_if_overlong = 3
+
+// The first unacknowledged bulletin at a peer's latest break, and how many in a row it has been.
+type Breaks { at: Fingerprint? = none, count: Int = 0 }
 
 // Runs until it's canceled, and then logs what each peer didn't get.
 pub fn serve_peers(peers: [Peer]) {
@@ -52,10 +61,11 @@ fn log_remainder(peer: Str, ending: Ending?) {
 // Returns how the peer's circuit ended at shutdown, if it had one.
 fn serve_peer(peer: Peer) -> Ending? {
   var failures = 0  // since the last connection that settled
+  var breaks = Breaks {}
   loop {
     dialed_at = Clock.monotonic()
     {
-      return dial_and_deliver(peer, edit failures)
+      return dial_and_deliver(peer, edit failures, edit breaks)
     } catch why {
       if tasks.is_canceled() { return none }
       if failures == 0 {
@@ -81,12 +91,12 @@ fn redial_delay(failures: Int, since_last_dial: Duration) -> Duration {
 }
 
 // Returns at shutdown, and fails if the connection does.
-fn dial_and_deliver(peer: Peer, edit failures: Int) -> Ending {
+fn dial_and_deliver(peer: Peer, edit failures: Int, edit breaks: Breaks) -> Ending {
   socket = net.connect(peer.address.host, peer.address.port)
   var circuit = Circuit.new(socket.id())
   deliver(peer, socket, edit circuit, edit failures) catch reason {
     if not tasks.is_canceled() {
-      send_again(peer.name, circuit.unacknowledged())
+      send_again(peer.name, circuit.unacknowledged(), edit breaks)
       Net.shutdown(socket)
       fail reason
     }
@@ -97,8 +107,16 @@ fn dial_and_deliver(peer: Peer, edit failures: Int) -> Ending {
 
 // The peer may have had one whose acknowledgment was lost, but a second copy does less harm than a
 // gap.
-fn send_again(peer: Str, bulletins: [Frozen<Bulletin>]) {
-  if bulletins.is_empty() { return }
+fn send_again(peer: Str, take bulletins: List<Frozen<Bulletin>>, edit breaks: Breaks) {
+  first = bulletins.first() else return
+  count = if breaks.at == first.fingerprint { breaks.count + 1 } else { 1 }
+  breaks = Breaks { at: first.fingerprint, count }
+  if count >= tries_if_overlong and first.message.size > standard_size {
+    Log.line("peer {peer}: gave up on overlong {first.heading} after {count} breaks")
+    _ = bulletins.remove(0)
+    if bulletins.is_empty() { return }
+  }
+
   shared_state.change(Shared, (state, _) => state.put_back(peer, bulletins))
   Log.line("peer {peer}: bulletins not acknowledged, to be sent again: {bulletins.size}")
 }
