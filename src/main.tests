@@ -393,6 +393,32 @@ test "senders that act at once get one copy of each bulletin through, and none i
   })
 }
 
+// What the archive gets of bulletins that are sent all at once, if it reads as fast as they come.
+fn received_of_burst(streams: [Text]) -> Text {
+  (_, received) = tasks.all(
+    () => tasks.map_index(streams.size, i => send("sender-{i}", streams[i])),
+    () => receive("archive"),
+  )
+  received
+}
+
+fn synops(sender: Int, count: Size, size: Size) -> List<Text> {
+  List.filled_by(count, i => message(synop_heading, "{sender} {i} ".pad_end(size, '7')))
+}
+
+test "a peer that keeps up misses nothing when twenty senders send at once" {
+  with_switch(`"outbox_bytes": 500000,`, () => {
+    streams = List.filled_by(20, sender => synops(sender, 100, 1000).join(""))
+    expect received_of_burst(streams).count("\x03") == 2000
+  })
+}
+
+test "a peer that keeps up misses nothing of a burst that's larger than its outbox" {
+  with_switch(`"outbox_bytes": 25000,`, () => {
+    expect received_of_burst([synops(0, 50, 1000).join("")]).count("\x03") == 50
+  })
+}
+
 test "a sender whose address isn't listed is hung up on" {
   with_switch(`"senders": ["192.0.2.0/24", "2001:db8::1"],`, () => {
     expect write_bytes("stranger", message(synop_heading), 1s).is_closed()
