@@ -419,6 +419,32 @@ test "a peer that keeps up misses nothing of a burst that's larger than its outb
   })
 }
 
+data Burst { count: u8, size: u8, is_held_up: Bool }
+type Bursts = List<Burst> where it.size <= 8
+
+// Bulletins that were held up behind a binary message are all released at the same moment.
+test "a peer that keeps up gets each sender's bulletins in order, whatever its outbox holds" (
+  bursts: Bursts,
+  outbox_bytes: u16,
+) {
+  with_switch("\"outbox_bytes\": {Int(outbox_bytes) + 1},", () => {
+    sent =
+      List.filled_by(bursts.size, i => synops(i, bursts[i].count % 32, Int(bursts[i].size) * 16))
+    hold_up = with_length(binary("GRIB7777"), 400_000)
+    streams = List.filled_by(
+      sent.size,
+      i => (if bursts[i].is_held_up { hold_up } else { "" }) + sent[i].join(""),
+    )
+    var received = received_of_burst(streams)
+    if bursts.any(burst => burst.is_held_up) { received.add(receive("archive", 3s)) }
+
+    messages = received.split('\x03').map(part => "{part}\x03")
+    for own in sent { expect messages.filter(part => own.has(part)) == own }
+
+    expect received.size == sent.sum(own => own.join("").size)
+  })
+}
+
 test "a sender whose address isn't listed is hung up on" {
   with_switch(`"senders": ["192.0.2.0/24", "2001:db8::1"],`, () => {
     expect write_bytes("stranger", message(synop_heading), 1s).is_closed()
