@@ -26,6 +26,7 @@
 5. A bulletin goes to just the peers whose patterns ask for it, and a correction goes wherever its
    original does.
 6. A slow or absent peer holds up nobody else, and gets what's waiting for it in order.
+7. A peer that's connected and keeps up misses nothing, however many senders send at once.
 
 ## Other rules
 - The procedure has a receiver hang up when it loses synchronization. The spec asks the switch to

@@ -4,13 +4,14 @@
 
 import cli
 import net
+import semaphore
 import shared_state
 import tasks
 import server/listener
 import ./configuration { Configuration }
 import ./delivering
 import ./exchange { Exchange, Shared }
-import ./receiving
+import ./receiving { Turn }
 
 // The exit code is 2 for a bad option or configuration, and 1 for any other failure.
 fn main() {
@@ -18,7 +19,7 @@ fn main() {
   config = configuration.load()
   empty =
     Exchange.new(config.peers.map(peer => peer.name), config.outbox_bytes, config.repeat_window)
-  with Shared = shared_state.new(empty, Exchange.visit_tables) {
+  with Shared = shared_state.new(empty, Exchange.visit_tables), Turn = semaphore.Semaphore.new(1) {
     tasks.cancel_when(
       () => {
         serve_senders(address, config)

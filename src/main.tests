@@ -1,4 +1,5 @@
 // These tests run the real main on a simulated network and clock.
+import fake_net { Network }
 import tasks
 import server/scenarios {
   checkpoint, close, listen_at, run_command, send_sigterm, wait, write_bytes,
@@ -394,7 +395,9 @@ test "senders that act at once get one copy of each bulletin through, and none i
 }
 
 // What the archive gets of bulletins that are sent all at once, if it reads as fast as they come.
+// Work takes no time here, so any delay in the network would make it a slow peer.
 fn received_of_burst(streams: [Text]) -> Text {
+  Network.set_faults(fake_net.no_faults)
   (_, received) = tasks.all(
     () => tasks.map_index(streams.size, i => send("sender-{i}", streams[i])),
     () => receive("archive"),
@@ -416,6 +419,15 @@ test "a peer that keeps up misses nothing when twenty senders send at once" {
 test "a peer that keeps up misses nothing of a burst that's larger than its outbox" {
   with_switch(`"outbox_bytes": 25000,`, () => {
     expect received_of_burst([synops(0, 50, 1000).join("")]).count("\x03") == 50
+  })
+}
+
+test "a peer that keeps up misses nothing when many senders each send a little at once" {
+  with_switch(`"outbox_bytes": 2000,`, () => {
+    for sender in 0..50 { send("sender-{sender}", "") }
+
+    streams = List.filled_by(50, sender => synops(sender, 1, 1000).join(""))
+    expect received_of_burst(streams).count("\x03") == 50
   })
 }
 

@@ -8,7 +8,7 @@ import ./layouts { is_well_formed }
 const binary_patience = 2s
 
 pub type Event =
-  | bulletin(Bulletin)
+  | bulletin(Frozen<Bulletin>)
   | malformed(bulletins.Malformed)
   | binary(size: Size)
   | lost_sync
@@ -142,7 +142,8 @@ fn text_event(message: [u8]) -> Event {
   proved require framing.is_text_message(message, 0, message.size)
   claim reports(result, message)
 
-  :bulletin(bulletins.parse(message) catch flaw { return :malformed(flaw) })
+  bulletin = bulletins.parse(message) catch flaw { return :malformed(flaw) }
+  :bulletin(Frozen.of(bulletin))
 }
 
 // How many bytes have come since the last sound message.

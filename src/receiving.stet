@@ -1,4 +1,5 @@
 // Handles one sender's connection. The procedure has no replies, so nothing is written to it.
+import semaphore
 import shared_state
 import tasks
 import server/listener
@@ -7,7 +8,11 @@ import ./configuration { Configuration }
 import ./exchange { Shared }
 import ./reader { Event, Reader }
 
+// A lock, which a sender holds while it queues the bulletins of one read.
+pub shared port Turn = semaphore.Semaphore
+
 const read_size = 64 << 10
+const bytes_between_pauses = 16 << 10
 const never_woken = tasks.Notify.new()
 
 pub const options: listener.Options = listener.Options {
@@ -30,13 +35,12 @@ pub fn handle_connection(edit connection: listener.Connection, config: Configura
   loop {
     connection.mark_idle()
     events = next_events(edit connection, edit input) catch reason {
-      for event in take input.stop_waiting() { handle_event(sender, event, config) }
-
+      handle_events(sender, input.stop_waiting(), config)
       Log.line("sender {sender}: ended with {input.leftover_size()} bytes left over: {reason}")
       fail reason
     }
 
-    for event in take events { handle_event(sender, event, config) }
+    handle_events(sender, events, config)
   }
 }
 
@@ -50,9 +54,29 @@ fn next_events(edit connection: listener.Connection, edit input: Reader) -> List
   input.read(bytes, Clock.monotonic())
 }
 
-fn handle_event(sender: Str, take event: Event, config: Configuration) {
-  match take event {
-    :bulletin(bulletin) => forward(sender, Frozen.of(bulletin), config)
+// Senders take turns, and pause for the tasks that write to the peers. Otherwise they'd outrun
+// those tasks, and fill the outbox of a peer that's keeping up. A pause doesn't wait for any peer.
+fn handle_events(sender: Str, events: [Event], config: Configuration) {
+  tasks.uncanceled(forever, () => semaphore.with_permit(Turn, () => {
+    var queued = 0
+    for event in events {
+      if event is :bulletin(bulletin) { queued += bulletin.message.size }
+      handle_event(sender, event, config)
+      if queued >= min(bytes_between_pauses, config.outbox_bytes) {
+        _ = tasks.sleep(0s)
+        queued = 0
+      }
+    }
+
+    if queued > 0 { _ = tasks.sleep(0s) }
+  })) catch _ {
+    panic("nothing cancels the wait for a turn")
+  }
+}
+
+fn handle_event(sender: Str, event: Event, config: Configuration) {
+  match event {
+    :bulletin(bulletin) => forward(sender, bulletin, config)
     :malformed(flaw) => Log.line("sender {sender}: dropped a message: {flaw}")
     :binary(size) => Log.line("sender {sender}: dropped a binary or fax message of {size} bytes")
     :lost_sync => Log.line("sender {sender}: lost synchronization")
