@@ -40,7 +40,8 @@
 - The time that a bulletin is remembered runs from its first arrival, and a repeat doesn't extend it.
   At most a million are remembered, and after that the oldest is forgotten early.
 - A center that both sends and is a peer gets its own bulletins back, unless its `except` names them.
-- A sender may have several connections, and none is closed for being silent.
+- A sender may have several connections, and none is closed for being silent. There's room for one per
+  4 MB of the memory limit, if open files allow. After that new ones are turned away, which is logged.
 - A connection that begins as HTTP, TLS or STUN does is closed, so a web page can't inject bulletins.
 - The rest of a binary or fax message is awaited for two seconds. If it's later than that, doesn't end
   in CR CR LF ETX, or seems to run over another message, it's searched for sound messages as damage is.

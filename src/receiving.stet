@@ -17,6 +17,7 @@ const never_woken = tasks.Notify.new()
 
 pub const options: listener.Options = listener.Options {
   idle_timeout: forever,  // A circuit stays up between bulletins. TCP keepalive drops a dead one.
+  evict_when_full: :never,
   shutdown_timeout: 4s,
   files_per_connection: 0,
   memory_per_connection: 2 << 20,
