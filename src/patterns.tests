@@ -18,6 +18,10 @@ test "a pattern that could never match is refused" {
   expect Pattern.read(text) is none
 }
 
+test "a pattern with a letter where headings have a digit, or the reverse, is refused" {
+  expect Pattern.read(each("SMUKO1", "F0*", "SA* 0612*", "SA* * EG*", "* * ??12Z?")) is none
+}
+
 test "an exception overrides the patterns that match" {
   headings = [pattern("S*"), pattern("F*")]
   expect Selection { headings, exceptions: [pattern("FC*")] }.includes(taf)
