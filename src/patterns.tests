@@ -1,4 +1,10 @@
+import ./samples { message, synop_heading }
+
 fn pattern(text: Str) -> Pattern { Pattern.read(text) else panic("a bad pattern") }
+
+fn with_at(line: Str, at: Size, character: Char) -> Text {
+  "{line[..at]}{character}{line[at + 1..]}"
+}
 
 const taf = Heading { category: "FTUK31", center: "EGGY", time: "061100", marker: none }
 
@@ -20,6 +26,21 @@ test "a pattern that could never match is refused" {
 
 test "a pattern with a letter where headings have a digit, or the reverse, is refused" {
   expect Pattern.read(each("SMUKO1", "F0*", "SA* 0612*", "SA* * EG*", "* * ??12Z?")) is none
+}
+
+test "a pattern may ask for a character just where a bulletin's heading can have it" {
+  at = each(0..synop_heading.size)
+  if synop_heading[at] == ' ' { return }
+  character = Char(u8(each(Int('+')..=Int('z'))))
+  if character == '?' { return }
+  (mask, heading) =
+    (with_at("?????? ???? ??????", at, character), with_at(synop_heading, at, character))
+  bulletin = bulletins.parse(message(heading)) catch _ {
+    expect Pattern.read(mask) is none
+    return
+  }
+
+  expect pattern(mask).matches(bulletin.heading)
 }
 
 test "an exception overrides the patterns that match" {
