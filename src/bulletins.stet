@@ -5,6 +5,9 @@ import ./layouts { Layout, has_layout, is_well_formed, substance }
 
 const line_end = "\r\r\n"
 
+// "TTAAii CCCC YYGGgg", in the symbols that `fits` reads.
+pub const heading_shape = "AAAA99 AXXX 999999"
+
 // The line "TTAAii CCCC YYGGgg BBB".
 pub data Heading {
   category: Text,  // TTAAii
@@ -99,7 +102,7 @@ fn heading_start(message: [u8]) -> Size? {
 
 // Only the shape is checked. What the letters and the time mean is for the peers to judge.
 fn heading_end(message: [u8], start: Size) -> Size? {
-  end = try shape_end(message, start, "AAAA99 AXXX 999999")
+  end = try shape_end(message, start, heading_shape)
   shape_end(message, end, " AAA") else end
 }
 
@@ -114,7 +117,7 @@ fn shape_end(bytes: [u8], start: Size, shape: [u8]) -> Size? {
 }
 
 // In a shape, A stands for a capital letter, 9 for a digit and X for either.
-table fits(byte: u8, symbol: u8) -> Bool {
+pub table fits(byte: u8, symbol: u8) -> Bool {
   'A'..='Z' | 'A' or 'X' => true
   '0'..='9' | '9' or 'X' => true
   _         | _          => byte == symbol

@@ -1,5 +1,5 @@
 // The operator's heading patterns, such as "SA*" or "FT??31 EG*".
-import ./bulletins { Heading }
+import ./bulletins { Heading, heading_shape }
 
 // A mask for each of the heading's first three groups, in which ? stands for any character.
 pub type Pattern { category: Text, center: Text, time: Text }
@@ -13,23 +13,27 @@ pub Pattern is Shown, FromText {
     groups = text.words().list()
     if groups.size > 3 { return none }
     Pattern {
-      category: try parse_mask(try groups.first(), 6),
-      center: try parse_mask(groups.get(1) else "*", 4),
-      time: try parse_mask(groups.get(2) else "*", 6),
+      category: try parse_mask(try groups.first(), heading_shape[..6]),
+      center: try parse_mask(groups.get(1) else "*", heading_shape[7..11]),
+      time: try parse_mask(groups.get(2) else "*", heading_shape[12..]),
     }
   }
 }
 
-// A group of the wrong width could never match, so it's refused and not left to lose bulletins.
-fn parse_mask(group: Str, width: Size) -> Text? {
+// A group of the wrong shape could never match, so it's refused and not left to lose bulletins.
+fn parse_mask(group: Str, shape: [u8]) -> Text? {
   mask: Text = if group.strip_suffix("*") is some(start) {
-    start.pad_end(width, '?')
+    start.pad_end(shape.size, '?')
   } else {
     group
   }
 
-  is_valid = mask.size == width and mask.bytes.all(byte => byte is 'A'..='Z' | '0'..='9' | '?')
-  if is_valid { mask } else { none }
+  if mask.size != shape.size { return none }
+  for i, byte in mask.bytes {
+    if byte != '?' and not bulletins.fits(byte, shape[i]) { return none }
+  }
+
+  mask
 }
 
 fn fits(mask: [u8], group: [u8]) -> Bool {
