@@ -15,6 +15,16 @@
 - **Should a shutdown wait for a peer however long it takes?** We wait three and a half seconds. A peer
   that's still behind can then get part of a bulletin and a reset, but only in the cases that the
   last two lines below give, which are logged.
+- **Should a shutdown wait for a sender that's still sending?** We read on for three and a half seconds,
+  before the wait for peers, and then hang up. What it had written and we hadn't read is lost, which
+  can be megabytes, and the log can't count it. The alternative is to stop only when senders pause.
+- **May binary data be mistaken for a bulletin, or a bulletin for binary data?** Either can happen now,
+  rarely, as the lines on binary messages below say. Never trusting a binary length would lose no
+  sound bulletin, but would always forward one that's inside a binary message's data.
+- **Is a peer that closes its sending side still listening?** We take it to have hung up, so a peer that
+  always does that is sent nothing. The alternative is to write until the connection is reset.
+- **Should a starting line be allowed a space after its number,** as some feeds have? We drop such a
+  message, and log it. Allowing it would pass the space on to peers that may refuse it.
 
 ## Rules that must always hold
 1. A peer is sent only whole bulletins, byte for byte as they came: never a fragment, and never two
@@ -26,14 +36,15 @@
 5. A bulletin goes to just the peers whose patterns ask for it, and a correction goes wherever its
    original does.
 6. A slow or absent peer holds up nobody else, and gets what's waiting for it in order.
-7. A peer that's connected and keeps up misses nothing, however many senders send at once.
+7. A peer that keeps up misses nothing on a settled connection, however many senders send at once.
 
 ## Other rules
 - The procedure has a receiver hang up when it loses synchronization. The spec asks the switch to
   carry on, so it doesn't.
 - The procedure limits text bulletins to 15,000 bytes. The switch allows them what it allows binary,
   but a peer may hang up on one. So one over that limit is given up for a peer, and logged, when three
-  of its connections have broken on it. One within the limit is tried for ever, and the rest wait.
+  of its connections have broken on it, and a resend is then a repeat. One within the limit is tried
+  for ever, and the rest wait.
 - A message with a right length and a malformed starting line or heading is dropped. Only the
   heading's shape is checked, so a day of 32 passes, and so do spaces at the end of the line.
 - Texts are compared byte for byte. An exact repeat of a correction is a repeat like any other.
@@ -42,6 +53,8 @@
 - A center that both sends and is a peer gets its own bulletins back, unless its `except` names them.
 - A sender may have several connections, and none is closed for being silent. There's room for one per
   4 MB of the memory limit, if open files allow. After that new ones are turned away, which is logged.
+- Near the process's memory limit, a sender whose bulletin doesn't fit is reset, and loses what it had
+  on its way. That's logged as a panic, and the switch carries on.
 - A connection that begins as HTTP, TLS or STUN does is closed, so a web page can't inject bulletins.
 - The rest of a binary or fax message is awaited for two seconds. If it's later than that, doesn't end
   in CR CR LF ETX, or seems to run over another message, it's searched for sound messages as damage is.
