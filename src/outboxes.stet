@@ -68,11 +68,7 @@ pub fn Outbox.add(edit self, take bulletin: Frozen<Bulletin>) {
 pub fn Outbox.put_back(edit self, bulletins: [Frozen<Bulletin>]) {
   claim @contents == bulletins + old @contents
 
-  for at in reverse 0..bulletins.size {
-    invariant @contents == bulletins[at..] + old @contents
-
-    @add_first(bulletins[at])
-  }
+  for at in reverse 0..bulletins.size { @add_first(bulletins[at]) }
 }
 
 fn Outbox.add_first(edit self, take bulletin: Frozen<Bulletin>) {
