@@ -1,28 +1,8 @@
 # Notes
 
 ## Open questions about the spec
-- **Does "unchanged" include the transmission sequence number?** We take it that it does. The
-  procedure numbers each circuit on its own, so a peer that checks the numbers will see gaps.
-- **Should a message with a wrong length be rescued if it has its start and its end?** We drop it,
-  since a wrong length looks just the same as text that was lost on the way.
-- **Does a correction "always" get through to a peer that stays down?** Memory is finite. Corrections
-  and amendments have room of their own in a peer's outbox, and miss it only when that's full too.
-- **What should a peer get after its connection breaks?** Nothing says how much it read, so rules 1, 3
-  and 6 can't be kept exactly there. It's sent again all that its system hadn't acknowledged. So it
-  may have had part of a bulletin, and gets a second copy if an acknowledgment was lost. What its
-  system had acknowledged and it hadn't read is lost unseen, and a resend is dropped as a repeat. The
-  alternative is to replay the last few seconds after every break, at the price of more second copies.
-- **Should a shutdown wait for a peer however long it takes?** We wait three and a half seconds. A peer
-  that's still behind can then get part of a bulletin and a reset, but only in the cases that the
-  last two lines below give, which are logged.
-- **Should a shutdown wait for a sender that's still sending?** We read on for three and a half seconds,
-  before the wait for peers, and then hang up. What it had written and we hadn't read is lost, which
-  can be megabytes, and the log can't count it. The alternative is to stop only when senders pause.
-- **May binary data be mistaken for a bulletin, or a bulletin for binary data?** Either can happen now,
-  rarely, as the lines on binary messages below say. Never trusting a binary length would lose no
-  sound bulletin, but would always forward one that's inside a binary message's data.
-- **Is a peer that closes its sending side still listening?** We take it to have hung up, so a peer that
-  always does that is sent nothing. The alternative is to write until the connection is reset.
+- **What should a peer get after its connection breaks?** What its system had acknowledged and it
+  hadn't read is lost unseen, and a resend is dropped as a repeat.
 - **Should a starting line be allowed a space after its number,** as some feeds have? We drop such a
   message, and log it. Allowing it would pass the space on to peers that may refuse it.
 
@@ -39,6 +19,8 @@
 7. A peer that keeps up misses nothing on a settled connection, however many senders send at once.
 
 ## Other rules
+- The sequence number is forwarded unchanged, so a peer that checks the numbers will see gaps.
+- A message with a wrong length is dropped, even if it has its start and its end.
 - The procedure has a receiver hang up when it loses synchronization. The spec asks the switch to
   carry on, so it doesn't.
 - The procedure limits text bulletins to 15,000 bytes. The switch allows them what it allows binary,
@@ -56,19 +38,25 @@
 - Near the process's memory limit, a sender whose bulletin doesn't fit is reset, and loses what it had
   on its way. That's logged as a panic, and the switch carries on.
 - A connection that begins as HTTP, TLS or STUN does is closed, so a web page can't inject bulletins.
-- The rest of a binary or fax message is awaited for two seconds. If it's later than that, doesn't end
-  in CR CR LF ETX, or seems to run over another message, it's searched for sound messages as damage is.
+- A binary or fax message's length is trusted, and the rest of it is awaited for two seconds. If it's
+  later than that, doesn't end in CR CR LF ETX, or seems to run over another message, it's searched for
+  sound messages as damage is, and any that's found in its data is forwarded.
 - A text message inside a binary one's length is taken for data only if no ETX comes just before it,
   and no starting line after it. So a sound one is lost there only if the message before it has lost
   its end, the one after it has lost its start, and the binary length happens to fit.
 - A peer that's down is dialed again at least every five seconds. A dial that gets no answer at all
   is kept up for ten, and the next begins a quarter of a second later.
 - A new connection has to last half a second before it's used. What a peer writes back is ignored. If
-  it closes its sending side, that counts as hanging up.
+  it closes its sending side, it has hung up, so one that always does that is sent nothing.
+- After a break, a peer is sent again each bulletin that its system hadn't wholly acknowledged. So it
+  may have had part of one, and gets a second copy if an acknowledgment was lost.
 - A peer that stops reading is never hung up on. Its outbox just fills.
 - An outbox takes a bulletin as long as it's under its limit, so it can go over by one message, and
   by what's put back after a connection breaks.
-- At shutdown, peers have three seconds to take what's waiting. The write that's then under way is
+- A correction or amendment misses a peer whose reserve for them is full too, and that's logged.
+- At shutdown, a sender that's still sending is read for three and a half seconds, and then hung up on.
+  What it had written and the switch hadn't read is lost, and the log can't count it.
+- After that, peers have three seconds to take what's waiting. The write that's then under way is
   finished, so that the circuit ends between two bulletins, and the number left unsent is logged.
 - If that write can't be finished in half a second, because the peer is stuck and the system won't
   hold the rest, the peer is reset. That's logged, and all that it hadn't acknowledged counts as unsent.
