@@ -8,7 +8,10 @@ import ./samples { message, synop_heading }
 
 with Network = fake_net.new_fake_network(fake_net.no_faults),
   Net = FakeNet {},
-  Shared = shared_state.new(Exchange.new(["archive"], 32 << 20, 1h), Exchange.visit_tables)
+  Shared = shared_state.new(Exchange.new(peer_names, 32 << 20, 1h), Exchange.visit_tables)
+
+// Both get every bulletin. The airport is never dialed, so its outbox shows all that it was sent.
+const peer_names: List<Text> = ["archive", "airport"]
 
 fn archive() -> Peer {
   address = settings.parse_peer("127.0.0.1:9001") else panic("a bad address")
@@ -30,10 +33,10 @@ const peer_buffer = 32_768
 type Step = send(count: u8, size: u8) | read(kilobytes: u8) | hang_up
 type Steps = List<Step> where it.size <= 12
 
-fn queue_for_archive(sent: Str) {
+fn queue(sent: Str) {
   bulletin = Frozen.of(bulletins.parse(sent) catch _ { panic("a bad sample") })
   now = Clock.monotonic()
-  _ = shared_state.change(Shared, (state, tx) => state.forward(edit tx, bulletin, ["archive"], now))
+  _ = shared_state.change(Shared, (state, tx) => state.forward(edit tx, bulletin, peer_names, now))
 }
 
 // Delivers to the archive for as long as `play` runs, which is given the archive's listener.
@@ -62,7 +65,7 @@ fn play_peer(door: net.Conn, steps: [Step]) {
     match step {
       :send(count, size) => for _ in 0..=count % 16 {
         next = message(synop_heading, "{sent.size} ".pad_end(Int(size) * 55, '7'))
-        queue_for_archive(next)
+        queue(next)
         sent.add(next)
       }
       :read(kilobytes) => {
@@ -102,7 +105,7 @@ fn received_after_breaks(door: net.Conn, count: Size) -> Text {
 test "an overlong bulletin that a peer keeps hanging up on is given up at the third break" {
   long = List.filled_by(2, i => message(synop_heading, "{i}".repeat(400_000)))
   sent = long + [message("{synop_heading} CCA")]
-  for bulletin in sent { queue_for_archive(bulletin) }
+  for bulletin in sent { queue(bulletin) }
 
   breaks = each(1..=6)
   with_archive(door => {
@@ -114,8 +117,94 @@ test "a bulletin within the procedure's 15,000 bytes is never given up" {
   Network.set_faults(fake_net.Faults { ..fake_net.no_faults, buffer_bytes: 4096 })
   length = each(15_000, 15_001)
   sent = message(synop_heading, "7".repeat(length - samples.body(synop_heading, "").size))
-  queue_for_archive(sent)
+  queue(sent)
   with_archive(door => {
     expect received_after_breaks(door, 10) == if length == 15_000 { sent } else { "" }
   })
+}
+
+// The same few bulletins are sent over and over. Together they're more than a peer's buffer holds.
+const text_sizes = [10, 14_000, 9000, 14_500, 300, 12_000]
+
+type Move = send(first: u8, count: u8) | read(kilobytes: u8) | reset | close | let_memory_lapse
+type Moves = List<Move> where it.size <= 16
+
+data Sending { bulletin: Int, message: Text }
+
+// What the peers should get, in plain lists.
+type Model {
+  stream: List<Sending> = [],  // all that the archive's present connection should carry
+  position: Int = 0,           // how many bytes of that the archive has read
+  remembered: Set<Int> = Set(),
+  missed: Set<Int> = Set(),
+  for_airport: Text = "",
+  next_number: Int = 0,
+}
+
+fn Model.send(edit self, bulletin: Int) {
+  text = "{bulletin}".repeat(text_sizes[bulletin])
+  sent = message(synop_heading, text, @next_number.zero_pad(5))
+  @next_number += 1
+  queue(sent)
+  is_new = @remembered.add(bulletin)
+  was_missed = @missed.swap_remove(bulletin)
+  if is_new { @for_airport.add(sent) }
+  if is_new or was_missed { @stream.push(Sending { bulletin, message: sent }) }
+}
+
+fn Model.unread(self) -> Text { @stream.map(sent => sent.message).join("")[@position..] }
+
+fn Model.reset(edit self) {
+  var lost = List<Sending>(), room = @position + peer_buffer
+  while @stream.first() is some(sent) and sent.message.size <= room {
+    room -= sent.message.size
+    lost.push(@stream.remove(0))
+  }
+
+  @position = 0
+  for sent in lost {
+    if not @stream.any(waiting => waiting.bulletin == sent.bulletin) { @missed.add(sent.bulletin) }
+  }
+}
+
+fn check_resends(door: net.Conn, moves: [Move]) {
+  var circuit = next_circuit(door), model = Model {}
+  for move in moves + [:send(0, 5), :close] {
+    _ = tasks.sleep(600ms)
+    match move {
+      :send(first, count) => for i in 0..=count % 6 { model.send((Int(first) + i) % 6) }
+      :read(kilobytes) => {
+        expected = copy model.unread().first_bytes(Int(kilobytes) * 1000)
+        expect read_up_to(circuit, expected.size) == expected
+        model.position += expected.size
+      }
+      :reset => {
+        break_connections(9001)
+        model.reset()
+        circuit = next_circuit(door)
+      }
+      :close => {
+        expect read_up_to(circuit, 1 << 30) == model.unread()
+        Net.close(circuit)
+        (model.stream, model.position) = ([], 0)
+        circuit = next_circuit(door)
+      }
+      :let_memory_lapse => {
+        _ = tasks.sleep(1h)
+        model.remembered.clear()
+      }
+    }
+  }
+
+  for_airport = shared_state.read(Shared, state => state.outbox("airport").next_batch(1 << 30))
+  expect for_airport.flat_map(bulletin => bulletin.message) == model.for_airport.bytes
+}
+
+test "a resend reaches a peer just when it may have lost that bulletin" (moves: Moves) {
+  with_archive(door => check_resends(door, moves))
+}
+
+test "a bulletin in doubt isn't owed to a peer that has a later copy waiting" {
+  moves: List<Move> = [:send(0, 5), :let_memory_lapse, :send(0, 0), :reset]
+  with_archive(door => check_resends(door, moves))
 }
