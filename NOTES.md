@@ -1,8 +1,9 @@
 # Notes
 
 ## Open questions about the spec
-- **What should a peer get after its connection breaks?** What its system had acknowledged and it
-  hadn't read is lost unseen, and a resend is dropped as a repeat.
+- **Is a bulletin "already waiting" for a peer once the switch has forgotten it?** We take it that the
+  rule is about resends of remembered bulletins. A copy that comes after `remember_seconds` is a new
+  bulletin for every peer, even one that still has the old copy waiting.
 - **Should a starting line be allowed a space after its number,** as some feeds have? We drop such a
   message, and log it. Allowing it would pass the space on to peers that may refuse it.
 
@@ -10,13 +11,16 @@
 1. A peer is sent only whole bulletins, byte for byte as they came: never a fragment, and never two
    run together.
 2. A wrong or garbled length costs only its own message. The sound ones after it are still forwarded.
-3. A peer isn't sent a bulletin again while the switch remembers it, whatever its sequence number.
+3. A peer isn't sent a remembered bulletin twice, whatever its sequence number, unless its own
+   connection broke. One peer's break never gives another a second copy.
 4. A bulletin with a new heading or a new text is never dropped as a repeat, so a new correction or
    amendment gets through.
 5. A bulletin goes to just the peers whose patterns ask for it, and a correction goes wherever its
    original does.
 6. A slow or absent peer holds up nobody else, and gets what's waiting for it in order.
 7. A peer that keeps up misses nothing on a settled connection, however many senders send at once.
+8. A bulletin that a peer may have lost to a reset, within README.md's limit of 8 MiB, reaches it when
+   it's sent again. A resend never queues one that's already waiting for that peer.
 
 ## Other rules
 - The sequence number is forwarded unchanged, so a peer that checks the numbers will see gaps.
@@ -47,7 +51,10 @@
 - A peer that's down is dialed again at least every five seconds. A dial that gets no answer at all
   is kept up for ten, and the next begins a quarter of a second later.
 - A new connection has to last half a second before it's used. What a peer writes back is ignored. If
-  it closes its sending side, it has hung up, so one that always does that is sent nothing.
+  it closes its sending side, it has hung up, so one that always does that is sent nothing. A write
+  that's under way is finished first.
+- A peer has closed in good order if, a tenth of a second after it closes its sending side, no reset
+  has followed and it has acknowledged everything. Any other end but a shutdown counts as a reset.
 - After a break, a peer is sent again each bulletin that its system hadn't wholly acknowledged. So it
   may have had part of one, and gets a second copy if an acknowledgment was lost.
 - A peer that stops reading is never hung up on. Its outbox just fills.

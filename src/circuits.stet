@@ -1,12 +1,15 @@
 // Writes bulletins to one peer's connection, and ends it between two of them. The system takes a
-// write long before the peer does, so a circuit also keeps those that are on their way.
+// write long before the peer does, so a circuit also keeps those that are on their way, and the
+// last that arrived.
 import net
 import sockets { Sockets }
 import tasks
 import server/listener
 import ./bulletins { Bulletin }
+import ./receipts { Receipts }
 
 const closing_time = 500ms
+const time_for_a_late_reset = 100ms
 const acknowledgment_poll = 10ms
 const read_size = 64 << 10
 const room_to_finish = 4 << 20
@@ -18,6 +21,7 @@ pub type Circuit {
   bytes_written: Int = 0,
   on_their_way: Deque<Sent> = Deque(),  // oldest first, until they're acknowledged
   unwritten: List<u8> = [],             // the rest of a batch whose write was interrupted
+  receipts: Receipts = Receipts.new(),
 }
 
 pub fn Circuit.new(socket: net.ConnId) -> Circuit { Circuit { socket } }
@@ -35,7 +39,7 @@ pub fn Circuit.send(edit self, batch: [Frozen<Bulletin>]) {
     @on_their_way.push_back(Sent { bulletin, end })
   }
 
-  @forget_acknowledged()
+  @note_acknowledged()
 }
 
 // Whether a break or a shutdown interrupted the last write. Only `close` may write any more.
@@ -43,18 +47,31 @@ pub fn Circuit.is_cut_short(self) -> Bool { not @unwritten.is_empty() }
 
 // The bulletins that were sent and haven't wholly reached the peer's system, oldest first.
 pub fn Circuit.unacknowledged(edit self) -> List<Frozen<Bulletin>> {
-  @forget_acknowledged()
+  @note_acknowledged()
   @on_their_way.map(sent => sent.bulletin)
 }
 
+// The last bulletins that the peer's system acknowledged, oldest first.
+pub fn Circuit.last_acknowledged(self) -> List<Frozen<Bulletin>> { @receipts.latest() }
+
+// Asked once the peer has closed its sending side, which it may do just before it discards what it
+// hasn't read. A reset then follows. If anything is still unacknowledged, that reset may yet be on
+// its way, or the peer has stopped reading.
+pub fn Circuit.has_closed_in_good_order(edit self) -> Bool {
+  if @bytes_written == 0 { return true }
+  _ = tasks.sleep(time_for_a_late_reset)
+  Net.peek(@socket) is not :broken and @count_unacknowledged() == 0
+}
+
 fn Circuit.count_unacknowledged(edit self) -> Size {
-  @forget_acknowledged()
+  @note_acknowledged()
   @on_their_way.size
 }
 
-fn Circuit.forget_acknowledged(edit self) {
+fn Circuit.note_acknowledged(edit self) {
   acknowledged = @bytes_written - Net.unacked_bytes(@socket)
   while @on_their_way.first() is some(sent) and sent.end <= acknowledged {
+    @receipts.add(sent.bulletin)
     _ = @on_their_way.pop_front()
   }
 }

@@ -96,7 +96,9 @@ fn dial_and_deliver(peer: Peer, edit failures: Int, edit breaks: Breaks) -> Endi
   var circuit = Circuit.new(socket.id())
   deliver(peer, socket, edit circuit, edit failures) catch reason {
     if not tasks.is_canceled() {
+      is_orderly = reason is :closed and circuit.has_closed_in_good_order()
       send_again(peer.name, circuit.unacknowledged(), edit breaks)
+      if not is_orderly { doubt(peer.name, circuit.last_acknowledged()) }
       Net.shutdown(socket)
       fail reason
     }
@@ -119,6 +121,17 @@ fn send_again(peer: Str, take bulletins: List<Frozen<Bulletin>>, edit breaks: Br
 
   shared_state.change(Shared, (state, _) => state.put_back(peer, bulletins))
   Log.line("peer {peer}: bulletins not acknowledged, to be sent again: {bulletins.size}")
+}
+
+// The peer has probably read most of these, so they're only sent again if a center resends them.
+// This comes after the unacknowledged ones are put back, so that those count as waiting.
+fn doubt(peer: Str, bulletins: [Frozen<Bulletin>]) {
+  if bulletins.is_empty() { return }
+  shared_state.change(Shared, (state, _) => state.mark_missed(peer, bulletins))
+  (oldest, newest) = (bulletins[0].heading, bulletins[bulletins.size - 1].heading)
+  Log.line(
+    "peer {peer}: bulletins that may not have been read: {bulletins.size}, from {oldest} to {newest}"
+  )
 }
 
 fn deliver(peer: Peer, socket: net.Conn, edit circuit: Circuit, edit failures: Int) {

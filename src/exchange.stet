@@ -3,7 +3,7 @@
 import shared_state { SharedState, Table, Tx, Visitor }
 import tasks
 import ./bulletins { Bulletin, Fingerprint }
-import ./outboxes { Capacity, Outbox }
+import ./outboxes { Capacity, Outbox, has_copy }
 import ./repeats { Memory, Window, has_no_duplicates }
 
 pub shared port Shared = SharedState<Exchange>
@@ -88,7 +88,7 @@ pub fn Exchange.forward(
   // The operator's settings stay as they were.
   claim @capacity == old @capacity and @memory.window == old @memory.window
 
-  // A bulletin is dropped just when it's remembered and every peer has had it.
+  // A bulletin is dropped just when it's remembered and no peer has missed it.
   claim (result is :repeat) == (earlier is some(seen) and seen.missed_by.is_empty())
 
   // It's queued for each peer that's owed it and has room, and for no other.
@@ -195,4 +195,28 @@ pub fn Exchange.put_back(edit self, peer: Str, bulletins: [Frozen<Bulletin>]) {
   claim identical(@memory, old @memory)
 
   @outboxes.at_to_edit(peer).put_back(bulletins)
+}
+
+// Counts bulletins that left the peer's outbox as missed by it, so that a resend reaches it.
+pub fn Exchange.mark_missed(edit self, peer: Str, bulletins: [Frozen<Bulletin>]) {
+  // Nothing is sent again by itself, and the operator's settings stay as they were.
+  claim identical(@outboxes, old @outboxes)
+  claim @capacity == old @capacity and @memory.window == old @memory.window
+
+  // No bulletin is remembered for any more or less time.
+  claim every fingerprint: Fingerprint {
+    @memory.sightings.get(fingerprint)?.at == (old @memory).sightings.get(fingerprint)?.at
+  }
+
+  // That peer alone comes to be owed them, except for any that it has a copy of waiting.
+  claim @outboxes.get(peer) is some(outbox) and every fingerprint: Fingerprint, name: Text {
+    @memory.is_owed(fingerprint, name)
+      == ((old @memory).is_owed(fingerprint, name)
+        or (name == peer
+          and @memory.sightings.has(fingerprint)
+          and has_copy(bulletins, fingerprint)
+          and not has_copy(outbox.contents, fingerprint)))
+  }
+
+  @memory.mark_missed(@outboxes.at(peer).lacking(bulletins).keys(), peer)
 }

@@ -1,6 +1,6 @@
 // The bulletins that one peer has yet to be sent, oldest first.
 import shared_state { Table, Visitor }
-import ./bulletins { Bulletin }
+import ./bulletins { Bulletin, Fingerprint }
 
 // In bytes. A terabyte is more than any machine that runs this has.
 pub type Capacity = Int where 1 <= it <= 1 << 40
@@ -92,6 +92,31 @@ pub fn Outbox.next_batch(self, size: Size) -> List<Frozen<Bulletin>> {
   }
 
   batch
+}
+
+pub spec fn has_copy(bulletins: [Frozen<Bulletin>], fingerprint: Fingerprint) -> Bool {
+  any bulletin in bulletins { bulletin.fingerprint == fingerprint }
+}
+
+// Which of these bulletins have no copy waiting here. One that was sent can have, if it came again
+// after it had been forgotten.
+pub fn Outbox.lacking(self, bulletins: [Frozen<Bulletin>]) -> Set<Fingerprint> {
+  claim every fingerprint: Fingerprint {
+    result.has(fingerprint)
+      == (has_copy(bulletins, fingerprint) and not has_copy(@contents, fingerprint))
+  }
+
+  var absent = Set.of(bulletins.map(bulletin => bulletin.fingerprint))
+  for at in 0..@size() {
+    invariant every fingerprint: Fingerprint {
+      absent.has(fingerprint)
+        == (has_copy(bulletins, fingerprint) and not has_copy(@contents[..at], fingerprint))
+    }
+
+    absent.swap_remove(@waiting.at(@first_number + at).fingerprint)
+  }
+
+  absent
 }
 
 pub fn Outbox.remove_oldest(edit self, count: Size) {

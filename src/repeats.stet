@@ -13,7 +13,7 @@ pub spec fn has_no_duplicates(peers: [Text]) -> Bool {
 
 pub type Sighting {
   pub readonly at: MonotonicTime,      // when the bulletin first came
-  pub readonly missed_by: List<Text>,  // the peers whose outboxes have had no room for it
+  pub readonly missed_by: List<Text>,  // the peers that had no room for it, or may have lost it
 }
   claim has_no_duplicates(@missed_by)
 
@@ -75,6 +75,36 @@ pub fn Memory.record(edit self, fingerprint: Fingerprint, missed_by: [Text], now
   @forget_oldest(now, is_forced: false)
   @sightings.put(fingerprint, Sighting { at: now, missed_by })
   @arrivals.push_back((fingerprint, now))
+}
+
+pub spec fn Memory.is_owed(self, fingerprint: Fingerprint, peer: Text) -> Bool {
+  @sightings.get(fingerprint) is some(seen) and seen.missed_by.has(peer)
+}
+
+// A bulletin that has been forgotten needs no mark, since its next copy is new to every peer.
+pub fn Memory.mark_missed(edit self, lost: [Fingerprint], peer: Str) {
+  claim was_marked(old self, self, lost, peer)
+
+  for at, fingerprint in lost {
+    invariant was_marked(old self, self, lost[..at], peer)
+
+    if edit @sightings.get_to_edit(fingerprint) is some(sighting) {
+      sighting.missed_by.push_unique(peer)
+    }
+  }
+}
+
+// Whether the peer came to be owed those of `lost` that are remembered, and nothing else changed.
+spec fn was_marked(earlier: Memory, later: Memory, lost: [Fingerprint], peer: Str) -> Bool {
+  later.window == earlier.window
+    and (every fingerprint: Fingerprint {
+      later.sightings.get(fingerprint)?.at == earlier.sightings.get(fingerprint)?.at
+    })
+    and every fingerprint: Fingerprint, name: Text {
+      later.is_owed(fingerprint, name)
+        == (earlier.is_owed(fingerprint, name)
+          or (name == peer and lost.has(fingerprint) and earlier.sightings.has(fingerprint)))
+    }
 }
 
 pub fn Memory.is_full(self) -> Bool { @arrivals.size() >= @max_size }

@@ -101,32 +101,9 @@ test "a shutdown leaves nothing in doubt, even if it resets a stuck peer" {
   with_switch(scenario: door => {
     _stuck = next_circuit(door)
     since = checkpoint()
-    send(kilobytes(each(10, 500), "001"))
+    send(corrections("001") + [message(synop_heading, "7".repeat(each(10, 400_000)))])
     send_sigterm()
     expect since.exit_codes() == [0] and doubts(since) == []
-  })
-}
-
-// Each is 1,024 bytes with its prefix, and its time is its place in the list, counting from 1.
-fn kilobytes(count: Size, number: Str) -> List<Text> {
-  text = "7".repeat(1024 - message(synop_heading, "").size)
-  List.filled_by(count, i => message("SMUK01 EGRR {(i + 1).zero_pad(6)}", text, number))
-}
-
-test "just the last 8 MiB are in doubt" {
-  set_time_limit(120s)
-  with_switch(scenario: door => {
-    first = next_circuit(door)
-    since = checkpoint()
-    send(kilobytes(10_000, "001"))
-    expect received(first).size == 10_240_000 and received_by_b().size == 10_240_000
-    net.reset(first)
-    a = next_circuit(door)
-    expect doubts(since) == ["{doubt}: 8192, from \"SMUK01 EGRR 001809\" to \"SMUK01 EGRR 010000\""]
-
-    again = kilobytes(10_000, "002")
-    send(again)
-    expect received(a) == again[1808..].join("") and received_by_b() == ""
   })
 }
 

@@ -1,15 +1,19 @@
-// Has a peer of the built switch end its connection in different ways, and then sends the same
-// bulletins again. How an end looks to the switch only shows on real sockets.
+// Has peer a of the built switch end its connection in different ways, and then sends the same
+// bulletins again. Peer b stays connected. How an end looks to the switch only shows on real
+// sockets.
 import exec
 import io
 import net
 import settings
+import sockets { Sockets }
 import tasks
 
 const message_size = 1024
+const max_in_doubt = 8192   // They come to 8 MiB.
+const peer_buffer = 65_536  // Linux doubles this.
 const doubt = "peer a: bulletins that may not have been read"
 
-type Setup { port: net.Port, listener: net.Conn, circuit: net.Conn, next_serial: Int = 0 }
+type Setup { port: net.Port, listener: read net.Conn, circuit: net.Conn, next_serial: Int = 0 }
 
 fn heading(serial: Int) -> Text { "SMUK01 EGRR {serial.zero_pad(6)} CCA" }
 
@@ -62,25 +66,34 @@ fn Setup.check(edit self, count: Size, are_in_doubt: Bool, end: fn(net.Conn)) ->
 
   put_back = @flush("")
   if not sent.ends_with(put_back) { panic("what was put back isn't the end of what was sent") }
-  in_doubt = if are_in_doubt { count - put_back.size / message_size } else { 0 }
+  to = first + count - put_back.size / message_size
+  from = if are_in_doubt { max(first, to - max_in_doubt) } else { to }
   mended = @flush(sent)
-  if mended != stream(first, first + in_doubt) {
-    panic("a resend of {count} gave the peer {mended.size / message_size}, and not {in_doubt}")
+  if mended != stream(from, to) {
+    panic("a resend of {count} gave the peer {mended.size / message_size}, and not {to - from}")
   }
 
   if @flush(sent) != "" { panic("a second resend wasn't dropped") }
   Net.close(@circuit)
   @circuit = accept(@listener)
   if not are_in_doubt { return [] }
-  ["{doubt}: {in_doubt}, from \"{heading(first)}\" to \"{heading(first + in_doubt - 1)}\""]
+  ["{doubt}: {to - from}, from \"{heading(from)}\" to \"{heading(to - 1)}\""]
 }
 
-fn play(port: net.Port, take listener: net.Conn) -> List<Text> {
+// Returns the lines that the log should have, and how many different bulletins were sent.
+fn play(port: net.Port, listener: net.Conn) -> (List<Text>, Int) {
   var setup = Setup { port, circuit: accept(listener), listener }
 
   // A reset, with all of them acknowledged, and with most still on their way.
   var lines = setup.check(40, true, net.reset)
   lines += setup.check(1000, true, net.reset)
+
+  // A reset after more than 8 MiB. The pause is for the last acknowledgment.
+  lines += setup.check(10_000, true, circuit => {
+    _ = read_exactly(circuit, 10_000 * message_size)
+    _ = tasks.sleep(500ms)
+    net.reset(circuit)
+  })
 
   // A close in good order.
   lines += setup.check(40, false, circuit => {
@@ -95,8 +108,10 @@ fn play(port: net.Port, take listener: net.Conn) -> List<Text> {
     Net.close(circuit)
   })
 
-  // A peer that hangs up while it's behind may never read what it has.
-  lines + setup.check(200, true, circuit => Net.shutdown(circuit))
+  // A peer that hangs up while it's behind may never read what it has. This is more than its
+  // buffer holds, but no write is left waiting, which the switch would finish first.
+  lines += setup.check(140, true, circuit => Net.shutdown(circuit))
+  (lines, setup.next_serial)
 }
 
 fn read_to_end(pipe: net.Conn) -> Text {
@@ -109,10 +124,19 @@ fn read_to_end(pipe: net.Conn) -> Text {
 fn main() {
   program = Env.get("PROGRAM") else panic("PROGRAM isn't set")
   port = settings.port("PORT") else panic("PORT isn't set")
-  peer_port = net.Port.of(port.number() + 1) else panic("PORT is too high")
+  a_port = net.Port.of(port.number() + 1) else panic("PORT is too high")
+  b_port = net.Port.of(port.number() + 2) else panic("PORT is too high")
+  (a_listener, b_listener) = (net.listen("127.0.0.1", a_port), net.listen("127.0.0.1", b_port))
+  :done = Sockets.set_option(a_listener, :receive_buffer, :number(peer_buffer))
+    else panic("the buffer's size wasn't set")
   io.save(
     "switch.json",
-    "\{\"peers\": [\{\"name\": \"a\", \"address\": \"127.0.0.1:{peer_port}\", \"headings\": [\"*\"]}]}",
+    """
+      \{"peers": [
+        \{"name": "a", "address": "127.0.0.1:{a_port.number()}", "headings": ["*"]},
+        \{"name": "b", "address": "127.0.0.1:{b_port.number()}", "headings": ["*"]}
+      ]}
+      """,
   )
 
   command = exec.any_program(program, ["--listen", "127.0.0.1:{port}", "--config", "switch.json"])
@@ -121,20 +145,22 @@ fn main() {
   if Exec.stream(server, :output)?.next() is none { panic("the switch didn't start") }
   errors = Exec.stream(server, :error) else panic("the switch has no log")
 
-  (expected, log) = tasks.limit_waits(
-    50s,
+  ((expected, count), to_b, log) = tasks.limit_waits(
+    55s,
     () => tasks.all(
       () => {
-        lines = play(port, net.listen("127.0.0.1", peer_port))
+        played = play(port, a_listener)
         if exec.stop(server, :term, 10s) is not :exited(0) {
           panic("the switch didn't stop cleanly")
         }
 
-        lines
+        played
       },
+      () => read_to_end(accept(b_listener)),
       () => read_to_end(errors),
     ),
   )
+  if to_b != stream(0, count) { panic("b didn't get each bulletin once") }
   logged = log.lines().filter(line => line.starts_with(doubt)).join("\n")
   if logged != expected.join("\n") { panic("the log says:\n{logged}\nand not:\n{expected}") }
 }
