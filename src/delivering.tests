@@ -91,14 +91,17 @@ test "each connection goes on from the first bulletin that wasn't acknowledged" 
   with_archive(door => play_peer(door, steps))
 }
 
-// Hangs up so many times without reading, and returns what's sent after that.
-fn received_after_breaks(door: net.Conn, count: Size) -> Text {
+fn hang_up_unread(door: net.Conn, count: Size) {
   for _ in 0..count {
     _circuit = next_circuit(door)
     _ = tasks.sleep(600ms)
     break_connections(9001)
   }
+}
 
+// Hangs up so many times without reading, and returns what's sent after that.
+fn received_after_breaks(door: net.Conn, count: Size) -> Text {
+  hang_up_unread(door, count)
   read_up_to(next_circuit(door), 1 << 20)
 }
 
@@ -110,6 +113,18 @@ test "an overlong bulletin that a peer keeps hanging up on is given up at the th
   breaks = each(1..=6)
   with_archive(door => {
     expect received_after_breaks(door, breaks) == sent[breaks / 3..].join("")
+  })
+}
+
+test "a new copy of a bulletin that was given up has three breaks of its own" {
+  long = message(synop_heading, "7".repeat(400_000))
+  queue(long)
+  breaks = each(0..=3)
+  with_archive(door => {
+    hang_up_unread(door, 3)
+    _ = tasks.sleep(100ms)
+    queue(long)
+    expect received_after_breaks(door, breaks) == if breaks < 3 { long } else { "" }
   })
 }
 

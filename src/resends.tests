@@ -164,3 +164,31 @@ test "centers that resend at once give a peer that was reset one copy of each bu
     expect received(a) == sent and received_by_b() == sent
   })
 }
+
+fn long_correction(number: Str) -> Text {
+  message("{synop_heading} CCA", "7".repeat(400_000), number)
+}
+
+// A simulated reset would count the whole bulletin as acknowledged if its write had finished, but
+// this one is longer than a connection holds.
+fn hang_up_after_length(circuit: net.Conn) {
+  var length = List<u8>()
+  expect Net.read(circuit, edit length, 8) is :ok(8)
+  net.reset(circuit)
+}
+
+test "a resend gives a peer a bulletin that was given up for it, once, and no other peer" {
+  with_switch(scenario: door => {
+    since = checkpoint()
+    send([long_correction("001")])
+    for _ in 0..3 { hang_up_after_length(next_circuit(door)) }
+
+    a = next_circuit(door)
+    expect since.was_logged("peer a: gave up on overlong") and received(a) == ""
+    send([long_correction("002")])
+    expect received(a) == long_correction("002")
+    send([long_correction("003")])
+    expect count_repeats(since) == 1
+    expect received(a) == "" and received_by_b() == long_correction("001")
+  })
+}
