@@ -139,12 +139,19 @@ test "a bulletin within the procedure's 15,000 bytes is never given up" {
 }
 
 // The same few bulletins are sent over and over. Together they're more than a peer's buffer holds.
-const text_sizes = [10, 14_000, 9000, 14_500, 300, 12_000]
+// Two are overlong, and one of those can't be acknowledged until the peer reads.
+const text_sizes = [10, 14_000, 20_000, 14_500, 300, 40_000]
 
-type Move = send(first: u8, count: u8) | read(kilobytes: u8) | reset | close | let_memory_lapse
+type Move =
+  | send(first: u8, count: u8)
+  | read(kilobytes: u8)
+  | reset(times: u8)
+  | close
+  | let_memory_lapse
+
 type Moves = List<Move> where it.size <= 16
 
-data Sending { bulletin: Int, message: Text }
+data Sending { bulletin: Int, message: Text, breaks: Int = 0 }
 
 // What the peers should get, in plain lists.
 type Model {
@@ -176,6 +183,11 @@ fn Model.reset(edit self) {
     lost.push(@stream.remove(0))
   }
 
+  if edit @stream.first() is some(first) {
+    first.breaks += 1
+    if first.breaks >= 3 and first.message.size > 15_010 { lost.push(@stream.remove(0)) }
+  }
+
   @position = 0
   for sent in lost {
     if not @stream.any(waiting => waiting.bulletin == sent.bulletin) { @missed.add(sent.bulletin) }
@@ -193,10 +205,11 @@ fn check_resends(door: net.Conn, moves: [Move]) {
         expect read_up_to(circuit, expected.size) == expected
         model.position += expected.size
       }
-      :reset => {
+      :reset(times) => for _ in 0..=times % 3 {
         break_connections(9001)
         model.reset()
         circuit = next_circuit(door)
+        _ = tasks.sleep(600ms)
       }
       :close => {
         expect read_up_to(circuit, 1 << 30) == model.unread()
@@ -220,6 +233,11 @@ test "a resend reaches a peer just when it may have lost that bulletin" (moves: 
 }
 
 test "a bulletin in doubt isn't owed to a peer that has a later copy waiting" {
-  moves: List<Move> = [:send(0, 5), :let_memory_lapse, :send(0, 0), :reset]
+  moves: List<Move> = [:send(0, 5), :let_memory_lapse, :send(0, 0), :reset(0)]
+  with_archive(door => check_resends(door, moves))
+}
+
+test "breaks on a copy that was then acknowledged don't count against the next copy" {
+  moves: List<Move> = [:send(5, 0), :reset(1), :read(255), :reset(0), :send(5, 0), :reset(1)]
   with_archive(door => check_resends(door, moves))
 }
