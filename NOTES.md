@@ -19,8 +19,9 @@
    original does.
 6. A slow or absent peer holds up nobody else, and gets what's waiting for it in order.
 7. A peer that keeps up misses nothing on a settled connection, however many senders send at once.
-8. A bulletin that a peer may have lost to a reset, within README.md's limit of 8 MiB, reaches it when
-   it's sent again. A resend never queues one that's already waiting for that peer.
+8. A bulletin that a peer may have lost to a reset, within README.md's limit of 8 MiB, or that was
+   given up for it, reaches it when it's sent again. A resend never queues one that's already waiting
+   for that peer.
 
 ## Other rules
 - The sequence number is forwarded unchanged, so a peer that checks the numbers will see gaps.
@@ -29,8 +30,8 @@
   carry on, so it doesn't.
 - The procedure limits text bulletins to 15,000 bytes. The switch allows them what it allows binary,
   but a peer may hang up on one. So one over that limit is given up for a peer, and logged, when three
-  of its connections have broken on it, and a resend is then a repeat. One within the limit is tried
-  for ever, and the rest wait.
+  of its connections have broken on it. It then counts as missed by that peer, and a new copy has three
+  breaks of its own. One within the limit is tried for ever, and the rest wait.
 - A message with a right length and a malformed starting line or heading is dropped. Only the
   heading's shape is checked, so a day of 32 passes, and so do spaces at the end of the line.
 - Texts are compared byte for byte. An exact repeat of a correction is a repeat like any other.

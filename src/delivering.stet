@@ -5,7 +5,7 @@ import net
 import shared_state
 import tasks
 import server/listener
-import ./bulletins { Bulletin, Fingerprint }
+import ./bulletins { Bulletin }
 import ./circuits { Circuit, Ending }
 import ./configuration { Peer }
 import ./exchange { Shared }
@@ -25,9 +25,6 @@ const settling_time = 500ms
 // then never get the ones behind it, so it's only sent such a bulletin a few times.
 const standard_size = framing.prefix_size + 15_000
 const tries_if_overlong = 3
-
-// The first unacknowledged bulletin at a peer's latest break, and how many in a row it has been.
-type Breaks { at: Fingerprint? = none, count: Int = 0 }
 
 // Runs until it's canceled, and then logs what each peer didn't get.
 pub fn serve_peers(peers: [Peer]) {
@@ -61,7 +58,7 @@ fn log_remainder(peer: Str, ending: Ending?) {
 // Returns how the peer's circuit ended at shutdown, if it had one.
 fn serve_peer(peer: Peer) -> Ending? {
   var failures = 0  // since the last connection that settled
-  var breaks = Breaks {}
+  var breaks = 0    // how many connections have broken on the first bulletin in its outbox
   loop {
     dialed_at = Clock.monotonic()
     {
@@ -91,14 +88,17 @@ fn redial_delay(failures: Int, since_last_dial: Duration) -> Duration {
 }
 
 // Returns at shutdown, and fails if the connection does.
-fn dial_and_deliver(peer: Peer, edit failures: Int, edit breaks: Breaks) -> Ending {
+fn dial_and_deliver(peer: Peer, edit failures: Int, edit breaks: Int) -> Ending {
   socket = net.connect(peer.address.host, peer.address.port)
   var circuit = Circuit.new(socket.id())
   deliver(peer, socket, edit circuit, edit failures) catch reason {
     if not tasks.is_canceled() {
       is_orderly = reason is :closed and circuit.has_closed_in_good_order()
-      send_again(peer.name, circuit.unacknowledged(), edit breaks)
-      if not is_orderly { doubt(peer.name, circuit.last_acknowledged()) }
+      unacknowledged = circuit.unacknowledged()
+      acknowledged = circuit.last_acknowledged()
+      if not acknowledged.is_empty() { breaks = 0 }
+      send_again(peer.name, unacknowledged, edit breaks)
+      if not is_orderly { doubt(peer.name, acknowledged) }
       Net.shutdown(socket)
       fail reason
     }
@@ -109,16 +109,21 @@ fn dial_and_deliver(peer: Peer, edit failures: Int, edit breaks: Breaks) -> Endi
 
 // The peer may have had one whose acknowledgment was lost, but a second copy does less harm than a
 // gap.
-fn send_again(peer: Str, take bulletins: List<Frozen<Bulletin>>, edit breaks: Breaks) {
+fn send_again(peer: Str, bulletins: [Frozen<Bulletin>], edit breaks: Int) {
   first = bulletins.first() else return
-  count = if breaks.at == first.fingerprint { breaks.count + 1 } else { 1 }
-  breaks = Breaks { at: first.fingerprint, count }
-  if count >= tries_if_overlong and first.message.size > standard_size {
-    Log.line("peer {peer}: gave up on overlong {first.heading} after {count} breaks")
-    _ = bulletins.remove(0)
-    if bulletins.is_empty() { return }
+  breaks += 1
+  if breaks < tries_if_overlong or first.message.size <= standard_size {
+    return put_back(peer, bulletins)
   }
 
+  Log.line("peer {peer}: gave up on overlong {first.heading} after {breaks} breaks")
+  breaks = 0
+  put_back(peer, bulletins[1..])
+  shared_state.change(Shared, (state, _) => state.mark_missed(peer, bulletins[..1]))
+}
+
+fn put_back(peer: Str, bulletins: [Frozen<Bulletin>]) {
+  if bulletins.is_empty() { return }
   shared_state.change(Shared, (state, _) => state.put_back(peer, bulletins))
   Log.line("peer {peer}: bulletins not acknowledged, to be sent again: {bulletins.size}")
 }
