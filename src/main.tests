@@ -263,6 +263,27 @@ test "a repeat is dropped under any sequence number, from any sender" {
   })
 }
 
+test "a space after the sequence number is forwarded, and doesn't make a bulletin new" {
+  with_switch(scenario: () => {
+    since = checkpoint()
+    spaced = "00000040AN\x01\r\r\n123 \r\r\nSMUK01 EGRR 061200\r\r\nNIL=\r\r\n\x03"
+    send("sender", spaced + message(synop_heading, "NIL=", "124"))
+    expect receive("archive") == spaced
+    expect since.was_logged("dropped a repeat")
+  })
+}
+
+test "nothing but spaces may follow the sequence number" {
+  with_switch(scenario: () => {
+    since = checkpoint()
+    spaced = message(metar_heading, number: "00123   ")
+    malformed = message(metar_heading, "FG=", each("123\t", " 123", "12 ", "123 4"))
+    send("sender", spaced + malformed)
+    expect receive("archive") == spaced and receive("airport") == spaced
+    expect since.was_logged("its starting line is malformed")
+  })
+}
+
 test "each new correction or amendment gets through, and only its repeat is dropped" {
   with_switch(scenario: () => {
     stream = [
