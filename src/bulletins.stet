@@ -85,6 +85,7 @@ pub fn parse(message: [u8]) -> Bulletin fails Malformed {
   end = heading_end(message, start) else fail :heading
   text = message[message.skip(end, " ")..].strip_prefix(line_end) else fail :heading
   prove has_layout(message, Layout {
+    number_end: start - 3,
     heading_start: start,
     heading_end: end,
     text_start: message.size - text.size,

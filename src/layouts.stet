@@ -2,22 +2,25 @@
 // the parser that they judge.
 
 // Where the parts of a message lie.
-pub spec data Layout { heading_start: Int, heading_end: Int, text_start: Int }
+pub spec data Layout { number_end: Int, heading_start: Int, heading_end: Int, text_start: Int }
 
 pub spec fn is_well_formed(message: [u8]) -> Bool {
   any at: Layout { has_layout(message, at) }
 }
 
-// After its SOH, a bulletin has a sequence number and a heading, each on a line of its own.
+// After its SOH, a bulletin has a sequence number and a heading, each on a line of its own. Spaces
+// may follow either.
 pub spec fn has_layout(message: [u8], at: Layout) -> Bool {
-  (at.heading_start == 20 or at.heading_start == 22)
+  (at.number_end == 17 or at.number_end == 19)
+    and at.number_end <= at.heading_start - 3
     and at.heading_start <= at.heading_end <= at.text_start - 3
     and at.text_start <= message.size
     and ends_line(message, 11)
-    and are_digits(message, 14, at.heading_start - 3)
+    and are_digits(message, 14, at.number_end)
+    and are_spaces(message, at.number_end, at.heading_start - 3)
     and ends_line(message, at.heading_start - 3)
     and is_heading(message, at.heading_start, at.heading_end)
-    and (every i in at.heading_end..at.text_start - 3 { message[i] == ' ' })
+    and are_spaces(message, at.heading_end, at.text_start - 3)
     and ends_line(message, at.text_start - 3)
 }
 
@@ -46,6 +49,10 @@ spec fn ends_line(bytes: [u8], at: Int) -> Bool {
 
 spec fn are_digits(bytes: [u8], from: Int, to: Int) -> Bool {
   0 <= from and to <= bytes.size and every i in from..to { bytes[i] is '0'..='9' }
+}
+
+spec fn are_spaces(bytes: [u8], from: Int, to: Int) -> Bool {
+  0 <= from and to <= bytes.size and every i in from..to { bytes[i] == ' ' }
 }
 
 spec fn are_capitals(bytes: [u8], from: Int, to: Int) -> Bool {
