@@ -4,8 +4,6 @@
 - **Is a bulletin "already waiting" for a peer once the switch has forgotten it?** We take it that the
   rule is about resends of remembered bulletins. A copy that comes after `remember_seconds` is a new
   bulletin for every peer, even one that still has the old copy waiting.
-- **Should a starting line be allowed a space after its number,** as some feeds have? We drop such a
-  message, and log it. Allowing it would pass the space on to peers that may refuse it.
 
 ## Rules that must always hold
 1. A peer is sent only whole bulletins, byte for byte as they came: never a fragment, and never two
@@ -33,7 +31,7 @@
   of its connections have broken on it. It then counts as missed by that peer, and a new copy has three
   breaks of its own. One within the limit is tried for ever, and the rest wait.
 - A message with a right length and a malformed starting line or heading is dropped. Only the
-  heading's shape is checked, so a day of 32 passes, and so do spaces at the end of the line.
+  heading's shape is checked, so a day of 32 passes.
 - Texts are compared byte for byte. An exact repeat of a correction is a repeat like any other.
 - The time that a bulletin is remembered runs from its first arrival, and a repeat doesn't extend it.
   At most a million are remembered, and after that the oldest is forgotten early.

@@ -81,24 +81,30 @@ pub fn parse(message: [u8]) -> Bulletin fails Malformed {
     }
   }
 
-  start = heading_start(message) else fail :starting_line
+  number_end = sequence_number_end(message) else fail :starting_line
+  start = next_line_start(message, number_end) else fail :starting_line
   end = heading_end(message, start) else fail :heading
-  text = message[message.skip(end, " ")..].strip_prefix(line_end) else fail :heading
+  text_start = next_line_start(message, end) else fail :heading
   prove has_layout(message, Layout {
-    number_end: start - 3,
+    number_end,
     heading_start: start,
     heading_end: end,
-    text_start: message.size - text.size,
+    text_start,
   })
 
   line = message[start..end]
-  fingerprint = sha256.sha256(concat([line, line_end, text]))
+  fingerprint = sha256.sha256(concat([line, line_end, message[text_start..]]))
   Bulletin { message, heading: split_heading(line), fingerprint }
 }
 
-fn heading_start(message: [u8]) -> Size? {
-  at = framing.prefix_size + 1
-  shape_end(message, at, "\r\r\n999\r\r\n") else shape_end(message, at, "\r\r\n99999\r\r\n")
+fn sequence_number_end(message: [u8]) -> Size? {
+  end = try shape_end(message, framing.prefix_size + 1, "\r\r\n999")
+  shape_end(message, end, "99") else end
+}
+
+// Where the next line starts, if only spaces are left of this one.
+fn next_line_start(message: [u8], at: Size) -> Size? {
+  shape_end(message, message.skip(at, " "), line_end)
 }
 
 // Only the shape is checked. What the letters and the time mean is for the peers to judge.

@@ -50,8 +50,8 @@ test "a malformed starting line is refused" {
   expect parse(framed("\x01\r\n001\r\n{synop_heading}\r\nNIL\r\n\x03")) fails :starting_line
 }
 
-test "a fingerprint ignores the sequence number" {
-  again = message(synop_heading, number: each("002", "00001"))
+test "a fingerprint ignores the sequence number, and any spaces after it" {
+  again = message(synop_heading, number: each("002", "00001") + " ".repeat(each(0, 1, 2, 5000)))
   expect parse(again).fingerprint == parse(message(synop_heading)).fingerprint
 }
 
