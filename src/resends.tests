@@ -169,8 +169,6 @@ fn long_correction(number: Str) -> Text {
   message("{synop_heading} CCA", "7".repeat(400_000), number)
 }
 
-// A simulated reset would count the whole bulletin as acknowledged if its write had finished, but
-// this one is longer than a connection holds.
 fn hang_up_after_length(circuit: net.Conn) {
   var length = List<u8>()
   expect Net.read(circuit, edit length, 8) is :ok(8)
