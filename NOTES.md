@@ -1,16 +1,18 @@
 # Notes
 
 ## Open questions about the spec
-- **Is a bulletin "already waiting" for a peer once the switch has forgotten it?** We take it that the
-  rule is about resends of remembered bulletins. A copy that comes after `remember_seconds` is a new
-  bulletin for every peer, even one that still has the old copy waiting.
+- **Does a longer `remember_seconds` bring back a bulletin whose old time ran out during the stop?** We
+  take it that it doesn't. The old setting holds until the start, so that bulletin is no longer
+  "still remembered", and its next copy is new for every peer.
 
 ## Rules that must always hold
 1. A peer is sent only whole bulletins, byte for byte as they came: never a fragment, and never two
    run together.
 2. A wrong or garbled length costs only its own message. The sound ones after it are still forwarded.
 3. A peer isn't sent a remembered bulletin twice, whatever its sequence number, unless its own
-   connection broke. One peer's break never gives another a second copy.
+   connection broke. One peer's break never gives another a second copy. With `--data`, a restart
+   gives a second copy only in these ways, which count as breaks: a crash before the acknowledgment
+   was saved, a stop that resets the peer, and a resend of one that "may not arrive".
 4. A bulletin with a new heading or a new text is never dropped as a repeat, so a new correction or
    amendment gets through.
 5. A bulletin goes to just the peers whose patterns ask for it, and a correction goes wherever its
@@ -20,6 +22,11 @@
 8. A bulletin that a peer may have lost to a reset, within README.md's limit of 8 MiB, or that was
    given up for it, reaches it when it's sent again. A resend never queues one that's already waiting
    for that peer.
+9. With `--data`, a waiting bulletin still reaches its peer, whole and in order, after a stop or a
+   crash, within README.md's limits. Damaged bytes are never sent.
+10. No stop or crash makes a resend pass over a peer that asks for that bulletin and was never sent it,
+    unless it's already waiting.
+11. A start that fails, for any reason, loses nothing that was saved.
 
 ## Other rules
 - The sequence number is forwarded unchanged, so a peer that checks the numbers will see gaps.
@@ -35,6 +42,8 @@
 - Texts are compared byte for byte. An exact repeat of a correction is a repeat like any other.
 - The time that a bulletin is remembered runs from its first arrival, and a repeat doesn't extend it.
   At most a million are remembered, and after that the oldest is forgotten early.
+- A forgotten bulletin's next copy is new for every peer, even one that still has the old copy waiting.
+  Waiting bulletins never expire.
 - A center that both sends and is a peer gets its own bulletins back, unless its `except` names them.
 - A sender may have several connections, and none is closed for being silent. There's room for one per
   4 MB of the memory limit, if open files allow. After that new ones are turned away, which is logged.
@@ -68,3 +77,24 @@
   hold the rest, the peer is reset. That's logged, and all that it hadn't acknowledged counts as unsent.
 - At shutdown, bulletins that were sent and not acknowledged are logged as ones that "may not arrive".
   The system goes on delivering them, unless the peer writes back or stays stuck for minutes.
+
+### With `--data`
+- After a stop, a peer gets what was left unsent, in order, ahead of new bulletins. Those that "may not
+  arrive" aren't sent again, but count as missed. A stop that resets a peer leaves bulletins in doubt,
+  and logs them, as any reset does.
+- After a crash or a power failure, the switch is as it stood at one moment in its last second. Each
+  peer is sent what it hadn't acknowledged by then, and the crash leaves nothing in doubt.
+- A peer is known by its name. Waiting bulletins that it no longer asks for are dropped, as are all
+  those of a peer that's gone, and it hasn't had them. What it did have stays remembered, in case it
+  asks again or comes back.
+- A resend goes to just the peers that ask for it now, and haven't had it or count as having missed it.
+- A smaller `outbox_bytes` drops nothing.
+- Time spent stopped counts toward `remember_seconds`, by the system's date, or as none if that has gone
+  backward. A change of the date while the switch runs counts for nothing. A new `remember_seconds`
+  applies to the bulletins that are still remembered.
+- A folder that can't be used, is in use or is damaged is named, and the switch exits with code 1 before
+  it listens. A write that a crash cut short isn't damage.
+- If saving fails later, that's logged once and forwarding goes on. The switch saves everything when it
+  can, and logs that too. A stop that can't save exits with code 1.
+- The folder's size follows what's waiting and remembered, and not all past traffic.
+- The breaks on an overlong bulletin are counted afresh at each start.
