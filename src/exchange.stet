@@ -70,8 +70,8 @@ spec fn lacks_room(
   boxes.get(peer) is some(outbox) and not outbox.has_room_for(bulletin, capacity)
 }
 
-// Queues a new bulletin for its recipients. A repeat is queued only for those that missed it, so
-// sending it again mends a gap and gives nobody a second copy.
+// Queues a new bulletin for its recipients. A repeat is queued only for those that haven't had it,
+// so sending it again mends a gap and gives nobody a second copy.
 pub fn Exchange.forward(
   edit self,
   edit tx: Tx,
@@ -82,14 +82,16 @@ pub fn Exchange.forward(
   proved require has_no_duplicates(recipients)
   spec earlier = (old @memory).recall(bulletin.fingerprint, now)
 
-  // A new bulletin is owed to its recipients, and a remembered one to the peers that missed it.
-  spec owed_to = if earlier is some(seen) { seen.missed_by[..] } else { recipients }
+  // A bulletin is owed to its recipients, except those that are remembered to have had it.
+  spec had_it = if earlier is some(seen) { seen.had_by[..] } else { [] }
+  spec owed_to = recipients.filter(peer => not had_it.has(peer))
 
   // The operator's settings stay as they were.
   claim @capacity == old @capacity and @memory.window == old @memory.window
 
-  // A bulletin is dropped just when it's remembered and no peer has missed it.
-  claim (result is :repeat) == (earlier is some(seen) and seen.missed_by.is_empty())
+  // A bulletin is dropped just when it's remembered and all of its recipients have had it.
+  claim (result is :repeat)
+    == (earlier is not none and every peer in recipients { had_it.has(peer) })
 
   // It's queued for each peer that's owed it and has room, and for no other.
   claim was_offered(old @outboxes, @outboxes, bulletin, owed_to, @capacity)
@@ -102,13 +104,13 @@ pub fn Exchange.forward(
     }
   }
 
-  // Afterward it's remembered from its first arrival, along with the peers that are still owed it.
+  // Afterward it's remembered from its first arrival, along with just the peers that have had it.
   claim @memory.recall(bulletin.fingerprint, now) is some(seen)
     and seen.at == (earlier?.at else now)
-    and if result is :queued(missed_by) {
-      seen.missed_by == missed_by
-    } else {
-      seen.missed_by.is_empty()
+    and every peer: Text {
+      seen.had_by.has(peer)
+        == (had_it.has(peer)
+          or (recipients.has(peer) and not lacks_room(old @outboxes, peer, bulletin, @capacity)))
     }
 
   // What's remembered of other bulletins stays as it was, unless the memory is full.
@@ -118,14 +120,16 @@ pub fn Exchange.forward(
     }
   }
 
-  owed: List<Text> = match @memory.recall(bulletin.fingerprint, now) {
-    some(sighting) if sighting.missed_by.is_empty() => return :repeat
-    some(sighting) => copy sighting.missed_by
-    none => copy recipients
+  var had_by = List<Text>(), owed: List<Text> = copy recipients
+  if @memory.recall(bulletin.fingerprint, now) is some(sighting) {
+    owed.retain(peer => not sighting.had_by.has(peer))
+    if owed.is_empty() { return :repeat }
+    had_by = sighting.had_by.value
   }
 
   missed_by = offer(edit @outboxes, edit tx, bulletin, owed, @capacity)
-  @memory.record(bulletin.fingerprint, missed_by, now)
+  owed.retain(peer => not missed_by.has(peer))
+  @memory.record(bulletin.fingerprint, had_by + owed, now)
   :queued(missed_by)
 }
 

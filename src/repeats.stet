@@ -12,10 +12,26 @@ pub spec fn has_no_duplicates(peers: [Text]) -> Bool {
 }
 
 pub type Sighting {
-  pub readonly at: MonotonicTime,      // when the bulletin first came
-  pub readonly missed_by: List<Text>,  // the peers that had no room for it, or may have lost it
+  pub readonly at: MonotonicTime,  // when the bulletin first came
+
+  // The peers that it was queued for, except those that may since have lost it.
+  pub readonly had_by: Frozen<List<Text>>,
 }
-  claim has_no_duplicates(@missed_by)
+
+// A million bulletins go to only a few different lists of peers, so each list is kept once.
+type Groups { lists: Table<List<Text>, Frozen<List<Text>>> = Table() }
+  claim every peers: List<Text> {
+    if @lists.get(peers) is some(kept) { kept.value == peers }
+  }
+
+fn Groups.share(edit self, take peers: List<Text>) -> Frozen<List<Text>> {
+  claim result.value == old peers
+
+  if @lists.get(peers) is some(kept) { return kept }
+  kept = Frozen.of(peers)
+  @lists.put(kept.value, kept)
+  kept
+}
 
 pub type Memory {
   pub readonly sightings: Table<Fingerprint, Sighting> = Table(),
@@ -24,6 +40,7 @@ pub type Memory {
 
   // Oldest first. A bulletin that came again after its window is here once for each time.
   arrivals: Queue<(Fingerprint, MonotonicTime)> = Queue(),
+  groups: Groups = Groups {},
 }
 
 pub fn Memory.new(window: Window, max_size: Size) -> Memory { Memory { window, max_size } }
@@ -31,6 +48,7 @@ pub fn Memory.new(window: Window, max_size: Size) -> Memory { Memory { window, m
 pub fn Memory.visit_tables(edit self, edit visitor: Visitor) {
   @sightings.visit(edit visitor)
   @arrivals.visit(edit visitor)
+  @groups.lists.visit(edit visitor)
 }
 
 // The earlier sighting that makes this bulletin a repeat, if there is one.
@@ -44,10 +62,9 @@ pub fn Memory.recall(self, fingerprint: Fingerprint, now: MonotonicTime) -> read
 
 // A repeat doesn't restart the window, or a bulletin that's sent every hour would never be let
 // through again.
-pub fn Memory.record(edit self, fingerprint: Fingerprint, missed_by: [Text], now: MonotonicTime) {
-  proved require has_no_duplicates(missed_by)
+pub fn Memory.record(edit self, fingerprint: Fingerprint, had_by: [Text], now: MonotonicTime) {
   claim @recall(fingerprint, now) is some(seen)
-    and seen.missed_by == missed_by
+    and seen.had_by.value == had_by
     and seen.at == ((old self).recall(fingerprint, now)?.at else now)
   claim @window == old @window and @max_size == old @max_size
 
@@ -64,8 +81,9 @@ pub fn Memory.record(edit self, fingerprint: Fingerprint, missed_by: [Text], now
     }
   }
 
+  group = @groups.share(had_by)
   if @recall(fingerprint, now) is not none {
-    @sightings.at_to_edit(fingerprint).missed_by = missed_by
+    @sightings.at_to_edit(fingerprint).had_by = group
     return
   }
 
@@ -73,12 +91,13 @@ pub fn Memory.record(edit self, fingerprint: Fingerprint, missed_by: [Text], now
   is_full = @is_full()
   @forget_oldest(now, is_forced: is_full)
   @forget_oldest(now, is_forced: false)
-  @sightings.put(fingerprint, Sighting { at: now, missed_by })
+  @sightings.put(fingerprint, Sighting { at: now, had_by: group })
   @arrivals.push_back((fingerprint, now))
 }
 
+// Whether the peer would be given a resend of this remembered bulletin, if it asked for it.
 pub spec fn Memory.is_owed(self, fingerprint: Fingerprint, peer: Text) -> Bool {
-  @sightings.get(fingerprint) is some(seen) and seen.missed_by.has(peer)
+  @sightings.get(fingerprint) is some(seen) and not seen.had_by.has(peer)
 }
 
 // A bulletin that has been forgotten needs no mark, since its next copy is new to every peer.
@@ -89,7 +108,7 @@ pub fn Memory.mark_missed(edit self, lost: [Fingerprint], peer: Str) {
     invariant was_marked(old self, self, lost[..at], peer)
 
     if edit @sightings.get_to_edit(fingerprint) is some(sighting) {
-      sighting.missed_by.push_unique(peer)
+      sighting.had_by = @groups.share(sighting.had_by.filter(name => name != peer))
     }
   }
 }
