@@ -18,28 +18,53 @@ type Sent { bulletin: Frozen<Bulletin>, end: Int }  // `end` is a position in th
 
 pub type Circuit {
   socket: net.ConnId,
+  count_interval: Duration,
+  newly_acknowledged: Size = 0,
   bytes_written: Int = 0,
   on_their_way: Deque<Sent> = Deque(),  // oldest first, until they're acknowledged
   unwritten: List<u8> = [],             // the rest of a batch whose write was interrupted
   receipts: Receipts = Receipts.new(),
 }
 
-pub fn Circuit.new(socket: net.ConnId) -> Circuit { Circuit { socket } }
+pub fn Circuit.new(socket: net.ConnId, count_interval: Duration) -> Circuit {
+  Circuit { socket, count_interval }
+}
 
 // Fails if none of the batch was written. Otherwise the circuit keeps all of it until it's
-// acknowledged, even if the write was cut short.
-pub fn Circuit.send(edit self, batch: [Frozen<Bulletin>]) {
-  bytes = joined(batch)
-  var end = @bytes_written
-  count = @write(bytes)
-  if count == 0 { fail listener.EndReason.aborted }
-  @unwritten = bytes[count..]
+// acknowledged, even if the write was cut short. While the write waits, `report` is given what
+// `count_newly_acknowledged` says, which may include some of this batch.
+pub fn Circuit.send(edit self, batch: [Frozen<Bulletin>], report: fn(Size)) {
+  start = @bytes_written
+  var end = start
   for bulletin in batch {
     end += bulletin.message.size
     @on_their_way.push_back(Sent { bulletin, end })
   }
 
+  @unwritten = joined(batch)
+  while @write(@count_interval) is :timed_out and not tasks.is_canceled() {
+    report(@count_newly_acknowledged())
+  }
+
+  if @bytes_written == start {
+    for _ in batch { _ = @on_their_way.pop_back() }
+
+    @unwritten = []
+    fail listener.EndReason.aborted
+  }
+
   @note_acknowledged()
+}
+
+// How many bulletins the peer's system has acknowledged since this was last asked.
+pub fn Circuit.count_newly_acknowledged(edit self) -> Size {
+  if not @on_their_way.is_empty() { @note_acknowledged() }
+  replace(edit @newly_acknowledged, 0)
+}
+
+// How long to wait before asking that again, since nothing announces an acknowledgment.
+pub fn Circuit.time_to_next_count(self) -> Duration {
+  if @on_their_way.is_empty() { forever } else { @count_interval }
 }
 
 // Whether a break or a shutdown interrupted the last write. Only `close` may write any more.
@@ -72,6 +97,7 @@ fn Circuit.note_acknowledged(edit self) {
   acknowledged = @bytes_written - Net.unacked_bytes(@socket)
   while @on_their_way.first() is some(sent) and sent.end <= acknowledged {
     @receipts.add(sent.bulletin)
+    @newly_acknowledged += 1
     _ = @on_their_way.pop_front()
   }
 }
@@ -108,18 +134,21 @@ fn Circuit.finish_batch(edit self) -> Bool {
   // them, a peer that's only slow may still make the room in time.
   _ = Sockets.set_option(@socket, :unsent_limit, :number(room_to_finish))
   _ = Sockets.set_option(@socket, :send_buffer, :number(room_to_finish))
-  rest = replace(edit @unwritten, [])
-  @write(rest) == rest.size
+  _ = @write(forever)
+  not @is_cut_short()
 }
 
-// Returns how many bytes the system took. Hanging up on a peer that has paused would leave it part
-// of a message, so this may wait for as long as TCP says that the peer is there.
-fn Circuit.write(edit self, bytes: [u8]) -> Size {
+// Writes as much of what's unwritten as the system takes in this time. Hanging up on a peer that
+// has paused would leave it part of a message, so a write has no time limit of its own.
+fn Circuit.write(edit self, time: Duration) -> Net.write {
   socket = @socket
-  (_, count) =
-    tasks.cancel_when(() => net.write_counted(socket, bytes, forever), () => discard_input(socket))
+  (ending, count) = tasks.cancel_when(
+    () => tasks.limit_waits(time, () => net.write_counted(socket, @unwritten, forever)),
+    () => discard_input(socket),
+  )
   @bytes_written += count
-  count
+  @unwritten.remove_range(0, count)
+  ending
 }
 
 // Runs until it's canceled. A peer may stop reading while its own writes are stuck, and closing

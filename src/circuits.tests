@@ -8,7 +8,7 @@ with Network = fake_net.new_fake_network(fake_net.no_faults), Net = FakeNet {}
 fn long_message() -> Text { message(synop_heading, "7".repeat(400_000)) }
 
 // What a peer gets of a long message, if it does something else before it starts to read.
-fn received_after(first: fn(net.Conn)) -> List<u8> {
+fn received_after(count_interval: Duration = forever, first: fn(net.Conn)) -> List<u8> {
   door = net.listen("127.0.0.1", 9001)
   socket = net.connect("127.0.0.1", 9001)
   :ok(peer) = Net.accept(door) else panic("nobody dialed")
@@ -19,8 +19,8 @@ fn received_after(first: fn(net.Conn)) -> List<u8> {
       while peer.next() is some(bytes) { received.extend(bytes) }
     },
     () => {
-      var circuit = Circuit.new(socket.id())
-      circuit.send([Frozen.of(bulletins.parse(long_message()))])
+      var circuit = Circuit.new(socket.id(), count_interval)
+      circuit.send([Frozen.of(bulletins.parse(long_message()))], _ => {})
       expect circuit.close() is :clean(_)
     },
   )
@@ -28,16 +28,39 @@ fn received_after(first: fn(net.Conn)) -> List<u8> {
 }
 
 test "a peer that writes a lot before it reads doesn't stall its circuit" {
-  expect received_after(peer => peer.add("7".repeat(2_000_000))) == long_message().bytes
+  expect received_after(each(forever, 100ms), peer => peer.add("7".repeat(2_000_000)))
+    == long_message().bytes
 }
 
 test "a peer that closes its sending side during a write still gets all of it" {
-  expect received_after(peer => {
+  expect received_after(each(forever, 100ms), peer => {
     Net.shutdown(peer)
     _ = tasks.sleep(1s)
   }) == long_message().bytes
 }
 
 test "a peer that stops reading for a month isn't hung up on" {
-  expect received_after(_ => { _ = tasks.sleep(720h) }) == long_message().bytes
+  expect received_after(first: _ => { _ = tasks.sleep(720h) }) == long_message().bytes
+}
+
+test "bulletins are counted once as they're acknowledged, even while their own write is waiting" {
+  door = net.listen("127.0.0.1", 9001)
+  socket = net.connect("127.0.0.1", 9001)
+  :ok(peer) = Net.accept(door) else panic("nobody dialed")
+  sent = message(synop_heading, "7".repeat(10_000))
+  batch = List.filled(20, Frozen.of(bulletins.parse(sent)))
+  var circuit = Circuit.new(socket.id(), 100ms), counts = List<Size>()
+  (_, received) = tasks.all(
+    () => circuit.send(batch, count => counts.push(count)),
+    () => {
+      _ = tasks.sleep(350ms)
+      var bytes = List<u8>()
+      while bytes.size < 20 * sent.size { bytes.extend(peer.next() else panic("it hung up")) }
+      bytes
+    },
+  )
+
+  // Its system had acknowledged 32 KB, which is three bulletins.
+  expect counts == [3, 0, 0] and received == sent.repeat(20).bytes
+  expect circuit.count_newly_acknowledged() == 17 and circuit.time_to_next_count() == forever
 }

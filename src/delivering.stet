@@ -90,7 +90,7 @@ fn redial_delay(failures: Int, since_last_dial: Duration) -> Duration {
 // Returns at shutdown, and fails if the connection does.
 fn dial_and_deliver(peer: Peer, edit failures: Int, edit breaks: Int) -> Ending {
   socket = net.connect(peer.address.host, peer.address.port)
-  var circuit = Circuit.new(socket.id())
+  var circuit = Circuit.new(socket.id(), count_interval: forever)
   deliver(peer, socket, edit circuit, edit failures) catch reason {
     if not tasks.is_canceled() {
       is_orderly = reason is :closed and circuit.has_closed_in_good_order()
@@ -155,7 +155,7 @@ fn deliver(peer: Peer, socket: net.Conn, edit circuit: Circuit, edit failures: I
     if batch.is_empty() { continue }
 
     // If this fails, the batch is still in the outbox, and the next connection begins with it.
-    circuit.send(batch)
+    circuit.send(batch, _ => {})
     shared_state.change(Shared, (state, tx) => state.mark_written(edit tx, peer.name, batch.size))
     if circuit.is_cut_short() { fail listener.EndReason.aborted }
   }
