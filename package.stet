@@ -5,3 +5,4 @@ limits src/main.stet
   may listen on $--listen
   may connect to config
   may read $--config
+  may edit $--data

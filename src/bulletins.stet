@@ -40,6 +40,17 @@ pub type Bulletin {
   // A fragment can't be made into a Bulletin, and neither can two messages that ran together.
   claim framing.is_text_message(@message, 0, @message.size)
 
+// A bulletin is saved as its message, which has to pass the same checks when it's read back.
+pub Bulletin is StandIn {
+  fn stand_in(self) -> List<u8> { copy @message }
+
+  fn from_stand_in(take message: List<u8>) -> Bulletin? {
+    :text(size) = framing.first_piece(message, waits_for_binary: false) else return none
+    if size != message.size { return none }
+    parse(message) catch _ { return none }
+  }
+}
+
 pub type Malformed = starting_line | heading
 
 pub Malformed is Shown {

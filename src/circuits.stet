@@ -43,6 +43,7 @@ pub fn Circuit.send(edit self, batch: [Frozen<Bulletin>], report: fn(Size)) {
 
   @unwritten = joined(batch)
   while @write(@count_interval) is :timed_out and not tasks.is_canceled() {
+    @note_acknowledged()
     report(@count_newly_acknowledged())
   }
 
@@ -56,13 +57,10 @@ pub fn Circuit.send(edit self, batch: [Frozen<Bulletin>], report: fn(Size)) {
   @note_acknowledged()
 }
 
-// How many bulletins the peer's system has acknowledged since this was last asked.
-pub fn Circuit.count_newly_acknowledged(edit self) -> Size {
-  if not @on_their_way.is_empty() { @note_acknowledged() }
-  replace(edit @newly_acknowledged, 0)
-}
+// How many bulletins have been noted as acknowledged since this was last asked.
+pub fn Circuit.count_newly_acknowledged(edit self) -> Size { replace(edit @newly_acknowledged, 0) }
 
-// How long to wait before asking that again, since nothing announces an acknowledgment.
+// How long to wait before `note_acknowledged`, since nothing announces an acknowledgment.
 pub fn Circuit.time_to_next_count(self) -> Duration {
   if @on_their_way.is_empty() { forever } else { @count_interval }
 }
@@ -93,7 +91,7 @@ fn Circuit.count_unacknowledged(edit self) -> Size {
   @on_their_way.size
 }
 
-fn Circuit.note_acknowledged(edit self) {
+pub fn Circuit.note_acknowledged(edit self) {
   acknowledged = @bytes_written - Net.unacked_bytes(@socket)
   while @on_their_way.first() is some(sent) and sent.end <= acknowledged {
     @receipts.add(sent.bulletin)

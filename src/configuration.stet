@@ -18,6 +18,7 @@ const this_machine: List<addr.Net> = addr.parse_nets("127.0.0.0/8, ::1/128") cat
 pub data Options is cli.Cli {
   listen: net.Address,  // where senders connect
   config: cli.File,     // the JSON file that lists the peers and their heading patterns
+  data: cli.File?,      // the folder that keeps the backlog and the repeats through a restart
 }
 
 pub data Peer { name: Text, address: settings.Peer, selection: Selection }
@@ -74,6 +75,8 @@ pub fn load() -> Configuration {
     Configuration { senders: file.senders, peers, outbox_bytes: file.outbox_bytes, repeat_window }
   })
 }
+
+pub fn Configuration.peer_names(self) -> List<Text> { @peers.map(peer => peer.name) }
 
 // The names of the peers that ask for bulletins with this heading.
 pub fn Configuration.recipients(self, heading: Heading) -> List<Text> {

@@ -16,6 +16,9 @@ const first_redial_delay = 250ms
 const longest_redial_delay = 5s
 const shutdown_grace = 3s
 
+// How often acknowledgments are looked for, if they're being saved.
+const count_interval = 100ms
+
 // Only its system acknowledges, so a peer that accepts and hangs up at once, as a proxy does for a
 // dead server, would swallow the outbox. A new connection has to last this long before it's used,
 // which is longer than a round trip between continents.
@@ -90,12 +93,13 @@ fn redial_delay(failures: Int, since_last_dial: Duration) -> Duration {
 // Returns at shutdown, and fails if the connection does.
 fn dial_and_deliver(peer: Peer, edit failures: Int, edit breaks: Int) -> Ending {
   socket = net.connect(peer.address.host, peer.address.port)
-  var circuit = Circuit.new(socket.id(), count_interval: forever)
+  var circuit = Circuit.new(socket.id(), if is_saved() { count_interval } else { forever })
   deliver(peer, socket, edit circuit, edit failures) catch reason {
     if not tasks.is_canceled() {
       is_orderly = reason is :closed and circuit.has_closed_in_good_order()
       unacknowledged = circuit.unacknowledged()
       acknowledged = circuit.last_acknowledged()
+      settle(peer.name, circuit.count_newly_acknowledged())
       if not acknowledged.is_empty() { breaks = 0 }
       send_again(peer.name, unacknowledged, edit breaks)
       if not is_orderly { doubt(peer.name, acknowledged) }
@@ -104,7 +108,18 @@ fn dial_and_deliver(peer: Peer, edit failures: Int, edit breaks: Int) -> Ending 
     }
   }
 
-  circuit.close()
+  ending = circuit.close()
+  settle(peer.name, circuit.count_newly_acknowledged())
+  if ending is :clean(unacknowledged) { settle(peer.name, unacknowledged) }
+  ending
+}
+
+fn is_saved() -> Bool { shared_state.read(Shared, state => state.is_saved()) }
+
+fn settle(peer: Str, count: Size) {
+  if count > 0 and is_saved() {
+    shared_state.change(Shared, (state, _) => state.settle(peer, count))
+  }
 }
 
 // The peer may have had one whose acknowledgment was lost, but a second copy does less harm than a
@@ -118,6 +133,7 @@ fn send_again(peer: Str, bulletins: [Frozen<Bulletin>], edit breaks: Int) {
 
   Log.line("peer {peer}: gave up on overlong {first.heading} after {breaks} breaks")
   breaks = 0
+  settle(peer, 1)
   put_back(peer, bulletins[1..])
   shared_state.change(Shared, (state, _) => state.mark_missed(peer, bulletins[..1]))
 }
@@ -150,12 +166,15 @@ fn deliver(peer: Peer, socket: net.Conn, edit circuit: Circuit, edit failures: I
   Log.line("peer {peer.name}: connected")
   while not tasks.is_canceled() {
     connection.skip(connection.buffered_size())  // A circuit is one-way, so its input is ignored.
-    _ = connection.wait_for_more_input_or(news, forever, () => has_waiting(peer.name))
+    settle(peer.name, circuit.count_newly_acknowledged())
+    timeout = circuit.time_to_next_count()
+    wake = connection.wait_for_more_input_or(news, timeout, () => has_waiting(peer.name))
+    if wake is :timed_out { circuit.note_acknowledged() }
     batch = shared_state.read(Shared, state => state.outbox(peer.name).next_batch(batch_size))
     if batch.is_empty() { continue }
 
     // If this fails, the batch is still in the outbox, and the next connection begins with it.
-    circuit.send(batch, _ => {})
+    circuit.send(batch, count => settle(peer.name, count))
     shared_state.change(Shared, (state, tx) => state.mark_written(edit tx, peer.name, batch.size))
     if circuit.is_cut_short() { fail listener.EndReason.aborted }
   }

@@ -3,7 +3,9 @@
 import shared_state { SharedState, Table, Tx, Visitor }
 import tasks
 import ./bulletins { Bulletin, Fingerprint }
+import ./journals { Journal }
 import ./outboxes { Capacity, Outbox, has_copy }
+import ./records { Record, Saved }
 import ./repeats { Memory, Window, has_no_duplicates }
 
 pub shared port Shared = SharedState<Exchange>
@@ -15,7 +17,12 @@ pub const batch_written = tasks.Notify.new()
 // Wakes the task that writes to this peer.
 pub fn news_for(peer: Str) -> tasks.Notify { outbox_filled.derive_from_text(peer) }
 
-pub type Exchange { outboxes: Table<Text, Outbox>, capacity: Capacity, memory: Memory }
+pub type Exchange {
+  outboxes: Table<Text, Outbox>,
+  capacity: Capacity,
+  memory: Memory,
+  journal: Journal? = none,
+}
 
 pub fn Exchange.new(peers: [Text], capacity: Capacity, window: Window) -> Exchange {
   claim every peer in peers {
@@ -31,9 +38,52 @@ pub fn Exchange.new(peers: [Text], capacity: Capacity, window: Window) -> Exchan
   Exchange { outboxes: empty, capacity, memory: Memory.new(window, max_remembered) }
 }
 
+// An exchange that goes on from what was saved, and has a journal.
+pub fn Exchange.restored(
+  peers: [Text],
+  capacity: Capacity,
+  window: Window,
+  take saved: Saved,
+) -> Exchange {
+  // Each peer's whole backlog is waiting, in order, however small the outboxes now are.
+  claim every peer in peers {
+    result.outboxes.get(peer) is some(outbox)
+      and outbox.contents == (old saved).backlogs.of_peer(peer)
+  }
+
+  var filled = Table<Text, Outbox>()
+  for peer in peers {
+    var outbox = Outbox.new()
+    outbox.put_back(saved.backlogs.of_peer(peer))
+    filled.put(peer, outbox)
+  }
+
+  Exchange {
+    outboxes: filled,
+    capacity,
+    memory: Memory.new(window, max_remembered),
+    journal: Journal.new(take saved.backlogs),
+  }
+}
+
 pub fn Exchange.visit_tables(edit self, edit visitor: Visitor) {
   @outboxes.visit_with_rows(edit visitor, Outbox.visit_tables)
   @memory.visit_tables(edit visitor)
+  if edit @journal is some(journal) { journal.visit_tables(edit visitor) }
+}
+
+pub fn Exchange.is_saved(self) -> Bool { @journal is not none }
+
+// What has happened since this was last called.
+pub fn Exchange.take_record(edit self) -> Record {
+  edit journal = @journal else panic("only an exchange with a journal is saved")
+  Record { entries: journal.take_unsaved() }
+}
+
+// This is quick, but while it's held, the next change to each table has to copy that table.
+pub fn Exchange.snapshot(self) -> Saved {
+  journal = @journal else panic("only an exchange with a journal is saved")
+  Saved { backlogs: journal.backlogs }
 }
 
 pub fn Exchange.outbox(self, peer: Str) -> read Outbox { @outboxes.at(peer) }
@@ -130,6 +180,7 @@ pub fn Exchange.forward(
   missed_by = offer(edit @outboxes, edit tx, bulletin, owed, @capacity)
   owed.retain(peer => not missed_by.has(peer))
   @memory.record(bulletin.fingerprint, had_by + owed, now)
+  if edit @journal is some(journal) { journal.note_queued(bulletin, owed) }
   :queued(missed_by)
 }
 
@@ -184,6 +235,14 @@ pub fn Exchange.mark_written(edit self, edit tx: Tx, peer: Str, count: Size) {
 
   @outboxes.at_to_edit(peer).remove_oldest(count)
   tx.wake_all(batch_written)
+}
+
+// Notes that the oldest of the peer's bulletins that were written, or are being written, won't be
+// put back. They were acknowledged, given up, or left to the system at a stop.
+pub fn Exchange.settle(edit self, peer: Str, count: Size) {
+  claim identical(@outboxes, old @outboxes) and identical(@memory, old @memory)
+
+  if edit @journal is some(journal) { journal.note_settled(peer, count) }
 }
 
 // Returns bulletins that were written and didn't arrive to the peer's outbox, even if it's full.

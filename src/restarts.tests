@@ -1,0 +1,185 @@
+// What `--data` keeps, in the real main on a simulated disk and network. Peers a and b both ask for
+// everything, unless a test says otherwise. Peer b stays up and reads it all.
+import net
+import tasks
+import server/scenarios {
+  checkpoint, close, kill, listen_at, power_loss, send_sigterm, start, wait, write_bytes,
+  write_file,
+}
+import ./main
+import ./samples { message, synop_heading }
+
+with scenarios
+
+const arguments = "--listen 127.0.0.1:8090 --config switch.json --data data"
+
+fn peer(name: Str, port: Int, heading: Str = "*") -> Text {
+  "\{\"name\": \"{name}\", \"address\": \"127.0.0.1:{port}\", \"headings\": [\"{heading}\"]}"
+}
+
+// The configuration, with b and these other peers. `extra` is more of it.
+fn configuration(others: [Text] = [peer("a", 9001)], extra: Str = "") -> Text {
+  "\{{extra}\"peers\": [{(others + [peer("b", 9002)]).join(", ")}]}"
+}
+
+fn with_switch(config: Str = configuration(), scenario: fn()) {
+  scenarios.run(
+    main.main,
+    settings: arguments.words().list(),
+    files: [("switch.json", config)],
+    () => {
+      listen_at("b", 9002)
+      expect received_by("b") == ""
+      scenario()
+    },
+  )
+}
+
+type End = stop | crash | power_failure
+
+fn end_switch(how: End = :stop) {
+  since = checkpoint()
+  if how is not :stop { wait(1s) }
+  match how {
+    :stop => send_sigterm()
+    :crash => kill()
+    :power_failure => power_loss()
+  }
+
+  if how is :stop { expect since.exit_codes() == [0] }
+  close("sender")
+  close("b")
+}
+
+// Returns what was logged about the saved bulletins.
+fn start_switch() -> List<Text> {
+  since = checkpoint()
+  listen_at("b", 9002)
+  start([])
+  since.log_lines().filter(line => line.contains("restored") or line.contains("saved bulletins"))
+}
+
+fn restart(how: End = :stop) -> List<Text> {
+  end_switch(how)
+  start_switch()
+}
+
+fn send(bulletins: [Text]) { _ = write_bytes("sender", bulletins.join(""), 100ms) }
+
+fn received_by(name: Str) -> Text { write_bytes(name, "", 1s).bytes().utf8_lossy() }
+
+// Waits until the switch has dialed, and the connection has settled.
+fn next_circuit(door: net.Conn) -> net.Conn {
+  :ok(circuit) = tasks.limit_waits(6s, () => Net.accept(door)) else panic("nobody dialed")
+  wait(600ms)
+  circuit
+}
+
+fn bring_up(port: net.Port = 9001) -> net.Conn { next_circuit(net.listen("127.0.0.1", port)) }
+
+// Reads until the connection ends, or the switch has been silent for a second.
+fn received(circuit: net.Conn) -> Text {
+  var bytes = List<u8>()
+  while tasks.limit_waits(1s, () => Net.read(circuit, edit bytes, 64 << 10)) is :ok(_) {}
+
+  bytes.utf8_lossy()
+}
+
+// All different, and every 25th is a correction.
+fn synops(count: Size, size: Size = 100, number: Str = "001") -> List<Text> {
+  List.filled_by(count, i => {
+    heading = if i % 25 == 24 { "{synop_heading} CCA" } else { "{synop_heading}" }
+    message(heading, "{i} ".pad_end(size - message(heading, "").size, '7'), number)
+  })
+}
+
+const fresh: List<Text> = [message(synop_heading, "NIL=")]
+
+test "a backlog is kept through a stop, a crash or a power failure" {
+  how = each(End.all)
+  with_switch(scenario: () => {
+    send(synops(1000))
+    expect received_by("b") == synops(1000).join("")
+    expect restart(how) == ["peer a: bulletins restored: 1000"]
+
+    send(fresh)
+    expect received(bring_up()) == (synops(1000) + fresh).join("")
+    expect received_by("b") == fresh.join("")
+  })
+}
+
+test "after a crash, a peer is sent just what its system hadn't acknowledged" {
+  (how, count) = (each(End.crash, End.power_failure), each(6, 50))
+  with_switch(scenario: () => {
+    stuck = bring_up()
+    sent = synops(count, 10_000)
+    send(sent)
+    expect received_by("b") == sent.join("")
+
+    // Its system had acknowledged 32 KB, which is three bulletins.
+    expect restart(how) == ["peer a: bulletins restored: {count - 3}"]
+    Net.close(stuck)
+    expect received(bring_up()) == sent[3..].join("")
+  })
+}
+
+test "a stop between two bulletins leaves the rest for the next start, however small the outbox" {
+  with_switch(scenario: () => {
+    slow = bring_up()
+    sent = synops(1000, 1024)
+    send(sent)
+    expect received_by("b") == sent.join("")
+
+    // The simulated network can't enlarge a buffer, so the peer has to read for the write to end.
+    (_, before) = tasks.all(
+      () => end_switch(),
+      () => {
+        _ = tasks.sleep(3200ms)
+        received(slow)
+      },
+    )
+
+    count = before.size / 1024
+    expect 0 < count < 1000 and before == sent[..count].join("")
+    write_file("switch.json", configuration(extra: `"outbox_bytes": 1024,`))
+    expect start_switch() == ["peer a: bulletins restored: {1000 - count}"]
+    send(fresh)
+    expect received(bring_up()) == sent[count..].join("")
+  })
+}
+
+test "a backlog is kept through the snapshots that replace the log" {
+  how = each(End.all)
+  with_switch(configuration([peer("a", 9001), peer("c", 9003, "SA*")]), () => {
+    sent = List.filled_by(30, i => {
+      message(if i % 3 == 0 { "SAUK31 EGRR 061200" } else { synop_heading }, "{i} ".repeat(100_000))
+    })
+
+    for bulletin in sent {
+      send([bulletin])
+      expect received_by("b") == bulletin
+    }
+
+    expect restart(how) == ["peer a: bulletins restored: 30", "peer c: bulletins restored: 10"]
+    expect received(bring_up()) == sent.join("")
+    expect received(bring_up(9003)) == sent.filter(bulletin => bulletin.contains("SAUK")).join("")
+  })
+}
+
+test "a second switch can't use the folder, and nor can any once it's damaged" {
+  with_switch(scenario: () => {
+    send(synops(3))
+    second = scenarios.run_command(arguments.replace("8090", "8091"))
+    expect second.exit_code == 1 and second.stderr.contains("the data folder data:")
+    send(fresh)
+    expect received_by("b") == (synops(3) + fresh).join("")
+
+    end_switch()
+    for name in ["0", "1", "end"] { write_file("data/switch.{name}", "x".repeat(4096)) }
+
+    third = scenarios.run_command(arguments)
+    expect third.exit_code == 1
+      and third.stdout == ""
+      and third.stderr.contains("the data folder data:")
+  })
+}
