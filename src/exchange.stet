@@ -2,10 +2,11 @@
 // bulletin with only some of its peers.
 import shared_state { SharedState, Table, Tx, Visitor }
 import tasks
+import ./backlogs { Backlogs }
 import ./bulletins { Bulletin, Fingerprint }
 import ./journals { Journal }
 import ./outboxes { Capacity, Outbox, has_copy }
-import ./records { Record, Saved }
+import ./records { Entry, Record, Saved }
 import ./repeats { Memory, Window, has_no_duplicates }
 
 pub shared port Shared = SharedState<Exchange>
@@ -22,6 +23,7 @@ pub type Exchange {
   capacity: Capacity,
   memory: Memory,
   journal: Journal? = none,
+  clock_lead: Duration = 0s,
 }
 
 pub fn Exchange.new(peers: [Text], capacity: Capacity, window: Window) -> Exchange {
@@ -38,13 +40,22 @@ pub fn Exchange.new(peers: [Text], capacity: Capacity, window: Window) -> Exchan
   Exchange { outboxes: empty, capacity, memory: Memory.new(window, max_remembered) }
 }
 
-// An exchange that goes on from what was saved, and has a journal.
+// What a new data folder holds.
+pub fn nothing_saved(window: Window) -> Saved {
+  memory = Memory.new(window, max_remembered)
+  Saved { backlogs: Backlogs.new(), memory, time: Clock.monotonic(), date: Clock.now() }
+}
+
+// An exchange that goes on from `saved`, and has a journal. `changes` are those that this start has
+// made to `saved`, and that aren't in the folder yet.
 pub fn Exchange.restored(
   peers: [Text],
   capacity: Capacity,
-  window: Window,
   take saved: Saved,
+  changes: [Entry],
 ) -> Exchange {
+  claim result.capacity == capacity and identical(result.memory, (old saved).memory)
+
   // Each peer's whole backlog is waiting, in order, however small the outboxes now are.
   claim every peer in peers {
     result.outboxes.get(peer) is some(outbox)
@@ -61,8 +72,9 @@ pub fn Exchange.restored(
   Exchange {
     outboxes: filled,
     capacity,
-    memory: Memory.new(window, max_remembered),
-    journal: Journal.new(take saved.backlogs),
+    memory: take saved.memory,
+    journal: Journal.new(take saved.backlogs, changes),
+    clock_lead: saved.time - Clock.monotonic(),
   }
 }
 
@@ -72,18 +84,22 @@ pub fn Exchange.visit_tables(edit self, edit visitor: Visitor) {
   if edit @journal is some(journal) { journal.visit_tables(edit visitor) }
 }
 
+// The switch's own clock, which is steady, and carries on from the run before.
+pub fn Exchange.now(self) -> MonotonicTime { Clock.monotonic() + @clock_lead }
+
 pub fn Exchange.is_saved(self) -> Bool { @journal is not none }
 
 // What has happened since this was last called.
 pub fn Exchange.take_record(edit self) -> Record {
+  now = @now()
   edit journal = @journal else panic("only an exchange with a journal is saved")
-  Record { entries: journal.take_unsaved() }
+  Record { entries: journal.take_unsaved(), time: records.reading(now), date: Clock.now() }
 }
 
 // This is quick, but while it's held, the next change to each table has to copy that table.
 pub fn Exchange.snapshot(self) -> Saved {
   journal = @journal else panic("only an exchange with a journal is saved")
-  Saved { backlogs: journal.backlogs }
+  Saved { backlogs: journal.backlogs, memory: @memory, time: @now(), date: Clock.now() }
 }
 
 pub fn Exchange.outbox(self, peer: Str) -> read Outbox { @outboxes.at(peer) }
@@ -180,7 +196,11 @@ pub fn Exchange.forward(
   missed_by = offer(edit @outboxes, edit tx, bulletin, owed, @capacity)
   owed.retain(peer => not missed_by.has(peer))
   @memory.record(bulletin.fingerprint, had_by + owed, now)
-  if edit @journal is some(journal) { journal.note_queued(bulletin, owed) }
+  if edit @journal is some(journal) {
+    journal.note_seen(bulletin.fingerprint, @memory.sightings.at(bulletin.fingerprint).had_by, now)
+    journal.note_queued(bulletin, owed)
+  }
+
   :queued(missed_by)
 }
 
@@ -281,5 +301,7 @@ pub fn Exchange.mark_missed(edit self, peer: Str, bulletins: [Frozen<Bulletin>])
           and not has_copy(outbox.contents, fingerprint)))
   }
 
-  @memory.mark_missed(@outboxes.at(peer).lacking(bulletins).keys(), peer)
+  lost = @outboxes.at(peer).lacking(bulletins).keys()
+  @memory.mark_missed(lost, peer)
+  if edit @journal is some(journal) { journal.note_missed(peer, lost) }
 }

@@ -1,12 +1,17 @@
 // Notes each change to the exchange until it's saved. A switch with no data folder has no journal.
 import shared_state { Queue, Visitor }
 import ./backlogs { Backlogs }
-import ./bulletins { Bulletin }
+import ./bulletins { Bulletin, Fingerprint }
 import ./records { Entry }
 
 pub type Journal { pub readonly backlogs: Backlogs, unsaved: Queue<Entry> = Queue() }
 
-pub fn Journal.new(take backlogs: Backlogs) -> Journal { Journal { backlogs } }
+pub fn Journal.new(take backlogs: Backlogs, changes: [Entry]) -> Journal {
+  var journal = Journal { backlogs }
+  for entry in changes { journal.unsaved.push_back(entry) }
+
+  journal
+}
 
 pub fn Journal.visit_tables(edit self, edit visitor: Visitor) {
   @backlogs.visit_tables(edit visitor)
@@ -22,6 +27,19 @@ pub fn Journal.note_queued(edit self, bulletin: Frozen<Bulletin>, peers: [Text])
 pub fn Journal.note_settled(edit self, peer: Str, count: Size) {
   @backlogs.remove_oldest(peer, count)
   @unsaved.push_back(:settled(peer, count))
+}
+
+pub fn Journal.note_seen(
+  edit self,
+  fingerprint: Fingerprint,
+  had_by: Frozen<List<Text>>,
+  now: MonotonicTime,
+) {
+  @unsaved.push_back(:seen(fingerprint, had_by, records.reading(now)))
+}
+
+pub fn Journal.note_missed(edit self, peer: Str, fingerprints: [Fingerprint]) {
+  @unsaved.push_back(:missed(peer, fingerprints))
 }
 
 // Oldest first.

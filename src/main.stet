@@ -13,7 +13,6 @@ import ./configuration { Configuration }
 import ./delivering
 import ./exchange { Exchange, Shared }
 import ./receiving { Turn }
-import ./records { Saved }
 import ./restoring
 import ./saving
 
@@ -30,7 +29,7 @@ fn main() -> u8 {
 }
 
 fn serve_and_save(address: net.Address, config: Configuration, folder: cli.File) -> u8 {
-  var saved = Saved.new()
+  var saved = exchange.nothing_saved(config.repeat_window)
   var log = saving.open(folder, edit saved) else return 1
   (restored, first_lines) = restoring.restore(saved, config)
   with Shared = shared_state.new(restored, Exchange.visit_tables), wal.Wal = edit log {

@@ -1,22 +1,35 @@
 // What's written to the data folder, and the state that it rebuilds.
 import bytes { Bytes }
 import ./backlogs { Backlogs }
-import ./bulletins { Bulletin }
+import ./bulletins { Bulletin, Fingerprint }
+import ./repeats { Memory, Window }
 
 // A snapshot is written in records of about this size, so that other tasks can run between them.
 const part_size = 256 << 10
 
+// About how many bytes a remembered bulletin takes on disk.
+const sighting_size = 64
+
+// A reading of the switch's clock, in a form that can be saved. Only differences mean anything.
+pub type Reading = Duration
+
+pub fn reading(time: MonotonicTime) -> Reading { time - MonotonicTime.distant_past() }
+
+fn time_of(saved: Reading) -> MonotonicTime { MonotonicTime.distant_past() + saved }
+
 pub type Entry =
   | queued(bulletin: Frozen<Bulletin>, peers: List<Text>)
   | settled(peer: Text, count: Size)  // Its oldest bulletins won't be sent again by themselves.
+  | seen(fingerprint: Fingerprint, had_by: Frozen<List<Text>>, at: Reading)
+  | missed(peer: Text, fingerprints: List<Fingerprint>)
+  | window_set(window: Window, at: Reading)
 
-// All that happened since the record before. A record is saved whole or not at all, so a crash
-// always leaves the switch as it stood at one moment.
-pub data Record is Bytes { entries: List<Entry> }
+// All that happened since the record before, up to this time and date. A record is saved whole or
+// not at all, so a crash always leaves the switch as it stood at one moment.
+pub data Record is Bytes { entries: List<Entry>, time: Reading, date: Moment }
 
-pub data Saved { backlogs: Backlogs }
-
-pub fn Saved.new() -> Saved { Saved { backlogs: Backlogs.new() } }
+// The switch as it stood at this time by its own clock, and this date by the system's.
+pub data Saved { backlogs: Backlogs, memory: Memory, time: MonotonicTime, date: Moment }
 
 // Returns false if these bytes aren't a record that could follow the ones so far.
 pub fn Saved.replay(edit self, encoded: [u8]) -> Bool {
@@ -26,27 +39,37 @@ pub fn Saved.replay(edit self, encoded: [u8]) -> Bool {
     @apply(entry)
   }
 
+  (@time, @date) = (time_of(record.time), record.date)
   true
 }
 
-fn Saved.apply(edit self, entry: Entry) {
+pub fn Saved.apply(edit self, entry: Entry) {
   match entry {
     :queued(bulletin, peers) => @backlogs.add(bulletin, peers)
     :settled(peer, count) => @backlogs.remove_oldest(peer, count)
+    :seen(fingerprint, had_by, at) => @memory.record(fingerprint, had_by.value, time_of(at))
+    :missed(peer, fingerprints) => @memory.mark_missed(fingerprints, peer)
+    :window_set(window, at) => @memory.set_window(window, time_of(at))
   }
 }
 
 // Gives `put` the records of a snapshot, which rebuild this state from nothing.
 pub fn Saved.each_record<E>(self, put: fn(Record) fails E) fails E {
   var entries = List<Entry>(), size = 0
-  @backlogs.each_copy((bulletin, peers) => {
-    entries.push(:queued(bulletin, peers))
-    size += bulletin.message.size
+  @each_entry(entry => {
+    size += if entry is :queued(bulletin, _) { bulletin.message.size } else { sighting_size }
+    entries.push(entry)
     if size >= part_size {
-      put(Record { entries: replace(edit entries, []) })
+      put(Record { entries: replace(edit entries, []), time: reading(@time), date: @date })
       size = 0
     }
   })
 
-  put(Record { entries })
+  put(Record { entries, time: reading(@time), date: @date })
+}
+
+fn Saved.each_entry<E>(self, visit: fn(Entry) fails E) fails E {
+  visit(:window_set(@memory.window, reading(@time)))
+  @memory.each((fingerprint, seen) => visit(:seen(fingerprint, seen.had_by, reading(seen.at))))
+  @backlogs.each_copy((bulletin, peers) => visit(:queued(bulletin, peers)))
 }

@@ -126,6 +126,29 @@ spec fn was_marked(earlier: Memory, later: Memory, lost: [Fingerprint], peer: St
     }
 }
 
+// The new window applies only to bulletins that the old one still covers.
+pub fn Memory.set_window(edit self, window: Window, now: MonotonicTime) {
+  claim @window == window
+
+  @forget_expired(now)
+  @window = window
+}
+
+pub fn Memory.forget_expired(edit self, now: MonotonicTime) {
+  while @arrivals.first() is some((_, at)) and now - at >= @window {
+    @forget_oldest(now, is_forced: false)
+  }
+}
+
+// Oldest first.
+pub fn Memory.each<E>(self, visit: fn(Fingerprint, Sighting) fails E) fails E {
+  @arrivals.each(((fingerprint, at)) => {
+    if @sightings.get(fingerprint) is some(sighting) and sighting.at == at {
+      visit(fingerprint, sighting)
+    }
+  })
+}
+
 pub fn Memory.is_full(self) -> Bool { @arrivals.size() >= @max_size }
 
 fn Memory.forget_oldest(edit self, now: MonotonicTime, is_forced: Bool) {

@@ -3,8 +3,8 @@
 import net
 import tasks
 import server/scenarios {
-  checkpoint, close, kill, listen_at, power_loss, send_sigterm, start, wait, write_bytes,
-  write_file,
+  checkpoint, close, kill, listen_at, move_clock, power_loss, send_sigterm, start, wait,
+  write_bytes, write_file,
 }
 import ./main
 import ./samples { message, synop_heading }
@@ -47,7 +47,6 @@ fn end_switch(how: End = :stop) {
   }
 
   if how is :stop { expect since.exit_codes() == [0] }
-  close("sender")
   close("b")
 }
 
@@ -64,7 +63,10 @@ fn restart(how: End = :stop) -> List<Text> {
   start_switch()
 }
 
-fn send(bulletins: [Text]) { _ = write_bytes("sender", bulletins.join(""), 100ms) }
+fn send(bulletins: [Text]) {
+  _ = write_bytes("sender", bulletins.join(""), 100ms)
+  close("sender")
+}
 
 fn received_by(name: Str) -> Text { write_bytes(name, "", 1s).bytes().utf8_lossy() }
 
@@ -95,16 +97,20 @@ fn synops(count: Size, size: Size = 100, number: Str = "001") -> List<Text> {
 
 const fresh: List<Text> = [message(synop_heading, "NIL=")]
 
-test "a backlog is kept through a stop, a crash or a power failure" {
+test "the backlog and the repeats are kept through a stop, a crash or a power failure" {
   how = each(End.all)
   with_switch(scenario: () => {
     send(synops(1000))
     expect received_by("b") == synops(1000).join("")
     expect restart(how) == ["peer a: bulletins restored: 1000"]
 
-    send(fresh)
-    expect received(bring_up()) == (synops(1000) + fresh).join("")
+    send(synops(1000, number: "002") + fresh)
+    a = bring_up()
+    expect received(a) == (synops(1000) + fresh).join("")
     expect received_by("b") == fresh.join("")
+
+    expect restart(how) == []
+    expect received(bring_up()) == "" and received_by("b") == ""
   })
 }
 
@@ -148,7 +154,7 @@ test "a stop between two bulletins leaves the rest for the next start, however s
   })
 }
 
-test "a backlog is kept through the snapshots that replace the log" {
+test "everything is kept through the snapshots that replace the log" {
   how = each(End.all)
   with_switch(configuration([peer("a", 9001), peer("c", 9003, "SA*")]), () => {
     sent = List.filled_by(30, i => {
@@ -161,7 +167,8 @@ test "a backlog is kept through the snapshots that replace the log" {
     }
 
     expect restart(how) == ["peer a: bulletins restored: 30", "peer c: bulletins restored: 10"]
-    expect received(bring_up()) == sent.join("")
+    send(sent)
+    expect received_by("b") == "" and received(bring_up()) == sent.join("")
     expect received(bring_up(9003)) == sent.filter(bulletin => bulletin.contains("SAUK")).join("")
   })
 }
@@ -181,5 +188,123 @@ test "a second switch can't use the folder, and nor can any once it's damaged" {
     expect third.exit_code == 1
       and third.stdout == ""
       and third.stderr.contains("the data folder data:")
+  })
+}
+
+fn corrections(number: Str) -> List<Text> {
+  List.filled_by(40, i => message("FTUK{(i + 1).zero_pad(2)} EGRR 061100 CCA", "NIL=", number))
+}
+
+const doubt = "peer a: bulletins that may not have been read"
+
+test "bulletins that a reset left in doubt are still missed after a restart" {
+  how = each(End.all)
+  with_switch(scenario: () => {
+    hung = bring_up()
+    since = checkpoint()
+    send(corrections("001"))
+    expect received_by("b") == corrections("001").join("")
+    net.reset(hung)
+    wait(1s)
+    expect since.was_logged("{doubt}: 40")
+
+    expect restart(how) == []
+    a = bring_up()
+    expect received(a) == ""
+    send(corrections("002"))
+    expect received(a) == corrections("002").join("") and received_by("b") == ""
+  })
+}
+
+test "a bulletin that found an outbox full is still missed after a restart" {
+  how = each(End.all)
+  with_switch(configuration(extra: `"outbox_bytes": 1,`), () => {
+    sent = synops(2)
+    for bulletin in sent {
+      send([bulletin])
+      expect received_by("b") == bulletin
+    }
+
+    expect restart(how) == ["peer a: bulletins restored: 1"]
+    a = bring_up()
+    expect received(a) == sent[0]
+    send(sent)
+    expect received(a) == sent[1] and received_by("b") == ""
+  })
+}
+
+fn remembering(seconds: Int) -> Text { configuration([], "\"remember_seconds\": {seconds},") }
+
+// Sends the same bulletin each time, and returns whether b got it.
+fn is_new() -> Bool {
+  send(fresh)
+  received_by("b") == fresh.join("")
+}
+
+test "time spent stopped counts toward how long a bulletin is remembered" {
+  with_switch(remembering(6), () => {
+    sent_at = checkpoint().at
+    expect is_new()
+    expect restart() == [] and not is_new()
+    expect checkpoint().at < sent_at + 5000
+    end_switch()
+    wait(Duration.from_ms(sent_at + 7000 - checkpoint().at))
+    expect start_switch() == [] and is_new()
+  })
+}
+
+test "a date that goes backward during a stop counts as no time, and loses none that had passed" {
+  how = each(End.all)
+  with_switch(remembering(60), () => {
+    expect is_new()
+    wait(50s)
+    end_switch(how)
+    move_clock(-24h)
+    wait(1m)
+    expect start_switch() == [] and not is_new()
+    wait(9s)
+    expect is_new()
+  })
+}
+
+test "a change of the date while the switch runs counts for nothing" {
+  (how, change) = (each(End.all), each(24h, -24h))
+  with_switch(remembering(60), () => {
+    expect is_new()
+    move_clock(change)
+    expect restart(how) == [] and not is_new()
+    end_switch(how)
+    wait(1m)
+    expect start_switch() == [] and is_new()
+  })
+}
+
+test "a new remember_seconds applies to just the bulletins that are still remembered" {
+  how = each(End.all)
+  (running, stopped, seconds, is_forgotten) =
+    each((10s, 0s, 3600, false), (10s, 0s, 5, true), (30s, 0s, 3600, true), (0s, 30s, 3600, true))
+  with_switch(remembering(20), () => {
+    expect is_new()
+    wait(running)
+    end_switch(how)
+    wait(stopped)
+    write_file("switch.json", remembering(seconds))
+    expect start_switch() == [] and received_by("b") == ""
+
+    // A later start with a long time brings nothing back.
+    write_file("switch.json", remembering(3600))
+    expect restart(how) == []
+    wait(1m)
+    expect is_new() == is_forgotten
+  })
+}
+
+test "a waiting bulletin never expires, and once it's forgotten its next copy is new" {
+  with_switch(scenario: () => {
+    expect is_new()
+    end_switch()
+    move_clock(1000h)
+    expect start_switch() == ["peer a: bulletins restored: 1"] and is_new()
+    expect received(bring_up()) == (fresh + fresh).join("")
   })
 }

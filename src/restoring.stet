@@ -1,10 +1,15 @@
-// Builds the exchange from what was saved.
+// Brings what was saved up to date with the time and the configuration. That's done in memory, and
+// only reaches the folder once the switch is listening.
 import ./configuration { Configuration }
 import ./exchange { Exchange }
-import ./records { Saved }
+import ./records { Entry, Saved }
 
 // Also returns the lines to log, once the start has succeeded.
 pub fn restore(take saved: Saved, config: Configuration) -> (Exchange, List<LogLine>) {
+  saved.time += time_stopped(saved.date, Clock.now())
+  changes: List<Entry> = [:window_set(config.repeat_window, records.reading(saved.time))]
+  for change in changes { saved.apply(change) }
+
   var lines = List<LogLine>()
   for peer in config.peers {
     restored = saved.backlogs.size(peer.name)
@@ -13,5 +18,12 @@ pub fn restore(take saved: Saved, config: Configuration) -> (Exchange, List<LogL
     }
   }
 
-  (Exchange.restored(config.peer_names(), config.outbox_bytes, config.repeat_window, saved), lines)
+  (Exchange.restored(config.peer_names(), config.outbox_bytes, saved, changes), lines)
+}
+
+fn time_stopped(last_saved: Moment, today: Moment) -> Duration {
+  // A date that has gone backward can't make a bulletin younger.
+  claim result == if today >= last_saved { today - last_saved } else { 0s }
+
+  max(today - last_saved, 0s)
 }

@@ -10,6 +10,9 @@ import ./records { Record, Saved }
 
 const save_interval = 100ms
 
+// An idle switch still saves the time, so that after a crash it's known how long it had run.
+const idle_save_interval = 500ms
+
 // Locks the folder, and reads it into `saved`. If it can't, it logs why and returns none.
 pub fn open(folder: cli.File, edit saved: Saved) -> wal.Writer? {
   wal.open(folder.path(), "switch", record => saved.replay(record)) catch why {
@@ -26,18 +29,29 @@ pub fn run_log() {
 
 // Runs until it's canceled.
 pub fn keep_saving() {
-  while tasks.sleep(save_interval) is :woke { save() }
+  var last_saved = MonotonicTime.distant_past()
+  loop {
+    record = take_record()
+    if not record.entries.is_empty() or Clock.monotonic() - last_saved >= idle_save_interval {
+      write(record)
+      last_saved = Clock.monotonic()
+    }
+
+    if tasks.sleep(save_interval) is not :woke { return }
+  }
 }
 
 // Returns whether everything has been saved.
 pub fn finish() -> Bool {
-  save()
+  write(take_record())
   wal.wait_synced(wal.last_seq())
 }
 
-fn save() {
-  record = shared_state.change(Shared, (state, _) => state.take_record())
-  if record.entries.is_empty() { return }
+fn take_record() -> Record {
+  shared_state.change(Shared, (state, _) => state.take_record())
+}
+
+fn write(record: Record) {
   _ = wal.write(bytes.encode(record)) catch why {
     Log.line("can't save: {why}")
     tasks.quit(1)
@@ -46,7 +60,7 @@ fn save() {
 
 fn write_snapshot(checkpoint: wal.Checkpoint) -> Bool {
   // What the snapshot holds mustn't come again in a record after it.
-  save()
+  write(take_record())
   checkpoint.set_last_seq(wal.last_seq())
   snapshot = shared_state.read(Shared, state => state.snapshot())
   snapshot.each_record(record => {
