@@ -101,8 +101,8 @@ pub fn Circuit.note_acknowledged(edit self) {
 }
 
 pub type Ending =
-  | clean(unacknowledged: Size)  // which the system goes on trying to deliver
-  | reset(discarded: Size)       // including any that was cut short
+  | clean(unacknowledged: List<Frozen<Bulletin>>)  // which the system goes on trying to deliver
+  | reset(discarded: List<Frozen<Bulletin>>)       // including any that was cut short
 
 // Ends the circuit at shutdown. Closing in the middle of a write resets the connection, which
 // discards all that's on its way, so that's left for when the write can't be finished.
@@ -110,7 +110,7 @@ pub fn Circuit.close(edit self) -> Ending {
   socket = @socket
   tasks.uncanceled(closing_time, () => {
     if not @finish_batch() {
-      discarded = @count_unacknowledged()
+      discarded = @unacknowledged()
       net.reset(socket)
       return Ending.reset(discarded)
     }
@@ -119,7 +119,7 @@ pub fn Circuit.close(edit self) -> Ending {
       () => while @count_unacknowledged() > 0 and tasks.sleep(acknowledgment_poll) is :woke {},
       () => discard_input(socket),
     )
-    unacknowledged = @count_unacknowledged()
+    unacknowledged = @unacknowledged()
     Net.shutdown(socket)
     Ending.clean(unacknowledged)
   })

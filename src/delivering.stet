@@ -43,15 +43,13 @@ pub fn finish(peers: [Peer]) {
 }
 
 fn log_remainder(peer: Str, ending: Ending?) {
-  var unsent = shared_state.read(Shared, state => state.outbox(peer).size())
+  unsent = shared_state.read(Shared, state => state.outbox(peer).size())
   match ending {
-    some(:clean(unacknowledged)) => if unacknowledged > 0 {
-      Log.line("peer {peer}: bulletins sent that may not arrive: {unacknowledged}")
+    some(:clean(unacknowledged)) => if not unacknowledged.is_empty() {
+      Log.line("peer {peer}: bulletins sent that may not arrive: {unacknowledged.size}")
     }
-    some(:reset(discarded)) => {
+    some(:reset(_)) =>
       Log.line("peer {peer}: reset in the middle of a write, and may lose what it hasn't read")
-      unsent += discarded
-    }
     none => {}
   }
 
@@ -109,9 +107,23 @@ fn dial_and_deliver(peer: Peer, edit failures: Int, edit breaks: Int) -> Ending 
   }
 
   ending = circuit.close()
-  settle(peer.name, circuit.count_newly_acknowledged())
-  if ending is :clean(unacknowledged) { settle(peer.name, unacknowledged) }
+  if ending is :reset(discarded) {
+    shared_state.change(Shared, (state, _) => state.put_back(peer.name, discarded))
+  }
+
+  if is_saved() { prepare_for_restart(peer.name, edit circuit, ending) }
   ending
+}
+
+fn prepare_for_restart(peer: Str, edit circuit: Circuit, ending: Ending) {
+  settle(peer, circuit.count_newly_acknowledged())
+  match ending {
+    :clean(unacknowledged) => {
+      settle(peer, unacknowledged.size)
+      shared_state.change(Shared, (state, _) => state.mark_missed(peer, unacknowledged))
+    }
+    :reset(_) => doubt(peer, circuit.last_acknowledged())
+  }
 }
 
 fn is_saved() -> Bool { shared_state.read(Shared, state => state.is_saved()) }

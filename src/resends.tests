@@ -97,7 +97,7 @@ test "a peer that closes in good order leaves nothing in doubt" {
   })
 }
 
-test "a shutdown leaves nothing in doubt, even if it resets a stuck peer" {
+test "a shutdown with no data folder leaves nothing in doubt, even if it resets a stuck peer" {
   with_switch(scenario: door => {
     _stuck = next_circuit(door)
     since = checkpoint()

@@ -308,3 +308,50 @@ test "a waiting bulletin never expires, and once it's forgotten its next copy is
     expect received(bring_up()) == (fresh + fresh).join("")
   })
 }
+
+test "bulletins that may not arrive after a stop aren't sent again, but count as missed" {
+  with_switch(scenario: () => {
+    _stuck = bring_up()
+    sent = synops(6, 10_000)
+    send(sent)
+    expect received_by("b") == sent.join("")
+    since = checkpoint()
+    expect restart() == []
+    expect since.was_logged("peer a: bulletins sent that may not arrive: 3")
+    expect not since.was_logged(doubt)
+
+    a = bring_up()
+    expect received(a) == ""
+    send(sent + sent)
+    expect received(a) == sent[3..].join("") and received_by("b") == ""
+  })
+}
+
+test "a stop that resets a peer keeps what it hadn't acknowledged, and leaves the rest in doubt" {
+  with_switch(scenario: () => {
+    _stuck = bring_up()
+    sent = synops(50, 10_000)
+    send(sent)
+    expect received_by("b") == sent.join("")
+    since = checkpoint()
+    expect restart() == ["peer a: bulletins restored: 47"]
+    expect since.was_logged("{doubt}: 3,") and since.was_logged("peer a: bulletins left unsent: 47")
+
+    send(sent)
+    expect received(bring_up()) == (sent[3..] + sent[..3]).join("") and received_by("b") == ""
+  })
+}
+
+test "a bulletin that was given up isn't restored, and is still missed" {
+  how = each(End.all)
+  with_switch(scenario: () => {
+    long = synops(1, 400_000)
+    send(long + fresh)
+    expect received_by("b") == (long + fresh).join("")
+    for _ in 0..3 { net.reset(bring_up()) }
+
+    expect restart(how) == ["peer a: bulletins restored: 1"]
+    send(long + fresh)
+    expect received(bring_up()) == (fresh + long).join("") and received_by("b") == ""
+  })
+}
