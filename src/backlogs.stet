@@ -1,7 +1,7 @@
 // What each peer would be sent after a crash: all that was queued for it and isn't settled, whether
 // that's still in its outbox or on its way.
 import shared_state { Queue, Table, Visitor }
-import ./bulletins { Bulletin }
+import ./bulletins { Bulletin, Fingerprint }
 
 // A copy has the same serial number in every backlog that holds it.
 type Held { serial: Int, bulletin: Frozen<Bulletin> }
@@ -30,6 +30,15 @@ pub fn Backlogs.remove_oldest(edit self, peer: Str, count: Size) {
   for _ in 0..count { @queues.at_to_edit(peer).pop_front() }
 }
 
+pub fn Backlogs.remove_copies(edit self, peer: Str, fingerprints: [Fingerprint]) {
+  unwanted = Set.of(fingerprints)
+  if edit @queues.get_to_edit(peer) is some(queue) {
+    queue.retain(held => not unwanted.has(held.bulletin.fingerprint))
+  }
+}
+
+pub fn Backlogs.peers(self) -> List<Text> { @queues.keys().sorted() }
+
 // Oldest first.
 pub fn Backlogs.of_peer(self, peer: Str) -> List<Frozen<Bulletin>> {
   var all = List<Frozen<Bulletin>>()
@@ -39,7 +48,7 @@ pub fn Backlogs.of_peer(self, peer: Str) -> List<Frozen<Bulletin>> {
 
 // Visits each copy once, oldest first, with all the peers that it's held for.
 pub fn Backlogs.each_copy<E>(self, visit: fn(Frozen<Bulletin>, List<Text>) fails E) fails E {
-  peers = @queues.keys()
+  peers = @peers()
   var places = List.filled(peers.size, 0)
   loop {
     var heads = List<(Int, Held)>()

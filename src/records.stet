@@ -22,6 +22,7 @@ pub type Entry =
   | settled(peer: Text, count: Size)  // Its oldest bulletins won't be sent again by themselves.
   | seen(fingerprint: Fingerprint, had_by: Frozen<List<Text>>, at: Reading)
   | missed(peer: Text, fingerprints: List<Fingerprint>)
+  | dropped(peer: Text, fingerprints: List<Fingerprint>)  // It no longer asks for these.
   | window_set(window: Window, at: Reading)
 
 // All that happened since the record before, up to this time and date. A record is saved whole or
@@ -49,6 +50,10 @@ pub fn Saved.apply(edit self, entry: Entry) {
     :settled(peer, count) => @backlogs.remove_oldest(peer, count)
     :seen(fingerprint, had_by, at) => @memory.record(fingerprint, had_by.value, time_of(at))
     :missed(peer, fingerprints) => @memory.mark_missed(fingerprints, peer)
+    :dropped(peer, fingerprints) => {
+      @backlogs.remove_copies(peer, fingerprints)
+      @memory.mark_missed(fingerprints, peer)
+    }
     :window_set(window, at) => @memory.set_window(window, time_of(at))
   }
 }

@@ -176,7 +176,7 @@ test "everything is kept through the snapshots that replace the log" {
 test "a second switch can't use the folder, and nor can any once it's damaged" {
   with_switch(scenario: () => {
     send(synops(3))
-    second = scenarios.run_command(arguments.replace("8090", "8091"))
+    second = scenarios.run_command(arguments.replace("8090", "9090"))
     expect second.exit_code == 1 and second.stderr.contains("the data folder data:")
     send(fresh)
     expect received_by("b") == (synops(3) + fresh).join("")
@@ -353,5 +353,76 @@ test "a bulletin that was given up isn't restored, and is still missed" {
     expect restart(how) == ["peer a: bulletins restored: 1"]
     send(long + fresh)
     expect received(bring_up()) == (fresh + long).join("") and received_by("b") == ""
+  })
+}
+
+const mixed: List<Text> = [
+  message("SAUK31 EGRR 061200"),
+  message("FTUK31 EGRR 061100"),
+  message("FTUK31 EGRR 061100 CCA"),
+]
+
+test "a backlog follows its peer's name, and a resend fills a new peer or a wider route" {
+  how = each(End.all)
+  with_switch(configuration([peer("a", 9001), peer("c", 9003)]), () => {
+    send(mixed)
+    expect received_by("b") == mixed.join("")
+
+    write_file("switch.json", configuration([peer("a", 9011, "SA*"), peer("d", 9004, "FT*")]))
+    expect restart(how) == [
+      "peer a: bulletins restored: 1",
+      "peer a: saved bulletins that it no longer asks for: 2",
+      "peer c: saved bulletins that it no longer asks for: 3",
+    ]
+    (a, d) = (bring_up(9011), bring_up(9004))
+    expect received(a) == mixed[0] and received(d) == ""
+    send(mixed)
+    expect received(d) == mixed[1..].join("") and received(a) == "" and received_by("b") == ""
+
+    write_file("switch.json", configuration([peer("a", 9011), peer("d", 9004, "FT*")]))
+    expect restart(how) == []
+    (wider_a, same_d) = (bring_up(9011), bring_up(9004))
+    send(mixed)
+    expect received(wider_a) == mixed[1..].join("")
+    expect received(same_d) == "" and received_by("b") == ""
+  })
+}
+
+test "a peer that comes back is owed what was dropped, and not what it had" {
+  how = each(End.all)
+  with_switch(scenario: () => {
+    a = bring_up()
+    send(mixed[..1])
+    expect received(a) == mixed[0]
+    Net.close(a)
+    send(mixed[1..])
+    expect received_by("b") == mixed.join("")
+
+    write_file("switch.json", configuration([]))
+    expect restart(how) == ["peer a: saved bulletins that it no longer asks for: 2"]
+    expect received_by("b") == ""
+    write_file("switch.json", configuration())
+    expect restart(how) == []
+    send(mixed + mixed)
+    expect received(bring_up()) == mixed[1..].join("") and received_by("b") == ""
+  })
+}
+
+test "a start that fails loses nothing, whatever its configuration" {
+  how = each(End.all)
+  with_switch(scenario: () => {
+    send(mixed)
+    expect received_by("b") == mixed.join("")
+    end_switch(how)
+    wait(5s)
+
+    _taken = net.listen("127.0.0.1", 9090)
+    write_file("other.json", remembering(1))
+    failed = scenarios.run_command("--listen 127.0.0.1:9090 --config other.json --data data")
+    expect failed.exit_code == 1 and not failed.stderr.contains("peer a")
+
+    expect start_switch() == ["peer a: bulletins restored: 3"]
+    send(mixed)
+    expect received(bring_up()) == mixed.join("") and received_by("b") == ""
   })
 }
