@@ -23,6 +23,7 @@ fn main() -> u8 {
   options = cli.read<configuration.Options>("switch")
   config = configuration.load()
   if options.data is some(folder) { return serve_and_save(options.listen, config, folder) }
+
   empty = Exchange.new(config.peer_names(), config.outbox_bytes, config.repeat_window)
   with Shared = shared_state.new(empty, Exchange.visit_tables) { serve(options.listen, config, []) }
   0
@@ -32,7 +33,10 @@ fn serve_and_save(address: net.Address, config: Configuration, folder: cli.File)
   var saved = exchange.nothing_saved(config.repeat_window)
   var log = saving.open(folder, edit saved) else return 1
   (restored, first_lines) = restoring.restore(saved, config)
-  with Shared = shared_state.new(restored, Exchange.visit_tables), wal.Wal = edit log {
+  with Log = saving.LogFilter {},
+      Shared = shared_state.new(restored, Exchange.visit_tables),
+      wal.Wal = edit log,
+      saving.Health = saving.Status.new() {
     is_saved = with_background(() => {
       with_background(() => serve(address, config, first_lines), saving.keep_saving)
       saving.finish()

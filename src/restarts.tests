@@ -3,8 +3,8 @@
 import net
 import tasks
 import server/scenarios {
-  checkpoint, close, kill, listen_at, move_clock, power_loss, send_sigterm, start, wait,
-  write_bytes, write_file,
+  checkpoint, close, kill, listen_at, move_clock, power_loss, send_sigterm, set_disk_fault, start,
+  wait, write_bytes, write_file,
 }
 import ./main
 import ./samples { message, synop_heading }
@@ -424,5 +424,83 @@ test "a start that fails loses nothing, whatever its configuration" {
     expect start_switch() == ["peer a: bulletins restored: 3"]
     send(mixed)
     expect received(bring_up()) == mixed.join("") and received_by("b") == ""
+  })
+}
+
+// All that's logged that isn't about a sender or a peer.
+fn other_lines(since: scenarios.Checkpoint) -> List<Text> {
+  since.log_lines()
+    .filter(line => not line.starts_with("sender ") and not line.starts_with("peer "))
+}
+
+test "a failure to save is logged once, forwarding goes on, and everything is saved later" {
+  (fault, how) = (each(scenarios.DiskFault.full, scenarios.DiskFault.error), each(End.all))
+  with_switch(scenario: () => {
+    sent = synops(30, 10_000)
+    since = checkpoint()
+    for third in 0..3 {
+      if third == 1 { set_disk_fault(fault) }
+      part = sent[third * 10..third * 10 + 10]
+      send(part)
+      expect received_by("b") == part.join("")
+      wait(5s)
+    }
+
+    expect other_lines(since) is [line] and line.starts_with("saving failed")
+    later = checkpoint()
+    set_disk_fault(:ok)
+    wait(if fault is :full { 1s } else { 6s })  // The log backs off after failed syncs.
+    expect other_lines(later) == ["saving works again, and everything has been saved"]
+
+    send(fresh)
+    expect received_by("b") == fresh.join("")
+    expect restart(how) == ["peer a: bulletins restored: 31"]
+    send(sent)
+    expect received(bring_up()) == (sent + fresh).join("") and received_by("b") == ""
+  })
+}
+
+test "a stop exits with 1 if it can't save, and saves everything if it just can" {
+  (fault, is_mended) =
+    (each(scenarios.DiskFault.full, scenarios.DiskFault.error), each(false, true))
+  with_switch(configuration([]), () => {
+    sent = synops(20, 10_000)
+    send(sent[..10])
+    expect received_by("b") == sent[..10].join("")
+    wait(1s)
+    set_disk_fault(fault)
+    send(sent[10..])
+    expect received_by("b") == sent[10..].join("")
+    wait(5s)
+
+    if is_mended { set_disk_fault(:ok) }
+    since = checkpoint()
+    send_sigterm()
+    expect since.exit_codes() == [if is_mended { 0 } else { 1 }]
+    expect checkpoint().at - since.at < 6000
+    set_disk_fault(:ok)
+    power_loss()
+    close("b")
+    expect start_switch() == []
+    send(sent)
+    expect received_by("b") == if is_mended { "" } else { sent[10..].join("") }
+  })
+}
+
+test "a switch that starts on a full disk forwards what was saved, and saves again later" {
+  how = each(End.all)
+  with_switch(scenario: () => {
+    send(mixed)
+    expect received_by("b") == mixed.join("")
+    end_switch(how)
+    set_disk_fault(:full)
+    expect start_switch() == ["peer a: bulletins restored: 3"]
+    sent = synops(20, 10_000)
+    send(sent)
+    expect received_by("b") == sent.join("")
+    since = checkpoint()
+    set_disk_fault(:ok)
+    expect scenarios.becomes_true(10s, () => since.was_logged("everything has been saved"))
+    expect restart(:power_failure) == ["peer a: bulletins restored: 23"]
   })
 }

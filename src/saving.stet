@@ -3,6 +3,7 @@
 import bytes
 import cli
 import shared_state
+import system
 import tasks
 import server/wal
 import ./exchange { Shared }
@@ -12,6 +13,39 @@ const save_interval = 100ms
 
 // An idle switch still saves the time, so that after a crash it's known how long it had run.
 const idle_save_interval = 500ms
+const retry_interval = 500ms
+const retrying_at_stop = 5s
+const longest_try_at_stop = 30s
+
+pub shared port Health = Status { has_gap, set_gap, set_failing }
+
+pub type Status {
+  // The log lacks a record, so only a snapshot can bring it up to date.
+  is_incomplete: Bool = false,
+  is_failing: Bool = false,  // The operator has been told so.
+}
+
+pub fn Status.new() -> Status { Status {} }
+
+fn Status.has_gap(self) -> Bool { @is_incomplete }
+
+fn Status.set_gap(edit self, has_gap: Bool) { @is_incomplete = has_gap }
+
+// Returns whether that's news.
+fn Status.set_failing(edit self, is_failing: Bool) -> Bool {
+  replace(edit @is_failing, is_failing) != is_failing
+}
+
+// Leaves out the lines that server/wal has for a failure, since the switch logs that once itself.
+pub data LogFilter {}
+
+pub LogFilter is Log {
+  forward line, is_enabled
+
+  fn record(self, record: system.LogRecord) {
+    if not record.message.starts_with("journal: ") { Log.record(record) }
+  }
+}
 
 // Locks the folder, and reads it into `saved`. If it can't, it logs why and returns none.
 pub fn open(folder: cli.File, edit saved: Saved) -> wal.Writer? {
@@ -28,34 +62,95 @@ pub fn run_log() {
 }
 
 // Runs until it's canceled.
-pub fn keep_saving() {
-  var last_saved = MonotonicTime.distant_past()
+pub fn keep_saving() { _ = tasks.all(keep_writing, watch_syncs) }
+
+// Returns whether everything has been saved.
+pub fn finish() -> Bool {
+  write(take_record())
+
+  // After a failure, the log may refuse for some seconds even though the disk has been mended.
+  last_try = Clock.monotonic() + retrying_at_stop
+  while not tasks.limit_waits(longest_try_at_stop, save_the_rest) {
+    if Clock.monotonic() >= last_try {
+      Log.line("stopped without saving everything")
+      return false
+    }
+
+    _ = tasks.sleep(retry_interval)
+  }
+
+  true
+}
+
+fn save_the_rest() -> Bool {
+  if Health.has_gap() { close_gap() }
+  check_syncs()
+}
+
+fn keep_writing() {
+  var next_idle_save = Clock.monotonic(), next_retry = Clock.monotonic()
   loop {
     record = take_record()
-    if not record.entries.is_empty() or Clock.monotonic() - last_saved >= idle_save_interval {
+    now = Clock.monotonic()
+    if not record.entries.is_empty() or now >= next_idle_save {
       write(record)
-      last_saved = Clock.monotonic()
+      next_idle_save = now + idle_save_interval
+    }
+
+    // A snapshot of a large state is costly, so tries at one take a tenth of the time at most.
+    if Health.has_gap() and now >= next_retry {
+      close_gap()
+      next_retry = Clock.monotonic() + max(retry_interval, (Clock.monotonic() - now) * 9)
     }
 
     if tasks.sleep(save_interval) is not :woke { return }
   }
 }
 
-// Returns whether everything has been saved.
-pub fn finish() -> Bool {
-  write(take_record())
-  wal.wait_synced(wal.last_seq())
-}
-
 fn take_record() -> Record {
   shared_state.change(Shared, (state, _) => state.take_record())
 }
 
+// A record that can't be written is dropped, since the disk may stay full for days. So are all
+// those after it, which would make no sense without it.
 fn write(record: Record) {
+  if Health.has_gap() { return }
   _ = wal.write(bytes.encode(record)) catch why {
-    Log.line("can't save: {why}")
-    tasks.quit(1)
+    Health.set_gap(true)
+    report_failure("{why}")
   }
+}
+
+// What happens during the snapshot waits in the journal, so nothing else may take records
+// meanwhile.
+fn close_gap() {
+  if not wal.checkpoint_now() { return }
+  Health.set_gap(false)
+  write(take_record())
+}
+
+fn watch_syncs() {
+  while tasks.sleep(save_interval) is :woke { _ = check_syncs() }
+}
+
+// Waits for what has been written to reach the disk, and returns whether everything so far has.
+fn check_syncs() -> Bool {
+  if Health.has_gap() { return false }
+  if not wal.wait_synced(wal.last_seq()) {
+    if not tasks.is_canceled() { report_failure("the disk hasn't confirmed what was written") }
+    return false
+  }
+
+  if Health.has_gap() { return false }
+  if Health.set_failing(false) {
+    Log.line("saving works again, and everything has been saved")
+  }
+
+  true
+}
+
+fn report_failure(why: LogLine) {
+  if Health.set_failing(true) { Log.line("saving failed, and will be tried again: {why}") }
 }
 
 fn write_snapshot(checkpoint: wal.Checkpoint) -> Bool {
