@@ -89,6 +89,15 @@ pub fn Exchange.now(self) -> MonotonicTime { Clock.monotonic() + @clock_lead }
 
 pub fn Exchange.is_saved(self) -> Bool { @journal is not none }
 
+pub fn Exchange.forget_expired(edit self) { @memory.forget_expired(@now()) }
+
+// A rough measure, in bytes, of what's waiting and remembered.
+pub fn Exchange.weight(self) -> Int {
+  var total = @memory.sightings.size() * records.sighting_size
+  @outboxes.each((_, outbox) => { total += outbox.bytes_waiting })
+  total
+}
+
 // What has happened since this was last called.
 pub fn Exchange.take_record(edit self) -> Record {
   now = @now()

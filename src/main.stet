@@ -31,12 +31,12 @@ fn main() -> u8 {
 
 fn serve_and_save(address: net.Address, config: Configuration, folder: cli.File) -> u8 {
   var saved = exchange.nothing_saved(config.repeat_window)
-  var log = saving.open(folder, edit saved) else return 1
+  (log, status) = saving.open(folder, edit saved) else return 1
   (restored, first_lines) = restoring.restore(saved, config)
   with Log = saving.LogFilter {},
       Shared = shared_state.new(restored, Exchange.visit_tables),
-      wal.Wal = edit log,
-      saving.Health = saving.Status.new() {
+      wal.Wal = take log,
+      saving.Health = take status {
     is_saved = with_background(() => {
       with_background(() => serve(address, config, first_lines), saving.keep_saving)
       saving.finish()

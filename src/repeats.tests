@@ -19,6 +19,17 @@ test "old bulletins are cleared away as new ones come" {
   expect memory.sightings.size() == 50
 }
 
+test "old bulletins can be cleared away with no new ones" {
+  var memory = Memory.new(1h, 1000)
+  start = Clock.monotonic()
+  for number in 0..100 {
+    memory.record(fingerprint(u8(number)), [], start + number * 1s)
+  }
+
+  memory.forget_expired(start + 1h + 59s)
+  expect memory.sightings.size() == 40
+}
+
 data Arrival { bulletin: u8, seconds_later: u8 }
 
 test "it agrees with a list of everything that was let through" (arrivals: List<Arrival>) {

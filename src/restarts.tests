@@ -504,3 +504,34 @@ test "a switch that starts on a full disk forwards what was saved, and saves aga
     expect restart(:power_failure) == ["peer a: bulletins restored: 23"]
   })
 }
+
+fn folder_size() -> Int {
+  ["0", "1"].sum(name => scenarios.read_file_bytes("data/switch.{name}")?.size else 0)
+}
+
+test "the folder doesn't grow with traffic that has been delivered" {
+  with_switch(configuration([]), () => {
+    for bulletin in synops(30, 400_000) {
+      send([bulletin])
+      expect received_by("b") == bulletin and folder_size() < 2 << 20
+    }
+  })
+}
+
+test "the folder shrinks when a backlog is delivered, or dropped" {
+  is_dropped = each(false, true)
+  with_switch(scenario: () => {
+    sent = synops(12, 400_000)
+    send(sent)
+    expect received_by("b") == sent.join("") and folder_size() > 4 << 20
+    if is_dropped {
+      write_file("switch.json", configuration([]))
+      _ = restart()
+      wait(1s)
+    } else {
+      expect received(bring_up()) == sent.join("")
+    }
+
+    expect folder_size() < 2 << 20
+  })
+}

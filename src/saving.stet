@@ -17,15 +17,17 @@ const retry_interval = 500ms
 const retrying_at_stop = 5s
 const longest_try_at_stop = 30s
 
-pub shared port Health = Status { has_gap, set_gap, set_failing }
+// The folder may hold this much that's no longer needed, however little is.
+const slack = 1 << 20
+
+pub shared port Health = Status { has_gap, set_gap, set_failing, note_snapshot, has_shrunk }
 
 pub type Status {
   // The log lacks a record, so only a snapshot can bring it up to date.
   is_incomplete: Bool = false,
   is_failing: Bool = false,  // The operator has been told so.
+  peak_weight: Int,          // the most that the exchange has held since the last snapshot
 }
-
-pub fn Status.new() -> Status { Status {} }
 
 fn Status.has_gap(self) -> Bool { @is_incomplete }
 
@@ -34,6 +36,13 @@ fn Status.set_gap(edit self, has_gap: Bool) { @is_incomplete = has_gap }
 // Returns whether that's news.
 fn Status.set_failing(edit self, is_failing: Bool) -> Bool {
   replace(edit @is_failing, is_failing) != is_failing
+}
+
+fn Status.note_snapshot(edit self, weight: Int) { @peak_weight = weight }
+
+fn Status.has_shrunk(edit self, weight: Int) -> Bool {
+  @peak_weight = max(@peak_weight, weight)
+  weight * 2 + slack < @peak_weight
 }
 
 // Leaves out the lines that server/wal has for a failure, since the switch logs that once itself.
@@ -48,11 +57,18 @@ pub LogFilter is Log {
 }
 
 // Locks the folder, and reads it into `saved`. If it can't, it logs why and returns none.
-pub fn open(folder: cli.File, edit saved: Saved) -> wal.Writer? {
-  wal.open(folder.path(), "switch", record => saved.replay(record)) catch why {
+pub fn open(folder: cli.File, edit saved: Saved) -> (wal.Writer, Status)? {
+  var size = 0
+  var log = wal.open(folder.path(), "switch", record => {
+    size += record.size
+    saved.replay(record)
+  }) catch why {
     Log.line("can't use the data folder {folder}: {why}")
     return none
   }
+
+  log.set_checkpoint_size(slack)
+  (log, Status { peak_weight: size })
 }
 
 // Syncs the log, and replaces it with a snapshot when it has grown. It has to be canceled last.
@@ -62,7 +78,7 @@ pub fn run_log() {
 }
 
 // Runs until it's canceled.
-pub fn keep_saving() { _ = tasks.all(keep_writing, watch_syncs) }
+pub fn keep_saving() { _ = tasks.all(keep_writing, watch_syncs, keep_trimming) }
 
 // Returns whether everything has been saved.
 pub fn finish() -> Bool {
@@ -79,6 +95,7 @@ pub fn finish() -> Bool {
     _ = tasks.sleep(retry_interval)
   }
 
+  tasks.limit_waits(longest_try_at_stop, trim)
   true
 }
 
@@ -129,6 +146,19 @@ fn close_gap() {
   write(take_record())
 }
 
+fn keep_trimming() {
+  while tasks.sleep(save_interval) is :woke { trim() }
+}
+
+// The log takes a snapshot by itself when it has grown, but can't tell that the exchange has
+// shrunk.
+fn trim() {
+  shared_state.change(Shared, (state, _) => state.forget_expired())
+  if Health.has_shrunk(weight()) and not Health.has_gap() { _ = wal.checkpoint_now() }
+}
+
+fn weight() -> Int { shared_state.read(Shared, state => state.weight()) }
+
 fn watch_syncs() {
   while tasks.sleep(save_interval) is :woke { _ = check_syncs() }
 }
@@ -157,6 +187,7 @@ fn write_snapshot(checkpoint: wal.Checkpoint) -> Bool {
   // What the snapshot holds mustn't come again in a record after it.
   write(take_record())
   checkpoint.set_last_seq(wal.last_seq())
+  Health.note_snapshot(weight())
   snapshot = shared_state.read(Shared, state => state.snapshot())
   snapshot.each_record(record => {
     checkpoint.put(bytes.encode(record))
