@@ -204,7 +204,7 @@ pub fn Exchange.forward(
 
   missed_by = offer(edit @outboxes, edit tx, bulletin, owed, @capacity)
   owed.retain(peer => not missed_by.has(peer))
-  @memory.record(bulletin.fingerprint, had_by + owed, now)
+  @memory.record(bulletin.fingerprint, if had_by.is_empty() { owed } else { had_by + owed }, now)
   if edit @journal is some(journal) {
     journal.note_seen(bulletin.fingerprint, @memory.sightings.at(bulletin.fingerprint).had_by, now)
     journal.note_queued(bulletin, owed)

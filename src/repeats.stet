@@ -24,11 +24,11 @@ type Groups { lists: Table<List<Text>, Frozen<List<Text>>> = Table() }
     if @lists.get(peers) is some(kept) { kept.value == peers }
   }
 
-fn Groups.share(edit self, take peers: List<Text>) -> Frozen<List<Text>> {
-  claim result.value == old peers
+fn Groups.share(edit self, peers: [Text]) -> Frozen<List<Text>> {
+  claim result.value == peers
 
   if @lists.get(peers) is some(kept) { return kept }
-  kept = Frozen.of(peers)
+  kept = Frozen.of(copy peers)
   @lists.put(kept.value, kept)
   kept
 }
