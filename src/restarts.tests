@@ -535,3 +535,131 @@ test "the folder shrinks when a backlog is delivered, or dropped" {
     expect folder_size() < 2 << 20
   })
 }
+
+type Route = everything | metars | forecasts | gone
+
+type Step =
+  | send(which: u8)
+  | deliver
+  | let_time_pass
+  | restart(how: End, route: Route, is_small: Bool)
+
+type Steps = List<Step> where it.size <= 10
+
+// What a is owed, in plain lists. Each of `mixed` is known by its position.
+type Model {
+  route: Route = :everything,
+  outbox_bytes: Int = 1000,
+  remembered: Set<Int> = Set(),
+  had: Set<Int> = Set(),
+  waiting: List<(Int, Text)> = [],
+}
+
+fn Model.asks_for(self, which: Int) -> Bool {
+  match @route {
+    :everything => true
+    :metars => which == 0
+    :forecasts => which != 0
+    :gone => false
+  }
+}
+
+fn Model.configuration(self) -> Text {
+  others: List<Text> = match @route {
+    :everything => [peer("a", 9001)]
+    :metars => [peer("a", 9001, "SA*")]
+    :forecasts => [peer("a", 9001, "FT*")]
+    :gone => []
+  }
+
+  configuration(others, "\"remember_seconds\": 600, \"outbox_bytes\": {@outbox_bytes},")
+}
+
+fn Model.unsent(self) -> Text { @waiting.map(((_, sent)) => sent).join("") }
+
+fn Model.send(edit self, which: Int, number: Int) {
+  sent = mixed[which].replace("\n001\r", "\n{number.zero_pad(3)}\r")
+  send([sent])
+  expect received_by("b") == if @remembered.add(which) { sent } else { "" }
+  has_room = @unsent().size < @outbox_bytes * if which == 2 { 2 } else { 1 }
+  if @asks_for(which) and has_room and @had.add(which) { @waiting.push((which, sent)) }
+}
+
+fn Model.restart(edit self, how: End) {
+  dropped = @waiting.filter(((which, _)) => not @asks_for(which))
+  @waiting = @waiting.filter(((which, _)) => @asks_for(which))
+  for (which, _) in dropped { @had.swap_remove(which) }
+
+  var lines = List<Text>()
+  if @waiting.size > 0 { lines.push("peer a: bulletins restored: {@waiting.size}") }
+  if dropped.size > 0 {
+    lines.push("peer a: saved bulletins that it no longer asks for: {dropped.size}")
+  }
+
+  write_file("switch.json", @configuration())
+  expect restart(how) == lines and received_by("b") == ""
+}
+
+// Peer a is down, except in a step that delivers to it.
+test "restarts and new routes agree with a plain list of what each peer is owed" (steps: Steps) {
+  var model = Model {}
+  ending: List<Step> = [:restart(:stop, :everything, false), :send(0), :send(1), :send(2), :deliver]
+  with_switch(
+    model.configuration(),
+    () => for i, step in steps + ending {
+      match step {
+        :send(which) => model.send(which % 3, i)
+        :deliver => if model.route is not :gone {
+          expect received(bring_up()) == model.unsent()
+          model.waiting.clear()
+        }
+        :let_time_pass => {
+          end_switch()
+          move_clock(10m)
+          _ = start_switch()
+          expect received_by("b") == ""
+          (model.remembered, model.had) = (Set(), Set())
+        }
+        :restart(how, route, is_small) => {
+          (model.route, model.outbox_bytes) = (route, if is_small { 50 } else { 1000 })
+          model.restart(how)
+        }
+      }
+    },
+  )
+}
+
+test "whatever fails, what was saved is kept, and a resend gives the peer each bulletin once" {
+  (size, is_stopped) = each((100, false), (100, true), (300_000, false))
+  with_switch(configuration(), () => {
+    send(mixed)
+    wait(1s)
+
+    // The long ones are enough for a snapshot.
+    sent = synops(4, size)
+    simulate(() => {
+      send(sent)
+      wait(700ms)
+      if is_stopped { start([]) }
+    })
+
+    send(sent)
+    wait(30s)  // The log may take this long to try a failed disk again.
+    power_loss()
+    start([])
+    expect received(bring_up()) == (mixed + sent).join("")
+  })
+}
+
+test "centers that resend at once after a restart give a new peer one copy of each bulletin" {
+  with_switch(configuration([]), () => {
+    sent = corrections("001").join("")
+    send([sent])
+    expect received_by("b") == sent
+    write_file("switch.json", configuration())
+    expect restart() == []
+    _ = simulate(only: [], () => tasks.map_index(3, i => write_bytes("center-{i}", sent, 100ms)))
+    expect received_by("b") == ""
+    expect restart(:crash) == ["peer a: bulletins restored: 40"] and received(bring_up()) == sent
+  })
+}
