@@ -181,7 +181,7 @@ fn deliver(peer: Peer, socket: net.Conn, edit circuit: Circuit, edit failures: I
     settle(peer.name, circuit.count_newly_acknowledged())
     timeout = circuit.time_to_next_count()
     wake = connection.wait_for_more_input_or(news, timeout, () => has_waiting(peer.name))
-    if wake is :timed_out { circuit.note_acknowledged() }
+    if wake is not :condition_met { circuit.note_acknowledged() }
     batch = shared_state.read(Shared, state => state.outbox(peer.name).next_batch(batch_size))
     if batch.is_empty() { continue }
 

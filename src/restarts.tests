@@ -663,3 +663,20 @@ test "centers that resend at once after a restart give a new peer one copy of ea
     expect restart(:crash) == ["peer a: bulletins restored: 40"] and received(bring_up()) == sent
   })
 }
+
+test "acknowledgments are saved even if the peer keeps writing back" {
+  with_switch(scenario: () => {
+    chatty = bring_up()
+    sent = synops(6, 10_000)
+    send(sent)
+    expect received_by("b") == sent.join("")
+    tasks.cancel_when(
+      () => {
+        expect received(chatty) == sent.join("")
+        kill()
+      },
+      () => while tasks.sleep(20ms) is :woke and Net.write(chatty, "hello") is :sent {},
+    )
+    expect start_switch() == []
+  })
+}
