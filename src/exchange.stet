@@ -197,6 +197,7 @@ pub fn Exchange.forward(
 
   var had_by = List<Text>(), owed: List<Text> = copy recipients
   if @memory.recall(bulletin.fingerprint, now) is some(sighting) {
+    if sighting.had_by.value == recipients { return :repeat }  // the usual case, and a quick one
     owed.retain(peer => not sighting.had_by.has(peer))
     if owed.is_empty() { return :repeat }
     had_by = sighting.had_by.value
