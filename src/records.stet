@@ -8,7 +8,7 @@ import ./repeats { Memory, Window }
 const part_size = 256 << 10
 
 // About how many bytes a remembered bulletin takes on disk.
-pub const sighting_size = 64
+pub const sighting_size = 50
 
 // A reading of the switch's clock, in a form that can be saved. Only differences mean anything.
 pub type Reading = Duration

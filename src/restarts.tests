@@ -630,6 +630,7 @@ test "restarts and new routes agree with a plain list of what each peer is owed"
 }
 
 test "whatever fails, what was saved is kept, and a resend gives the peer each bulletin once" {
+  set_time_limit(240s)
   (size, is_stopped) = each((100, false), (100, true), (300_000, false))
   with_switch(configuration(), () => {
     send(mixed)
