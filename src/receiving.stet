@@ -92,9 +92,10 @@ fn forward(sender: Str, bulletin: Frozen<Bulletin>, config: Configuration) {
     return Log.line("sender {sender}: no peer asks for {heading}")
   }
 
+  now = shared_state.read(Shared, state => state.now())
   match shared_state.change(
     Shared,
-    (state, tx) => state.forward(edit tx, bulletin, recipients, state.now()),
+    (state, tx) => state.forward(edit tx, bulletin, recipients, now),
   ) {
     :repeat => Log.line("sender {sender}: dropped a repeat of {heading}")
     :queued(missed_by) => for peer in missed_by {
