@@ -1,9 +1,7 @@
 # Notes
 
 ## Open questions about the spec
-- **Does a longer `remember_seconds` bring back a bulletin whose old time ran out during the stop?** We
-  take it that it doesn't. The old setting holds until the start, so that bulletin is no longer
-  "still remembered", and its next copy is new for every peer.
+None.
 
 ## Rules that must always hold
 1. A peer is sent only whole bulletins, byte for byte as they came: never a fragment, and never two
@@ -20,13 +18,15 @@
 6. A slow or absent peer holds up nobody else, and gets what's waiting for it in order.
 7. A peer that keeps up misses nothing on a settled connection, however many senders send at once.
 8. A bulletin that a peer may have lost to a reset, within README.md's limit of 8 MiB, or that was
-   given up for it, reaches it when it's sent again. A resend never queues one that's already waiting
-   for that peer.
+   given up or dropped as stale for it, reaches it when it's sent again. A resend never queues one that's
+   already waiting for that peer.
 9. With `--data`, a waiting bulletin still reaches its peer, whole and in order, after a stop or a
-   crash, within README.md's limits. Damaged bytes are never sent.
+   crash, within README.md's limits, unless it goes stale. Damaged bytes are never sent.
 10. No stop or crash makes a resend pass over a peer that asks for that bulletin and was never sent it,
     unless it's already waiting.
 11. A start that fails, for any reason, loses nothing that was saved.
+12. Nothing is dropped as stale before its time, or for a peer without `stale_seconds`.
+13. What isn't dropped as stale still arrives in order.
 
 ## Other rules
 - The sequence number is forwarded unchanged, so a peer that checks the numbers will see gaps.
@@ -43,7 +43,7 @@
 - The time that a bulletin is remembered runs from its first arrival, and a repeat doesn't extend it.
   At most a million are remembered, and after that the oldest is forgotten early.
 - A forgotten bulletin's next copy is new for every peer, even one that still has the old copy waiting.
-  Waiting bulletins never expire.
+  Waiting bulletins expire only by `stale_seconds`.
 - A center that both sends and is a peer gets its own bulletins back, unless its `except` names them.
 - A sender may have several connections, and none is closed for being silent. There's room for one per
   4 MB of the memory limit, if open files allow. After that new ones are turned away, which is logged.
@@ -78,6 +78,18 @@
 - At shutdown, bulletins that were sent and not acknowledged are logged as ones that "may not arrive".
   The system goes on delivering them, unless the peer writes back or stays stuck for minutes.
 
+### With `stale_seconds`
+- A copy's wait runs from when it was queued for that peer, and a break doesn't start it again. Once it
+  has waited that long it's dropped within a second, whether the peer is up or down.
+- Corrections and amendments go stale like any other bulletin.
+- A dropped bulletin counts as missed, unless a later copy is waiting for that peer. A resend has a wait
+  of its own, and a repeat doesn't extend one.
+- What the system has already taken for a peer can't be called back, and nor can the one bulletin that
+  a write has reached. Those arrive however late, unless the connection breaks.
+- The first drop is logged at once, then at most one line a minute for each peer, and the rest at a stop.
+  A crash loses the count that wasn't logged yet.
+- The setting may have a fraction, as `remember_seconds` may. `null` is a mistake.
+
 ### With `--data`
 - After a stop, a peer gets what was left unsent, in order, ahead of new bulletins. Those that "may not
   arrive" aren't sent again, but count as missed. A stop that resets a peer leaves bulletins in doubt,
@@ -89,9 +101,15 @@
   asks again or comes back.
 - A resend goes to just the peers that ask for it now, and haven't had it or count as having missed it.
 - A smaller `outbox_bytes` drops nothing.
-- Time spent stopped counts toward `remember_seconds`, by the system's date, or as none if that has gone
-  backward. A change of the date while the switch runs counts for nothing. A new `remember_seconds`
-  applies to the bulletins that are still remembered.
+- Time spent stopped counts toward `remember_seconds` and `stale_seconds`, by the system's date, or as
+  none if that has gone backward. A change of the date while the switch runs counts for nothing.
+- A new `remember_seconds` applies to the bulletins that are still remembered. A longer one doesn't bring
+  back a bulletin whose old time ran out during the stop.
+- The `stale_seconds` that's set at the start applies to all that's waiting, so a longer one, or none,
+  keeps what the old one would have dropped during the stop. Those that are stale at the start count as
+  restored, and are then dropped.
+- Bulletins that were saved before there was `stale_seconds` begin their wait at the first start that
+  succeeds with a version that has it.
 - A folder that can't be used, is in use or is damaged is named, and the switch exits with code 1 before
   it listens. A write that a crash cut short isn't damage.
 - If saving fails later, that's logged once and forwarding goes on. The switch saves everything when it
