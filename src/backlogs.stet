@@ -1,10 +1,14 @@
 // What each peer would be sent after a crash: all that was queued for it and isn't settled, whether
 // that's still in its outbox or on its way.
 import shared_state { Queue, Table, Visitor }
-import ./bulletins { Bulletin, Fingerprint }
+import ./bulletins { Fingerprint }
+import ./outboxes { Queued }
+
+// The time of a copy that was saved without one, until `begin_waits`.
+pub const not_yet = MonotonicTime.distant_future()
 
 // A copy has the same serial number in every backlog that holds it.
-type Held { serial: Int, bulletin: Frozen<Bulletin> }
+type Held { serial: Int, queued: Queued }
 
 pub type Backlogs { queues: Table<Text, Queue<Held>> = Table(), next_serial: Int = 0 }
 
@@ -14,12 +18,24 @@ pub fn Backlogs.visit_tables(edit self, edit visitor: Visitor) {
   @queues.visit_with_rows(edit visitor, Queue.visit)
 }
 
-pub fn Backlogs.add(edit self, bulletin: Frozen<Bulletin>, peers: [Text]) {
+pub fn Backlogs.add(edit self, queued: Queued, peers: [Text]) {
   for peer in peers {
-    @queues.get_or_insert(peer, Queue()).push_back(Held { serial: @next_serial, bulletin })
+    @queues.get_or_insert(peer, Queue()).push_back(Held { serial: @next_serial, queued })
   }
 
   @next_serial += 1
+}
+
+// The copies that have no time yet are older than any that have one.
+pub fn Backlogs.begin_waits(edit self, now: MonotonicTime) {
+  for peer in @peers() {
+    edit queue = @queues.at_to_edit(peer)
+    var place = 0
+    while edit queue.get_to_edit(place) is some(held) and held.queued.at == not_yet {
+      held.queued.at = now
+      place += 1
+    }
+  }
 }
 
 pub fn Backlogs.size(self, peer: Str) -> Size { @queues.get(peer)?.size() else 0 }
@@ -33,21 +49,21 @@ pub fn Backlogs.remove_oldest(edit self, peer: Str, count: Size) {
 pub fn Backlogs.remove_copies(edit self, peer: Str, fingerprints: [Fingerprint]) {
   unwanted = Set.of(fingerprints)
   if edit @queues.get_to_edit(peer) is some(queue) {
-    queue.retain(held => not unwanted.has(held.bulletin.fingerprint))
+    queue.retain(held => not unwanted.has(held.queued.bulletin.fingerprint))
   }
 }
 
 pub fn Backlogs.peers(self) -> List<Text> { @queues.keys().sorted() }
 
 // Oldest first.
-pub fn Backlogs.of_peer(self, peer: Str) -> List<Frozen<Bulletin>> {
-  var all = List<Frozen<Bulletin>>()
-  if @queues.get(peer) is some(queue) { queue.each(held => all.push(held.bulletin)) }
+pub fn Backlogs.of_peer(self, peer: Str) -> List<Queued> {
+  var all = List<Queued>()
+  if @queues.get(peer) is some(queue) { queue.each(held => all.push(held.queued)) }
   all
 }
 
 // Visits each copy once, oldest first, with all the peers that it's held for.
-pub fn Backlogs.each_copy<E>(self, visit: fn(Frozen<Bulletin>, List<Text>) fails E) fails E {
+pub fn Backlogs.each_copy<E>(self, visit: fn(Queued, List<Text>) fails E) fails E {
   peers = @peers()
   var places = List.filled(peers.size, 0)
   loop {
@@ -65,6 +81,6 @@ pub fn Backlogs.each_copy<E>(self, visit: fn(Frozen<Bulletin>, List<Text>) fails
       }
     }
 
-    visit(oldest.bulletin, holders)
+    visit(oldest.queued, holders)
   }
 }

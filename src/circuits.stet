@@ -6,6 +6,7 @@ import sockets { Sockets }
 import tasks
 import server/listener
 import ./bulletins { Bulletin }
+import ./outboxes { Queued }
 import ./receipts { Receipts }
 
 const closing_time = 500ms
@@ -14,7 +15,7 @@ const acknowledgment_poll = 10ms
 const read_size = 64 << 10
 const room_to_finish = 4 << 20
 
-type Sent { bulletin: Frozen<Bulletin>, end: Int }  // `end` is a position in the stream.
+type Sent { queued: Queued, end: Int }  // `end` is a position in the stream.
 
 pub type Circuit {
   socket: net.ConnId,
@@ -33,12 +34,12 @@ pub fn Circuit.new(socket: net.ConnId, count_interval: Duration) -> Circuit {
 // Fails if none of the batch was written. Otherwise the circuit keeps all of it until it's
 // acknowledged, even if the write was cut short. While the write waits, `report` is given what
 // `count_newly_acknowledged` says, which may include some of this batch.
-pub fn Circuit.send(edit self, batch: [Frozen<Bulletin>], report: fn(Size)) {
+pub fn Circuit.send(edit self, batch: [Queued], report: fn(Size)) {
   start = @bytes_written
   var end = start
-  for bulletin in batch {
-    end += bulletin.message.size
-    @on_their_way.push_back(Sent { bulletin, end })
+  for queued in batch {
+    end += queued.bulletin.message.size
+    @on_their_way.push_back(Sent { queued, end })
   }
 
   @unwritten = joined(batch)
@@ -69,9 +70,9 @@ pub fn Circuit.time_to_next_count(self) -> Duration {
 pub fn Circuit.is_cut_short(self) -> Bool { not @unwritten.is_empty() }
 
 // The bulletins that were sent and haven't wholly reached the peer's system, oldest first.
-pub fn Circuit.unacknowledged(edit self) -> List<Frozen<Bulletin>> {
+pub fn Circuit.unacknowledged(edit self) -> List<Queued> {
   @note_acknowledged()
-  @on_their_way.map(sent => sent.bulletin)
+  @on_their_way.map(sent => sent.queued)
 }
 
 // The last bulletins that the peer's system acknowledged, oldest first.
@@ -94,15 +95,15 @@ fn Circuit.count_unacknowledged(edit self) -> Size {
 pub fn Circuit.note_acknowledged(edit self) {
   acknowledged = @bytes_written - Net.unacked_bytes(@socket)
   while @on_their_way.first() is some(sent) and sent.end <= acknowledged {
-    @receipts.add(sent.bulletin)
+    @receipts.add(sent.queued.bulletin)
     @newly_acknowledged += 1
     _ = @on_their_way.pop_front()
   }
 }
 
 pub type Ending =
-  | clean(unacknowledged: List<Frozen<Bulletin>>)  // which the system goes on trying to deliver
-  | reset(discarded: List<Frozen<Bulletin>>)       // including any that was cut short
+  | clean(unacknowledged: List<Queued>)  // which the system goes on trying to deliver
+  | reset(discarded: List<Queued>)       // including any that was cut short
 
 // Ends the circuit at shutdown. Closing in the middle of a write resets the connection, which
 // discards all that's on its way, so that's left for when the write can't be finished.
@@ -158,11 +159,11 @@ fn discard_input(socket: net.ConnId) {
   _ = tasks.sleep(forever)
 }
 
-fn joined(batch: [Frozen<Bulletin>]) -> List<u8> {
-  claim result == batch.flat_map(bulletin => bulletin.message)
+fn joined(batch: [Queued]) -> List<u8> {
+  claim result == batch.flat_map(queued => queued.bulletin.message)
 
   var bytes = List<u8>()
-  for bulletin in batch { bytes.extend(bulletin.message) }
+  for queued in batch { bytes.extend(queued.bulletin.message) }
 
   bytes
 }

@@ -7,6 +7,10 @@ with Network = fake_net.new_fake_network(fake_net.no_faults), Net = FakeNet {}
 // Several times what a connection holds.
 fn long_message() -> Text { message(synop_heading, "7".repeat(400_000)) }
 
+fn copy_of(sent: Str) -> Queued {
+  Queued { bulletin: Frozen.of(bulletins.parse(sent)), at: Clock.monotonic() }
+}
+
 // What a peer gets of a long message, if it does something else before it starts to read.
 fn received_after(count_interval: Duration = forever, first: fn(net.Conn)) -> List<u8> {
   door = net.listen("127.0.0.1", 9001)
@@ -20,7 +24,7 @@ fn received_after(count_interval: Duration = forever, first: fn(net.Conn)) -> Li
     },
     () => {
       var circuit = Circuit.new(socket.id(), count_interval)
-      circuit.send([Frozen.of(bulletins.parse(long_message()))], _ => {})
+      circuit.send([copy_of(long_message())], _ => {})
       expect circuit.close() is :clean(_)
     },
   )
@@ -48,7 +52,7 @@ test "bulletins are counted once as they're acknowledged, even while their own w
   socket = net.connect("127.0.0.1", 9001)
   :ok(peer) = Net.accept(door) else panic("nobody dialed")
   sent = message(synop_heading, "7".repeat(10_000))
-  batch = List.filled(20, Frozen.of(bulletins.parse(sent)))
+  batch = List.filled(20, copy_of(sent))
   var circuit = Circuit.new(socket.id(), 100ms), counts = List<Size>()
   (_, received) = tasks.all(
     () => circuit.send(batch, count => counts.push(count)),

@@ -10,6 +10,7 @@ import ./circuits { Circuit, Ending }
 import ./configuration { Peer }
 import ./exchange { Shared }
 import ./framing
+import ./outboxes { Queued }
 
 const batch_size = 64 << 10
 const first_redial_delay = 250ms
@@ -120,7 +121,8 @@ fn prepare_for_restart(peer: Str, edit circuit: Circuit, ending: Ending) {
   match ending {
     :clean(unacknowledged) => {
       settle(peer, unacknowledged.size)
-      shared_state.change(Shared, (state, _) => state.mark_missed(peer, unacknowledged))
+      uncertain = unacknowledged.map(queued => queued.bulletin)
+      shared_state.change(Shared, (state, _) => state.mark_missed(peer, uncertain))
     }
     :reset(_) => doubt(peer, circuit.last_acknowledged())
   }
@@ -136,24 +138,24 @@ fn settle(peer: Str, count: Size) {
 
 // The peer may have had one whose acknowledgment was lost, but a second copy does less harm than a
 // gap.
-fn send_again(peer: Str, bulletins: [Frozen<Bulletin>], edit breaks: Int) {
-  first = bulletins.first() else return
+fn send_again(peer: Str, copies: [Queued], edit breaks: Int) {
+  first = copies.first()?.bulletin else return
   breaks += 1
   if breaks < tries_if_overlong or first.message.size <= standard_size {
-    return put_back(peer, bulletins)
+    return put_back(peer, copies)
   }
 
   Log.line("peer {peer}: gave up on overlong {first.heading} after {breaks} breaks")
   breaks = 0
   settle(peer, 1)
-  put_back(peer, bulletins[1..])
-  shared_state.change(Shared, (state, _) => state.mark_missed(peer, bulletins[..1]))
+  put_back(peer, copies[1..])
+  shared_state.change(Shared, (state, _) => state.mark_missed(peer, [first]))
 }
 
-fn put_back(peer: Str, bulletins: [Frozen<Bulletin>]) {
-  if bulletins.is_empty() { return }
-  shared_state.change(Shared, (state, _) => state.put_back(peer, bulletins))
-  Log.line("peer {peer}: bulletins not acknowledged, to be sent again: {bulletins.size}")
+fn put_back(peer: Str, copies: [Queued]) {
+  if copies.is_empty() { return }
+  shared_state.change(Shared, (state, _) => state.put_back(peer, copies))
+  Log.line("peer {peer}: bulletins not acknowledged, to be sent again: {copies.size}")
 }
 
 // The peer has probably read most of these, so they're only sent again if a center resends them.

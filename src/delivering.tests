@@ -225,7 +225,7 @@ fn check_resends(door: net.Conn, moves: [Move]) {
   }
 
   for_airport = shared_state.read(Shared, state => state.outbox("airport").next_batch(1 << 30))
-  expect for_airport.flat_map(bulletin => bulletin.message) == model.for_airport.bytes
+  expect for_airport.flat_map(queued => queued.bulletin.message) == model.for_airport.bytes
 }
 
 test "a resend reaches a peer just when it may have lost that bulletin" (moves: Moves) {

@@ -5,7 +5,7 @@ import tasks
 import ./backlogs { Backlogs }
 import ./bulletins { Bulletin, Fingerprint }
 import ./journals { Journal }
-import ./outboxes { Capacity, Outbox, has_copy }
+import ./outboxes { Capacity, Outbox, Queued, has_copy, is_waiting }
 import ./records { Entry, Record, Saved }
 import ./repeats { Memory, Window, has_no_duplicates }
 
@@ -120,15 +120,15 @@ pub type Outcome = repeat | queued(missed_by: List<Text>)
 spec fn was_offered(
   earlier: Table<Text, Outbox>,
   later: Table<Text, Outbox>,
-  bulletin: Frozen<Bulletin>,
+  queued: Queued,
   peers: [Text],
   capacity: Capacity,
 ) -> Bool {
   every peer: Text {
     if earlier.get(peer) is some(before) {
       later.get(peer) is some(after)
-        and if peers.has(peer) and before.has_room_for(bulletin, capacity) {
-          after.contents == before.contents + [bulletin]
+        and if peers.has(peer) and before.has_room_for(queued.bulletin, capacity) {
+          after.contents == before.contents + [queued]
         } else {
           identical(after, before)
         }
@@ -168,8 +168,8 @@ pub fn Exchange.forward(
   claim (result is :repeat)
     == (earlier is not none and every peer in recipients { had_it.has(peer) })
 
-  // It's queued for each peer that's owed it and has room, and for no other.
-  claim was_offered(old @outboxes, @outboxes, bulletin, owed_to, @capacity)
+  // It's queued for each peer that's owed it and has room, and for no other. Its wait begins now.
+  claim was_offered(old @outboxes, @outboxes, Queued { bulletin, at: now }, owed_to, @capacity)
 
   // Those that were owed it and had no room have missed it, and nobody else has.
   claim if result is :queued(missed_by) {
@@ -203,12 +203,13 @@ pub fn Exchange.forward(
     had_by = sighting.had_by.value
   }
 
-  missed_by = offer(edit @outboxes, edit tx, bulletin, owed, @capacity)
+  queued = Queued { bulletin, at: now }
+  missed_by = offer(edit @outboxes, edit tx, queued, owed, @capacity)
   owed.retain(peer => not missed_by.has(peer))
   @memory.record(bulletin.fingerprint, if had_by.is_empty() { owed } else { had_by + owed }, now)
   if edit @journal is some(journal) {
     journal.note_seen(bulletin.fingerprint, @memory.sightings.at(bulletin.fingerprint).had_by, now)
-    journal.note_queued(bulletin, owed)
+    journal.note_queued(queued, owed)
   }
 
   :queued(missed_by)
@@ -218,31 +219,31 @@ pub fn Exchange.forward(
 fn offer(
   edit boxes: Table<Text, Outbox>,
   edit tx: Tx,
-  bulletin: Frozen<Bulletin>,
+  queued: Queued,
   peers: [Text],
   capacity: Capacity,
 ) -> List<Text> {
   proved require has_no_duplicates(peers)
-  claim was_offered(old boxes, boxes, bulletin, peers, capacity)
+  claim was_offered(old boxes, boxes, queued, peers, capacity)
   claim has_no_duplicates(result)
   claim every peer: Text {
-    result.has(peer) == (peers.has(peer) and lacks_room(old boxes, peer, bulletin, capacity))
+    result.has(peer) == (peers.has(peer) and lacks_room(old boxes, peer, queued.bulletin, capacity))
   }
 
   var missed_by = List<Text>()
   for at, peer in peers {
-    invariant was_offered(old boxes, boxes, bulletin, peers[..at], capacity)
+    invariant was_offered(old boxes, boxes, queued, peers[..at], capacity)
     invariant every name: Text { boxes.has(name) == (old boxes).has(name) }
     invariant has_no_duplicates(missed_by)
     invariant every name: Text {
       missed_by.has(name)
-        == (peers[..at].has(name) and lacks_room(old boxes, name, bulletin, capacity))
+        == (peers[..at].has(name) and lacks_room(old boxes, name, queued.bulletin, capacity))
     }
 
     prove not peers[..at].has(peer)
     edit outbox = boxes.at_to_edit(peer)
-    if outbox.has_room_for(bulletin, capacity) {
-      outbox.add(bulletin)
+    if outbox.has_room_for(queued.bulletin, capacity) {
+      outbox.add(queued)
       tx.wake_all(news_for(peer))
     } else {
       missed_by.push(peer)
@@ -276,18 +277,18 @@ pub fn Exchange.settle(edit self, peer: Str, count: Size) {
 }
 
 // Returns bulletins that were written and didn't arrive to the peer's outbox, even if it's full.
-pub fn Exchange.put_back(edit self, peer: Str, bulletins: [Frozen<Bulletin>]) {
+pub fn Exchange.put_back(edit self, peer: Str, copies: [Queued]) {
   // They go ahead of all that came after them, for that peer alone, and are still remembered.
   claim (old @outboxes).get(peer) is some(before)
     and @outboxes.get(peer) is some(after)
-    and after.contents == bulletins + before.contents
+    and after.contents == copies + before.contents
   claim every other: Text {
     if other != peer { identical(@outboxes.get(other), (old @outboxes).get(other)) }
   }
 
   claim identical(@memory, old @memory)
 
-  @outboxes.at_to_edit(peer).put_back(bulletins)
+  @outboxes.at_to_edit(peer).put_back(copies)
 }
 
 // Counts bulletins that left the peer's outbox as missed by it, so that a resend reaches it.
@@ -308,7 +309,7 @@ pub fn Exchange.mark_missed(edit self, peer: Str, bulletins: [Frozen<Bulletin>])
         or (name == peer
           and @memory.sightings.has(fingerprint)
           and has_copy(bulletins, fingerprint)
-          and not has_copy(outbox.contents, fingerprint)))
+          and not is_waiting(outbox.contents, fingerprint)))
   }
 
   lost = @outboxes.at(peer).lacking(bulletins).keys()

@@ -1,7 +1,8 @@
 // Notes each change to the exchange until it's saved. A switch with no data folder has no journal.
 import shared_state { Queue, Visitor }
 import ./backlogs { Backlogs }
-import ./bulletins { Bulletin, Fingerprint }
+import ./bulletins { Fingerprint }
+import ./outboxes { Queued }
 import ./records { Entry }
 
 pub type Journal { pub readonly backlogs: Backlogs, unsaved: Queue<Entry> = Queue() }
@@ -18,10 +19,10 @@ pub fn Journal.visit_tables(edit self, edit visitor: Visitor) {
   @unsaved.visit(edit visitor)
 }
 
-pub fn Journal.note_queued(edit self, bulletin: Frozen<Bulletin>, peers: [Text]) {
+pub fn Journal.note_queued(edit self, queued: Queued, peers: [Text]) {
   if peers.is_empty() { return }
-  @backlogs.add(bulletin, peers)
-  @unsaved.push_back(:queued(bulletin, peers))
+  @backlogs.add(queued, peers)
+  @unsaved.push_back(:queued_at(queued.bulletin, peers, records.reading(queued.at)))
 }
 
 pub fn Journal.note_settled(edit self, peer: Str, count: Size) {

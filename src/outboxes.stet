@@ -5,14 +5,17 @@ import ./bulletins { Bulletin, Fingerprint }
 // In bytes. A terabyte is more than any machine that runs this has.
 pub type Capacity = Int where 1 <= it <= 1 << 40
 
+// A peer's copy of a bulletin, and when its wait began, by the switch's clock.
+pub data Queued { bulletin: Frozen<Bulletin>, at: MonotonicTime }
+
 // Bulletins are numbered as they're added. A shared_state.Queue works the same way, but has no
 // claims that would let a proof follow its order.
 pub type Outbox {
-  waiting: Table<Int, Frozen<Bulletin>> = Table(),
+  waiting: Table<Int, Queued> = Table(),
   first_number: Int = 0,
   next_number: Int = 0,
   pub readonly bytes_waiting: Int = 0,
-  pub readonly contents: ProofOnly<List<Frozen<Bulletin>>> = proof_only([]),  // `waiting`, in order
+  pub readonly contents: ProofOnly<List<Queued>> = proof_only([]),  // `waiting`, in order
 }
   claim @first_number + @contents.size == @next_number
   claim every number: Int {
@@ -23,7 +26,7 @@ pub type Outbox {
   }
 
   // The count of bytes can't drift, so an outbox that has been written out has room again.
-  claim @bytes_waiting == @contents.sum(bulletin => bulletin.message.size)
+  claim @bytes_waiting == @contents.sum(queued => queued.bulletin.message.size)
 
 pub fn Outbox.new() -> Outbox {
   claim result.contents.is_empty()
@@ -56,39 +59,39 @@ pub fn Outbox.has_room_for(self, bulletin: Bulletin, capacity: Capacity) -> Bool
   @bytes_waiting < if bulletin.heading.is_revision() { 2 * capacity } else { capacity }
 }
 
-pub fn Outbox.add(edit self, take bulletin: Frozen<Bulletin>) {
-  claim @contents == old @contents + [old bulletin]
+pub fn Outbox.add(edit self, take queued: Queued) {
+  claim @contents == old @contents + [old queued]
 
-  @contents = proof_only(@contents + [bulletin])
-  @bytes_waiting += bulletin.message.size
-  @waiting.put(@next_number, bulletin)
+  @contents = proof_only(@contents + [queued])
+  @bytes_waiting += queued.bulletin.message.size
+  @waiting.put(@next_number, queued)
   @next_number += 1
 }
 
-pub fn Outbox.put_back(edit self, bulletins: [Frozen<Bulletin>]) {
-  claim @contents == bulletins + old @contents
+pub fn Outbox.put_back(edit self, copies: [Queued]) {
+  claim @contents == copies + old @contents
 
-  for at in reverse 0..bulletins.size { @add_first(bulletins[at]) }
+  for at in reverse 0..copies.size { @add_first(copies[at]) }
 }
 
-fn Outbox.add_first(edit self, take bulletin: Frozen<Bulletin>) {
-  claim @contents == [old bulletin] + old @contents
+fn Outbox.add_first(edit self, take queued: Queued) {
+  claim @contents == [old queued] + old @contents
 
-  @contents = proof_only([bulletin] + @contents)
-  @bytes_waiting += bulletin.message.size
+  @contents = proof_only([queued] + @contents)
+  @bytes_waiting += queued.bulletin.message.size
   @first_number -= 1
-  @waiting.put(@first_number, bulletin)
+  @waiting.put(@first_number, queued)
 }
 
 // The oldest bulletins, until they add up to `size` bytes. They stay here until they're written.
-pub fn Outbox.next_batch(self, size: Size) -> List<Frozen<Bulletin>> {
+pub fn Outbox.next_batch(self, size: Size) -> List<Queued> {
   claim result.is_prefix_of(@contents)
   claim if size > 0 and not @contents.is_empty() { not result.is_empty() }
 
-  var batch = List<Frozen<Bulletin>>(), total = 0
-  while total < size and @waiting.get(@first_number + batch.size) is some(bulletin) {
-    total += bulletin.message.size
-    batch.push(bulletin)
+  var batch = List<Queued>(), total = 0
+  while total < size and @waiting.get(@first_number + batch.size) is some(queued) {
+    total += queued.bulletin.message.size
+    batch.push(queued)
   }
 
   batch
@@ -98,22 +101,26 @@ pub spec fn has_copy(bulletins: [Frozen<Bulletin>], fingerprint: Fingerprint) ->
   any bulletin in bulletins { bulletin.fingerprint == fingerprint }
 }
 
+pub spec fn is_waiting(copies: [Queued], fingerprint: Fingerprint) -> Bool {
+  any queued in copies { queued.bulletin.fingerprint == fingerprint }
+}
+
 // Which of these bulletins have no copy waiting here. One that was sent can have, if it came again
 // after it had been forgotten.
 pub fn Outbox.lacking(self, bulletins: [Frozen<Bulletin>]) -> Set<Fingerprint> {
   claim every fingerprint: Fingerprint {
     result.has(fingerprint)
-      == (has_copy(bulletins, fingerprint) and not has_copy(@contents, fingerprint))
+      == (has_copy(bulletins, fingerprint) and not is_waiting(@contents, fingerprint))
   }
 
   var absent = Set.of(bulletins.map(bulletin => bulletin.fingerprint))
   for at in 0..@size() {
     invariant every fingerprint: Fingerprint {
       absent.has(fingerprint)
-        == (has_copy(bulletins, fingerprint) and not has_copy(@contents[..at], fingerprint))
+        == (has_copy(bulletins, fingerprint) and not is_waiting(@contents[..at], fingerprint))
     }
 
-    absent.swap_remove(@waiting.at(@first_number + at).fingerprint)
+    absent.swap_remove(@waiting.at(@first_number + at).bulletin.fingerprint)
   }
 
   absent
@@ -133,7 +140,7 @@ fn Outbox.remove_first(edit self) {
   claim not (old @contents).is_empty() and @contents == (old @contents)[1..]
 
   written = @waiting.get(@first_number) else panic("only bulletins that were waiting are written")
-  @bytes_waiting -= written.message.size
+  @bytes_waiting -= written.bulletin.message.size
   @waiting.remove(@first_number)
   @first_number += 1
   @contents = proof_only(@contents[1..])

@@ -2,6 +2,7 @@
 import bytes { Bytes }
 import ./backlogs { Backlogs }
 import ./bulletins { Bulletin, Fingerprint }
+import ./outboxes { Queued }
 import ./repeats { Memory, Window }
 
 // A snapshot is written in records of about this size, so that other tasks can run between them.
@@ -18,12 +19,14 @@ pub fn reading(time: MonotonicTime) -> Reading { time - MonotonicTime.distant_pa
 fn time_of(saved: Reading) -> MonotonicTime { MonotonicTime.distant_past() + saved }
 
 pub type Entry =
-  | queued(bulletin: Frozen<Bulletin>, peers: List<Text>)
+  | queued(bulletin: Frozen<Bulletin>, peers: List<Text>)  // Only earlier versions wrote this.
   | settled(peer: Text, count: Size)  // Its oldest bulletins won't be sent again by themselves.
   | seen(fingerprint: Fingerprint, had_by: Frozen<List<Text>>, at: Reading)
   | missed(peer: Text, fingerprints: List<Fingerprint>)
   | dropped(peer: Text, fingerprints: List<Fingerprint>)  // It no longer asks for these.
   | window_set(window: Window, at: Reading)
+  | queued_at(bulletin: Frozen<Bulletin>, peers: List<Text>, at: Reading)
+  | started(at: Reading)  // What was saved as `queued` begins its wait at the first of these.
 
 // All that happened since the record before, up to this time and date. A record is saved whole or
 // not at all, so a crash always leaves the switch as it stood at one moment.
@@ -46,7 +49,9 @@ pub fn Saved.replay(edit self, encoded: [u8]) -> Bool {
 
 pub fn Saved.apply(edit self, entry: Entry) {
   match entry {
-    :queued(bulletin, peers) => @backlogs.add(bulletin, peers)
+    :queued(bulletin, peers) => @backlogs.add(Queued { bulletin, at: backlogs.not_yet }, peers)
+    :queued_at(bulletin, peers, at) => @backlogs.add(Queued { bulletin, at: time_of(at) }, peers)
+    :started(at) => @backlogs.begin_waits(time_of(at))
     :settled(peer, count) => @backlogs.remove_oldest(peer, count)
     :seen(fingerprint, had_by, at) => @memory.record(fingerprint, had_by.value, time_of(at))
     :missed(peer, fingerprints) => @memory.mark_missed(fingerprints, peer)
@@ -62,7 +67,7 @@ pub fn Saved.apply(edit self, entry: Entry) {
 pub fn Saved.each_record<E>(self, put: fn(Record) fails E) fails E {
   var entries = List<Entry>(), size = 0
   @each_entry(entry => {
-    size += if entry is :queued(bulletin, _) { bulletin.message.size } else { sighting_size }
+    size += if entry is :queued_at(bulletin, _, _) { bulletin.message.size } else { sighting_size }
     entries.push(entry)
     if size >= part_size {
       put(Record { entries: replace(edit entries, []), time: reading(@time), date: @date })
@@ -76,5 +81,7 @@ pub fn Saved.each_record<E>(self, put: fn(Record) fails E) fails E {
 fn Saved.each_entry<E>(self, visit: fn(Entry) fails E) fails E {
   visit(:window_set(@memory.window, reading(@time)))
   @memory.each((fingerprint, seen) => visit(:seen(fingerprint, seen.had_by, reading(seen.at))))
-  @backlogs.each_copy((bulletin, peers) => visit(:queued(bulletin, peers)))
+  @backlogs.each_copy(
+    (queued, peers) => visit(:queued_at(queued.bulletin, peers, reading(queued.at)))
+  )
 }

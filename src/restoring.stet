@@ -8,10 +8,11 @@ import ./records { Entry, Saved }
 // Also returns the lines to log, once the start has succeeded.
 pub fn restore(take saved: Saved, config: Configuration) -> (Exchange, List<LogLine>) {
   saved.time += time_stopped(saved.date, Clock.now())
-  var changes: List<Entry> = [:window_set(config.repeat_window, records.reading(saved.time))]
+  now = records.reading(saved.time)
+  var changes: List<Entry> = [:started(now), :window_set(config.repeat_window, now)]
   var lines = List<LogLine>()
   for peer in saved.backlogs.peers() {
-    backlog = saved.backlogs.of_peer(peer)
+    backlog = saved.backlogs.of_peer(peer).map(queued => queued.bulletin)
     dropped = unwanted(backlog, peer, config)
     kept = backlog.size - dropped.size
     if kept > 0 { lines.push("peer {peer}: bulletins restored: {kept}") }

@@ -1,0 +1,23 @@
+import ./bulletins
+import ./exchange
+import ./samples { message, synop_heading }
+
+fn sample(text: Str) -> Frozen<Bulletin> {
+  Frozen.of(bulletins.parse(message(synop_heading, text)))
+}
+
+test "a copy's time is kept in a snapshot, and one that had none has that of the first start" {
+  entries: List<Entry> = [
+    :queued(sample("1"), ["a", "b"]),
+    :queued(sample("2"), ["a"]),
+    :started(10s),
+    :queued_at(sample("3"), ["a", "b"], 15s),
+    :started(20s),
+  ]
+  var saved = exchange.nothing_saved(1h), read_back = exchange.nothing_saved(1h)
+  for entry in entries { saved.apply(entry) }
+
+  saved.each_record(record => { expect read_back.replay(bytes.encode(record)) })
+  expect read_back.backlogs.of_peer("a").map(queued => reading(queued.at)) == [10s, 10s, 15s]
+  expect read_back.backlogs.of_peer("b").map(queued => reading(queued.at)) == [10s, 15s]
+}
