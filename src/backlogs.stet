@@ -46,6 +46,20 @@ pub fn Backlogs.remove_oldest(edit self, peer: Str, count: Size) {
   for _ in 0..count { @queues.at_to_edit(peer).pop_front() }
 }
 
+// Removes the `count` copies that come just before the peer's `newest`. Any that are older still
+// are on their way to it, and stay.
+pub fn Backlogs.remove_before_newest(edit self, peer: Str, count: Size, newest: Size) {
+  require count + newest <= @size(peer)
+
+  edit queue = @queues.get_to_edit(peer) else return
+  var older = List<Held>()
+  while queue.size() > newest + count and queue.pop_front() is some(held) { older.push(held) }
+
+  for _ in 0..count { queue.pop_front() }
+
+  while older.pop() is some(held) { queue.push_front(held) }
+}
+
 pub fn Backlogs.remove_copies(edit self, peer: Str, fingerprints: [Fingerprint]) {
   unwanted = Set.of(fingerprints)
   if edit @queues.get_to_edit(peer) is some(queue) {

@@ -37,7 +37,7 @@ pub fn serve_peers(peers: [Peer]) {
 
 // Gives the peers a last chance to take what's waiting, while `serve_peers` is still running.
 pub fn finish(peers: [Peer]) {
-  _ = exchange.batch_written.wait_until(
+  _ = exchange.outbox_shrunk.wait_until(
     shutdown_grace,
     () => not peers.any(peer => has_waiting(peer.name)),
   )

@@ -5,7 +5,7 @@ import tasks
 import ./backlogs { Backlogs }
 import ./bulletins { Bulletin, Fingerprint }
 import ./journals { Journal }
-import ./outboxes { Capacity, Outbox, Queued, has_copy, is_waiting }
+import ./outboxes { Capacity, Outbox, Queued, StaleLimit, has_copy, is_waiting }
 import ./records { Entry, Record, Saved }
 import ./repeats { Memory, Window, has_no_duplicates }
 
@@ -13,7 +13,7 @@ pub shared port Shared = SharedState<Exchange>
 
 const max_remembered = 1_000_000
 const outbox_filled = tasks.Notify.new()
-pub const batch_written = tasks.Notify.new()
+pub const outbox_shrunk = tasks.Notify.new()
 
 // Wakes the task that writes to this peer.
 pub fn news_for(peer: Str) -> tasks.Notify { outbox_filled.derive_from_text(peer) }
@@ -26,16 +26,23 @@ pub type Exchange {
   clock_lead: Duration = 0s,
 }
 
-pub fn Exchange.new(peers: [Text], capacity: Capacity, window: Window) -> Exchange {
+pub fn Exchange.new(
+  peers: [Text],
+  capacity: Capacity,
+  window: Window,
+  stale_limits: Map<Text, StaleLimit> = Map(),
+) -> Exchange {
   claim every peer in peers {
-    result.outboxes.get(peer) is some(outbox) and outbox.contents.is_empty()
+    result.outboxes.get(peer) is some(outbox)
+      and outbox.contents.is_empty()
+      and outbox.stale_limit == stale_limits.get(peer)
   }
 
   claim result.capacity == capacity and result.memory.window == window
   claim every fingerprint: Fingerprint { not result.memory.sightings.has(fingerprint) }
 
   var empty = Table<Text, Outbox>()
-  for peer in peers { empty.put(peer, Outbox.new()) }
+  for peer in peers { empty.put(peer, Outbox.new(stale_limits.get(peer))) }
 
   Exchange { outboxes: empty, capacity, memory: Memory.new(window, max_remembered) }
 }
@@ -51,6 +58,7 @@ pub fn nothing_saved(window: Window) -> Saved {
 pub fn Exchange.restored(
   peers: [Text],
   capacity: Capacity,
+  stale_limits: Map<Text, StaleLimit>,
   take saved: Saved,
   changes: [Entry],
 ) -> Exchange {
@@ -60,11 +68,12 @@ pub fn Exchange.restored(
   claim every peer in peers {
     result.outboxes.get(peer) is some(outbox)
       and outbox.contents == (old saved).backlogs.of_peer(peer)
+      and outbox.stale_limit == stale_limits.get(peer)
   }
 
   var filled = Table<Text, Outbox>()
   for peer in peers {
-    var outbox = Outbox.new()
+    var outbox = Outbox.new(stale_limits.get(peer))
     outbox.put_back(saved.backlogs.of_peer(peer))
     filled.put(peer, outbox)
   }
@@ -265,7 +274,7 @@ pub fn Exchange.mark_written(edit self, edit tx: Tx, peer: Str, count: Size) {
   claim identical(@memory, old @memory)
 
   @outboxes.at_to_edit(peer).remove_oldest(count)
-  tx.wake_all(batch_written)
+  tx.wake_all(outbox_shrunk)
 }
 
 // Notes that the oldest of the peer's bulletins that were written, or are being written, won't be
@@ -315,4 +324,45 @@ pub fn Exchange.mark_missed(edit self, peer: Str, bulletins: [Frozen<Bulletin>])
   lost = @outboxes.at(peer).lacking(bulletins).keys()
   @memory.mark_missed(lost, peer)
   if edit @journal is some(journal) { journal.note_missed(peer, lost) }
+}
+
+// Drops what has waited too long for the peer, and returns how many that was. It mustn't be called
+// while a batch is being written from that outbox.
+pub fn Exchange.drop_stale(edit self, edit tx: Tx, peer: Str, now: MonotonicTime) -> Size {
+  // Only that peer's oldest bulletins go, and the rest stay in order.
+  claim (old @outboxes).get(peer) is some(before)
+    and @outboxes.get(peer) is some(after)
+    and result <= before.contents.size
+    and after.contents == before.contents[result..]
+  claim every other: Text {
+    if other != peer { identical(@outboxes.get(other), (old @outboxes).get(other)) }
+  }
+
+  // None goes before its time, or if the peer has no limit.
+  claim (old @outboxes).get(peer) is some(before) and every queued in before.contents[..result] {
+    before.stale_limit is some(limit) and now - queued.at >= limit
+  }
+
+  // The next that the peer would be sent isn't stale.
+  claim @outboxes.get(peer) is some(after)
+    and if after.contents.first() is some(next) { not after.is_stale(next, now) }
+
+  // That peer alone comes to be owed them, except for any that it has a later copy of waiting.
+  claim (old @outboxes).get(peer) is some(before) and every fingerprint: Fingerprint, name: Text {
+    @memory.is_owed(fingerprint, name)
+      == ((old @memory).is_owed(fingerprint, name)
+        or (name == peer
+          and @memory.sightings.has(fingerprint)
+          and is_waiting(before.contents[..result], fingerprint)
+          and not is_waiting(before.contents[result..], fingerprint)))
+  }
+
+  edit outbox = @outboxes.at_to_edit(peer)
+  stale = outbox.stale(now)
+  outbox.remove_oldest(stale.size)
+  left = outbox.size()
+  if edit @journal is some(journal) { journal.note_stale(peer, stale.size, left) }
+  @mark_missed(peer, stale.map(queued => queued.bulletin))
+  tx.wake_all(outbox_shrunk)
+  stale.size
 }

@@ -30,6 +30,11 @@ pub fn Journal.note_settled(edit self, peer: Str, count: Size) {
   @unsaved.push_back(:settled(peer, count))
 }
 
+pub fn Journal.note_stale(edit self, peer: Str, count: Size, left: Size) {
+  @backlogs.remove_before_newest(peer, count, left)
+  @unsaved.push_back(:went_stale(peer, count, left))
+}
+
 pub fn Journal.note_seen(
   edit self,
   fingerprint: Fingerprint,

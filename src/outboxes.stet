@@ -5,6 +5,9 @@ import ./bulletins { Bulletin, Fingerprint }
 // In bytes. A terabyte is more than any machine that runs this has.
 pub type Capacity = Int where 1 <= it <= 1 << 40
 
+// How long a bulletin may wait for a peer.
+pub type StaleLimit = Duration where 1s <= it <= 648h
+
 // A peer's copy of a bulletin, and when its wait began, by the switch's clock.
 pub data Queued { bulletin: Frozen<Bulletin>, at: MonotonicTime }
 
@@ -14,6 +17,11 @@ pub type Outbox {
   waiting: Table<Int, Queued> = Table(),
   first_number: Int = 0,
   next_number: Int = 0,
+  pub readonly stale_limit: StaleLimit?,
+
+  // How many copies of each bulletin are waiting. It's only kept if there's a stale limit, since
+  // `lacking` is then asked too often to search them all.
+  copy_counts: Table<Fingerprint, Int> = Table(),
   pub readonly bytes_waiting: Int = 0,
   pub readonly contents: ProofOnly<List<Queued>> = proof_only([]),  // `waiting`, in order
 }
@@ -28,10 +36,19 @@ pub type Outbox {
   // The count of bytes can't drift, so an outbox that has been written out has room again.
   claim @bytes_waiting == @contents.sum(queued => queued.bulletin.message.size)
 
-pub fn Outbox.new() -> Outbox {
-  claim result.contents.is_empty()
+  claim if @stale_limit is not none {
+    every fingerprint: Fingerprint {
+      (@copy_counts.get(fingerprint) else 0)
+        == @contents.count(queued => queued.bulletin.fingerprint == fingerprint)
+    }
+  }
 
-  Outbox {}
+  claim every method { @stale_limit == old @stale_limit }
+
+pub fn Outbox.new(stale_limit: StaleLimit?) -> Outbox {
+  claim result.contents.is_empty() and result.stale_limit == stale_limit
+
+  Outbox { stale_limit }
 }
 
 pub fn Outbox.size(self) -> Int {
@@ -44,6 +61,7 @@ pub fn Outbox.visit_tables(edit self, edit visitor: Visitor) {
   claim @contents == old @contents
 
   @waiting.visit(edit visitor)
+  @copy_counts.visit(edit visitor)
 }
 
 // Corrections and amendments have as much room again, which routine bulletins can't use up.
@@ -64,6 +82,7 @@ pub fn Outbox.add(edit self, take queued: Queued) {
 
   @contents = proof_only(@contents + [queued])
   @bytes_waiting += queued.bulletin.message.size
+  if @stale_limit is not none { adjust(edit @copy_counts, queued.bulletin.fingerprint, 1) }
   @waiting.put(@next_number, queued)
   @next_number += 1
 }
@@ -79,6 +98,7 @@ fn Outbox.add_first(edit self, take queued: Queued) {
 
   @contents = proof_only([queued] + @contents)
   @bytes_waiting += queued.bulletin.message.size
+  if @stale_limit is not none { adjust(edit @copy_counts, queued.bulletin.fingerprint, 1) }
   @first_number -= 1
   @waiting.put(@first_number, queued)
 }
@@ -95,6 +115,34 @@ pub fn Outbox.next_batch(self, size: Size) -> List<Queued> {
   }
 
   batch
+}
+
+pub spec fn Outbox.is_stale(self, queued: Queued, now: MonotonicTime) -> Bool {
+  @stale_limit is some(limit) and now - queued.at >= limit
+}
+
+pub fn Outbox.has_stale(self, now: MonotonicTime) -> Bool {
+  claim result == (@contents.first() is some(oldest) and @is_stale(oldest, now))
+
+  @stale_at(0, now) is not none
+}
+
+// The oldest bulletins, up to the first that isn't stale.
+pub fn Outbox.stale(self, now: MonotonicTime) -> List<Queued> {
+  claim result.is_prefix_of(@contents)
+  claim every queued in result { @is_stale(queued, now) }
+  claim if @contents.get(result.size) is some(next) { not @is_stale(next, now) }
+
+  var found = List<Queued>()
+  while @stale_at(found.size, now) is some(queued) { found.push(queued) }
+
+  found
+}
+
+fn Outbox.stale_at(self, place: Size, now: MonotonicTime) -> read Queued? {
+  limit = try @stale_limit
+  queued = try @waiting.get(@first_number + place)
+  if now - queued.at >= limit { queued } else { none }
 }
 
 pub spec fn has_copy(bulletins: [Frozen<Bulletin>], fingerprint: Fingerprint) -> Bool {
@@ -114,6 +162,11 @@ pub fn Outbox.lacking(self, bulletins: [Frozen<Bulletin>]) -> Set<Fingerprint> {
   }
 
   var absent = Set.of(bulletins.map(bulletin => bulletin.fingerprint))
+  if @stale_limit is not none {
+    absent.retain(fingerprint => (@copy_counts.get(fingerprint) else 0) == 0)
+    return absent
+  }
+
   for at in 0..@size() {
     invariant every fingerprint: Fingerprint {
       absent.has(fingerprint)
@@ -139,9 +192,15 @@ pub fn Outbox.remove_oldest(edit self, count: Size) {
 fn Outbox.remove_first(edit self) {
   claim not (old @contents).is_empty() and @contents == (old @contents)[1..]
 
-  written = @waiting.get(@first_number) else panic("only bulletins that were waiting are written")
-  @bytes_waiting -= written.bulletin.message.size
+  oldest = @waiting.get(@first_number) else panic("only bulletins that were waiting are removed")
+  @bytes_waiting -= oldest.bulletin.message.size
+  if @stale_limit is not none { adjust(edit @copy_counts, oldest.bulletin.fingerprint, -1) }
   @waiting.remove(@first_number)
   @first_number += 1
   @contents = proof_only(@contents[1..])
+}
+
+fn adjust(edit counts: Table<Fingerprint, Int>, fingerprint: Fingerprint, change: Int) {
+  count = (counts.get(fingerprint) else 0) + change
+  if count == 0 { counts.remove(fingerprint) } else { counts.put(fingerprint, count) }
 }

@@ -27,6 +27,7 @@ pub type Entry =
   | window_set(window: Window, at: Reading)
   | queued_at(bulletin: Frozen<Bulletin>, peers: List<Text>, at: Reading)
   | started(at: Reading)  // What was saved as `queued` begins its wait at the first of these.
+  | went_stale(peer: Text, count: Size, left: Size)  // `left` newer ones were still waiting.
 
 // All that happened since the record before, up to this time and date. A record is saved whole or
 // not at all, so a crash always leaves the switch as it stood at one moment.
@@ -40,6 +41,10 @@ pub fn Saved.replay(edit self, encoded: [u8]) -> Bool {
   record = bytes.try_decode<Record>(encoded) else return false
   for entry in record.entries {
     if entry is :settled(peer, count) and count > @backlogs.size(peer) { return false }
+    if entry is :went_stale(peer, count, left) and count + left > @backlogs.size(peer) {
+      return false
+    }
+
     @apply(entry)
   }
 
@@ -53,6 +58,7 @@ pub fn Saved.apply(edit self, entry: Entry) {
     :queued_at(bulletin, peers, at) => @backlogs.add(Queued { bulletin, at: time_of(at) }, peers)
     :started(at) => @backlogs.begin_waits(time_of(at))
     :settled(peer, count) => @backlogs.remove_oldest(peer, count)
+    :went_stale(peer, count, left) => @backlogs.remove_before_newest(peer, count, left)
     :seen(fingerprint, had_by, at) => @memory.record(fingerprint, had_by.value, time_of(at))
     :missed(peer, fingerprints) => @memory.mark_missed(fingerprints, peer)
     :dropped(peer, fingerprints) => {

@@ -21,3 +21,16 @@ test "a copy's time is kept in a snapshot, and one that had none has that of the
   expect read_back.backlogs.of_peer("a").map(queued => reading(queued.at)) == [10s, 10s, 15s]
   expect read_back.backlogs.of_peer("b").map(queued => reading(queued.at)) == [10s, 15s]
 }
+
+test "stale bulletins leave a backlog from behind those that are on their way" {
+  var saved = exchange.nothing_saved(1h)
+  for i in 0..7 { saved.apply(:queued_at(sample("{i}"), ["a", "b"], 1s * i)) }
+
+  record = Record { entries: [:went_stale("a", 3, 2)], time: 10s, date: Clock.now() }
+  expect saved.replay(bytes.encode(record))
+  expect saved.backlogs.of_peer("a").map(queued => reading(queued.at)) == [0s, 1s, 5s, 6s]
+  expect saved.backlogs.size("b") == 7
+
+  // It names more than are left.
+  expect not saved.replay(bytes.encode(record))
+}
