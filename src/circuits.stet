@@ -33,8 +33,9 @@ pub fn Circuit.new(socket: net.ConnId, count_interval: Duration) -> Circuit {
 
 // Fails if none of the batch was written. Otherwise the circuit keeps all of it until it's
 // acknowledged, even if the write was cut short. While the write waits, `report` is given what
-// `count_newly_acknowledged` says, which may include some of this batch.
-pub fn Circuit.send(edit self, batch: [Queued], report: fn(Size)) {
+// `count_newly_acknowledged` says, which may include some of this batch. `note_taken` is told once
+// how many of the batch the circuit has kept, even if that's none.
+pub fn Circuit.send(edit self, batch: [Queued], report: fn(Size), note_taken: fn(Size)) {
   start = @bytes_written
   var end = start
   for queued in batch {
@@ -52,9 +53,11 @@ pub fn Circuit.send(edit self, batch: [Queued], report: fn(Size)) {
     for _ in batch { _ = @on_their_way.pop_back() }
 
     @unwritten = []
+    note_taken(0)
     fail listener.EndReason.aborted
   }
 
+  note_taken(batch.size)
   @note_acknowledged()
 }
 

@@ -7,7 +7,7 @@ import settings
 import system
 import time
 import ./bulletins { Heading }
-import ./outboxes { Capacity }
+import ./outboxes { Capacity, StaleLimit }
 import ./patterns { Pattern, Selection }
 import ./repeats { Window, has_no_duplicates }
 
@@ -28,6 +28,7 @@ pub type Configuration {
   pub readonly peers: List<Peer>,
   pub readonly outbox_bytes: Capacity,
   pub readonly repeat_window: Window,
+  pub readonly stale_limits: Map<Text, StaleLimit>,  // for the peers that have one
 }
   claim has_distinct_names(@peers)
 
@@ -37,12 +38,15 @@ spec fn has_distinct_names(peers: [Peer]) -> Bool {
   }
 }
 
-data PeerEntry is Json {
+data PeerEntry {
   name: Text,
   address: system.Setting,
   headings: List<Pattern>,
   except: List<Pattern> = [],
+  stale_seconds: time.Seconds?,
 }
+
+PeerEntry is Json { null_is_none = false }
 
 data File is Json {
   senders: List<addr.Net> = this_machine,
@@ -58,7 +62,7 @@ pub fn load() -> Configuration {
       fail settings.invalid("peers", "there has to be at least one")
     }
 
-    var peers = List<Peer>()
+    var peers = List<Peer>(), stale_limits = Map<Text, StaleLimit>()
     for entry in file.peers {
       if peers.any(peer => peer.name == entry.name) {
         fail settings.invalid("peers", "two are named {entry.name}")
@@ -68,11 +72,23 @@ pub fn load() -> Configuration {
         else fail settings.invalid("peers", "the address of {entry.name} must be HOST:PORT")
       selection = Selection { headings: entry.headings, exceptions: entry.except }
       peers.push(Peer { name: entry.name, address, selection })
+      if entry.stale_seconds is some(seconds) {
+        stale_limits[entry.name] = StaleLimit.of(seconds) else fail settings.invalid(
+          "peers",
+          "the stale_seconds of {entry.name} must be from 1 second to 27 days",
+        )
+      }
     }
 
     repeat_window = Window.of(file.remember_seconds)
       else fail settings.invalid("remember_seconds", "must be from 1 second to 27 days")
-    Configuration { senders: file.senders, peers, outbox_bytes: file.outbox_bytes, repeat_window }
+    Configuration {
+      senders: file.senders,
+      peers,
+      outbox_bytes: file.outbox_bytes,
+      repeat_window,
+      stale_limits,
+    }
   })
 }
 

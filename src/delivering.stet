@@ -11,6 +11,7 @@ import ./configuration { Peer }
 import ./exchange { Shared }
 import ./framing
 import ./outboxes { Queued }
+import ./sweeping { Sweeper }
 
 const batch_size = 64 << 10
 const first_redial_delay = 250ms
@@ -59,6 +60,14 @@ fn log_remainder(peer: Str, ending: Ending?) {
 
 // Returns how the peer's circuit ended at shutdown, if it had one.
 fn serve_peer(peer: Peer) -> Ending? {
+  with Sweeper = sweeping.State {} {
+    ending = tasks.cancel_when(() => keep_dialing(peer), () => sweeping.keep_sweeping(peer.name))
+    sweeping.finish(peer.name)
+    ending
+  }
+}
+
+fn keep_dialing(peer: Peer) -> Ending? {
   var failures = 0  // since the last connection that settled
   var breaks = 0    // how many connections have broken on the first bulletin in its outbox
   loop {
@@ -184,14 +193,23 @@ fn deliver(peer: Peer, socket: net.Conn, edit circuit: Circuit, edit failures: I
     timeout = circuit.time_to_next_count()
     wake = connection.wait_for_more_input_or(news, timeout, () => has_waiting(peer.name))
     if wake is not :condition_met { circuit.note_acknowledged() }
+    sweeping.sweep(peer.name)
     batch = shared_state.read(Shared, state => state.outbox(peer.name).next_batch(batch_size))
     if batch.is_empty() { continue }
 
     // If this fails, the batch is still in the outbox, and the next connection begins with it.
-    circuit.send(batch, count => settle(peer.name, count))
-    shared_state.change(Shared, (state, tx) => state.mark_written(edit tx, peer.name, batch.size))
+    Sweeper.pause()
+    circuit.send(batch, count => settle(peer.name, count), count => end_batch(peer.name, count))
     if circuit.is_cut_short() { fail listener.EndReason.aborted }
   }
+}
+
+fn end_batch(peer: Str, taken: Size) {
+  if taken > 0 {
+    shared_state.change(Shared, (state, tx) => state.mark_written(edit tx, peer, taken))
+  }
+
+  Sweeper.resume()
 }
 
 fn has_waiting(peer: Str) -> Bool {

@@ -24,7 +24,12 @@ fn main() -> u8 {
   config = configuration.load()
   if options.data is some(folder) { return serve_and_save(options.listen, config, folder) }
 
-  empty = Exchange.new(config.peer_names(), config.outbox_bytes, config.repeat_window)
+  empty = Exchange.new(
+    config.peer_names(),
+    config.outbox_bytes,
+    config.repeat_window,
+    config.stale_limits,
+  )
   with Shared = shared_state.new(empty, Exchange.visit_tables) { serve(options.listen, config, []) }
   0
 }

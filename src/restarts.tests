@@ -8,6 +8,7 @@ import server/scenarios {
 }
 import ./main
 import ./samples { message, synop_heading }
+import ./scenes { bring_up, received, send }
 
 with scenarios
 
@@ -63,29 +64,7 @@ fn restart(how: End = :stop) -> List<Text> {
   start_switch()
 }
 
-fn send(bulletins: [Text]) {
-  _ = write_bytes("sender", bulletins.join(""), 100ms)
-  close("sender")
-}
-
 fn received_by(name: Str) -> Text { write_bytes(name, "", 1s).bytes().utf8_lossy() }
-
-// Waits until the switch has dialed, and the connection has settled.
-fn next_circuit(door: net.Conn) -> net.Conn {
-  :ok(circuit) = tasks.limit_waits(6s, () => Net.accept(door)) else panic("nobody dialed")
-  wait(600ms)
-  circuit
-}
-
-fn bring_up(port: net.Port = 9001) -> net.Conn { next_circuit(net.listen("127.0.0.1", port)) }
-
-// Reads until the connection ends, or the switch has been silent for a second.
-fn received(circuit: net.Conn) -> Text {
-  var bytes = List<u8>()
-  while tasks.limit_waits(1s, () => Net.read(circuit, edit bytes, 64 << 10)) is :ok(_) {}
-
-  bytes.utf8_lossy()
-}
 
 // All different, and every 25th is a correction.
 fn synops(count: Size, size: Size = 100, number: Str = "001") -> List<Text> {

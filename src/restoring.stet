@@ -24,7 +24,16 @@ pub fn restore(take saved: Saved, config: Configuration) -> (Exchange, List<LogL
 
   for change in changes { saved.apply(change) }
 
-  (Exchange.restored(config.peer_names(), config.outbox_bytes, Map(), saved, changes), lines)
+  (
+    Exchange.restored(
+      config.peer_names(),
+      config.outbox_bytes,
+      config.stale_limits,
+      saved,
+      changes,
+    ),
+    lines,
+  )
 }
 
 // The bulletins that this peer no longer asks for, which is all of them if it's gone.

@@ -1,0 +1,70 @@
+// Drops one peer's stale bulletins, whether it's up or down, and logs how many.
+import shared_state
+import tasks
+import ./exchange { Shared }
+
+const sweep_interval = 100ms
+const time_between_lines = 1m
+
+// Each peer has its own.
+pub shared port Sweeper = State { is_paused, pause, resume, note_dropped, take_due, take_unlogged }
+
+pub data State {
+  is_writing: Bool = false,  // The oldest bulletins in the outbox are in a batch, and have to stay.
+  unlogged: Int = 0,
+  next_line: MonotonicTime = MonotonicTime.distant_past(),
+}
+
+fn State.is_paused(self) -> Bool { @is_writing }
+
+fn State.pause(edit self) { @is_writing = true }
+
+fn State.resume(edit self) { @is_writing = false }
+
+fn State.note_dropped(edit self, count: Size) { @unlogged += count }
+
+// The count to log now, which is 0 if it's too soon for another line.
+fn State.take_due(edit self, now: MonotonicTime) -> Int {
+  // Each drop is logged once.
+  claim result + @unlogged == old @unlogged
+
+  if @unlogged == 0 or now < @next_line { return 0 }
+  @next_line = now + time_between_lines
+  @take_unlogged()
+}
+
+fn State.take_unlogged(edit self) -> Int { replace(edit @unlogged, 0) }
+
+pub fn interval_for(peer: Str) -> Duration {
+  has_limit = shared_state.read(Shared, state => state.outbox(peer).stale_limit is not none)
+  if has_limit { sweep_interval } else { forever }
+}
+
+// Runs until it's canceled.
+pub fn keep_sweeping(peer: Str) {
+  sweep(peer)
+  while tasks.sleep(interval_for(peer)) is :woke { sweep(peer) }
+}
+
+pub fn sweep(peer: Str) {
+  drop_stale(peer)
+  log(peer, Sweeper.take_due(Clock.monotonic()))
+}
+
+// The last sweep, at a stop.
+pub fn finish(peer: Str) {
+  drop_stale(peer)
+  log(peer, Sweeper.take_unlogged())
+}
+
+fn drop_stale(peer: Str) {
+  if Sweeper.is_paused() { return }
+  now = shared_state.read(Shared, state => state.now())
+  if not shared_state.read(Shared, state => state.outbox(peer).has_stale(now)) { return }
+  count = shared_state.change(Shared, (state, tx) => state.drop_stale(edit tx, peer, now))
+  Sweeper.note_dropped(count)
+}
+
+fn log(peer: Str, count: Int) {
+  if count > 0 { Log.line("peer {peer}: bulletins dropped as stale: {count}") }
+}

@@ -1,0 +1,192 @@
+// What `stale_seconds` drops, in the real main on a simulated disk and network. Peers a and b both
+// ask for everything, and are down at first. Only a has the setting.
+import server/scenarios { checkpoint, send_sigterm, start, wait, write_file }
+import ./main
+import ./samples { message }
+import ./scenes { bring_up, received, send }
+
+with scenarios
+
+const arguments = "--listen 127.0.0.1:8090 --config switch.json"
+
+// `limit` is a's setting, and `extra` is more of the configuration.
+fn configuration(limit: Str? = "10", extra: Str = "") -> Text {
+  setting = if limit is some(seconds) { "\"stale_seconds\": {seconds}," } else { "" }
+  """
+    \{{extra}"peers": [
+      \{{setting}"name": "a", "address": "127.0.0.1:9001", "headings": ["*"]},
+      \{"name": "b", "address": "127.0.0.1:9002", "headings": ["*"]}
+    ]}
+    """
+}
+
+// The count in each of a's lines.
+fn drops(since: scenarios.Checkpoint) -> List<Int> {
+  since.log_lines()
+    .filter_map(line => line.strip_prefix("peer a: bulletins dropped as stale: ")?.to_int())
+}
+
+// Ends with a stop, after which a's lines have to add up to `dropped`.
+fn with_switch(
+  config: Str = configuration(),
+  has_data: Bool = false,
+  dropped: Int? = none,
+  scenario: fn(scenarios.Checkpoint),
+) {
+  settings = if has_data { "{arguments} --data data" } else { "{arguments}" }
+  scenarios.run(
+    main.main,
+    settings: settings.words().list(),
+    files: [("switch.json", config)],
+    () => {
+      since = checkpoint()
+      scenario(since)
+      stop()
+      if dropped is some(count) { expect drops(since).sum() == count }
+      expect not drops(since).has(0) and not since.was_logged("peer b: bulletins dropped as stale")
+    },
+  )
+}
+
+fn stop() {
+  since = checkpoint()
+  send_sigterm()
+  expect since.exit_codes() == [0]
+}
+
+fn wait_until(since: scenarios.Checkpoint, time: Duration) {
+  left = time - Duration.from_ms(checkpoint().at - since.at)
+  expect left >= 0s
+  wait(left)
+}
+
+fn reports(which: [Int], number: Str = "001", size: Size = 1024) -> List<Text> {
+  heading = "SAUK31 EGRR 061200"
+  which.map(i => message(heading, "R{i} ".pad_end(size - message(heading, "").size, '7'), number))
+}
+
+test "a peer that's down skips what has gone stale, and one without the setting keeps it all" {
+  with_switch(dropped: 3, scenario: since => {
+    send(reports([1, 2, 3]))
+    wait_until(since, 12s)
+    send(reports([4]))
+    expect received(bring_up()) == reports([4]).join("")
+    expect received(bring_up(9002)) == reports([1, 2, 3, 4]).join("")
+  })
+}
+
+test "bulletins that arrived in time aren't dropped or missed" {
+  with_switch(dropped: 0, scenario: since => {
+    send(reports([1, 2, 3]))
+    wait_until(since, 2s)
+    a = bring_up()
+    expect received(a) == reports([1, 2, 3]).join("")
+    wait_until(since, 12s)
+    send(reports([1, 2, 3]))
+    expect received(a) == ""
+  })
+}
+
+test "a resend of a stale bulletin reaches just the peer that skipped it" {
+  with_switch(dropped: 2, scenario: _ => {
+    b = bring_up(9002)
+    send(reports([1, 2]))
+    wait(12s)
+    send(reports([1], "002"))
+    expect received(bring_up()) == reports([1], "002").join("")
+    expect received(b) == reports([1, 2]).join("")
+  })
+}
+
+test "a repeat doesn't start the wait again" {
+  with_switch(dropped: 1, scenario: since => {
+    send(reports([1]))
+    wait_until(since, 8s)
+    send(reports([1]))
+    wait_until(since, 12s)
+    expect received(bring_up()) == ""
+  })
+}
+
+test "stale bulletins leave room for new ones within a second" {
+  time = each(11s, 12s)
+  with_switch(configuration(extra: `"outbox_bytes": 2048,`), dropped: 2, scenario: since => {
+    send(reports([1, 2]))
+    wait_until(since, time)
+    send(reports([3, 4]))
+    expect received(bring_up()) == reports([3, 4]).join("")
+    expect received(bring_up(9002)) == reports([1, 2]).join("")
+  })
+}
+
+// Returns what was logged at once about the saved bulletins.
+fn start_with(config: Str = configuration()) -> List<Text> {
+  write_file("switch.json", config)
+  since = checkpoint()
+  start([])
+  wait(10ms)
+  since.log_lines().filter(line => line.contains("restored") or line.contains("stale"))
+}
+
+test "bulletins that go stale during a stop are restored, dropped for good, and missed" {
+  with_switch(has_data: true, dropped: 3, scenario: since => {
+    sent = reports([1, 2, 3])
+    send(sent)
+    stop()
+    wait_until(since, 12s)
+    expect start_with() == [
+      "peer a: bulletins restored: 3",
+      "peer b: bulletins restored: 3",
+      "peer a: bulletins dropped as stale: 3",
+    ]
+    expect received(bring_up()) == "" and received(bring_up(9002)) == sent.join("")
+
+    stop()
+    expect start_with(configuration(none)) == []
+    send(sent)
+    expect received(bring_up()) == sent.join("") and received(bring_up(9002)) == ""
+  })
+}
+
+test "a new setting applies to what's already waiting" {
+  with_switch(configuration(none), has_data: true, dropped: 1, scenario: since => {
+    send(reports([1]))
+    wait_until(since, 30s)
+    send(reports([2]))
+    stop()
+    _ = start_with(configuration("25"))
+    expect received(bring_up()) == reports([2]).join("")
+  })
+}
+
+test "stale_seconds is from 1 second to 27 days" {
+  with_switch(configuration(each("1", "2332800")), dropped: 0, scenario: _ => {})
+}
+
+test "any other stale_seconds is a mistake" {
+  config = configuration(each("0", "-5", "2332801", `"soon"`, "0.999", "1e30", "null", `"10"`))
+  scenarios.run(main.main, autostart: false, files: [("switch.json", config)], () => {
+    outcome = scenarios.run_command(arguments)
+    expect outcome.exit_code == 2 and outcome.stderr.contains("stale_seconds")
+  })
+}
+
+test "drops are logged at once, then at most once a minute, and at a stop" {
+  with_switch(dropped: 6, scenario: since => {
+    for i in 0..3 {
+      wait_until(since, 1s * i)
+      send(reports([i]))
+    }
+
+    for (time, count) in [(9900ms, 0), (10_200ms, 1), (69_900ms, 1), (70_300ms, 2), (200s, 2)] {
+      wait_until(since, time)
+      expect drops(since) == [1, 2][..count]
+    }
+
+    for i in 3..6 {
+      send(reports([i]))
+      wait(11s)
+      expect drops(since) == [1, 2, 1]
+    }
+  })
+}
