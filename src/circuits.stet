@@ -31,11 +31,19 @@ pub fn Circuit.new(socket: net.ConnId, count_interval: Duration) -> Circuit {
   Circuit { socket, count_interval }
 }
 
-// Fails if none of the batch was written. Otherwise the circuit keeps all of it until it's
-// acknowledged, even if the write was cut short. While the write waits, `report` is given what
-// `count_newly_acknowledged` says, which may include some of this batch. `note_taken` is told once
-// how many of the batch the circuit has kept, even if that's none.
-pub fn Circuit.send(edit self, batch: [Queued], report: fn(Size), note_taken: fn(Size)) {
+// Takes the batch, and keeps it until it's acknowledged, even if the write is cut short. But if the
+// write is cut short before any is written, it takes none, and fails. And if the write outlasts
+// `patience`, it takes them only as far as the one that it has reached, and goes on to finish that.
+//
+// `note_taken` is told how many were taken, once, as soon as that's known. While the write waits,
+// `report` is given what `count_newly_acknowledged` says, which may include some of this batch.
+pub fn Circuit.send(
+  edit self,
+  batch: [Queued],
+  patience: Duration,
+  report: fn(Size),
+  note_taken: fn(Size),
+) {
   start = @bytes_written
   var end = start
   for queued in batch {
@@ -44,21 +52,49 @@ pub fn Circuit.send(edit self, batch: [Queued], report: fn(Size), note_taken: fn
   }
 
   @unwritten = joined(batch)
-  while @write(@count_interval) is :timed_out and not tasks.is_canceled() {
-    @note_acknowledged()
-    report(@count_newly_acknowledged())
-  }
-
-  if @bytes_written == start {
+  if @keep_writing(patience, report) is :out_of_time {
+    note_taken(batch.size - @leave_unreached())
+    _ = @keep_writing(forever, report)
+  } else if @bytes_written == start {
     for _ in batch { _ = @on_their_way.pop_back() }
 
     @unwritten = []
     note_taken(0)
     fail listener.EndReason.aborted
+  } else {
+    note_taken(batch.size)
   }
 
-  note_taken(batch.size)
   @note_acknowledged()
+}
+
+type Writing = ended | out_of_time
+
+fn Circuit.keep_writing(edit self, time: Duration, report: fn(Size)) -> Writing {
+  began_at = Clock.monotonic()
+  var left = time
+  while @write(min(@count_interval, left)) is :timed_out and not tasks.is_canceled() {
+    @note_acknowledged()
+    report(@count_newly_acknowledged())
+    left = time - (Clock.monotonic() - began_at)
+    if left <= 0s { return :out_of_time }
+  }
+
+  :ended
+}
+
+// Forgets the bulletins after the one that holds the next byte to write, and returns how many. That
+// one stays even if none of it is written, since closing after an unfinished write is a reset.
+fn Circuit.leave_unreached(edit self) -> Size {
+  var count = 0
+  while @on_their_way.last()?.queued.bulletin.message.size is some(size)
+      and size < @unwritten.size {
+    @unwritten.truncate(@unwritten.size - size)
+    _ = @on_their_way.pop_back()
+    count += 1
+  }
+
+  count
 }
 
 // How many bulletins have been noted as acknowledged since this was last asked.

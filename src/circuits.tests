@@ -24,7 +24,7 @@ fn received_after(count_interval: Duration = forever, first: fn(net.Conn)) -> Li
     },
     () => {
       var circuit = Circuit.new(socket.id(), count_interval)
-      circuit.send([copy_of(long_message())], _ => {}, _ => {})
+      circuit.send([copy_of(long_message())], forever, _ => {}, _ => {})
       expect circuit.close() is :clean(_)
     },
   )
@@ -55,7 +55,12 @@ test "bulletins are counted once as they're acknowledged, even while their own w
   batch = List.filled(20, copy_of(sent))
   var circuit = Circuit.new(socket.id(), 100ms), counts = List<Size>()
   (_, received) = tasks.all(
-    () => circuit.send(batch, count => counts.push(count), taken => { expect taken == 20 }),
+    () => circuit.send(
+      batch,
+      forever,
+      count => counts.push(count),
+      taken => { expect taken == 20 },
+    ),
     () => {
       _ = tasks.sleep(350ms)
       var bytes = List<u8>()

@@ -197,9 +197,14 @@ fn deliver(peer: Peer, socket: net.Conn, edit circuit: Circuit, edit failures: I
     batch = shared_state.read(Shared, state => state.outbox(peer.name).next_batch(batch_size))
     if batch.is_empty() { continue }
 
-    // If this fails, the batch is still in the outbox, and the next connection begins with it.
-    Sweeper.pause()
-    circuit.send(batch, count => settle(peer.name, count), count => end_batch(peer.name, count))
+    // If the send fails, the batch is still in the outbox, and the next connection begins with it.
+    patience = sweeping.pause(peer.name, batch[0])
+    circuit.send(
+      batch,
+      patience,
+      count => settle(peer.name, count),
+      count => end_batch(peer.name, count),
+    )
     if circuit.is_cut_short() { fail listener.EndReason.aborted }
   }
 }

@@ -2,6 +2,7 @@
 import shared_state
 import tasks
 import ./exchange { Shared }
+import ./outboxes { Queued }
 
 const sweep_interval = 100ms
 const time_between_lines = 1m
@@ -35,15 +36,24 @@ fn State.take_due(edit self, now: MonotonicTime) -> Int {
 
 fn State.take_unlogged(edit self) -> Int { replace(edit @unlogged, 0) }
 
-pub fn interval_for(peer: Str) -> Duration {
-  has_limit = shared_state.read(Shared, state => state.outbox(peer).stale_limit is not none)
-  if has_limit { sweep_interval } else { forever }
+fn limit_of(peer: Str) -> Duration? {
+  shared_state.read(Shared, state => state.outbox(peer).stale_limit)
 }
 
 // Runs until it's canceled.
 pub fn keep_sweeping(peer: Str) {
+  interval = if limit_of(peer) is none { forever } else { sweep_interval }
   sweep(peer)
-  while tasks.sleep(interval_for(peer)) is :woke { sweep(peer) }
+  while tasks.sleep(interval) is :woke { sweep(peer) }
+}
+
+// Stops the sweeps while a batch that begins with `oldest` is written. Returns how soon they have
+// to be resumed.
+pub fn pause(peer: Str, oldest: Queued) -> Duration {
+  Sweeper.pause()
+  limit = limit_of(peer) else return forever
+  waited = shared_state.read(Shared, state => state.now()) - oldest.at
+  max(limit - waited, sweep_interval)
 }
 
 pub fn sweep(peer: Str) {

@@ -1,6 +1,6 @@
 // What `stale_seconds` drops, in the real main on a simulated disk and network. Peers a and b both
 // ask for everything, and are down at first. Only a has the setting.
-import server/scenarios { checkpoint, send_sigterm, start, wait, write_file }
+import server/scenarios { checkpoint, kill, send_sigterm, start, wait, write_file }
 import ./main
 import ./samples { message }
 import ./scenes { bring_up, received, send }
@@ -188,5 +188,55 @@ test "drops are logged at once, then at most once a minute, and at a stop" {
       wait(11s)
       expect drops(since) == [1, 2, 1]
     }
+  })
+}
+
+// The simulated system takes 64 KiB for a peer that isn't reading. With 1,024 bytes each, that ends
+// between two bulletins.
+fn count_reached(size: Size) -> Int { 65_536 / size + 1 }
+
+test "a stuck peer gets the rest of the bulletin that was being written, and skips those behind it" {
+  (size, has_data) = (each(1000, 1024, 10_000, 100_000), each(false, true))
+  sent = reports(List.filled_by(300_000 / size, i => i), size: size)
+  reached = count_reached(size)
+  with_switch(has_data: has_data, dropped: sent.size - reached, scenario: since => {
+    stuck = bring_up()
+    send(sent)
+    wait(9s)
+    expect drops(since) == []
+    wait(1900ms)
+    expect drops(since) != []
+
+    send(sent)
+    expect since.log_lines().count(line => line.contains("dropped a repeat")) == reached
+    expect received(stuck) == sent.join("")
+  })
+}
+
+test "a stuck write doesn't hold on to a peer's room" {
+  with_switch(configuration(extra: `"outbox_bytes": 2048,`), dropped: 0, scenario: _ => {
+    stuck = bring_up()
+    long = reports([1], size: 400_000)
+    send(long)
+    wait(10_900ms)
+    send(reports([2, 3]))
+    expect received(stuck) == (long + reports([2, 3])).join("")
+  })
+}
+
+test "after a crash, what was on its way to a stuck peer is restored, and what it skipped isn't" {
+  with_switch(has_data: true, dropped: 13, scenario: _ => {
+    _stuck = bring_up()
+    sent = reports(List.filled_by(20, i => i), size: 10_000)
+    send(sent)
+    wait(75s)
+    send(reports([20]))
+    wait(1s)
+    kill()
+
+    // Its system had acknowledged three, and the write had reached the seventh.
+    expect start_with(configuration(none)).has("peer a: bulletins restored: 5")
+    send(sent)
+    expect received(bring_up()) == (sent[3..7] + reports([20]) + sent[7..]).join("")
   })
 }
