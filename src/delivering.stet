@@ -31,6 +31,9 @@ const settling_time = 500ms
 const standard_size = framing.prefix_size + 15_000
 const tries_if_overlong = 3
 
+// How many connections have broken on one copy, while it was the oldest that wasn't acknowledged.
+type Breaks { on: Queued? = none, count: Int = 0 }
+
 // Runs until it's canceled, and then logs what each peer didn't get.
 pub fn serve_peers(peers: [Peer]) {
   _ = tasks.map(peers, peer => log_remainder(peer.name, serve_peer(peer)))
@@ -69,7 +72,7 @@ fn serve_peer(peer: Peer) -> Ending? {
 
 fn keep_dialing(peer: Peer) -> Ending? {
   var failures = 0  // since the last connection that settled
-  var breaks = 0    // how many connections have broken on the first bulletin in its outbox
+  var breaks = Breaks {}
   loop {
     dialed_at = Clock.monotonic()
     {
@@ -99,7 +102,7 @@ fn redial_delay(failures: Int, since_last_dial: Duration) -> Duration {
 }
 
 // Returns at shutdown, and fails if the connection does.
-fn dial_and_deliver(peer: Peer, edit failures: Int, edit breaks: Int) -> Ending {
+fn dial_and_deliver(peer: Peer, edit failures: Int, edit breaks: Breaks) -> Ending {
   socket = net.connect(peer.address.host, peer.address.port)
   var circuit = Circuit.new(socket.id(), if is_saved() { count_interval } else { forever })
   deliver(peer, socket, edit circuit, edit failures) catch reason {
@@ -108,7 +111,7 @@ fn dial_and_deliver(peer: Peer, edit failures: Int, edit breaks: Int) -> Ending 
       unacknowledged = circuit.unacknowledged()
       acknowledged = circuit.last_acknowledged()
       settle(peer.name, circuit.count_newly_acknowledged())
-      if not acknowledged.is_empty() { breaks = 0 }
+      if not acknowledged.is_empty() { breaks = Breaks {} }
       send_again(peer.name, unacknowledged, edit breaks)
       if not is_orderly { doubt(peer.name, acknowledged) }
       Net.shutdown(socket)
@@ -147,15 +150,16 @@ fn settle(peer: Str, count: Size) {
 
 // The peer may have had one whose acknowledgment was lost, but a second copy does less harm than a
 // gap.
-fn send_again(peer: Str, copies: [Queued], edit breaks: Int) {
+fn send_again(peer: Str, copies: [Queued], edit breaks: Breaks) {
   first = copies.first()?.bulletin else return
-  breaks += 1
-  if breaks < tries_if_overlong or first.message.size <= standard_size {
+  if breaks.on != copies[0] { breaks = Breaks { on: copies[0] } }  // The last may have gone stale.
+  breaks.count += 1
+  if breaks.count < tries_if_overlong or first.message.size <= standard_size {
     return put_back(peer, copies)
   }
 
-  Log.line("peer {peer}: gave up on overlong {first.heading} after {breaks} breaks")
-  breaks = 0
+  Log.line("peer {peer}: gave up on overlong {first.heading} after {breaks.count} breaks")
+  breaks = Breaks {}
   settle(peer, 1)
   put_back(peer, copies[1..])
   shared_state.change(Shared, (state, _) => state.mark_missed(peer, [first]))

@@ -2,6 +2,7 @@
 // ask for everything, and are down at first. Only a has the setting.
 import server/scenarios { checkpoint, kill, send_sigterm, start, wait, write_file }
 import ./main
+import ./outages { break_connections }
 import ./samples { message }
 import ./scenes { bring_up, received, send }
 
@@ -238,5 +239,53 @@ test "after a crash, what was on its way to a stuck peer is restored, and what i
     expect start_with(configuration(none)).has("peer a: bulletins restored: 5")
     send(sent)
     expect received(bring_up()) == (sent[3..7] + reports([20]) + sent[7..]).join("")
+  })
+}
+
+test "a broken connection doesn't start the wait again" {
+  time = each(6s, 15s)
+  with_switch(dropped: 3, scenario: since => {
+    _stuck = bring_up()
+    sent_at = checkpoint()
+    sent = reports([1, 2, 3, 4, 5, 6], size: 10_000)
+    send(sent)
+    wait_until(sent_at, time)
+    expect drops(since) == []
+    break_connections(9001)
+    wait_until(sent_at, max(time, 10s) + 1s)
+
+    // Its system had acknowledged the other three, which are in doubt.
+    expect drops(since) == [3]
+    a = bring_up()
+    expect received(a) == ""
+    send(sent)
+    expect received(a) == sent.join("")
+  })
+}
+
+test "breaks on an overlong bulletin that went stale don't count against the next" {
+  with_switch(configuration("20"), dropped: 1, scenario: _ => {
+    long = reports([1, 2], size: 400_000)
+    for bulletin in long {
+      wait(20s)
+      send([bulletin])
+      for _ in 0..2 {
+        _stuck = bring_up()
+        break_connections(9001)
+      }
+    }
+
+    expect received(bring_up()) == long[1]
+  })
+}
+
+test "a stop that resets a stuck peer drops what had gone stale on its way" {
+  with_switch(has_data: true, dropped: 17, scenario: since => {
+    _stuck = bring_up()
+    send(reports(List.filled_by(20, i => i), size: 10_000))
+    wait(12s)
+    stop()
+    expect not since.was_logged("peer a: bulletins left unsent")
+    expect start_with(configuration(none)) == ["peer b: bulletins restored: 20"]
   })
 }
