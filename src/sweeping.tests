@@ -1,6 +1,11 @@
 // What `stale_seconds` drops, in the real main on a simulated disk and network. Peers a and b both
 // ask for everything, and are down at first. Only a has the setting.
-import server/scenarios { checkpoint, kill, send_sigterm, start, wait, write_file }
+import codec
+import net
+import tasks
+import server/scenarios {
+  checkpoint, kill, move_clock, power_loss, send_sigterm, start, wait, write_file,
+}
 import ./main
 import ./outages { break_connections }
 import ./samples { message }
@@ -287,5 +292,104 @@ test "a stop that resets a stuck peer drops what had gone stale on its way" {
     stop()
     expect not since.was_logged("peer a: bulletins left unsent")
     expect start_with(configuration(none)) == ["peer b: bulletins restored: 20"]
+  })
+}
+
+test "a wait goes on through a stop or a crash, whatever happens to the date" {
+  (is_crash, change) = (each(false, true), each(0s, 24h, -24h))
+  with_switch(configuration("30"), has_data: true, dropped: 1, scenario: since => {
+    send(reports([1]))
+    move_clock(change)
+    wait(5s)
+    if is_crash { power_loss() } else { stop() }
+    wait(10s)
+    _ = start_with(configuration("30"))
+    wait_until(since, 29_900ms + change)  // A checkpoint goes by the date.
+    expect drops(since) == []
+    wait(300ms)
+    expect drops(since) == [1]
+  })
+}
+
+test "a longer setting, or none, keeps what the old one would have dropped during the stop" {
+  with_switch(has_data: true, dropped: 0, scenario: _ => {
+    send(reports([1]))
+    stop()
+    wait(1m)
+    fail_to_start()
+    _ = start_with(each(configuration("100"), configuration(none)))
+    expect received(bring_up()) == reports([1]).join("")
+  })
+}
+
+fn fail_to_start() {
+  _taken = net.listen("127.0.0.1", 8090)
+  failed = scenarios.run_command("{arguments} --data data")
+  expect failed.exit_code == 1 and not failed.stderr.contains("peer a")
+}
+
+// What the last version without `stale_seconds` saved, with one report waiting for a and b.
+const old_log = """
+  CjIxODQyMTM0OTYgMSAKCjM3OTg1NDQwNzQgMTUggysI2Mar7R6yq1dSaGQGH7kkn68AAAAIYcLAphwAYNcdFB+yIZ+v
+  AAAACAoKMzM0MzgwMzEyMiA3NCCDKwjYxqvtHltWX1JoZAYfXc+mrwAAAAhiwy+WWCBXSVGOjTWKf7U7J5P7uxiEMhOP
+  y+lN921PLnMhjBytPTViQWFBYh+ylqavAAAACMJkWlgwMDAwMDAwMzhBTgENDftKMDAxDQ37SlNBVUszMSBFR1JSIDA2
+  MTIwMA0N+0pSMT0NDftKA2JBYUFiCgozMjM0NjM5NzM3IDIyOSCDKwjYxqvtHsUCZ1JoZAYfy3uurwAAAAhgCgoyMzk2
+  NTEzMTk5IDI3MSCDKwjYxqvtHjmsblJoZAYfPyW2rwAAAAhgCgozNzA4Mzc1NDEyIDMxMyCDKwjYxqvtHvFXdlJoZAYf
+  99C9rwAAAAhgCgoxNDIyNzEwNjAgMzU1IIMrCNjGq+0ebgF+UmhkBh91esWvAAAACGAKCjQwOTg3NjQ2NzQgMzk2IIMr
+  CNjGq+0eG6qFUmhkBh8iI82vAAAACGAKCjMwMjI2MDA0MiA0MzgggysI2Mar7R4tVI1SaGQGHzPN1K8AAAAIYAoKMjc3
+  MzI1NTAzNyA0NzkggysI2Mar7R4oj5RSaGQGHy8I3K8AAAAIYAoKNzA0NTk3NzUzID01MjEK
+  """
+
+test "what an earlier version saved begins its wait at the first start, and not at the next" {
+  with_switch(has_data: true, dropped: 1, scenario: _ => {
+    stop()
+    write_file("data/switch.0", codec.from_base64(old_log) else panic("a bad sample"))
+    write_file("data/switch.1", "\n{"-".repeat(62)}\n")
+    write_file("data/switch.end", "\n682875854 521 10 1 15\n")
+    move_clock(100_000h)
+    fail_to_start()
+    wait(1m)
+
+    first_start = checkpoint()
+    restored: List<Text> = ["peer a: bulletins restored: 1", "peer b: bulletins restored: 1"]
+    expect start_with(each(configuration("30"), configuration(none))) == restored
+    wait(5s)
+    if each(false, true) { power_loss() } else { stop() }
+    expect start_with(configuration("30")) == restored
+    wait_until(first_start, 29_900ms)
+    expect drops(first_start) == []
+    wait(300ms)
+    expect drops(first_start) == [1]
+    expect received(bring_up(9002)) == message("SAUK31 EGRR 061200", "R1=")
+  })
+}
+
+test "centers that resend at once give a peer one copy of each bulletin that it skipped" {
+  with_switch(dropped: 3, scenario: _ => {
+    sent = reports([1, 2, 3]).join("")
+    send([sent])
+    wait(11s)
+    _ = simulate(
+      only: [],
+      () => tasks.map_index(3, i => scenarios.write_bytes("center-{i}", sent, 100ms)),
+    )
+    expect received(bring_up()) == sent and received(bring_up(9002)) == sent
+  })
+}
+
+test "whatever fails while bulletins are dropped, a resend gives the peer each of them once" {
+  set_time_limit(120s)
+  with_switch(configuration("2"), has_data: true, scenario: _ => {
+    sent = reports([1, 2, 3])
+    send(sent)
+    wait(1700ms)
+    write_file("switch.json", configuration(none))  // A start after a crash won't drop them again.
+    simulate(() => wait(600ms))
+
+    wait(30s)  // The log may take this long to try a failed disk again.
+    power_loss()
+    start([])
+    send(sent)
+    expect received(bring_up()) == sent.join("") and received(bring_up(9002)) == sent.join("")
   })
 }
