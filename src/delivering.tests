@@ -142,16 +142,20 @@ test "a bulletin within the procedure's 15,000 bytes is never given up" {
 // Two are overlong, and one of those can't be acknowledged until the peer reads.
 const text_sizes = [10, 14_000, 20_000, 14_500, 300, 40_000]
 
+// Longer than all the moves take, apart from those that let time pass.
+const stale_limit = 100s
+
 type Move =
   | send(first: u8, count: u8)
   | read(kilobytes: u8)
   | reset(times: u8)
   | close
   | let_memory_lapse
+  | let_go_stale
 
 type Moves = List<Move> where it.size <= 16
 
-data Sending { bulletin: Int, message: Text, breaks: Int = 0 }
+data Sending { bulletin: Int, message: Text, breaks: Int = 0, is_stale: Bool = false }
 
 // What the peers should get, in plain lists.
 type Model {
@@ -189,12 +193,31 @@ fn Model.reset(edit self) {
   }
 
   @position = 0
+  lost += @stream.filter(sent => sent.is_stale)
+  @stream.retain(sent => not sent.is_stale)
+  @miss(lost)
+}
+
+// The two systems have taken a buffer's worth each, and those can't be called back.
+fn Model.go_stale(edit self) {
+  var reached = 0, start = 0
+  for edit sent in @stream {
+    sent.is_stale = true
+    if start <= @position + 2 * peer_buffer { reached += 1 }
+    start += sent.message.size
+  }
+
+  skipped = @stream.split_off(reached)
+  @miss(skipped)
+}
+
+fn Model.miss(edit self, lost: [Sending]) {
   for sent in lost {
     if not @stream.any(waiting => waiting.bulletin == sent.bulletin) { @missed.add(sent.bulletin) }
   }
 }
 
-fn check_resends(door: net.Conn, moves: [Move]) {
+fn check_resends(door: net.Conn, moves: [Move], has_stale_limit: Bool = false) {
   var circuit = next_circuit(door), model = Model {}
   for move in moves + [:send(0, 5), :close] {
     _ = tasks.sleep(600ms)
@@ -220,6 +243,11 @@ fn check_resends(door: net.Conn, moves: [Move]) {
       :let_memory_lapse => {
         _ = tasks.sleep(1h)
         model.remembered.clear()
+        if has_stale_limit { model.go_stale() }
+      }
+      :let_go_stale => {
+        _ = tasks.sleep(stale_limit)
+        if has_stale_limit { model.go_stale() }
       }
     }
   }
@@ -230,6 +258,14 @@ fn check_resends(door: net.Conn, moves: [Move]) {
 
 test "a resend reaches a peer just when it may have lost that bulletin" (moves: Moves) {
   with_archive(door => check_resends(door, moves))
+}
+
+test "a peer skips just what has gone stale, and a resend then reaches it" (moves: Moves) {
+  set_time_limit(120s)
+  limited = Exchange.new(peer_names, 32 << 20, 1h, Map.of_pairs([("archive", stale_limit)]))
+  with Shared = shared_state.new(limited, Exchange.visit_tables) {
+    with_archive(door => check_resends(door, moves, has_stale_limit: true))
+  }
 }
 
 test "a bulletin in doubt isn't owed to a peer that has a later copy waiting" {

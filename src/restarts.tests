@@ -278,7 +278,7 @@ test "a new remember_seconds applies to just the bulletins that are still rememb
   })
 }
 
-test "a waiting bulletin never expires, and once it's forgotten its next copy is new" {
+test "by default a waiting bulletin never expires, and once it's forgotten its next copy is new" {
   with_switch(scenario: () => {
     expect is_new()
     end_switch()
@@ -521,17 +521,20 @@ type Step =
   | send(which: u8)
   | deliver
   | let_time_pass
-  | restart(how: End, route: Route, is_small: Bool)
+  | restart(how: End, route: Route, is_small: Bool, has_stale_limit: Bool)
 
 type Steps = List<Step> where it.size <= 10
+
+data Waiting { which: Int, message: Text, is_old: Bool = false }
 
 // What a is owed, in plain lists. Each of `mixed` is known by its position.
 type Model {
   route: Route = :everything,
   outbox_bytes: Int = 1000,
+  has_stale_limit: Bool = false,
   remembered: Set<Int> = Set(),
   had: Set<Int> = Set(),
-  waiting: List<(Int, Text)> = [],
+  waiting: List<Waiting> = [],
 }
 
 fn Model.asks_for(self, which: Int) -> Bool {
@@ -551,23 +554,29 @@ fn Model.configuration(self) -> Text {
     :gone => []
   }
 
-  configuration(others, "\"remember_seconds\": 600, \"outbox_bytes\": {@outbox_bytes},")
+  setting = if @has_stale_limit { `"stale_seconds": 600,` } else { "" }
+  configuration(
+    others.map(entry => "\{{setting}{entry[1..]}"),
+    "\"remember_seconds\": 600, \"outbox_bytes\": {@outbox_bytes},",
+  )
 }
 
-fn Model.unsent(self) -> Text { @waiting.map(((_, sent)) => sent).join("") }
+fn Model.unsent(self) -> Text { @waiting.map(sent => sent.message).join("") }
 
 fn Model.send(edit self, which: Int, number: Int) {
   sent = mixed[which].replace("\n001\r", "\n{number.zero_pad(3)}\r")
   send([sent])
   expect received_by("b") == if @remembered.add(which) { sent } else { "" }
   has_room = @unsent().size < @outbox_bytes * if which == 2 { 2 } else { 1 }
-  if @asks_for(which) and has_room and @had.add(which) { @waiting.push((which, sent)) }
+  if @asks_for(which) and has_room and @had.add(which) {
+    @waiting.push(Waiting { which, message: sent })
+  }
 }
 
 fn Model.restart(edit self, how: End) {
-  dropped = @waiting.filter(((which, _)) => not @asks_for(which))
-  @waiting = @waiting.filter(((which, _)) => @asks_for(which))
-  for (which, _) in dropped { @had.swap_remove(which) }
+  dropped = @waiting.filter(sent => not @asks_for(sent.which))
+  @waiting = @waiting.filter(sent => @asks_for(sent.which))
+  for sent in dropped { @had.swap_remove(sent.which) }
 
   var lines = List<Text>()
   if @waiting.size > 0 { lines.push("peer a: bulletins restored: {@waiting.size}") }
@@ -577,12 +586,28 @@ fn Model.restart(edit self, how: End) {
 
   write_file("switch.json", @configuration())
   expect restart(how) == lines and received_by("b") == ""
+  @drop_stale()
+}
+
+fn Model.drop_stale(edit self) {
+  if not @has_stale_limit { return }
+  stale = @waiting.filter(sent => sent.is_old)
+  @waiting.retain(sent => not sent.is_old)
+  for sent in stale {
+    if not @waiting.any(later => later.which == sent.which) { @had.swap_remove(sent.which) }
+  }
 }
 
 // Peer a is down, except in a step that delivers to it.
-test "restarts and new routes agree with a plain list of what each peer is owed" (steps: Steps) {
+fn check_restarts(steps: [Step]) {
   var model = Model {}
-  ending: List<Step> = [:restart(:stop, :everything, false), :send(0), :send(1), :send(2), :deliver]
+  ending: List<Step> = [
+    :restart(:stop, :everything, false, false),
+    :send(0),
+    :send(1),
+    :send(2),
+    :deliver,
+  ]
   with_switch(
     model.configuration(),
     () => for i, step in steps + ending {
@@ -598,14 +623,32 @@ test "restarts and new routes agree with a plain list of what each peer is owed"
           _ = start_switch()
           expect received_by("b") == ""
           (model.remembered, model.had) = (Set(), Set())
+          for edit sent in model.waiting { sent.is_old = true }
+
+          model.drop_stale()
         }
-        :restart(how, route, is_small) => {
+        :restart(how, route, is_small, has_stale_limit) => {
+          model.has_stale_limit = has_stale_limit
           (model.route, model.outbox_bytes) = (route, if is_small { 50 } else { 1000 })
           model.restart(how)
         }
       }
     },
   )
+}
+
+test "restarts and new routes agree with a plain list of what each peer is owed" (steps: Steps) {
+  check_restarts(steps)
+}
+
+test "a copy that's stale at the start isn't missed if a later one is waiting" {
+  check_restarts([
+    :send(0),
+    :send(1),
+    :let_time_pass,
+    :send(0),
+    :restart(each(End.all), :everything, false, true),
+  ])
 }
 
 test "whatever fails, what was saved is kept, and a resend gives the peer each bulletin once" {
