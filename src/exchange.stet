@@ -12,6 +12,7 @@ import ./repeats { Memory, Window, has_no_duplicates }
 pub shared port Shared = SharedState<Exchange>
 
 const max_remembered = 1_000_000
+const max_dropped_at_once = 1000  // Dropping a whole outbox would hold up the other peers.
 const outbox_filled = tasks.Notify.new()
 pub const outbox_shrunk = tasks.Notify.new()
 
@@ -343,9 +344,11 @@ pub fn Exchange.drop_stale(edit self, edit tx: Tx, peer: Str, now: MonotonicTime
     before.stale_limit is some(limit) and now - queued.at >= limit
   }
 
-  // The next that the peer would be sent isn't stale.
+  // The next that the peer would be sent isn't stale, unless there were too many for one call.
   claim @outboxes.get(peer) is some(after)
-    and if after.contents.first() is some(next) { not after.is_stale(next, now) }
+    and if result < max_dropped_at_once and after.contents.first() is some(next) {
+      not after.is_stale(next, now)
+    }
 
   // That peer alone comes to be owed them, except for any that it has a later copy of waiting.
   claim (old @outboxes).get(peer) is some(before) and every fingerprint: Fingerprint, name: Text {
@@ -358,7 +361,7 @@ pub fn Exchange.drop_stale(edit self, edit tx: Tx, peer: Str, now: MonotonicTime
   }
 
   edit outbox = @outboxes.at_to_edit(peer)
-  stale = outbox.stale(now)
+  stale = outbox.stale(now, max_dropped_at_once)
   outbox.remove_oldest(stale.size)
   left = outbox.size()
   if edit @journal is some(journal) { journal.note_stale(peer, stale.size, left) }

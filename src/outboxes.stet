@@ -127,14 +127,16 @@ pub fn Outbox.has_stale(self, now: MonotonicTime) -> Bool {
   @stale_at(0, now) is not none
 }
 
-// The oldest bulletins, up to the first that isn't stale.
-pub fn Outbox.stale(self, now: MonotonicTime) -> List<Queued> {
+// The oldest bulletins, up to the first that isn't stale, and `max_count` at most.
+pub fn Outbox.stale(self, now: MonotonicTime, max_count: Size) -> List<Queued> {
   claim result.is_prefix_of(@contents)
   claim every queued in result { @is_stale(queued, now) }
-  claim if @contents.get(result.size) is some(next) { not @is_stale(next, now) }
+  claim if result.size < max_count and @contents.get(result.size) is some(next) {
+    not @is_stale(next, now)
+  }
 
   var found = List<Queued>()
-  while @stale_at(found.size, now) is some(queued) { found.push(queued) }
+  while found.size < max_count and @stale_at(found.size, now) is some(queued) { found.push(queued) }
 
   found
 }

@@ -67,12 +67,20 @@ pub fn finish(peer: Str) {
   log(peer, Sweeper.take_unlogged())
 }
 
+// Other tasks run between the portions, but not after the last.
 fn drop_stale(peer: Str) {
-  if Sweeper.is_paused() { return }
-  now = shared_state.read(Shared, state => state.now())
-  if not shared_state.read(Shared, state => state.outbox(peer).has_stale(now)) { return }
-  count = shared_state.change(Shared, (state, tx) => state.drop_stale(edit tx, peer, now))
-  Sweeper.note_dropped(count)
+  loop {
+    now = shared_state.read(Shared, state => state.now())
+    if not can_drop(peer, now) { return }
+    count = shared_state.change(Shared, (state, tx) => state.drop_stale(edit tx, peer, now))
+    Sweeper.note_dropped(count)
+    if not can_drop(peer, now) { return }
+    _ = tasks.sleep(0s)
+  }
+}
+
+fn can_drop(peer: Str, now: MonotonicTime) -> Bool {
+  not Sweeper.is_paused() and shared_state.read(Shared, state => state.outbox(peer).has_stale(now))
 }
 
 fn log(peer: Str, count: Int) {

@@ -393,3 +393,11 @@ test "whatever fails while bulletins are dropped, a resend gives the peer each o
     expect received(bring_up()) == sent.join("") and received(bring_up(9002)) == sent.join("")
   })
 }
+
+test "thousands that go stale together are all dropped at once" {
+  with_switch(dropped: 2500, scenario: since => {
+    send(reports(List.filled_by(2500, i => i), size: 60))
+    wait_until(since, 10_200ms)
+    expect drops(since) == [2500]
+  })
+}
