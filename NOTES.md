@@ -83,7 +83,7 @@ None.
   has waited that long it's dropped within a second, whether the peer is up or down.
 - Corrections and amendments go stale like any other bulletin.
 - A dropped bulletin counts as missed, unless a later copy is waiting for that peer. A resend has a wait
-  of its own, and a repeat doesn't extend one.
+  of its own, and a repeat doesn't extend one. Until the moment of the drop, a resend is still a repeat.
 - What the system has already taken for a peer can't be called back, and nor can the one bulletin that
   a write has reached. Those arrive however late, unless the connection breaks.
 - The first drop is logged at once, then at most one line a minute for each peer, and the rest at a stop.
