@@ -207,8 +207,7 @@ fn Model.go_stale(edit self) {
     start += sent.message.size
   }
 
-  skipped = @stream.split_off(reached)
-  @miss(skipped)
+  for skipped in @stream.split_off(reached) { @missed.add(skipped.bulletin) }
 }
 
 fn Model.miss(edit self, lost: [Sending]) {
@@ -260,12 +259,20 @@ test "a resend reaches a peer just when it may have lost that bulletin" (moves: 
   with_archive(door => check_resends(door, moves))
 }
 
-test "a peer skips just what has gone stale, and a resend then reaches it" (moves: Moves) {
-  set_time_limit(120s)
+fn check_stale(moves: [Move]) {
   limited = Exchange.new(peer_names, 32 << 20, 1h, Map.of_pairs([("archive", stale_limit)]))
   with Shared = shared_state.new(limited, Exchange.visit_tables) {
     with_archive(door => check_resends(door, moves, has_stale_limit: true))
   }
+}
+
+test "a peer skips just what has gone stale, and a resend then reaches it" (moves: Moves) {
+  set_time_limit(120s)
+  check_stale(moves)
+}
+
+test "a stale copy is missed even if one from before it was forgotten is on its way" {
+  check_stale([:send(1, 26), :let_memory_lapse, :send(0, 27), :let_go_stale])
 }
 
 test "a bulletin in doubt isn't owed to a peer that has a later copy waiting" {
