@@ -1,0 +1,46 @@
+// Fills the built switch's memory with the backlogs of ten peers that are down. A simulated switch
+// has no memory limit.
+import exec
+import net
+import tasks
+import ./rig { Setup, accept, open, received, send, stop, stream }
+
+const ten_down: List<Int> = [1, 2, 2, 2, 2, 2, 2, 2, 2, 2]
+
+fn check_reset_by_a_healthy_peer(sent: Str) {
+  server = Setup { doors: ten_down + [3], memory: "512M" }.start()
+  door = open(3)
+  healthy = accept(door)
+  _ = tasks.all(() => send(sent), () => received(healthy))
+  net.reset(healthy)
+  _again = accept(door)
+  if not rig.log().contains("peer 10: bulletins that may not have been read") {
+    panic("the bulletins in doubt weren't logged")
+  }
+
+  backlog = received(accept(open(1)))
+  if backlog.size < 300_000 * 100 or backlog.size % 100 != 0 or not sent.starts_with(backlog) {
+    panic("a peer that was down got {backlog.size} bytes, or not the first")
+  }
+
+  stop(server)
+}
+
+fn check_saving(sent: Str) {
+  setup = Setup { doors: ten_down, memory: "512M", folder: "full" }
+  first = setup.start()
+  _ = send(sent)
+  _ = tasks.sleep(5s)
+  if Exec.has_ended(first) { panic("the switch died:\n{rig.log().last_bytes(1000)}") }
+  stop(first)
+
+  stop(setup.start())
+  restored = setup.counts("bulletins restored")
+  if restored.any(count => count < 150_000) { panic("it restored {restored}") }
+}
+
+fn main() {
+  sent = stream(0, 700_000)
+  check_reset_by_a_healthy_peer(sent)
+  check_saving(sent)
+}
