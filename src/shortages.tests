@@ -1,0 +1,126 @@
+// What the real main does while memory is short, on a simulated disk and network. The one peer is
+// down, except in a step that brings it up.
+import net
+import runtime
+import tasks
+import server/scenarios {
+  checkpoint, close, kill, send_sigterm, start, wait, write_bytes, write_file,
+}
+import ./main
+import ./outages { break_connections }
+import ./samples { message, synop_heading }
+import ./scenes { bring_up, received }
+
+with scenarios
+
+// Longer than all the steps take, apart from those that let time pass.
+const stale_limit = 100s
+
+fn configuration(has_stale_limit: Bool) -> Text {
+  setting = if has_stale_limit { "\"stale_seconds\": {stale_limit.seconds()}," } else { "" }
+  """
+    \{"peers": [\{{setting}"name": "a", "address": "127.0.0.1:9001", "headings": ["*"]}]}
+    """
+}
+
+fn with_switch(has_data: Bool, has_stale_limit: Bool, scenario: fn()) {
+  data = if has_data { " --data data" } else { "" }
+  scenarios.run(
+    main.main,
+    settings: "--listen 127.0.0.1:8090 --config switch.json{data}".words().list(),
+    files: [("switch.json", configuration(has_stale_limit))],
+    scenario,
+  )
+}
+
+fn synop(serial: Int) -> Text {
+  message(synop_heading, "{serial} ".pad_end(10_000 - message(synop_heading, "").size, '7'))
+}
+
+// Returns false if the switch hangs up.
+fn is_taken(bulletin: Str, sender: Str = "sender") -> Bool {
+  reply = write_bytes(sender, bulletin, 100ms)
+  close(sender)
+  not reply.is_closed()
+}
+
+fn stop() {
+  since = checkpoint()
+  send_sigterm()
+  expect since.exit_codes() == [0]
+}
+
+type Step =
+  | send(count: u8)
+  | switch_shortage
+  | deliver(is_reset: Bool)
+  | break_while_stuck
+  | let_time_pass
+  | restart(is_crash: Bool, has_stale_limit: Bool)
+
+type Steps = List<Step> where it.size <= 8
+
+data Waiting { message: Text, is_old: Bool = false }
+
+type Model {
+  has_data: Bool,
+  has_stale_limit: Bool,
+  is_short: Bool = false,
+  next_serial: Int = 0,
+  waiting: List<Waiting> = [],
+}
+
+fn Model.play(edit self, step: Step) {
+  match step {
+    // What's turned away is sent again by the next step, and mustn't be taken for a repeat.
+    :send(count) => for _ in 0..=count % 8 {
+      expect is_taken(synop(@next_serial)) == not @is_short
+      if @is_short { break }
+      @waiting.push(Waiting { message: synop(@next_serial) })
+      @next_serial += 1
+    }
+    :switch_shortage => {
+      @is_short = not @is_short
+      runtime.simulate_memory_shortage(@is_short)
+    }
+    :deliver(is_reset) => {
+      a = bring_up()
+      expect received(a) == @waiting.map(sent => sent.message).join("")
+      if is_reset { net.reset(a) }
+      @waiting.clear()
+    }
+    :break_while_stuck => {
+      _stuck = bring_up()
+      break_connections(9001)
+      @waiting.remove_range(0, min(3, @waiting.size))  // Its system had acknowledged 32 KB.
+    }
+    :let_time_pass => {
+      wait(stale_limit)
+      for edit sent in @waiting { sent.is_old = true }
+    }
+    :restart(is_crash, has_stale_limit) => if @has_data {
+      if is_crash { kill() } else { stop() }
+      @has_stale_limit = has_stale_limit
+      write_file("switch.json", configuration(has_stale_limit))
+      start([])
+    }
+  }
+
+  wait(1s)
+  if @has_stale_limit { @waiting.retain(sent => not sent.is_old) }
+}
+
+test "a shortage of memory turns away new bulletins, and changes nothing else" (
+  steps: Steps,
+  has_data: Bool,
+  has_stale_limit: Bool,
+) {
+  set_time_limit(120s)
+  var model = Model { has_data, has_stale_limit }
+  (opening, ending): (List<Step>, List<Step>) = ([:send(7), :switch_shortage], [:deliver(false)])
+  with_switch(has_data, has_stale_limit, () => {
+    for step in opening + steps + ending { model.play(step) }
+
+    stop()
+  })
+}
