@@ -1,6 +1,5 @@
 // What each peer would be sent after a crash: all that was queued for it and isn't settled, whether
 // that's still in its outbox or on its way.
-import shared_state { Queue, Table, Visitor }
 import ./bulletins { Fingerprint }
 import ./outboxes { Queued }
 
@@ -10,40 +9,41 @@ pub const not_yet = MonotonicTime.distant_future()
 // A copy has the same serial number in every backlog that holds it.
 type Held { serial: Int, queued: Queued }
 
-pub type Backlogs { queues: Table<Text, Queue<Held>> = Table(), next_serial: Int = 0 }
+pub type Backlogs { queues: Map<Text, Deque<Frozen<Held>>> = Map(), next_serial: Int = 0 }
 
 pub fn Backlogs.new() -> Backlogs { Backlogs {} }
 
-pub fn Backlogs.visit_tables(edit self, edit visitor: Visitor) {
-  @queues.visit_with_rows(edit visitor, Queue.visit)
-}
-
 pub fn Backlogs.add(edit self, queued: Queued, peers: [Text]) {
-  for peer in peers {
-    @queues.get_or_insert(peer, Queue()).push_back(Held { serial: @next_serial, queued })
-  }
+  held = Frozen.of(Held { serial: @next_serial, queued })
+  for peer in peers { @queues.get_or_insert(peer, Deque()).push_back(held) }
 
   @next_serial += 1
 }
 
 // The copies that have no time yet are older than any that have one.
 pub fn Backlogs.begin_waits(edit self, now: MonotonicTime) {
+  var begun = Map<Int, Frozen<Held>>()  // by serial number, so that backlogs still share them
   for peer in @peers() {
-    edit queue = @queues.at_to_edit(peer)
+    edit queue = @queues[peer]
     var place = 0
-    while edit queue.get_to_edit(place) is some(held) and held.queued.at == not_yet {
-      held.queued.at = now
+    while queue.get(place) is some(held) and held.queued.at == not_yet {
+      timed = Held {
+        serial: held.serial,
+        queued: Queued { bulletin: held.queued.bulletin, at: now },
+      }
+
+      queue[place] = begun.get_or_insert(timed.serial, Frozen.of(timed))
       place += 1
     }
   }
 }
 
-pub fn Backlogs.size(self, peer: Str) -> Size { @queues.get(peer)?.size() else 0 }
+pub fn Backlogs.size(self, peer: Str) -> Size { @queues.get(peer)?.size else 0 }
 
 pub fn Backlogs.remove_oldest(edit self, peer: Str, count: Size) {
   require count <= @size(peer)
 
-  for _ in 0..count { @queues.at_to_edit(peer).pop_front() }
+  for _ in 0..count { @queues[peer].pop_front() }
 }
 
 // Removes the `count` copies that come just before the peer's `newest`. Any that are older still
@@ -51,9 +51,9 @@ pub fn Backlogs.remove_oldest(edit self, peer: Str, count: Size) {
 pub fn Backlogs.remove_before_newest(edit self, peer: Str, count: Size, newest: Size) {
   require count + newest <= @size(peer)
 
-  edit queue = @queues.get_to_edit(peer) else return
-  var older = List<Held>()
-  while queue.size() > newest + count and queue.pop_front() is some(held) { older.push(held) }
+  edit queue = @queues.get(peer) else return
+  var older = List<Frozen<Held>>()
+  while queue.size > newest + count and queue.pop_front() is some(held) { older.push(held) }
 
   for _ in 0..count { queue.pop_front() }
 
@@ -62,7 +62,7 @@ pub fn Backlogs.remove_before_newest(edit self, peer: Str, count: Size, newest: 
 
 pub fn Backlogs.remove_copies(edit self, peer: Str, fingerprints: [Fingerprint]) {
   unwanted = Set.of(fingerprints)
-  if edit @queues.get_to_edit(peer) is some(queue) {
+  if edit @queues.get(peer) is some(queue) {
     queue.retain(held => not unwanted.has(held.queued.bulletin.fingerprint))
   }
 }
@@ -71,9 +71,8 @@ pub fn Backlogs.peers(self) -> List<Text> { @queues.keys().sorted() }
 
 // Oldest first.
 pub fn Backlogs.of_peer(self, peer: Str) -> List<Queued> {
-  var all = List<Queued>()
-  if @queues.get(peer) is some(queue) { queue.each(held => all.push(held.queued)) }
-  all
+  queue = @queues.get(peer) else return []
+  queue.map(held => held.queued)
 }
 
 // Visits each copy once, oldest first, with all the peers that it's held for.
@@ -81,9 +80,9 @@ pub fn Backlogs.each_copy<E>(self, visit: fn(Queued, List<Text>) fails E) fails 
   peers = @peers()
   var places = List.filled(peers.size, 0)
   loop {
-    var heads = List<(Int, Held)>()
+    var heads = List<(Int, Frozen<Held>)>()
     for i, peer in peers {
-      if @queues.at(peer).get(places[i]) is some(held) { heads.push((i, held)) }
+      if @queues[peer].get(places[i]) is some(held) { heads.push((i, held)) }
     }
 
     (_, oldest) = heads.min_by(((_, held)) => held.serial) else return

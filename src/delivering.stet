@@ -2,7 +2,6 @@
 // sending side that dials. Each peer has its own task, so a slow one delays no other.
 import backoff
 import net
-import shared_state
 import tasks
 import server/listener
 import ./bulletins { Bulletin }
@@ -48,7 +47,7 @@ pub fn finish(peers: [Peer]) {
 }
 
 fn log_remainder(peer: Str, ending: Ending?) {
-  unsent = shared_state.read(Shared, state => state.outbox(peer).size())
+  unsent = Shared.count_waiting(peer)
   match ending {
     some(:clean(unacknowledged)) => if not unacknowledged.is_empty() {
       Log.line("peer {peer}: bulletins sent that may not arrive: {unacknowledged.size}")
@@ -104,7 +103,7 @@ fn redial_delay(failures: Int, since_last_dial: Duration) -> Duration {
 // Returns at shutdown, and fails if the connection does.
 fn dial_and_deliver(peer: Peer, edit failures: Int, edit breaks: Breaks) -> Ending {
   socket = net.connect(peer.address.host, peer.address.port)
-  var circuit = Circuit.new(socket.id(), if is_saved() { count_interval } else { forever })
+  var circuit = Circuit.new(socket.id(), if Shared.is_saved() { count_interval } else { forever })
   deliver(peer, socket, edit circuit, edit failures) catch reason {
     if not tasks.is_canceled() {
       is_orderly = reason is :closed and circuit.has_closed_in_good_order()
@@ -120,11 +119,9 @@ fn dial_and_deliver(peer: Peer, edit failures: Int, edit breaks: Breaks) -> Endi
   }
 
   ending = circuit.close()
-  if ending is :reset(discarded) {
-    shared_state.change(Shared, (state, _) => state.put_back(peer.name, discarded))
-  }
+  if ending is :reset(discarded) { Shared.put_back(peer.name, discarded) }
 
-  if is_saved() { prepare_for_restart(peer.name, edit circuit, ending) }
+  if Shared.is_saved() { prepare_for_restart(peer.name, edit circuit, ending) }
   ending
 }
 
@@ -134,18 +131,14 @@ fn prepare_for_restart(peer: Str, edit circuit: Circuit, ending: Ending) {
     :clean(unacknowledged) => {
       settle(peer, unacknowledged.size)
       uncertain = unacknowledged.map(queued => queued.bulletin)
-      shared_state.change(Shared, (state, _) => state.mark_missed(peer, uncertain))
+      Shared.mark_missed(peer, uncertain)
     }
     :reset(_) => doubt(peer, circuit.last_acknowledged())
   }
 }
 
-fn is_saved() -> Bool { shared_state.read(Shared, state => state.is_saved()) }
-
 fn settle(peer: Str, count: Size) {
-  if count > 0 and is_saved() {
-    shared_state.change(Shared, (state, _) => state.settle(peer, count))
-  }
+  if count > 0 { Shared.settle(peer, count) }
 }
 
 // The peer may have had one whose acknowledgment was lost, but a second copy does less harm than a
@@ -162,12 +155,12 @@ fn send_again(peer: Str, copies: [Queued], edit breaks: Breaks) {
   breaks = Breaks {}
   settle(peer, 1)
   put_back(peer, copies[1..])
-  shared_state.change(Shared, (state, _) => state.mark_missed(peer, [first]))
+  Shared.mark_missed(peer, [first])
 }
 
 fn put_back(peer: Str, copies: [Queued]) {
   if copies.is_empty() { return }
-  shared_state.change(Shared, (state, _) => state.put_back(peer, copies))
+  Shared.put_back(peer, copies)
   Log.line("peer {peer}: bulletins not acknowledged, to be sent again: {copies.size}")
 }
 
@@ -175,7 +168,7 @@ fn put_back(peer: Str, copies: [Queued]) {
 // This comes after the unacknowledged ones are put back, so that those count as waiting.
 fn doubt(peer: Str, bulletins: [Frozen<Bulletin>]) {
   if bulletins.is_empty() { return }
-  shared_state.change(Shared, (state, _) => state.mark_missed(peer, bulletins))
+  Shared.mark_missed(peer, bulletins)
   (oldest, newest) = (bulletins[0].heading, bulletins[bulletins.size - 1].heading)
   Log.line(
     "peer {peer}: bulletins that may not have been read: {bulletins.size}, from {oldest} to {newest}"
@@ -198,7 +191,7 @@ fn deliver(peer: Peer, socket: net.Conn, edit circuit: Circuit, edit failures: I
     wake = connection.wait_for_more_input_or(news, timeout, () => has_waiting(peer.name))
     if wake is not :condition_met { circuit.note_acknowledged() }
     sweeping.sweep(peer.name)
-    batch = shared_state.read(Shared, state => state.outbox(peer.name).next_batch(batch_size))
+    batch = Shared.next_batch(peer.name, batch_size)
     if batch.is_empty() { continue }
 
     // If the send fails, the batch is still in the outbox, and the next connection begins with it.
@@ -214,13 +207,9 @@ fn deliver(peer: Peer, socket: net.Conn, edit circuit: Circuit, edit failures: I
 }
 
 fn end_batch(peer: Str, taken: Size) {
-  if taken > 0 {
-    shared_state.change(Shared, (state, tx) => state.mark_written(edit tx, peer, taken))
-  }
+  if taken > 0 { Shared.mark_written(peer, taken) }
 
   Sweeper.resume()
 }
 
-fn has_waiting(peer: Str) -> Bool {
-  shared_state.read(Shared, state => state.outbox(peer).size() > 0)
-}
+fn has_waiting(peer: Str) -> Bool { Shared.count_waiting(peer) > 0 }

@@ -1,14 +1,14 @@
 import fake_net { FakeNet, Network }
 import settings
 import ./bulletins
-import ./exchange { Exchange }
+import ./exchange { Exchange, Recipients }
 import ./patterns { Selection }
 import ./outages { break_connections }
 import ./samples { message, synop_heading }
 
 with Network = fake_net.new_fake_network(fake_net.no_faults),
   Net = FakeNet {},
-  Shared = shared_state.new(Exchange.new(peer_names, 32 << 20, 1h), Exchange.visit_tables)
+  Shared = Exchange.new(peer_names, 32 << 20, 1h)
 
 // Both get every bulletin. The airport is never dialed, so its outbox shows all that it was sent.
 const peer_names: List<Text> = ["archive", "airport"]
@@ -36,7 +36,7 @@ type Steps = List<Step> where it.size <= 12
 fn queue(sent: Str) {
   bulletin = Frozen.of(bulletins.parse(sent) catch _ { panic("a bad sample") })
   now = Clock.monotonic()
-  _ = shared_state.change(Shared, (state, tx) => state.forward(edit tx, bulletin, peer_names, now))
+  _ = Shared.forward(bulletin, Recipients(peer_names), now)
 }
 
 // Delivers to the archive for as long as `play` runs, which is given the archive's listener.
@@ -251,7 +251,7 @@ fn check_resends(door: net.Conn, moves: [Move], has_stale_limit: Bool = false) {
     }
   }
 
-  for_airport = shared_state.read(Shared, state => state.outbox("airport").next_batch(1 << 30))
+  for_airport = Shared.next_batch("airport", 1 << 30)
   expect for_airport.flat_map(queued => queued.bulletin.message) == model.for_airport.bytes
 }
 
@@ -261,7 +261,7 @@ test "a resend reaches a peer just when it may have lost that bulletin" (moves: 
 
 fn check_stale(moves: [Move]) {
   limited = Exchange.new(peer_names, 32 << 20, 1h, Map.of_pairs([("archive", stale_limit)]))
-  with Shared = shared_state.new(limited, Exchange.visit_tables) {
+  with Shared = limited {
     with_archive(door => check_resends(door, moves, has_stale_limit: true))
   }
 }

@@ -1,6 +1,5 @@
-// The state that senders and peers share. A change runs on a draft, so a panic can't leave a
-// bulletin with only some of its peers.
-import shared_state { SharedState, Table, Tx, Visitor }
+// The state that senders and peers share. It's edited in place, and isn't a shared_state, whose
+// changes panic when memory is short. In a peer's task or the saver's, that would end the switch.
 import tasks
 import ./backlogs { Backlogs }
 import ./bulletins { Bulletin, Fingerprint }
@@ -9,7 +8,24 @@ import ./outboxes { Capacity, Outbox, Queued, StaleLimit, has_copy, is_waiting }
 import ./records { Entry, Record, Saved }
 import ./repeats { Memory, Window, has_no_duplicates }
 
-pub shared port Shared = SharedState<Exchange>
+pub shared port Shared = Exchange {
+  now,
+  is_saved,
+  forget_expired,
+  weight,
+  take_record,
+  snapshot,
+  count_waiting,
+  next_batch,
+  stale_limit,
+  has_stale,
+  forward,
+  mark_written,
+  settle,
+  put_back,
+  mark_missed,
+  drop_stale,
+}
 
 const max_remembered = 1_000_000
 const max_dropped_at_once = 1000  // Dropping a whole outbox would hold up the other peers.
@@ -20,7 +36,7 @@ pub const outbox_shrunk = tasks.Notify.new()
 pub fn news_for(peer: Str) -> tasks.Notify { outbox_filled.derive_from_text(peer) }
 
 pub type Exchange {
-  outboxes: Table<Text, Outbox>,
+  outboxes: Map<Text, Outbox>,
   capacity: Capacity,
   memory: Memory,
   journal: Journal? = none,
@@ -42,7 +58,7 @@ pub fn Exchange.new(
   claim result.capacity == capacity and result.memory.window == window
   claim every fingerprint: Fingerprint { not result.memory.sightings.has(fingerprint) }
 
-  var empty = Table<Text, Outbox>()
+  var empty = Map<Text, Outbox>()
   for peer in peers { empty.put(peer, Outbox.new(stale_limits.get(peer))) }
 
   Exchange { outboxes: empty, capacity, memory: Memory.new(window, max_remembered) }
@@ -72,7 +88,7 @@ pub fn Exchange.restored(
       and outbox.stale_limit == stale_limits.get(peer)
   }
 
-  var filled = Table<Text, Outbox>()
+  var filled = Map<Text, Outbox>()
   for peer in peers {
     var outbox = Outbox.new(stale_limits.get(peer))
     outbox.put_back(saved.backlogs.of_peer(peer))
@@ -88,12 +104,6 @@ pub fn Exchange.restored(
   }
 }
 
-pub fn Exchange.visit_tables(edit self, edit visitor: Visitor) {
-  @outboxes.visit_with_rows(edit visitor, Outbox.visit_tables)
-  @memory.visit_tables(edit visitor)
-  if edit @journal is some(journal) { journal.visit_tables(edit visitor) }
-}
-
 // The switch's own clock, which is steady, and carries on from the run before.
 pub fn Exchange.now(self) -> MonotonicTime { Clock.monotonic() + @clock_lead }
 
@@ -103,8 +113,9 @@ pub fn Exchange.forget_expired(edit self) { @memory.forget_expired(@now()) }
 
 // A rough measure, in bytes, of what's waiting and remembered.
 pub fn Exchange.weight(self) -> Int {
-  var total = @memory.sightings.size() * records.sighting_size
-  @outboxes.each((_, outbox) => { total += outbox.bytes_waiting })
+  var total = @memory.sightings.size * records.sighting_size
+  for _, outbox in @outboxes { total += outbox.bytes_waiting }
+
   total
 }
 
@@ -115,21 +126,41 @@ pub fn Exchange.take_record(edit self) -> Record {
   Record { entries: journal.take_unsaved(), time: records.reading(now), date: Clock.now() }
 }
 
-// This is quick, but while it's held, the next change to each table has to copy that table.
+// This copies the lists, and shares the bulletins.
 pub fn Exchange.snapshot(self) -> Saved {
   journal = @journal else panic("only an exchange with a journal is saved")
   Saved { backlogs: journal.backlogs, memory: @memory, time: @now(), date: Clock.now() }
 }
 
-pub fn Exchange.outbox(self, peer: Str) -> read Outbox { @outboxes.at(peer) }
+pub fn Exchange.count_waiting(self, peer: Str) -> Int { @outboxes[peer].size() }
+
+pub fn Exchange.next_batch(self, peer: Str, size: Size) -> List<Queued> {
+  @outboxes[peer].next_batch(size)
+}
+
+pub fn Exchange.stale_limit(self, peer: Str) -> StaleLimit? { @outboxes[peer].stale_limit }
+
+pub fn Exchange.has_stale(self, peer: Str, now: MonotonicTime) -> Bool {
+  @outboxes[peer].has_stale(now)
+}
+
+// The peers that ask for a bulletin.
+pub type Recipients { names: List<Text> }
+  claim has_no_duplicates(@names)
+
+pub fn Recipients.new(take names: List<Text>) -> Recipients {
+  proved require has_no_duplicates(names)
+
+  Recipients { names }
+}
 
 pub type Outcome = repeat | queued(missed_by: List<Text>)
 
 // Whether the bulletin went once, at the end, into the outbox of each of these peers that had room,
 // and no other outbox changed.
 spec fn was_offered(
-  earlier: Table<Text, Outbox>,
-  later: Table<Text, Outbox>,
+  earlier: Map<Text, Outbox>,
+  later: Map<Text, Outbox>,
   queued: Queued,
   peers: [Text],
   capacity: Capacity,
@@ -147,7 +178,7 @@ spec fn was_offered(
 }
 
 spec fn lacks_room(
-  boxes: Table<Text, Outbox>,
+  boxes: Map<Text, Outbox>,
   peer: Text,
   bulletin: Bulletin,
   capacity: Capacity,
@@ -159,24 +190,22 @@ spec fn lacks_room(
 // so sending it again mends a gap and gives nobody a second copy.
 pub fn Exchange.forward(
   edit self,
-  edit tx: Tx,
   bulletin: Frozen<Bulletin>,
-  recipients: [Text],
+  recipients: Recipients,
   now: MonotonicTime,
 ) -> Outcome {
-  proved require has_no_duplicates(recipients)
   spec earlier = (old @memory).recall(bulletin.fingerprint, now)
 
   // A bulletin is owed to its recipients, except those that are remembered to have had it.
   spec had_it = if earlier is some(seen) { seen.had_by[..] } else { [] }
-  spec owed_to = recipients.filter(peer => not had_it.has(peer))
+  spec owed_to = recipients.names.filter(peer => not had_it.has(peer))
 
   // The operator's settings stay as they were.
   claim @capacity == old @capacity and @memory.window == old @memory.window
 
   // A bulletin is dropped just when it's remembered and all of its recipients have had it.
   claim (result is :repeat)
-    == (earlier is not none and every peer in recipients { had_it.has(peer) })
+    == (earlier is not none and every peer in recipients.names { had_it.has(peer) })
 
   // It's queued for each peer that's owed it and has room, and for no other. Its wait begins now.
   claim was_offered(old @outboxes, @outboxes, Queued { bulletin, at: now }, owed_to, @capacity)
@@ -195,7 +224,8 @@ pub fn Exchange.forward(
     and every peer: Text {
       seen.had_by.has(peer)
         == (had_it.has(peer)
-          or (recipients.has(peer) and not lacks_room(old @outboxes, peer, bulletin, @capacity)))
+          or (recipients.names.has(peer)
+            and not lacks_room(old @outboxes, peer, bulletin, @capacity)))
     }
 
   // What's remembered of other bulletins stays as it was, unless the memory is full.
@@ -205,20 +235,21 @@ pub fn Exchange.forward(
     }
   }
 
-  var had_by = List<Text>(), owed: List<Text> = copy recipients
+  var had_by = List<Text>(), owed: List<Text> = copy recipients.names
   if @memory.recall(bulletin.fingerprint, now) is some(sighting) {
-    if sighting.had_by.value == recipients { return :repeat }  // the usual case, and a quick one
+    // This is the usual case, and a quick one.
+    if sighting.had_by.value == recipients.names { return :repeat }
     owed.retain(peer => not sighting.had_by.has(peer))
     if owed.is_empty() { return :repeat }
     had_by = sighting.had_by.value
   }
 
   queued = Queued { bulletin, at: now }
-  missed_by = offer(edit @outboxes, edit tx, queued, owed, @capacity)
+  missed_by = offer(edit @outboxes, queued, owed, @capacity)
   owed.retain(peer => not missed_by.has(peer))
   @memory.record(bulletin.fingerprint, if had_by.is_empty() { owed } else { had_by + owed }, now)
   if edit @journal is some(journal) {
-    journal.note_seen(bulletin.fingerprint, @memory.sightings.at(bulletin.fingerprint).had_by, now)
+    journal.note_seen(bulletin.fingerprint, @memory.sightings[bulletin.fingerprint].had_by, now)
     journal.note_queued(queued, owed)
   }
 
@@ -227,8 +258,7 @@ pub fn Exchange.forward(
 
 // Adds a bulletin to these peers' outboxes, and returns the names of those that had no room.
 fn offer(
-  edit boxes: Table<Text, Outbox>,
-  edit tx: Tx,
+  edit boxes: Map<Text, Outbox>,
   queued: Queued,
   peers: [Text],
   capacity: Capacity,
@@ -251,10 +281,10 @@ fn offer(
     }
 
     prove not peers[..at].has(peer)
-    edit outbox = boxes.at_to_edit(peer)
+    edit outbox = boxes[peer]
     if outbox.has_room_for(queued.bulletin, capacity) {
       outbox.add(queued)
-      tx.wake_all(news_for(peer))
+      news_for(peer).wake_all()
     } else {
       missed_by.push(peer)
     }
@@ -263,7 +293,7 @@ fn offer(
   missed_by
 }
 
-pub fn Exchange.mark_written(edit self, edit tx: Tx, peer: Str, count: Size) {
+pub fn Exchange.mark_written(edit self, peer: Str, count: Size) {
   // Only that peer's oldest bulletins are taken away, and they're still remembered.
   claim (old @outboxes).get(peer) is some(before)
     and @outboxes.get(peer) is some(after)
@@ -274,8 +304,8 @@ pub fn Exchange.mark_written(edit self, edit tx: Tx, peer: Str, count: Size) {
 
   claim identical(@memory, old @memory)
 
-  @outboxes.at_to_edit(peer).remove_oldest(count)
-  tx.wake_all(outbox_shrunk)
+  @outboxes[peer].remove_oldest(count)
+  outbox_shrunk.wake_all()
 }
 
 // Notes that the oldest of the peer's bulletins that were written, or are being written, won't be
@@ -298,7 +328,7 @@ pub fn Exchange.put_back(edit self, peer: Str, copies: [Queued]) {
 
   claim identical(@memory, old @memory)
 
-  @outboxes.at_to_edit(peer).put_back(copies)
+  @outboxes[peer].put_back(copies)
 }
 
 // Counts bulletins that left the peer's outbox as missed by it, so that a resend reaches it.
@@ -322,14 +352,14 @@ pub fn Exchange.mark_missed(edit self, peer: Str, bulletins: [Frozen<Bulletin>])
           and not is_waiting(outbox.contents, fingerprint)))
   }
 
-  lost = @outboxes.at(peer).lacking(bulletins).keys()
+  lost = @outboxes[peer].lacking(bulletins).keys()
   @memory.mark_missed(lost, peer)
   if edit @journal is some(journal) { journal.note_missed(peer, lost) }
 }
 
 // Drops what has waited too long for the peer, and returns how many that was. It mustn't be called
 // while a batch is being written from that outbox.
-pub fn Exchange.drop_stale(edit self, edit tx: Tx, peer: Str, now: MonotonicTime) -> Size {
+pub fn Exchange.drop_stale(edit self, peer: Str, now: MonotonicTime) -> Size {
   // Only that peer's oldest bulletins go, and the rest stay in order.
   claim (old @outboxes).get(peer) is some(before)
     and @outboxes.get(peer) is some(after)
@@ -360,12 +390,12 @@ pub fn Exchange.drop_stale(edit self, edit tx: Tx, peer: Str, now: MonotonicTime
           and not is_waiting(before.contents[result..], fingerprint)))
   }
 
-  edit outbox = @outboxes.at_to_edit(peer)
+  edit outbox = @outboxes[peer]
   stale = outbox.stale(now, max_dropped_at_once)
   outbox.remove_oldest(stale.size)
   left = outbox.size()
   if edit @journal is some(journal) { journal.note_stale(peer, stale.size, left) }
   @mark_missed(peer, stale.map(queued => queued.bulletin))
-  tx.wake_all(outbox_shrunk)
+  outbox_shrunk.wake_all()
   stale.size
 }

@@ -6,32 +6,32 @@ test "a million bulletins can be remembered" {
 }
 
 test "a resend goes to just the recipients that haven't had it, even if they've changed" {
-  var exchange = Exchange.new(["a", "b", "c"], 1000, 1h), tx = Tx.for_test()
+  var exchange = Exchange.new(["a", "b", "c"], 1000, 1h)
   bulletin = Frozen.of(bulletins.parse(message(synop_heading)))
   now = Clock.monotonic()
-  expect exchange.forward(edit tx, bulletin, ["a"], now) == :queued([])
-  expect exchange.forward(edit tx, bulletin, ["b"], now) == :queued([])
-  expect exchange.forward(edit tx, bulletin, ["a", "b"], now) == :repeat
-  expect exchange.forward(edit tx, bulletin, ["a", "b", "c"], now) == :queued([])
-  expect ["a", "b", "c"].all(peer => exchange.outbox(peer).size() == 1)
+  expect exchange.forward(bulletin, Recipients(["a"]), now) == :queued([])
+  expect exchange.forward(bulletin, Recipients(["b"]), now) == :queued([])
+  expect exchange.forward(bulletin, Recipients(["a", "b"]), now) == :repeat
+  expect exchange.forward(bulletin, Recipients(["a", "b", "c"]), now) == :queued([])
+  expect ["a", "b", "c"].all(peer => exchange.count_waiting(peer) == 1)
 }
 
 test "a bulletin is stale just when it has waited its peer's limit" {
-  var exchange = Exchange.new(["a", "b"], 1000, 1h, Map.of_pairs([("a", 10s)])), tx = Tx.for_test()
+  var exchange = Exchange.new(["a", "b"], 1000, 1h, Map.of_pairs([("a", 10s)]))
   bulletin = Frozen.of(bulletins.parse(message(synop_heading)))
   now = Clock.monotonic()
-  expect exchange.forward(edit tx, bulletin, ["a", "b"], now) == :queued([])
-  expect exchange.drop_stale(edit tx, "a", now + each(-1h, 0s, 10s - 1us)) == 0
-  expect exchange.drop_stale(edit tx, "a", now + each(10s, 100_000h)) == 1
-  expect exchange.drop_stale(edit tx, "b", now + 100_000h) == 0
+  expect exchange.forward(bulletin, Recipients(["a", "b"]), now) == :queued([])
+  expect exchange.drop_stale("a", now + each(-1h, 0s, 10s - 1us)) == 0
+  expect exchange.drop_stale("a", now + each(10s, 100_000h)) == 1
+  expect exchange.drop_stale("b", now + 100_000h) == 0
 }
 
 test "a stale bulletin isn't owed to a peer that has a later copy waiting" {
-  var exchange = Exchange.new(["a"], 1000, 8s, Map.of_pairs([("a", 10s)])), tx = Tx.for_test()
+  var exchange = Exchange.new(["a"], 1000, 8s, Map.of_pairs([("a", 10s)]))
   bulletin = Frozen.of(bulletins.parse(message(synop_heading)))
   now = Clock.monotonic()
-  expect exchange.forward(edit tx, bulletin, ["a"], now) == :queued([])
-  expect exchange.forward(edit tx, bulletin, ["a"], now + 9s) == :queued([])
-  expect exchange.drop_stale(edit tx, "a", now + 10s) == 1
-  expect exchange.forward(edit tx, bulletin, ["a"], now + 11s) == :repeat
+  expect exchange.forward(bulletin, Recipients(["a"]), now) == :queued([])
+  expect exchange.forward(bulletin, Recipients(["a"]), now + 9s) == :queued([])
+  expect exchange.drop_stale("a", now + 10s) == 1
+  expect exchange.forward(bulletin, Recipients(["a"]), now + 11s) == :repeat
 }

@@ -5,7 +5,6 @@
 import cli
 import net
 import semaphore
-import shared_state
 import tasks
 import server/listener
 import server/wal
@@ -30,7 +29,7 @@ fn main() -> u8 {
     config.repeat_window,
     config.stale_limits,
   )
-  with Shared = shared_state.new(empty, Exchange.visit_tables) { serve(options.listen, config, []) }
+  with Shared = empty { serve(options.listen, config, []) }
   0
 }
 
@@ -39,7 +38,7 @@ fn serve_and_save(address: net.Address, config: Configuration, folder: cli.File)
   (log, status) = saving.open(folder, edit saved) else return 1
   (restored, first_lines) = restoring.restore(saved, config)
   with Log = saving.LogFilter {},
-      Shared = shared_state.new(restored, Exchange.visit_tables),
+      Shared = restored,
       wal.Wal = take log,
       saving.Health = take status {
     is_saved = with_background(() => {

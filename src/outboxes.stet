@@ -1,5 +1,4 @@
 // The bulletins that one peer has yet to be sent, oldest first.
-import shared_state { Table, Visitor }
 import ./bulletins { Bulletin, Fingerprint }
 
 // In bytes. A terabyte is more than any machine that runs this has.
@@ -11,27 +10,17 @@ pub type StaleLimit = Duration where 1s <= it <= 648h
 // A peer's copy of a bulletin, and when its wait began, by the switch's clock.
 pub data Queued { bulletin: Frozen<Bulletin>, at: MonotonicTime }
 
-// Bulletins are numbered as they're added. A shared_state.Queue works the same way, but has no
-// claims that would let a proof follow its order.
 pub type Outbox {
-  waiting: Table<Int, Queued> = Table(),
-  first_number: Int = 0,
-  next_number: Int = 0,
+  waiting: Deque<Queued> = Deque(),
   pub readonly stale_limit: StaleLimit?,
 
   // How many copies of each bulletin are waiting. It's only kept if there's a stale limit, since
   // `lacking` is then asked too often to search them all.
-  copy_counts: Table<Fingerprint, Int> = Table(),
+  copy_counts: Map<Fingerprint, Int> = Map(),
   pub readonly bytes_waiting: Int = 0,
   pub readonly contents: ProofOnly<List<Queued>> = proof_only([]),  // `waiting`, in order
 }
-  claim @first_number + @contents.size == @next_number
-  claim every number: Int {
-    @waiting.has(number) == (@first_number <= number < @next_number)
-  }
-  claim every number in @first_number..@next_number {
-    @waiting.get(number) is some(held) and held == @contents[number - @first_number]
-  }
+  claim @waiting.items() == @contents
 
   // The count of bytes can't drift, so an outbox that has been written out has room again.
   claim @bytes_waiting == @contents.sum(queued => queued.bulletin.message.size)
@@ -54,14 +43,7 @@ pub fn Outbox.new(stale_limit: StaleLimit?) -> Outbox {
 pub fn Outbox.size(self) -> Int {
   claim result == @contents.size
 
-  @next_number - @first_number
-}
-
-pub fn Outbox.visit_tables(edit self, edit visitor: Visitor) {
-  claim @contents == old @contents
-
-  @waiting.visit(edit visitor)
-  @copy_counts.visit(edit visitor)
+  @waiting.size
 }
 
 // Corrections and amendments have as much room again, which routine bulletins can't use up.
@@ -83,8 +65,7 @@ pub fn Outbox.add(edit self, take queued: Queued) {
   @contents = proof_only(@contents + [queued])
   @bytes_waiting += queued.bulletin.message.size
   if @stale_limit is not none { adjust(edit @copy_counts, queued.bulletin.fingerprint, 1) }
-  @waiting.put(@next_number, queued)
-  @next_number += 1
+  @waiting.push_back(queued)
 }
 
 pub fn Outbox.put_back(edit self, copies: [Queued]) {
@@ -99,8 +80,7 @@ fn Outbox.add_first(edit self, take queued: Queued) {
   @contents = proof_only([queued] + @contents)
   @bytes_waiting += queued.bulletin.message.size
   if @stale_limit is not none { adjust(edit @copy_counts, queued.bulletin.fingerprint, 1) }
-  @first_number -= 1
-  @waiting.put(@first_number, queued)
+  @waiting.push_front(queued)
 }
 
 // The oldest bulletins, until they add up to `size` bytes. They stay here until they're written.
@@ -109,7 +89,7 @@ pub fn Outbox.next_batch(self, size: Size) -> List<Queued> {
   claim if size > 0 and not @contents.is_empty() { not result.is_empty() }
 
   var batch = List<Queued>(), total = 0
-  while total < size and @waiting.get(@first_number + batch.size) is some(queued) {
+  while total < size and @waiting.get(batch.size) is some(queued) {
     total += queued.bulletin.message.size
     batch.push(queued)
   }
@@ -143,7 +123,7 @@ pub fn Outbox.stale(self, now: MonotonicTime, max_count: Size) -> List<Queued> {
 
 fn Outbox.stale_at(self, place: Size, now: MonotonicTime) -> read Queued? {
   limit = try @stale_limit
-  queued = try @waiting.get(@first_number + place)
+  queued = try @waiting.get(place)
   if now - queued.at >= limit { queued } else { none }
 }
 
@@ -175,7 +155,7 @@ pub fn Outbox.lacking(self, bulletins: [Frozen<Bulletin>]) -> Set<Fingerprint> {
         == (has_copy(bulletins, fingerprint) and not is_waiting(@contents[..at], fingerprint))
     }
 
-    absent.swap_remove(@waiting.at(@first_number + at).bulletin.fingerprint)
+    absent.swap_remove(@waiting[at].bulletin.fingerprint)
   }
 
   absent
@@ -194,15 +174,13 @@ pub fn Outbox.remove_oldest(edit self, count: Size) {
 fn Outbox.remove_first(edit self) {
   claim not (old @contents).is_empty() and @contents == (old @contents)[1..]
 
-  oldest = @waiting.get(@first_number) else panic("only bulletins that were waiting are removed")
+  oldest = @waiting.pop_front() else panic("only bulletins that were waiting are removed")
   @bytes_waiting -= oldest.bulletin.message.size
   if @stale_limit is not none { adjust(edit @copy_counts, oldest.bulletin.fingerprint, -1) }
-  @waiting.remove(@first_number)
-  @first_number += 1
   @contents = proof_only(@contents[1..])
 }
 
-fn adjust(edit counts: Table<Fingerprint, Int>, fingerprint: Fingerprint, change: Int) {
+fn adjust(edit counts: Map<Fingerprint, Int>, fingerprint: Fingerprint, change: Int) {
   count = (counts.get(fingerprint) else 0) + change
-  if count == 0 { counts.remove(fingerprint) } else { counts.put(fingerprint, count) }
+  if count == 0 { counts.swap_remove(fingerprint) } else { counts.put(fingerprint, count) }
 }

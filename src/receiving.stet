@@ -1,11 +1,10 @@
 // Handles one sender's connection. The procedure has no replies, so nothing is written to it.
 import semaphore
-import shared_state
 import tasks
 import server/listener
 import ./bulletins { Bulletin }
 import ./configuration { Configuration }
-import ./exchange { Shared }
+import ./exchange { Recipients, Shared }
 import ./reader { Event, Reader }
 
 // A lock, which a sender holds while it queues the bulletins of one read.
@@ -92,11 +91,8 @@ fn forward(sender: Str, bulletin: Frozen<Bulletin>, config: Configuration) {
     return Log.line("sender {sender}: no peer asks for {heading}")
   }
 
-  now = shared_state.read(Shared, state => state.now())
-  match shared_state.change(
-    Shared,
-    (state, tx) => state.forward(edit tx, bulletin, recipients, now),
-  ) {
+  now = Shared.now()
+  match Shared.forward(bulletin, Recipients(recipients), now) {
     :repeat => Log.line("sender {sender}: dropped a repeat of {heading}")
     :queued(missed_by) => for peer in missed_by {
       Log.line("peer {peer}: outbox full, so it missed {heading}")

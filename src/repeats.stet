@@ -1,5 +1,4 @@
 // Remembers which bulletins have been forwarded, so that a repeat can be dropped.
-import shared_state { Queue, Table, Visitor }
 import ./bulletins { Fingerprint }
 
 // A heading names a day of the month, so from 28 days on it may belong to a new bulletin.
@@ -19,7 +18,7 @@ pub type Sighting {
 }
 
 // A million bulletins go to only a few different lists of peers, so each list is kept once.
-type Groups { lists: Table<List<Text>, Frozen<List<Text>>> = Table() }
+type Groups { lists: Map<List<Text>, Frozen<List<Text>>> = Map() }
   claim every peers: List<Text> {
     if @lists.get(peers) is some(kept) { kept.value == peers }
   }
@@ -34,22 +33,16 @@ fn Groups.share(edit self, peers: [Text]) -> Frozen<List<Text>> {
 }
 
 pub type Memory {
-  pub readonly sightings: Table<Fingerprint, Sighting> = Table(),
+  pub readonly sightings: Map<Fingerprint, Sighting> = Map(),
   pub readonly window: Window,
   pub readonly max_size: Size,
 
   // Oldest first. A bulletin that came again after its window is here once for each time.
-  arrivals: Queue<(Fingerprint, MonotonicTime)> = Queue(),
+  arrivals: Deque<(Fingerprint, MonotonicTime)> = Deque(),
   groups: Groups = Groups {},
 }
 
 pub fn Memory.new(window: Window, max_size: Size) -> Memory { Memory { window, max_size } }
-
-pub fn Memory.visit_tables(edit self, edit visitor: Visitor) {
-  @sightings.visit(edit visitor)
-  @arrivals.visit(edit visitor)
-  @groups.lists.visit(edit visitor)
-}
 
 // The earlier sighting that makes this bulletin a repeat, if there is one.
 pub fn Memory.recall(self, fingerprint: Fingerprint, now: MonotonicTime) -> read Sighting? {
@@ -83,7 +76,7 @@ pub fn Memory.record(edit self, fingerprint: Fingerprint, had_by: [Text], now: M
 
   group = @groups.share(had_by)
   if @recall(fingerprint, now) is not none {
-    @sightings.at_to_edit(fingerprint).had_by = group
+    @sightings[fingerprint].had_by = group
     return
   }
 
@@ -107,7 +100,7 @@ pub fn Memory.mark_missed(edit self, lost: [Fingerprint], peer: Str) {
   for at, fingerprint in lost {
     invariant was_marked(old self, self, lost[..at], peer)
 
-    if edit @sightings.get_to_edit(fingerprint) is some(sighting) {
+    if edit @sightings.get(fingerprint) is some(sighting) {
       sighting.had_by = @groups.share(sighting.had_by.filter(name => name != peer))
     }
   }
@@ -142,18 +135,18 @@ pub fn Memory.forget_expired(edit self, now: MonotonicTime) {
 
 // Oldest first.
 pub fn Memory.each<E>(self, visit: fn(Fingerprint, Sighting) fails E) fails E {
-  @arrivals.each(((fingerprint, at)) => {
+  for (fingerprint, at) in @arrivals {
     if @sightings.get(fingerprint) is some(sighting) and sighting.at == at {
       visit(fingerprint, sighting)
     }
-  })
+  }
 }
 
-pub fn Memory.is_full(self) -> Bool { @arrivals.size() >= @max_size }
+pub fn Memory.is_full(self) -> Bool { @arrivals.size >= @max_size }
 
 fn Memory.forget_oldest(edit self, now: MonotonicTime, is_forced: Bool) {
   (fingerprint, at) = @arrivals.first() else return
   if now - at < @window and not is_forced { return }
-  if @sightings.get(fingerprint)?.at == at { @sightings.remove(fingerprint) }
+  if @sightings.get(fingerprint)?.at == at { @sightings.swap_remove(fingerprint) }
   @arrivals.pop_front()
 }

@@ -7,7 +7,7 @@ test "a full memory forgets its oldest bulletin" {
 
   expect [0, 1, 2, 3, 4].filter(n => memory.recall(fingerprint(u8(n)), now) is not none)
     == [2, 3, 4]
-  expect memory.sightings.size() == 3
+  expect memory.sightings.size == 3
 }
 
 test "old bulletins are cleared away as new ones come" {
@@ -16,7 +16,7 @@ test "old bulletins are cleared away as new ones come" {
   for number in 0..100 { memory.record(fingerprint(u8(number)), [], start) }
   for number in 100..150 { memory.record(fingerprint(u8(number)), [], start + 1h) }
 
-  expect memory.sightings.size() == 50
+  expect memory.sightings.size == 50
 }
 
 test "old bulletins can be cleared away with no new ones" {
@@ -27,7 +27,7 @@ test "old bulletins can be cleared away with no new ones" {
   }
 
   memory.forget_expired(start + 1h + 59s)
-  expect memory.sightings.size() == 40
+  expect memory.sightings.size == 40
 }
 
 data Arrival { bulletin: u8, seconds_later: u8 }

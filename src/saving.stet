@@ -2,7 +2,6 @@
 // Forwarding never waits for it.
 import bytes
 import cli
-import shared_state
 import system
 import tasks
 import server/wal
@@ -82,7 +81,7 @@ pub fn keep_saving() { _ = tasks.all(keep_writing, watch_syncs, keep_trimming) }
 
 // Returns whether everything has been saved.
 pub fn finish() -> Bool {
-  write(take_record())
+  write(Shared.take_record())
 
   // After a failure, the log may refuse for some seconds even though the disk has been mended.
   last_try = Clock.monotonic() + retrying_at_stop
@@ -107,7 +106,7 @@ fn save_the_rest() -> Bool {
 fn keep_writing() {
   var next_idle_save = Clock.monotonic(), next_retry = Clock.monotonic()
   loop {
-    record = take_record()
+    record = Shared.take_record()
     now = Clock.monotonic()
     if not record.entries.is_empty() or now >= next_idle_save {
       write(record)
@@ -122,10 +121,6 @@ fn keep_writing() {
 
     if tasks.sleep(save_interval) is not :woke { return }
   }
-}
-
-fn take_record() -> Record {
-  shared_state.change(Shared, (state, _) => state.take_record())
 }
 
 // A record that can't be written is dropped, since the disk may stay full for days. So are all
@@ -143,7 +138,7 @@ fn write(record: Record) {
 fn close_gap() {
   if not wal.checkpoint_now() { return }
   Health.set_gap(false)
-  write(take_record())
+  write(Shared.take_record())
 }
 
 fn keep_trimming() {
@@ -153,11 +148,9 @@ fn keep_trimming() {
 // The log takes a snapshot by itself when it has grown, but can't tell that the exchange has
 // shrunk.
 fn trim() {
-  shared_state.change(Shared, (state, _) => state.forget_expired())
-  if Health.has_shrunk(weight()) and not Health.has_gap() { _ = wal.checkpoint_now() }
+  Shared.forget_expired()
+  if Health.has_shrunk(Shared.weight()) and not Health.has_gap() { _ = wal.checkpoint_now() }
 }
-
-fn weight() -> Int { shared_state.read(Shared, state => state.weight()) }
 
 fn watch_syncs() {
   while tasks.sleep(save_interval) is :woke { _ = check_syncs() }
@@ -185,10 +178,10 @@ fn report_failure(why: LogLine) {
 
 fn write_snapshot(checkpoint: wal.Checkpoint) -> Bool {
   // What the snapshot holds mustn't come again in a record after it.
-  write(take_record())
+  write(Shared.take_record())
   checkpoint.set_last_seq(wal.last_seq())
-  Health.note_snapshot(weight())
-  snapshot = shared_state.read(Shared, state => state.snapshot())
+  Health.note_snapshot(Shared.weight())
+  snapshot = Shared.snapshot()
   snapshot.each_record(record => {
     checkpoint.put(bytes.encode(record))
     if not checkpoint.yield_now() { fail NoAnswer {} }

@@ -1,5 +1,4 @@
 // Drops one peer's stale bulletins, whether it's up or down, and logs how many.
-import shared_state
 import tasks
 import ./exchange { Shared }
 import ./outboxes { Queued }
@@ -36,13 +35,9 @@ fn State.take_due(edit self, now: MonotonicTime) -> Int {
 
 fn State.take_unlogged(edit self) -> Int { replace(edit @unlogged, 0) }
 
-fn limit_of(peer: Str) -> Duration? {
-  shared_state.read(Shared, state => state.outbox(peer).stale_limit)
-}
-
 // Runs until it's canceled.
 pub fn keep_sweeping(peer: Str) {
-  interval = if limit_of(peer) is none { forever } else { sweep_interval }
+  interval = if Shared.stale_limit(peer) is none { forever } else { sweep_interval }
   sweep(peer)
   while tasks.sleep(interval) is :woke { sweep(peer) }
 }
@@ -51,8 +46,8 @@ pub fn keep_sweeping(peer: Str) {
 // to be resumed.
 pub fn pause(peer: Str, oldest: Queued) -> Duration {
   Sweeper.pause()
-  limit = limit_of(peer) else return forever
-  waited = shared_state.read(Shared, state => state.now()) - oldest.at
+  limit = Shared.stale_limit(peer) else return forever
+  waited = Shared.now() - oldest.at
   max(limit - waited, sweep_interval)
 }
 
@@ -63,24 +58,23 @@ pub fn sweep(peer: Str) {
 
 // The last sweep, at a stop.
 pub fn finish(peer: Str) {
-  drop_stale(peer)
+  tasks.uncanceled(forever, () => drop_stale(peer))
   log(peer, Sweeper.take_unlogged())
 }
 
 // Other tasks run between the portions, but not after the last.
 fn drop_stale(peer: Str) {
   loop {
-    now = shared_state.read(Shared, state => state.now())
+    now = Shared.now()
     if not can_drop(peer, now) { return }
-    count = shared_state.change(Shared, (state, tx) => state.drop_stale(edit tx, peer, now))
+    count = Shared.drop_stale(peer, now)
     Sweeper.note_dropped(count)
-    if not can_drop(peer, now) { return }
-    _ = tasks.sleep(0s)
+    if not can_drop(peer, now) or tasks.sleep(0s) is not :woke { return }
   }
 }
 
 fn can_drop(peer: Str, now: MonotonicTime) -> Bool {
-  not Sweeper.is_paused() and shared_state.read(Shared, state => state.outbox(peer).has_stale(now))
+  not Sweeper.is_paused() and Shared.has_stale(peer, now)
 }
 
 fn log(peer: Str, count: Int) {
