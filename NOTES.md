@@ -27,6 +27,9 @@ None.
 11. A start that fails, for any reason, loses nothing that was saved.
 12. Nothing is dropped as stale before its time, or for a peer without `stale_seconds`.
 13. What isn't dropped as stale still arrives in order.
+14. Running short of memory never ends the switch, or loses a bulletin that's waiting.
+15. What the switch saved under a memory limit starts under that limit, with the same peers, whatever
+    their `stale_seconds`.
 
 ## Other rules
 - The sequence number is forwarded unchanged, so a peer that checks the numbers will see gaps.
@@ -48,7 +51,9 @@ None.
 - A sender may have several connections, and none is closed for being silent. There's room for one per
   4 MB of the memory limit, if open files allow. After that new ones are turned away, which is logged.
 - Near the process's memory limit, a sender whose bulletin doesn't fit is reset, and loses what it had
-  on its way. That's logged as a panic, and the switch carries on.
+  on its way. That's logged, and the switch carries on. It holds for a correction too, and whichever
+  peers it's for, so absent peers' backlogs can then shut out a healthy one, despite rules 6 and 7. A
+  repeat needs no room, and is just dropped.
 - A connection that begins as HTTP, TLS or STUN does is closed, so a web page can't inject bulletins.
 - A binary or fax message's length is trusted, and the rest of it is awaited for two seconds. If it's
   later than that, doesn't end in CR CR LF ETX, or seems to run over another message, it's searched for

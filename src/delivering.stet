@@ -9,10 +9,9 @@ import ./circuits { Circuit, Ending }
 import ./configuration { Peer }
 import ./exchange { Shared }
 import ./framing
-import ./outboxes { Queued }
+import ./outboxes { Queued, batch_size }
 import ./sweeping { Sweeper }
 
-const batch_size = 64 << 10
 const first_redial_delay = 250ms
 const longest_redial_delay = 5s
 const shutdown_grace = 3s

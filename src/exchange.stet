@@ -13,12 +13,14 @@ pub shared port Shared = Exchange {
   is_saved,
   forget_expired,
   weight,
+  working_room,
   take_record,
   snapshot,
   count_waiting,
   next_batch,
   stale_limit,
   has_stale,
+  is_repeat,
   forward,
   mark_written,
   settle,
@@ -119,6 +121,14 @@ pub fn Exchange.weight(self) -> Int {
   total
 }
 
+// The memory that it may take, beyond what's in use, to deliver, save and restore what's held.
+pub fn Exchange.working_room(self) -> Int {
+  var total = @memory.working_room(@is_saved()) + (@journal?.working_room() else 0)
+  for _, outbox in @outboxes { total += outbox.working_room(@is_saved()) }
+
+  total
+}
+
 // What has happened since this was last called.
 pub fn Exchange.take_record(edit self) -> Record {
   now = @now()
@@ -152,6 +162,16 @@ pub fn Recipients.new(take names: List<Text>) -> Recipients {
   proved require has_no_duplicates(names)
 
   Recipients { names }
+}
+
+pub fn Exchange.is_repeat(
+  self,
+  bulletin: Frozen<Bulletin>,
+  recipients: [Text],
+  now: MonotonicTime,
+) -> Bool {
+  @memory.recall(bulletin.fingerprint, now) is some(seen)
+    and recipients.all(peer => seen.had_by.has(peer))
 }
 
 pub type Outcome = repeat | queued(missed_by: List<Text>)

@@ -1,29 +1,51 @@
 // Notes each change to the exchange until it's saved. A switch with no data folder has no journal.
+import tasks
 import ./backlogs { Backlogs }
 import ./bulletins { Fingerprint }
 import ./outboxes { Queued }
 import ./records { Entry }
 
-pub type Journal { pub readonly backlogs: Backlogs, unsaved: List<Entry> }
+// Wakes the saver early, since a tenth of a second's traffic can be a lot of memory.
+pub const filled = tasks.Notify.new()
+const size_worth_saving = 1 << 20
+
+pub type Journal {
+  pub readonly backlogs: Backlogs,
+  unsaved: List<Entry> = [],
+  unsaved_size: Int = 0,
+}
 
 pub fn Journal.new(take backlogs: Backlogs, changes: [Entry]) -> Journal {
-  Journal { backlogs, unsaved: changes }
+  var journal = Journal { backlogs }
+  for entry in changes { journal.note(entry) }
+
+  journal
 }
+
+fn Journal.note(edit self, take entry: Entry) {
+  @unsaved_size += entry.rough_size()
+  @unsaved.push(entry)
+  if @unsaved_size >= size_worth_saving { filled.wake_all() }
+}
+
+// The memory that it takes to encode what's unsaved, and for the log to hold that until it's
+// synced.
+pub fn Journal.working_room(self) -> Int { 3 * @unsaved_size }
 
 pub fn Journal.note_queued(edit self, queued: Queued, peers: [Text]) {
   if peers.is_empty() { return }
   @backlogs.add(queued, peers)
-  @unsaved.push(:queued_at(queued.bulletin, peers, records.reading(queued.at)))
+  @note(:queued_at(queued.bulletin, peers, records.reading(queued.at)))
 }
 
 pub fn Journal.note_settled(edit self, peer: Str, count: Size) {
   @backlogs.remove_oldest(peer, count)
-  @unsaved.push(:settled(peer, count))
+  @note(:settled(peer, count))
 }
 
 pub fn Journal.note_stale(edit self, peer: Str, count: Size, left: Size) {
   @backlogs.remove_before_newest(peer, count, left)
-  @unsaved.push(:went_stale(peer, count, left))
+  @note(:went_stale(peer, count, left))
 }
 
 pub fn Journal.note_seen(
@@ -32,12 +54,15 @@ pub fn Journal.note_seen(
   had_by: Frozen<List<Text>>,
   now: MonotonicTime,
 ) {
-  @unsaved.push(:seen(fingerprint, had_by, records.reading(now)))
+  @note(:seen(fingerprint, had_by, records.reading(now)))
 }
 
 pub fn Journal.note_missed(edit self, peer: Str, fingerprints: [Fingerprint]) {
-  @unsaved.push(:missed(peer, fingerprints))
+  @note(:missed(peer, fingerprints))
 }
 
 // Oldest first.
-pub fn Journal.take_unsaved(edit self) -> List<Entry> { replace(edit @unsaved, []) }
+pub fn Journal.take_unsaved(edit self) -> List<Entry> {
+  @unsaved_size = 0
+  replace(edit @unsaved, [])
+}

@@ -1,5 +1,8 @@
 // The bulletins that one peer has yet to be sent, oldest first.
 import ./bulletins { Bulletin, Fingerprint }
+import ./headroom { Peak }
+
+pub const batch_size = 64 << 10
 
 // In bytes. A terabyte is more than any machine that runs this has.
 pub type Capacity = Int where 1 <= it <= 1 << 40
@@ -17,6 +20,8 @@ pub type Outbox {
   // How many copies of each bulletin are waiting. It's only kept if there's a stale limit, since
   // `lacking` is then asked too often to search them all.
   copy_counts: Map<Fingerprint, Int> = Map(),
+  peak: Peak = Peak.new(),
+  largest_message: Size = 0,
   pub readonly bytes_waiting: Int = 0,
   pub readonly contents: ProofOnly<List<Queued>> = proof_only([]),  // `waiting`, in order
 }
@@ -46,6 +51,20 @@ pub fn Outbox.size(self) -> Int {
   @waiting.size
 }
 
+// The memory that it may yet take to grow, to write a batch, and to be saved and restored.
+pub fn Outbox.working_room(self, is_saved: Bool) -> Int {
+  batch = min(@bytes_waiting, batch_size + @largest_message)
+  batch + @size() * room_per_copy(is_saved, @stale_limit is not none)
+}
+
+// In bytes, as measured. A list doubles as it grows, and a snapshot copies it. A saved outbox with
+// no stale limit may start again with one, and then needs `copy_counts`.
+table room_per_copy(is_saved: Bool, has_stale_limit: Bool) -> Int {
+  false | _     => 24
+  true  | true  => 56
+  true  | false => 76
+}
+
 // Corrections and amendments have as much room again, which routine bulletins can't use up.
 pub fn Outbox.has_room_for(self, bulletin: Bulletin, capacity: Capacity) -> Bool {
   claim if @bytes_waiting < capacity { result }
@@ -64,6 +83,7 @@ pub fn Outbox.add(edit self, take queued: Queued) {
 
   @contents = proof_only(@contents + [queued])
   @bytes_waiting += queued.bulletin.message.size
+  @largest_message = max(@largest_message, queued.bulletin.message.size)
   if @stale_limit is not none { adjust(edit @copy_counts, queued.bulletin.fingerprint, 1) }
   @waiting.push_back(queued)
 }
@@ -79,6 +99,7 @@ fn Outbox.add_first(edit self, take queued: Queued) {
 
   @contents = proof_only([queued] + @contents)
   @bytes_waiting += queued.bulletin.message.size
+  @largest_message = max(@largest_message, queued.bulletin.message.size)
   if @stale_limit is not none { adjust(edit @copy_counts, queued.bulletin.fingerprint, 1) }
   @waiting.push_front(queued)
 }
@@ -178,6 +199,10 @@ fn Outbox.remove_first(edit self) {
   @bytes_waiting -= oldest.bulletin.message.size
   if @stale_limit is not none { adjust(edit @copy_counts, oldest.bulletin.fingerprint, -1) }
   @contents = proof_only(@contents[1..])
+  if @peak.has_fallen_to(@waiting.size) {
+    @waiting.shrink_to_fit()
+    @copy_counts.shrink_to_fit()
+  }
 }
 
 fn adjust(edit counts: Map<Fingerprint, Int>, fingerprint: Fingerprint, change: Int) {

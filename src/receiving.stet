@@ -2,9 +2,10 @@
 import semaphore
 import tasks
 import server/listener
-import ./bulletins { Bulletin }
+import ./bulletins { Bulletin, Heading }
 import ./configuration { Configuration }
 import ./exchange { Recipients, Shared }
+import ./headroom
 import ./reader { Event, Reader }
 
 // A lock, which a sender holds while it queues the bulletins of one read.
@@ -22,6 +23,8 @@ pub const options: listener.Options = listener.Options {
   memory_per_connection: 2 << 20,
   limits: tasks.Limits { cpu: :per_slice(10s), memory: 16 << 20 },
 }
+
+type NoRoom { heading: Heading }
 
 pub fn handle_connection(edit connection: listener.Connection, config: Configuration) {
   address = connection.address() else return Log.line("refused a sender that has no IP address")
@@ -56,6 +59,8 @@ fn next_events(edit connection: listener.Connection, edit input: Reader) -> List
 
 // Senders take turns, and pause for the tasks that write to the peers. Otherwise they'd outrun
 // those tasks, and fill the outbox of a peer that's keeping up. A pause doesn't wait for any peer.
+//
+// If a bulletin doesn't fit in memory, this fails, which resets the sender so that it can tell.
 fn handle_events(sender: Str, events: [Event], config: Configuration) {
   tasks.uncanceled(forever, () => semaphore.with_permit(Turn, () => {
     var queued = 0
@@ -69,8 +74,10 @@ fn handle_events(sender: Str, events: [Event], config: Configuration) {
     }
 
     if queued > 0 { _ = tasks.sleep(0s) }
-  })) catch _ {
-    panic("nothing cancels the wait for a turn")
+  })) catch reason {
+    NoRoom { heading } = reason else panic("nothing cancels the wait for a turn")
+    Log.line("sender {sender}: reset, as memory is too short for {heading}")
+    fail listener.EndReason.aborted
   }
 }
 
@@ -92,10 +99,19 @@ fn forward(sender: Str, bulletin: Frozen<Bulletin>, config: Configuration) {
   }
 
   now = Shared.now()
+  if not has_room() and not Shared.is_repeat(bulletin, recipients, now) { fail NoRoom { heading } }
   match Shared.forward(bulletin, Recipients(recipients), now) {
     :repeat => Log.line("sender {sender}: dropped a repeat of {heading}")
     :queued(missed_by) => for peer in missed_by {
       Log.line("peer {peer}: outbox full, so it missed {heading}")
     }
   }
+}
+
+fn has_room() -> Bool {
+  if headroom.can_grow(Shared.working_room()) { return true }
+
+  // It's new bulletins that clear the old ones away, so they could be shut out for ever.
+  Shared.forget_expired()
+  headroom.can_grow(Shared.working_room())
 }

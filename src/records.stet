@@ -29,6 +29,16 @@ pub type Entry =
   | started(at: Reading)  // What was saved as `queued` begins its wait at the first of these.
   | went_stale(peer: Text, count: Size, left: Size)  // `left` newer ones were still waiting.
 
+// About how many bytes it takes on disk.
+pub fn Entry.rough_size(self) -> Int {
+  match self {
+    :queued_at(bulletin, peers, _) => bulletin.message.size + peers.sum(name => name.size + 1)
+    :seen(_, had_by, _) => sighting_size + had_by.sum(name => name.size + 1)
+    :missed(_, fingerprints) | :dropped(_, fingerprints) => 32 * fingerprints.size
+    else => sighting_size
+  }
+}
+
 // All that happened since the record before, up to this time and date. A record is saved whole or
 // not at all, so a crash always leaves the switch as it stood at one moment.
 pub data Record is Bytes { entries: List<Entry>, time: Reading, date: Moment }
@@ -73,7 +83,7 @@ pub fn Saved.apply(edit self, entry: Entry) {
 pub fn Saved.each_record<E>(self, put: fn(Record) fails E) fails E {
   var entries = List<Entry>(), size = 0
   @each_entry(entry => {
-    size += if entry is :queued_at(bulletin, _, _) { bulletin.message.size } else { sighting_size }
+    size += entry.rough_size()
     entries.push(entry)
     if size >= part_size {
       put(Record { entries: replace(edit entries, []), time: reading(@time), date: @date })

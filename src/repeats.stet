@@ -1,5 +1,6 @@
 // Remembers which bulletins have been forwarded, so that a repeat can be dropped.
 import ./bulletins { Fingerprint }
+import ./headroom { Peak }
 
 // A heading names a day of the month, so from 28 days on it may belong to a new bulletin.
 pub type Window = Duration where 1s <= it <= 648h
@@ -40,6 +41,7 @@ pub type Memory {
   // Oldest first. A bulletin that came again after its window is here once for each time.
   arrivals: Deque<(Fingerprint, MonotonicTime)> = Deque(),
   groups: Groups = Groups {},
+  peak: Peak = Peak.new(),
 }
 
 pub fn Memory.new(window: Window, max_size: Size) -> Memory { Memory { window, max_size } }
@@ -142,6 +144,12 @@ pub fn Memory.each<E>(self, visit: fn(Fingerprint, Sighting) fails E) fails E {
   }
 }
 
+// The memory that it takes for `arrivals` to double, and for a snapshot, as measured.
+pub fn Memory.working_room(self, is_saved: Bool) -> Int {
+  size = @arrivals.size
+  48 * min(size, @max_size - size) + if is_saved { 112 * size } else { 0 }
+}
+
 pub fn Memory.is_full(self) -> Bool { @arrivals.size >= @max_size }
 
 fn Memory.forget_oldest(edit self, now: MonotonicTime, is_forced: Bool) {
@@ -149,4 +157,8 @@ fn Memory.forget_oldest(edit self, now: MonotonicTime, is_forced: Bool) {
   if now - at < @window and not is_forced { return }
   if @sightings.get(fingerprint)?.at == at { @sightings.swap_remove(fingerprint) }
   @arrivals.pop_front()
+  if @peak.has_fallen_to(@arrivals.size) {
+    @arrivals.shrink_to_fit()
+    @sightings.shrink_to_fit()
+  }
 }

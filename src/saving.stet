@@ -6,6 +6,7 @@ import system
 import tasks
 import server/wal
 import ./exchange { Shared }
+import ./journals
 import ./records { Record, Saved }
 
 const save_interval = 100ms
@@ -119,7 +120,7 @@ fn keep_writing() {
       next_retry = Clock.monotonic() + max(retry_interval, (Clock.monotonic() - now) * 9)
     }
 
-    if tasks.sleep(save_interval) is not :woke { return }
+    if journals.filled.wait(save_interval) is :canceled { return }
   }
 }
 

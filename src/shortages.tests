@@ -124,3 +124,25 @@ test "a shortage of memory turns away new bulletins, and changes nothing else" (
     stop()
   })
 }
+
+test "a sender is reset for a new bulletin that doesn't fit, which is logged, but not for a repeat" {
+  with_switch(each(false, true), false, () => {
+    expect is_taken(synop(0))
+    runtime.simulate_memory_shortage(true)
+    since = checkpoint()
+    expect is_taken(synop(0)) and since.was_logged("dropped a repeat")
+    expect not is_taken(message("{synop_heading} CCA"))
+    expect since.was_logged("reset, as memory is too short for \"{synop_heading} CCA\"")
+  })
+}
+
+test "senders that are turned away at once don't hold up their resends" {
+  with_switch(false, false, () => {
+    runtime.simulate_memory_shortage(true)
+    taken = simulate(only: [], () => tasks.map_index(3, i => is_taken(synop(0), "center-{i}")))
+    expect taken == [false, false, false]
+    runtime.simulate_memory_shortage(false)
+    expect tasks.map_index(3, i => is_taken(synop(0), "center-{i}")) == [true, true, true]
+    expect received(bring_up()) == synop(0)
+  })
+}
