@@ -1,0 +1,66 @@
+// Does what takes the most memory to a built switch that's already full. A container would kill it
+// for going over its limit even for a moment.
+import exec
+import io
+import net
+import tasks
+import ./rig { Setup, accept, open, read_exactly, received, send, stop, stream }
+
+fn check_peak(server: exec.Child, what: Str) {
+  status = io.read("/proc/{Exec.pid(server)}/status").utf8_lossy()
+  peak = status.lines()
+    .filter_map(line => line.strip_prefix("VmHWM:")?.trim_suffix("kB").trim().to_int())
+  [kilobytes] = peak else panic("the switch died of {what}")
+  if kilobytes > 128 << 10 { panic("{what} took {kilobytes >> 10} MB") }
+}
+
+fn check_resets(sent: Str, size: Size) {
+  setup = Setup { doors: [1] + List.filled(30, 2), memory: "128M", folder: "resets" }
+  first = setup.start()
+  door = open(2)
+  circuits = List.filled_by(30, _ => accept(door))
+  _ = tasks.sleep(600ms)
+  (_, sizes) =
+    tasks.all(() => send(sent), () => tasks.map(circuits, circuit => received(circuit).size))
+  for circuit in circuits { net.reset(circuit) }
+
+  Net.close(door)
+  _ = tasks.sleep(3s)
+  check_peak(first, "thirty resets")
+  _ = exec.stop(first, :kill, 10s)
+
+  // It saved what's in doubt, and what's waiting.
+  second = setup.start()
+  taken = sent[..sizes[0]]
+  last = taken.last_bytes(size)
+  again = open(2)
+  if not send(last)
+      or List
+        .filled_by(30, _ => accept(again))
+        .any(circuit => read_exactly(circuit, size) != last) {
+    panic("a bulletin in doubt wasn't sent again")
+  }
+
+  if received(accept(open(1))) != taken { panic("the peer that was down lost its backlog") }
+  stop(second)
+}
+
+fn check_new_stale_limit(sent: Str) {
+  setup = Setup { doors: List.filled(20, 1), memory: "128M", folder: "limited" }
+  first = setup.start()
+  if send(sent) { panic("memory wasn't filled") }
+  _ = tasks.sleep(1s)
+  check_peak(first, "filling")
+  _ = exec.stop(first, :kill, 10s)
+
+  second = Setup { ..setup, stale_seconds: 3600 }.start()
+  _ = tasks.sleep(2s)
+  check_peak(second, "a start with stale_seconds")
+  stop(second)
+}
+
+fn main() {
+  sent = stream(0, 300_000, 55)
+  check_resets(sent, 55)
+  check_new_stale_limit(sent)
+}
