@@ -119,5 +119,7 @@ None.
   it listens. A write that a crash cut short isn't damage.
 - If saving fails later, that's logged once and forwarding goes on. The switch saves everything when it
   can, and logs that too. A stop that can't save exits with code 1.
+- If memory is too short to save what peers have in doubt as a record, a snapshot saves it. A crash
+  before that's written loses all since the resets, and so may lose more than the last second.
 - The folder's size follows what's waiting and remembered, and not all past traffic.
 - The breaks on an overlong bulletin are counted afresh at each start.

@@ -129,11 +129,11 @@ pub fn Exchange.working_room(self) -> Int {
   total
 }
 
-// What has happened since this was last called.
-pub fn Exchange.take_record(edit self) -> Record {
+// What has happened since this was last called, or none if there was no room to note it all.
+pub fn Exchange.take_record(edit self) -> Record? {
   now = @now()
   edit journal = @journal else panic("only an exchange with a journal is saved")
-  Record { entries: journal.take_unsaved(), time: records.reading(now), date: Clock.now() }
+  Record { entries: try journal.take_unsaved(), time: records.reading(now), date: Clock.now() }
 }
 
 // This copies the lists, and shares the bulletins.

@@ -2,6 +2,7 @@
 import tasks
 import ./backlogs { Backlogs }
 import ./bulletins { Fingerprint }
+import ./headroom
 import ./outboxes { Queued }
 import ./records { Entry }
 
@@ -13,6 +14,7 @@ pub type Journal {
   pub readonly backlogs: Backlogs,
   unsaved: List<Entry> = [],
   unsaved_size: Int = 0,
+  is_complete: Bool = true,  // None of the unsaved entries has been thrown away.
 }
 
 pub fn Journal.new(take backlogs: Backlogs, changes: [Entry]) -> Journal {
@@ -57,12 +59,18 @@ pub fn Journal.note_seen(
   @note(:seen(fingerprint, had_by, records.reading(now)))
 }
 
+// This can't be refused as a bulletin can, and many peers may be reset at once. If there's no room
+// to save all that they've missed, it's left to a snapshot, for which room is always kept.
 pub fn Journal.note_missed(edit self, peer: Str, fingerprints: [Fingerprint]) {
   @note(:missed(peer, fingerprints))
+  if @unsaved_size >= size_worth_saving and not headroom.can_borrow(@working_room()) {
+    (@unsaved, @unsaved_size, @is_complete) = ([], 0, false)
+  }
 }
 
-// Oldest first.
-pub fn Journal.take_unsaved(edit self) -> List<Entry> {
+// Oldest first, or none if some were thrown away.
+pub fn Journal.take_unsaved(edit self) -> List<Entry>? {
+  entries = replace(edit @unsaved, [])
   @unsaved_size = 0
-  replace(edit @unsaved, [])
+  if replace(edit @is_complete, true) { entries } else { none }
 }

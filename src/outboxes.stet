@@ -91,6 +91,8 @@ pub fn Outbox.add(edit self, take queued: Queued) {
 pub fn Outbox.put_back(edit self, copies: [Queued]) {
   claim @contents == copies + old @contents
 
+  // Doubling its way up to a whole backlog could leave the index twice the size that it needs.
+  if @stale_limit is not none { @copy_counts.reserve(copies.size) }
   for at in reverse 0..copies.size { @add_first(copies[at]) }
 }
 

@@ -109,7 +109,7 @@ fn keep_writing() {
   loop {
     record = Shared.take_record()
     now = Clock.monotonic()
-    if not record.entries.is_empty() or now >= next_idle_save {
+    if record?.entries.is_empty() != true or now >= next_idle_save {
       write(record)
       next_idle_save = now + idle_save_interval
     }
@@ -126,8 +126,9 @@ fn keep_writing() {
 
 // A record that can't be written is dropped, since the disk may stay full for days. So are all
 // those after it, which would make no sense without it.
-fn write(record: Record) {
+fn write(next: Record?) {
   if Health.has_gap() { return }
+  record = next else return Health.set_gap(true)
   _ = wal.write(bytes.encode(record)) catch why {
     Health.set_gap(true)
     report_failure("{why}")
@@ -137,7 +138,11 @@ fn write(record: Record) {
 // What happens during the snapshot waits in the journal, so nothing else may take records
 // meanwhile.
 fn close_gap() {
-  if not wal.checkpoint_now() { return }
+  if not wal.checkpoint_now() {
+    if not tasks.is_canceled() { report_failure("a snapshot couldn't be written") }
+    return
+  }
+
   Health.set_gap(false)
   write(Shared.take_record())
 }
