@@ -401,3 +401,47 @@ test "thousands that go stale together are all dropped at once" {
     expect drops(since) == [2500]
   })
 }
+
+fn forecast(marker: Str = "", size: Size = 1024) -> Text {
+  heading = "FTUK31 EGRR 061100 {marker}".trim_end()
+  message(heading, "TAF".pad_end(size - message(heading, "").size, '7'))
+}
+
+test "a correction or amendment waits in its place while those around it go stale" {
+  with_switch(dropped: 3, scenario: _ => {
+    first = bring_up()
+    send([forecast()])
+    expect received(first) == forecast()
+    Net.close(first)
+
+    send(reports([1]) + [forecast("CCA")] + reports([2]) + [forecast("AAA"), forecast("RRA")])
+    wait(12s)
+    send(reports([3]))
+    a = bring_up()
+    expect received(a) == forecast("CCA") + forecast("AAA") + reports([3]).join("")
+    send([forecast("CCA")] + reports([2]))
+    expect received(a) == reports([2]).join("")
+  })
+}
+
+test "a correction outlasts its original through a stop or a crash" {
+  is_crash = each(false, true)
+  with_switch(has_data: true, dropped: 2, scenario: _ => {
+    send([forecast(), forecast("CCA")] + reports([1]))
+    wait(2s)
+    if is_crash { kill() } else { stop() }
+    wait(12s)
+    expect start_with().has("peer a: bulletins restored: 3")
+    expect received(bring_up()) == forecast("CCA")
+  })
+}
+
+test "an old correction keeps its room, and the stale bulletins behind it give up theirs" {
+  with_switch(configuration(extra: `"outbox_bytes": 3072,`), dropped: 2, scenario: since => {
+    send([forecast("CCA")] + reports([1, 2]))
+    wait(12s)
+    send(reports([3, 4, 5]))
+    expect received(bring_up()) == forecast("CCA") + reports([3, 4]).join("")
+    expect since.log_lines().count(line => line.starts_with("peer a: outbox full")) == 1
+  })
+}
