@@ -139,8 +139,10 @@ test "a bulletin within the procedure's 15,000 bytes is never given up" {
 }
 
 // The same few bulletins are sent over and over. Together they're more than a peer's buffer holds.
-// Two are overlong, and one of those can't be acknowledged until the peer reads.
-const text_sizes = [10, 14_000, 20_000, 14_500, 300, 40_000]
+// Three are overlong, and two of those can't be acknowledged until the peer reads. The last two are
+// a correction and an amendment.
+const text_sizes = [10, 14_000, 20_000, 14_500, 300, 40_000, 9000, 35_000]
+const markers: List<Text> = ["", "", "", "", " RRA", "", " CCA", " AAB"]
 
 // Longer than all the moves take, apart from those that let time pass.
 const stale_limit = 100s
@@ -169,7 +171,7 @@ type Model {
 
 fn Model.send(edit self, bulletin: Int) {
   text = "{bulletin}".repeat(text_sizes[bulletin])
-  sent = message(synop_heading, text, @next_number.zero_pad(5))
+  sent = message(synop_heading + markers[bulletin], text, @next_number.zero_pad(5))
   @next_number += 1
   queue(sent)
   is_new = @remembered.add(bulletin)
@@ -202,12 +204,14 @@ fn Model.reset(edit self) {
 fn Model.go_stale(edit self) {
   var reached = 0, start = 0
   for edit sent in @stream {
-    sent.is_stale = true
+    sent.is_stale = sent.bulletin < 6
     if start <= @position + 2 * peer_buffer { reached += 1 }
     start += sent.message.size
   }
 
-  for skipped in @stream.split_off(reached) { @missed.add(skipped.bulletin) }
+  for waiting in @stream.split_off(reached) {
+    if waiting.is_stale { @missed.add(waiting.bulletin) } else { @stream.push(waiting) }
+  }
 }
 
 fn Model.miss(edit self, lost: [Sending]) {
@@ -218,10 +222,10 @@ fn Model.miss(edit self, lost: [Sending]) {
 
 fn check_resends(door: net.Conn, moves: [Move], has_stale_limit: Bool = false) {
   var circuit = next_circuit(door), model = Model {}
-  for move in moves + [:send(0, 5), :close] {
+  for move in moves + [:send(0, 5), :send(6, 1), :close] {
     _ = tasks.sleep(600ms)
     match move {
-      :send(first, count) => for i in 0..=count % 6 { model.send((Int(first) + i) % 6) }
+      :send(first, count) => for i in 0..=count % 6 { model.send((Int(first) + i) % 8) }
       :read(kilobytes) => {
         expected = copy model.unread().first_bytes(Int(kilobytes) * 1000)
         expect read_up_to(circuit, expected.size) == expected

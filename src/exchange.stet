@@ -4,7 +4,7 @@ import tasks
 import ./backlogs { Backlogs }
 import ./bulletins { Bulletin, Fingerprint }
 import ./journals { Journal }
-import ./outboxes { Capacity, Outbox, Queued, StaleLimit, has_copy, is_waiting }
+import ./outboxes { Capacity, Outbox, Queued, StaleLimit, has_copy, is_waiting, revisions }
 import ./records { Entry, Record, Saved }
 import ./repeats { Memory, Window, has_no_duplicates }
 
@@ -388,6 +388,11 @@ pub fn Exchange.drop_stale(edit self, peer: Str, now: MonotonicTime) -> Size {
   claim every other: Text {
     if other != peer { identical(@outboxes.get(other), (old @outboxes).get(other)) }
   }
+
+  // No peer is left with a wrong report for want of its correction or amendment.
+  claim (old @outboxes).get(peer) is some(before)
+    and @outboxes.get(peer) is some(after)
+    and revisions(after.contents) == revisions(before.contents)
 
   // None goes before its time, or if the peer has no limit.
   claim (old @outboxes).get(peer) is some(before) and every queued in before.contents[..result] {

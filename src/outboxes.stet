@@ -158,6 +158,10 @@ pub spec fn is_waiting(copies: [Queued], fingerprint: Fingerprint) -> Bool {
   any queued in copies { queued.bulletin.fingerprint == fingerprint }
 }
 
+pub spec fn revisions(copies: [Queued]) -> [Queued] {
+  copies.filter(queued => queued.bulletin.heading.is_revision())
+}
+
 // Which of these bulletins have no copy waiting here. One that was sent can have, if it came again
 // after it had been forgotten.
 pub fn Outbox.lacking(self, bulletins: [Frozen<Bulletin>]) -> Set<Fingerprint> {

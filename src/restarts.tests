@@ -527,6 +527,9 @@ type Steps = List<Step> where it.size <= 10
 
 data Waiting { which: Int, message: Text, is_old: Bool = false }
 
+// The last of `mixed` is a correction.
+fn Waiting.is_stale(self) -> Bool { @is_old and @which != 2 }
+
 // What a is owed, in plain lists. Each of `mixed` is known by its position.
 type Model {
   route: Route = :everything,
@@ -591,8 +594,8 @@ fn Model.restart(edit self, how: End) {
 
 fn Model.drop_stale(edit self) {
   if not @has_stale_limit { return }
-  stale = @waiting.filter(sent => sent.is_old)
-  @waiting.retain(sent => not sent.is_old)
+  stale = @waiting.filter(sent => sent.is_stale())
+  @waiting.retain(sent => not sent.is_stale())
   for sent in stale {
     if not @waiting.any(later => later.which == sent.which) { @had.swap_remove(sent.which) }
   }
