@@ -30,6 +30,7 @@ None.
 14. Running short of memory never ends the switch, or loses a bulletin that's waiting.
 15. What the switch saved under a memory limit starts under that limit, with the same peers, whatever
     their `stale_seconds`.
+16. No correction or amendment is ever dropped as stale.
 
 ## Other rules
 - The sequence number is forwarded unchanged, so a peer that checks the numbers will see gaps.
@@ -86,7 +87,8 @@ None.
 ### With `stale_seconds`
 - A copy's wait runs from when it was queued for that peer, and a break doesn't start it again. Once it
   has waited that long it's dropped within a second, whether the peer is up or down.
-- Corrections and amendments go stale like any other bulletin.
+- A correction or amendment waits as it would without the setting, through breaks and restarts. It keeps
+  its place and its room, even if its original was dropped. Those ahead of it and behind it still go stale.
 - A dropped bulletin counts as missed, unless a later copy is waiting for that peer. A resend has a wait
   of its own, and a repeat doesn't extend one. Until the moment of the drop, a resend is still a repeat.
 - What the system has already taken for a peer can't be called back, and nor can the one bulletin that

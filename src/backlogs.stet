@@ -1,6 +1,7 @@
 // What each peer would be sent after a crash: all that was queued for it and isn't settled, whether
 // that's still in its outbox or on its way.
 import ./bulletins { Fingerprint }
+import ./gap_queues { GapQueue }
 import ./outboxes { Queued }
 
 // The time of a copy that was saved without one, until `begin_waits`.
@@ -9,13 +10,13 @@ pub const not_yet = MonotonicTime.distant_future()
 // A copy has the same serial number in every backlog that holds it.
 type Held { serial: Int, queued: Queued }
 
-pub type Backlogs { queues: Map<Text, Deque<Frozen<Held>>> = Map(), next_serial: Int = 0 }
+pub type Backlogs { queues: Map<Text, GapQueue<Frozen<Held>>> = Map(), next_serial: Int = 0 }
 
 pub fn Backlogs.new() -> Backlogs { Backlogs {} }
 
 pub fn Backlogs.add(edit self, queued: Queued, peers: [Text]) {
   held = Frozen.of(Held { serial: @next_serial, queued })
-  for peer in peers { @queues.get_or_insert(peer, Deque()).push_back(held) }
+  for peer in peers { @queues.get_or_insert(peer, GapQueue.new()).push_back(held) }
 
   @next_serial += 1
 }
@@ -26,24 +27,24 @@ pub fn Backlogs.begin_waits(edit self, now: MonotonicTime) {
   for peer in @peers() {
     edit queue = @queues[peer]
     var place = 0
-    while queue.get(place) is some(held) and held.queued.at == not_yet {
+    while edit queue.get(place) is some(held) and held.queued.at == not_yet {
       timed = Held {
         serial: held.serial,
         queued: Queued { bulletin: held.queued.bulletin, at: now },
       }
 
-      queue[place] = begun.get_or_insert(timed.serial, Frozen.of(timed))
+      held = copy begun.get_or_insert(timed.serial, Frozen.of(timed))
       place += 1
     }
   }
 }
 
-pub fn Backlogs.size(self, peer: Str) -> Size { @queues.get(peer)?.size else 0 }
+pub fn Backlogs.size(self, peer: Str) -> Size { @queues.get(peer)?.size() else 0 }
 
 pub fn Backlogs.remove_oldest(edit self, peer: Str, count: Size) {
   require count <= @size(peer)
 
-  for _ in 0..count { @queues[peer].pop_front() }
+  for _ in 0..count { @queues[peer].remove(0) }
 }
 
 // Removes the `count` copies that come just before the peer's `newest`. Any that are older still
@@ -52,12 +53,30 @@ pub fn Backlogs.remove_before_newest(edit self, peer: Str, count: Size, newest: 
   require count + newest <= @size(peer)
 
   edit queue = @queues.get(peer) else return
-  var older = List<Frozen<Held>>()
-  while queue.size > newest + count and queue.pop_front() is some(held) { older.push(held) }
+  place = queue.size() - newest - count
+  for _ in 0..count { queue.remove(place) }
+}
 
-  for _ in 0..count { queue.pop_front() }
+// The same, but corrections and amendments stay too. Returns those that it removes.
+pub fn Backlogs.remove_routine(
+  edit self,
+  peer: Str,
+  count: Size,
+  newest: Size,
+) -> List<Fingerprint> {
+  require count + newest <= @size(peer)
 
-  while older.pop() is some(held) { queue.push_front(held) }
+  edit queue = @queues.get(peer) else return []
+  var removed = List<Fingerprint>(), place = queue.size() - newest - count
+  while place < queue.size() - newest and queue.get(place) is some(held) {
+    if held.queued.bulletin.heading.is_revision() {
+      place += 1
+    } else {
+      removed.push(queue.remove(place).queued.bulletin.fingerprint)
+    }
+  }
+
+  removed
 }
 
 pub fn Backlogs.remove_copies(edit self, peer: Str, fingerprints: [Fingerprint]) {
@@ -72,7 +91,10 @@ pub fn Backlogs.peers(self) -> List<Text> { @queues.keys().sorted() }
 // Oldest first.
 pub fn Backlogs.of_peer(self, peer: Str) -> List<Queued> {
   queue = @queues.get(peer) else return []
-  queue.map(held => held.queued)
+  var all = List<Queued>()
+  while queue.get(all.size) is some(held) { all.push(held.queued) }
+
+  all
 }
 
 // Visits each copy once, oldest first, with all the peers that it's held for.

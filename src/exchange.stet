@@ -4,7 +4,7 @@ import tasks
 import ./backlogs { Backlogs }
 import ./bulletins { Bulletin, Fingerprint }
 import ./journals { Journal }
-import ./outboxes { Capacity, Outbox, Queued, StaleLimit, has_copy, is_waiting, revisions }
+import ./outboxes { Capacity, Outbox, Queued, StaleLimit, has_copy, is_waiting, revisions, routine }
 import ./records { Entry, Record, Saved }
 import ./repeats { Memory, Window, has_no_duplicates }
 
@@ -19,7 +19,7 @@ pub shared port Shared = Exchange {
   count_waiting,
   next_batch,
   stale_limit,
-  has_stale,
+  needs_sweep,
   is_repeat,
   forward,
   mark_written,
@@ -30,7 +30,7 @@ pub shared port Shared = Exchange {
 }
 
 const max_remembered = 1_000_000
-const max_dropped_at_once = 1000  // Dropping a whole outbox would hold up the other peers.
+const max_swept_at_once = 1000  // Dropping a whole outbox would hold up the other peers.
 const outbox_filled = tasks.Notify.new()
 pub const outbox_shrunk = tasks.Notify.new()
 
@@ -150,8 +150,8 @@ pub fn Exchange.next_batch(self, peer: Str, size: Size) -> List<Queued> {
 
 pub fn Exchange.stale_limit(self, peer: Str) -> StaleLimit? { @outboxes[peer].stale_limit }
 
-pub fn Exchange.has_stale(self, peer: Str, now: MonotonicTime) -> Bool {
-  @outboxes[peer].has_stale(now)
+pub fn Exchange.needs_sweep(self, peer: Str, now: MonotonicTime) -> Bool {
+  @outboxes[peer].needs_sweep(now)
 }
 
 // The peers that ask for a bulletin.
@@ -377,50 +377,62 @@ pub fn Exchange.mark_missed(edit self, peer: Str, bulletins: [Frozen<Bulletin>])
   if edit @journal is some(journal) { journal.note_missed(peer, lost) }
 }
 
-// Drops what has waited too long for the peer, and returns how many that was. It mustn't be called
-// while a batch is being written from that outbox.
+// Drops what has gone stale for the peer, and returns how many that was. It mustn't be called while
+// a batch is being written from that outbox.
 pub fn Exchange.drop_stale(edit self, peer: Str, now: MonotonicTime) -> Size {
-  // Only that peer's oldest bulletins go, and the rest stay in order.
-  claim (old @outboxes).get(peer) is some(before)
-    and @outboxes.get(peer) is some(after)
-    and result <= before.contents.size
-    and after.contents == before.contents[result..]
+  spec before = (old @outboxes)[peer]
+
+  // Only the routine ones among that peer's oldest bulletins go, and the rest stay in order.
+  claim @outboxes.get(peer) is some(after)
+    and after.passed_over + result <= before.contents.size
+    and after.contents
+      == revisions(before.contents[..after.passed_over + result])
+        + before.contents[after.passed_over + result..]
+    and after.contents.size == before.contents.size - result
   claim every other: Text {
     if other != peer { identical(@outboxes.get(other), (old @outboxes).get(other)) }
   }
 
   // No peer is left with a wrong report for want of its correction or amendment.
-  claim (old @outboxes).get(peer) is some(before)
-    and @outboxes.get(peer) is some(after)
-    and revisions(after.contents) == revisions(before.contents)
+  claim revisions(@outboxes[peer].contents) == revisions(before.contents)
 
   // None goes before its time, or if the peer has no limit.
-  claim (old @outboxes).get(peer) is some(before) and every queued in before.contents[..result] {
+  claim every queued in routine(before.contents[..@outboxes[peer].passed_over + result]) {
     before.stale_limit is some(limit) and now - queued.at >= limit
   }
 
-  // The next that the peer would be sent isn't stale, unless there were too many for one call.
+  // Behind the corrections and amendments that were passed over, the next hasn't waited its limit,
+  // unless there were too many for one call.
   claim @outboxes.get(peer) is some(after)
-    and if result < max_dropped_at_once and after.contents.first() is some(next) {
-      not after.is_stale(next, now)
-    }
+    and if after.passed_over + result < before.passed_over + max_swept_at_once
+        and after.contents.get(after.passed_over) is some(next) {
+          not after.is_overdue(next, now)
+        }
 
   // That peer alone comes to be owed them, except for any that it has a later copy of waiting.
-  claim (old @outboxes).get(peer) is some(before) and every fingerprint: Fingerprint, name: Text {
+  claim @outboxes.get(peer) is some(after) and every fingerprint: Fingerprint, name: Text {
     @memory.is_owed(fingerprint, name)
       == ((old @memory).is_owed(fingerprint, name)
         or (name == peer
           and @memory.sightings.has(fingerprint)
-          and is_waiting(before.contents[..result], fingerprint)
-          and not is_waiting(before.contents[result..], fingerprint)))
+          and is_waiting(routine(before.contents[..after.passed_over + result]), fingerprint)
+          and not is_waiting(after.contents, fingerprint)))
   }
 
   edit outbox = @outboxes[peer]
-  stale = outbox.stale(now, max_dropped_at_once)
-  outbox.remove_oldest(stale.size)
-  left = outbox.size()
-  if edit @journal is some(journal) { journal.note_stale(peer, stale.size, left) }
-  @mark_missed(peer, stale.map(queued => queued.bulletin))
+  start = outbox.passed_over
+  stale = outbox.drop_stale(now, max_swept_at_once).map(queued => queued.bulletin)
+  lost = outbox.lacking(stale)
+  @memory.mark_missed(lost.keys(), peer)
+  if not stale.is_empty() and edit @journal is some(journal) {
+    journal.note_skipped(records.Skip {
+      peer,
+      count: outbox.passed_over - start + stale.size,
+      left: outbox.size() - outbox.passed_over,
+      still_waiting: stale.map(bulletin => bulletin.fingerprint).filter(key => not lost.has(key)),
+    })
+  }
+
   outbox_shrunk.wake_all()
   stale.size
 }

@@ -4,7 +4,7 @@ import ./backlogs { Backlogs }
 import ./bulletins { Fingerprint }
 import ./headroom
 import ./outboxes { Queued }
-import ./records { Entry }
+import ./records { Entry, Skip }
 
 // Wakes the saver early, since a tenth of a second's traffic can be a lot of memory.
 pub const filled = tasks.Notify.new()
@@ -45,9 +45,9 @@ pub fn Journal.note_settled(edit self, peer: Str, count: Size) {
   @note(:settled(peer, count))
 }
 
-pub fn Journal.note_stale(edit self, peer: Str, count: Size, left: Size) {
-  @backlogs.remove_before_newest(peer, count, left)
-  @note(:went_stale(peer, count, left))
+pub fn Journal.note_skipped(edit self, take skip: Skip) {
+  _ = @backlogs.remove_routine(skip.peer, skip.count, skip.left)
+  @note(:skipped(skip))
 }
 
 pub fn Journal.note_seen(

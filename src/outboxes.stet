@@ -1,5 +1,6 @@
 // The bulletins that one peer has yet to be sent, oldest first.
 import ./bulletins { Bulletin, Fingerprint }
+import ./gap_queues { GapQueue }
 import ./headroom { Peak }
 
 pub const batch_size = 64 << 10
@@ -14,8 +15,11 @@ pub type StaleLimit = Duration where 1s <= it <= 648h
 pub data Queued { bulletin: Frozen<Bulletin>, at: MonotonicTime }
 
 pub type Outbox {
-  waiting: Deque<Queued> = Deque(),
+  waiting: GapQueue<Queued> = GapQueue.new(),
   pub readonly stale_limit: StaleLimit?,
+
+  // How many of the oldest are corrections and amendments that `drop_stale` needn't look at again.
+  pub readonly passed_over: Size = 0,
 
   // How many copies of each bulletin are waiting. It's only kept if there's a stale limit, since
   // `lacking` is then asked too often to search them all.
@@ -26,6 +30,8 @@ pub type Outbox {
   pub readonly contents: ProofOnly<List<Queued>> = proof_only([]),  // `waiting`, in order
 }
   claim @waiting.items() == @contents
+  claim @passed_over <= @contents.size
+    and every place in 0..@passed_over { @contents[place].bulletin.heading.is_revision() }
 
   // The count of bytes can't drift, so an outbox that has been written out has room again.
   claim @bytes_waiting == @contents.sum(queued => queued.bulletin.message.size)
@@ -48,7 +54,7 @@ pub fn Outbox.new(stale_limit: StaleLimit?) -> Outbox {
 pub fn Outbox.size(self) -> Int {
   claim result == @contents.size
 
-  @waiting.size
+  @waiting.size()
 }
 
 // The memory that it may yet take to grow, to write a batch, and to be saved and restored.
@@ -104,6 +110,7 @@ fn Outbox.add_first(edit self, take queued: Queued) {
   @largest_message = max(@largest_message, queued.bulletin.message.size)
   if @stale_limit is not none { adjust(edit @copy_counts, queued.bulletin.fingerprint, 1) }
   @waiting.push_front(queued)
+  @passed_over = 0
 }
 
 // The oldest bulletins, until they add up to `size` bytes. They stay here until they're written.
@@ -120,34 +127,64 @@ pub fn Outbox.next_batch(self, size: Size) -> List<Queued> {
   batch
 }
 
-pub spec fn Outbox.is_stale(self, queued: Queued, now: MonotonicTime) -> Bool {
+// Whether it has waited its limit. That makes it stale, unless it's a correction or an amendment.
+pub spec fn Outbox.is_overdue(self, queued: Queued, now: MonotonicTime) -> Bool {
   @stale_limit is some(limit) and now - queued.at >= limit
 }
 
-pub fn Outbox.has_stale(self, now: MonotonicTime) -> Bool {
-  claim result == (@contents.first() is some(oldest) and @is_stale(oldest, now))
+// Whether `drop_stale` has anything to look at.
+pub fn Outbox.needs_sweep(self, now: MonotonicTime) -> Bool {
+  claim result == (@contents.get(@passed_over) is some(next) and @is_overdue(next, now))
 
-  @stale_at(0, now) is not none
+  @next_overdue(now) is not none
 }
 
-// The oldest bulletins, up to the first that isn't stale, and `max_count` at most.
-pub fn Outbox.stale(self, now: MonotonicTime, max_count: Size) -> List<Queued> {
-  claim result.is_prefix_of(@contents)
-  claim every queued in result { @is_stale(queued, now) }
-  claim if result.size < max_count and @contents.get(result.size) is some(next) {
-    not @is_stale(next, now)
+fn Outbox.next_overdue(self, now: MonotonicTime) -> read Queued? {
+  limit = try @stale_limit
+  queued = try @waiting.get(@passed_over)
+  if now - queued.at >= limit { queued } else { none }
+}
+
+// Looks at the next bulletins, up to the first that isn't overdue, and `max_count` at most. Removes
+// and returns the stale ones, and passes over the rest.
+pub fn Outbox.drop_stale(edit self, now: MonotonicTime, max_count: Size) -> List<Queued> {
+  claim was_swept(old self, self, result, now)
+  claim revisions(@contents) == revisions(old @contents) by {
+    sweeping_keeps_revisions(old @contents, @passed_over + result.size)
   }
 
-  var found = List<Queued>()
-  while found.size < max_count and @stale_at(found.size, now) is some(queued) { found.push(queued) }
+  claim if @passed_over + result.size < old @passed_over + max_count { not @needs_sweep(now) }
 
-  found
+  var dropped = List<Queued>()
+  for seen in 0..max_count {
+    invariant was_swept(old self, self, dropped, now)
+    invariant @passed_over + dropped.size == old @passed_over + seen
+
+    next = @next_overdue(now) else break
+    if next.bulletin.heading.is_revision() {
+      @passed_over += 1
+    } else {
+      dropped.push(@remove(@passed_over))
+    }
+  }
+
+  dropped
 }
 
-fn Outbox.stale_at(self, place: Size, now: MonotonicTime) -> read Queued? {
-  limit = try @stale_limit
-  queued = try @waiting.get(place)
-  if now - queued.at >= limit { queued } else { none }
+// Whether a run of the oldest bulletins has lost just its routine ones, which were all overdue.
+pub spec fn was_swept(
+  before: Outbox,
+  after: Outbox,
+  dropped: [Queued],
+  now: MonotonicTime,
+) -> Bool {
+  end = after.passed_over + dropped.size
+  before.passed_over <= after.passed_over
+    and end <= before.contents.size
+    and after.contents == revisions(before.contents[..end]) + before.contents[end..]
+    and revisions(before.contents[..end]).size == after.passed_over
+    and dropped == routine(before.contents[..end])
+    and every queued in dropped { before.is_overdue(queued, now) }
 }
 
 pub spec fn has_copy(bulletins: [Frozen<Bulletin>], fingerprint: Fingerprint) -> Bool {
@@ -160,6 +197,18 @@ pub spec fn is_waiting(copies: [Queued], fingerprint: Fingerprint) -> Bool {
 
 pub spec fn revisions(copies: [Queued]) -> [Queued] {
   copies.filter(queued => queued.bulletin.heading.is_revision())
+}
+
+pub spec fn routine(copies: [Queued]) -> [Queued] {
+  copies.filter(queued => not queued.bulletin.heading.is_revision())
+}
+
+proof fn sweeping_keeps_revisions(copies: [Queued], end: Int) {
+  require 0 <= end <= copies.size
+  claim revisions(revisions(copies[..end]) + copies[end..]) == revisions(copies)
+
+  prove copies == copies[..end] + copies[end..]
+  prove revisions(revisions(copies[..end])) == revisions(copies[..end])
 }
 
 // Which of these bulletins have no copy waiting here. One that was sent can have, if it came again
@@ -182,7 +231,8 @@ pub fn Outbox.lacking(self, bulletins: [Frozen<Bulletin>]) -> Set<Fingerprint> {
         == (has_copy(bulletins, fingerprint) and not is_waiting(@contents[..at], fingerprint))
     }
 
-    absent.swap_remove(@waiting[at].bulletin.fingerprint)
+    queued = @waiting.get(at) else panic("it's one of those that are waiting")
+    absent.swap_remove(queued.bulletin.fingerprint)
   }
 
   absent
@@ -194,21 +244,26 @@ pub fn Outbox.remove_oldest(edit self, count: Size) {
   for removed in 0..count {
     invariant removed <= old @contents.size and @contents == (old @contents)[removed..]
 
-    @remove_first()
+    @remove(0)
   }
 }
 
-fn Outbox.remove_first(edit self) {
-  claim not (old @contents).is_empty() and @contents == (old @contents)[1..]
+fn Outbox.remove(edit self, place: Size) -> ignorable Queued {
+  claim place < (old @contents).size and result == (old @contents)[place]
+  claim @contents == (old @contents)[..place] + (old @contents)[place + 1..]
+  claim @passed_over == old @passed_over - if place < old @passed_over { 1 } else { 0 }
 
-  oldest = @waiting.pop_front() else panic("only bulletins that were waiting are removed")
-  @bytes_waiting -= oldest.bulletin.message.size
-  if @stale_limit is not none { adjust(edit @copy_counts, oldest.bulletin.fingerprint, -1) }
-  @contents = proof_only(@contents[1..])
-  if @peak.has_fallen_to(@waiting.size) {
+  removed = @waiting.remove(place)
+  @bytes_waiting -= removed.bulletin.message.size
+  if @stale_limit is not none { adjust(edit @copy_counts, removed.bulletin.fingerprint, -1) }
+  if place < @passed_over { @passed_over -= 1 }
+  @contents = proof_only(@contents[..place] + @contents[place + 1..])
+  if @peak.has_fallen_to(@waiting.size()) {
     @waiting.shrink_to_fit()
     @copy_counts.shrink_to_fit()
   }
+
+  removed
 }
 
 fn adjust(edit counts: Map<Fingerprint, Int>, fingerprint: Fingerprint, change: Int) {

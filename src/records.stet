@@ -27,7 +27,13 @@ pub type Entry =
   | window_set(window: Window, at: Reading)
   | queued_at(bulletin: Frozen<Bulletin>, peers: List<Text>, at: Reading)
   | started(at: Reading)  // What was saved as `queued` begins its wait at the first of these.
-  | went_stale(peer: Text, count: Size, left: Size)  // `left` newer ones were still waiting.
+  | went_stale(peer: Text, count: Size, left: Size)  // Earlier versions dropped corrections too.
+  | skipped(Skip)
+
+// Of the `count` copies that came just before the peer's newest `left`, the routine ones went
+// stale. It has missed them, except those that it had later copies of. Naming all of the missed
+// ones would take hundreds of megabytes for a few large backlogs.
+pub data Skip { peer: Text, count: Size, left: Size, still_waiting: List<Fingerprint> }
 
 // About how many bytes it takes on disk.
 pub fn Entry.rough_size(self) -> Int {
@@ -35,6 +41,7 @@ pub fn Entry.rough_size(self) -> Int {
     :queued_at(bulletin, peers, _) => bulletin.message.size + peers.sum(name => name.size + 1)
     :seen(_, had_by, _) => sighting_size + had_by.sum(name => name.size + 1)
     :missed(_, fingerprints) | :dropped(_, fingerprints) => 32 * fingerprints.size
+    :skipped(skip) => sighting_size + 32 * skip.still_waiting.size
     else => sighting_size
   }
 }
@@ -55,6 +62,10 @@ pub fn Saved.replay(edit self, encoded: [u8]) -> Bool {
       return false
     }
 
+    if entry is :skipped(skip) and skip.count + skip.left > @backlogs.size(skip.peer) {
+      return false
+    }
+
     @apply(entry)
   }
 
@@ -69,6 +80,11 @@ pub fn Saved.apply(edit self, entry: Entry) {
     :started(at) => @backlogs.begin_waits(time_of(at))
     :settled(peer, count) => @backlogs.remove_oldest(peer, count)
     :went_stale(peer, count, left) => @backlogs.remove_before_newest(peer, count, left)
+    :skipped(skip) => {
+      stale = @backlogs.remove_routine(skip.peer, skip.count, skip.left)
+      still_waiting = Set.of(skip.still_waiting)
+      @memory.mark_missed(stale.filter(key => not still_waiting.has(key)), skip.peer)
+    }
     :seen(fingerprint, had_by, at) => @memory.record(fingerprint, had_by.value, time_of(at))
     :missed(peer, fingerprints) => @memory.mark_missed(fingerprints, peer)
     :dropped(peer, fingerprints) => {

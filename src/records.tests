@@ -34,3 +34,24 @@ test "stale bulletins leave a backlog from behind those that are on their way" {
   // It names more than are left.
   expect not saved.replay(bytes.encode(record))
 }
+
+test "a skip leaves corrections in the backlog, and the rest are missed unless a copy is waiting" {
+  correction = Frozen.of(bulletins.parse(message("{synop_heading} CCA")))
+  sent = [sample("on its way"), sample("1"), correction, sample("2"), sample("1")]
+  var saved = exchange.nothing_saved(1h)
+  for bulletin in sent {
+    saved.apply(:seen(bulletin.fingerprint, Frozen.of<List<Text>>(["a"]), 1s))
+    saved.apply(:queued_at(bulletin, ["a"], 1s))
+  }
+
+  skip = Skip { peer: "a", count: 3, left: 1, still_waiting: [sample("1").fingerprint] }
+  record = Record { entries: [:skipped(skip)], time: 10s, date: Clock.now() }
+  expect saved.replay(bytes.encode(record))
+  expect saved.backlogs.of_peer("a").map(queued => queued.bulletin)
+    == [sent[0], correction, sent[4]]
+  expect sent.filter(bulletin => saved.memory.sightings[bulletin.fingerprint].had_by.is_empty())
+    == [sample("2")]
+
+  // It names more than are left.
+  expect not saved.replay(bytes.encode(record))
+}

@@ -66,15 +66,15 @@ pub fn finish(peer: Str) {
 fn drop_stale(peer: Str) {
   loop {
     now = Shared.now()
-    if not can_drop(peer, now) { return }
+    if not can_sweep(peer, now) { return }
     count = Shared.drop_stale(peer, now)
     Sweeper.note_dropped(count)
-    if not can_drop(peer, now) or tasks.sleep(0s) is not :woke { return }
+    if not can_sweep(peer, now) or tasks.sleep(0s) is not :woke { return }
   }
 }
 
-fn can_drop(peer: Str, now: MonotonicTime) -> Bool {
-  not Sweeper.is_paused() and Shared.has_stale(peer, now)
+fn can_sweep(peer: Str, now: MonotonicTime) -> Bool {
+  not Sweeper.is_paused() and Shared.needs_sweep(peer, now)
 }
 
 fn log(peer: Str, count: Int) {

@@ -445,3 +445,22 @@ test "an old correction keeps its room, and the stale bulletins behind it give u
     expect since.log_lines().count(line => line.starts_with("peer a: outbox full")) == 1
   })
 }
+
+test "thousands of old corrections hold up no drop, and come through a crash in order" {
+  sent = List.filled_by(4500, i => {
+    message(
+      if i < 1500 or i % 2 == 0 { "SAUK31 EGRR 061200 CCA" } else { "SAUK31 EGRR 061200" },
+      "{i}",
+    )
+  })
+
+  with_switch(has_data: true, dropped: 1500, scenario: since => {
+    send(sent)
+    wait_until(since, 10_200ms)
+    expect drops(since) == [1500]
+    wait(1s)
+    kill()
+    expect start_with().has("peer a: bulletins restored: 3000")
+    expect received(bring_up()) == sent.filter(bulletin => bulletin.contains("CCA")).join("")
+  })
+}
