@@ -1,0 +1,64 @@
+import server/scenarios
+import ./bulletins
+import ./configuration
+import ./outboxes { Queued }
+import ./samples { message, synop_heading }
+
+with scenarios
+
+// Peer c keeps everything.
+const peers = `
+  {"peers": [
+    {"name": "a", "address": "127.0.0.1:9001", "headings": ["*"], "stale_seconds": 10},
+    {"name": "b", "address": "127.0.0.1:9002", "headings": ["*"], "stale_seconds": 60},
+    {"name": "c", "address": "127.0.0.1:9003", "headings": ["*"]}
+  ]}
+  `
+
+// Bulletins that came together. Some are more than one sweep looks at.
+data Burst { size: u8, is_correction: Bool, seconds_to_next: u8 }
+
+type Bursts = List<Burst> where it.size <= 5
+
+fn check_start(bursts: [Burst]) {
+  config = configuration.load()
+  var saved = exchange.nothing_saved(config.repeat_window), sent = List<Queued>()
+  for burst in bursts {
+    heading = if burst.is_correction { "{synop_heading} CCA" } else { "{synop_heading}" }
+    for _ in 0..=Int(burst.size) * 5 {
+      bulletin = Frozen.of(bulletins.parse(message(heading, "{sent.size}")) catch _ {
+        panic("a bad sample")
+      })
+
+      at = records.reading(saved.time)
+      saved.apply(:seen(bulletin.fingerprint, Frozen.of(config.peer_names()), at))
+      saved.apply(:queued_at(bulletin, config.peer_names(), at))
+      sent.push(Queued { bulletin, at: saved.time })
+    }
+
+    saved.time += 1s * (burst.seconds_to_next % 40)
+  }
+
+  now = saved.time
+  restored = restore(saved, config).0
+  for (peer, limit) in [("a", 10s), ("b", 60s), ("c", forever)] {
+    fresh =
+      sent.filter(queued => now - queued.at < limit or queued.bulletin.heading.marker == "CCA")
+    expect restored.next_batch(peer, 1 << 30) == fresh
+    expect sent.filter(queued => restored.is_repeat(queued.bulletin, [peer], now)) == fresh
+  }
+}
+
+test "what's stale at the start is dropped and missed before the switch listens" (bursts: Bursts) {
+  scenarios.run(
+    () => {
+      check_start(bursts)
+      0
+    },
+    autostart: false,
+    files: [("switch.json", peers)],
+    () => {
+      expect scenarios.run_command("--listen 127.0.0.1:8090 --config switch.json").exit_code == 0
+    },
+  )
+}
