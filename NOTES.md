@@ -114,7 +114,7 @@ None.
   back a bulletin whose old time ran out during the stop.
 - The `stale_seconds` that's set at the start applies to all that's waiting, so a longer one, or none,
   keeps what the old one would have dropped during the stop. Those that are stale at the start count as
-  restored, and are then dropped.
+  restored, and are dropped before the switch listens.
 - Bulletins that were saved before there was `stale_seconds` begin their wait at the first start that
   succeeds with a version that has it.
 - A folder that can't be used, is in use or is damaged is named, and the switch exits with code 1 before

@@ -33,8 +33,10 @@ const tries_if_overlong = 3
 type Breaks { on: Queued? = none, count: Int = 0 }
 
 // Runs until it's canceled, and then logs what each peer didn't get.
-pub fn serve_peers(peers: [Peer]) {
-  _ = tasks.map(peers, peer => log_remainder(peer.name, serve_peer(peer)))
+pub fn serve_peers(peers: [Peer], dropped_at_start: Map<Text, Int>) {
+  _ = tasks.map(peers, peer => {
+    log_remainder(peer.name, serve_peer(peer, dropped_at_start.get(peer.name) else 0))
+  })
 }
 
 // Gives the peers a last chance to take what's waiting, while `serve_peers` is still running.
@@ -60,8 +62,8 @@ fn log_remainder(peer: Str, ending: Ending?) {
 }
 
 // Returns how the peer's circuit ended at shutdown, if it had one.
-fn serve_peer(peer: Peer) -> Ending? {
-  with Sweeper = sweeping.State {} {
+fn serve_peer(peer: Peer, dropped_at_start: Int = 0) -> Ending? {
+  with Sweeper = sweeping.State { unlogged: dropped_at_start } {
     ending = tasks.cancel_when(() => keep_dialing(peer), () => sweeping.keep_sweeping(peer.name))
     sweeping.finish(peer.name)
     ending

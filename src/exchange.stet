@@ -90,6 +90,7 @@ pub fn Exchange.restored(
       and outbox.stale_limit == stale_limits.get(peer)
   }
 
+  clock_lead = saved.time - Clock.monotonic()  // first, since filling the outboxes can take seconds
   var filled = Map<Text, Outbox>()
   for peer in peers {
     var outbox = Outbox.new(stale_limits.get(peer))
@@ -102,7 +103,7 @@ pub fn Exchange.restored(
     capacity,
     memory: take saved.memory,
     journal: Journal.new(take saved.backlogs, changes),
-    clock_lead: saved.time - Clock.monotonic(),
+    clock_lead,
   }
 }
 

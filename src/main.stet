@@ -29,20 +29,20 @@ fn main() -> u8 {
     config.repeat_window,
     config.stale_limits,
   )
-  with Shared = empty { serve(options.listen, config, []) }
+  with Shared = empty { serve(options.listen, config, restoring.Report {}) }
   0
 }
 
 fn serve_and_save(address: net.Address, config: Configuration, folder: cli.File) -> u8 {
   var saved = exchange.nothing_saved(config.repeat_window)
   (log, status) = saving.open(folder, edit saved) else return 1
-  (restored, first_lines) = restoring.restore(saved, config)
+  (restored, report) = restoring.restore(saved, config)
   with Log = saving.LogFilter {},
       Shared = restored,
       wal.Wal = take log,
       saving.Health = take status {
     is_saved = with_background(() => {
-      with_background(() => serve(address, config, first_lines), saving.keep_saving)
+      with_background(() => serve(address, config, report), saving.keep_saving)
       saving.finish()
     }, saving.run_log)
 
@@ -50,14 +50,14 @@ fn serve_and_save(address: net.Address, config: Configuration, folder: cli.File)
   }
 }
 
-fn serve(address: net.Address, config: Configuration, first_lines: [LogLine]) {
+fn serve(address: net.Address, config: Configuration, report: restoring.Report) {
   with Turn = semaphore.Semaphore.new(1) {
     with_background(
       () => {
-        serve_senders(address, config, first_lines)
+        serve_senders(address, config, report.lines)
         delivering.finish(config.peers)
       },
-      () => delivering.serve_peers(config.peers),
+      () => delivering.serve_peers(config.peers, report.dropped_as_stale),
     )
   }
 }

@@ -4,9 +4,12 @@ import ./bulletins { Bulletin }
 import ./configuration { Configuration }
 import ./exchange { Exchange }
 import ./records { Entry, Saved }
+import ./sweeping
 
-// Also returns the lines to log, once the start has succeeded.
-pub fn restore(take saved: Saved, config: Configuration) -> (Exchange, List<LogLine>) {
+// What to log once the start has succeeded.
+pub data Report { lines: List<LogLine> = [], dropped_as_stale: Map<Text, Int> = Map() }
+
+pub fn restore(take saved: Saved, config: Configuration) -> (Exchange, Report) {
   saved.time += time_stopped(saved.date, Clock.now())
   now = records.reading(saved.time)
   var changes: List<Entry> = [:started(now), :window_set(config.repeat_window, now)]
@@ -24,16 +27,10 @@ pub fn restore(take saved: Saved, config: Configuration) -> (Exchange, List<LogL
 
   for change in changes { saved.apply(change) }
 
-  (
-    Exchange.restored(
-      config.peer_names(),
-      config.outbox_bytes,
-      config.stale_limits,
-      saved,
-      changes,
-    ),
-    lines,
-  )
+  peers = config.peer_names()
+  var restored = Exchange.restored(peers, config.outbox_bytes, config.stale_limits, saved, changes)
+  dropped_as_stale = sweeping.catch_up(edit restored, peers)
+  (restored, Report { lines, dropped_as_stale })
 }
 
 // The bulletins that this peer no longer asks for, which is all of them if it's gone.

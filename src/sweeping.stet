@@ -1,6 +1,6 @@
 // Drops one peer's stale bulletins, whether it's up or down, and logs how many.
 import tasks
-import ./exchange { Shared }
+import ./exchange { Exchange, Shared }
 import ./outboxes { Queued }
 
 const sweep_interval = 100ms
@@ -34,6 +34,24 @@ fn State.take_due(edit self, now: MonotonicTime) -> Int {
 }
 
 fn State.take_unlogged(edit self) -> Int { replace(edit @unlogged, 0) }
+
+// Drops all that's stale at the start, and returns each peer's count. This comes before the switch
+// listens, as it can take seconds, in which a resend would be taken for a repeat and new bulletins
+// would go stale behind the old.
+pub fn catch_up(edit restored: Exchange, peers: [Text]) -> Map<Text, Int> {
+  var dropped = Map<Text, Int>()
+  loop {
+    now = restored.now()
+    for peer in peers {
+      while restored.needs_sweep(peer, now) {
+        dropped.get_or_insert(peer, 0) += restored.drop_stale(peer, now)
+      }
+    }
+
+    // More may have gone stale meanwhile.
+    if restored.now() - now < sweep_interval { return dropped }
+  }
+}
 
 // Runs until it's canceled.
 pub fn keep_sweeping(peer: Str) {
