@@ -1,0 +1,36 @@
+// Stops the built switch while a peer with `stale_seconds` is stuck. What the system does with a
+// write that was shortened only shows on real sockets.
+import net
+import tasks
+import ./rig { Setup, accept, open, send, stop, stream }
+
+fn read_to_close(circuit: net.Conn) -> Text {
+  var bytes = List<u8>()
+  loop {
+    match Net.read(circuit, edit bytes, 64 << 10) {
+      :ok(_) => {}
+      :closed => return bytes.utf8_lossy()
+      else => panic("the peer was reset after {bytes.size} bytes")
+    }
+  }
+}
+
+fn check_stop(setup: Setup, size: Size, delay: Duration) {
+  count = 2_000_000 / size
+  sent = stream(0, count, size)
+  door = open(1)
+  server = setup.start()
+  stuck = accept(door)
+  _ = send(sent)
+  _ = tasks.sleep(delay)
+  stop(server)
+
+  got = read_to_close(stuck)
+  if got.size % size != 0 or not sent.starts_with(got) { panic("the peer got part of a bulletin") }
+  logged = setup.counts("bulletins dropped as stale")[0] + setup.counts("bulletins left unsent")[0]
+  if got.size / size + logged != count {
+    panic("it got {got.size / size}, and {logged} are logged")
+  }
+}
+
+fn main() { check_stop(Setup { doors: [1], stale_seconds: 4 }, 1000, 7s) }
