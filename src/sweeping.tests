@@ -464,3 +464,31 @@ test "thousands of old corrections hold up no drop, and come through a crash in 
     expect received(bring_up()) == sent.filter(bulletin => bulletin.contains("CCA")).join("")
   })
 }
+
+// A backlog for b would keep a stop waiting.
+const only_a = `
+  {"peers": [{"name": "a", "address": "127.0.0.1:9001", "headings": ["*"], "stale_seconds": 10}]}
+  `
+
+// Without the setting, the peer's last write is finished if it reads in the first 3.5 s of a stop.
+test "a stop ends between two bulletins for a peer that reads in time, however much is stale" {
+  (size, has_data) = each((1000, false), (1024, true), (10_000, true), (100_000, false))
+  (time_stuck, delay) = (each(0s, 8s, 12s), each(0s, 1s, 3300ms))
+  sent = reports(List.filled_by(300_000 / size, i => i), size: size)
+  with_switch(only_a, has_data: has_data, scenario: since => {
+    slow = bring_up()
+    send(sent)
+    wait(time_stuck)
+    (_, got) = tasks.all(stop, () => {
+      _ = tasks.sleep(delay)
+      received(slow)
+    })
+
+    count = got.size / size
+    expect got == sent[..count].join("") and Net.peek(slow) is not :broken
+    unsent = since.log_lines()
+      .filter_map(line => line.strip_prefix("peer a: bulletins left unsent: ")?.to_int())
+    expect count + drops(since).sum() + unsent.sum() == sent.size
+    start([])
+  })
+}

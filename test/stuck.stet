@@ -33,4 +33,13 @@ fn check_stop(setup: Setup, size: Size, delay: Duration) {
   }
 }
 
-fn main() { check_stop(Setup { doors: [1], stale_seconds: 4 }, 1000, 7s) }
+fn main() {
+  check_stop(Setup { doors: [1], stale_seconds: 4 }, 1000, 7s)
+
+  // The write may have reached the start, the middle or the end of a bulletin, and be shortened
+  // before the stop or during it.
+  check_stop(Setup { doors: [1], stale_seconds: 2, folder: "data" }, 1024, 3s)
+  check_stop(Setup { doors: [1], stale_seconds: 2 }, 64, 0s)
+  check_stop(Setup { doors: [1], stale_seconds: 2 }, 15_010, 3s)
+  check_stop(Setup { doors: [1], stale_seconds: 2 }, 100_000, 3s)
+}
