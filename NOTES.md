@@ -31,6 +31,7 @@ None.
 15. What the switch saved under a memory limit starts under that limit, with the same peers, whatever
     their `stale_seconds`.
 16. No correction or amendment is ever dropped as stale.
+17. Setting `stale_seconds` never makes a stop cut a bulletin short.
 
 ## Other rules
 - The sequence number is forwarded unchanged, so a peer that checks the numbers will see gaps.

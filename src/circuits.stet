@@ -12,6 +12,7 @@ import ./receipts { Receipts }
 const closing_time = 500ms
 const time_for_a_late_reset = 100ms
 const acknowledgment_poll = 10ms
+const room_poll = 100ms
 const read_size = 64 << 10
 const room_to_finish = 4 << 20
 
@@ -24,6 +25,7 @@ pub type Circuit {
   bytes_written: Int = 0,
   on_their_way: Deque<Sent> = Deque(),  // oldest first, until they're acknowledged
   unwritten: List<u8> = [],             // the rest of a batch whose write was interrupted
+  is_shortened: Bool = false,           // That batch has lost its end.
   receipts: Receipts = Receipts.new(),
 }
 
@@ -51,7 +53,7 @@ pub fn Circuit.send(
     @on_their_way.push_back(Sent { queued, end })
   }
 
-  @unwritten = joined(batch)
+  (@unwritten, @is_shortened) = (joined(batch), false)
   if @keep_writing(patience, report) is :out_of_time {
     note_taken(batch.size - @leave_unreached())
     _ = @keep_writing(forever, report)
@@ -94,6 +96,7 @@ fn Circuit.leave_unreached(edit self) -> Size {
     count += 1
   }
 
+  @is_shortened = count > 0
   count
 }
 
@@ -181,12 +184,35 @@ fn Circuit.finish_batch(edit self) -> Bool {
 fn Circuit.write(edit self, time: Duration) -> Net.write {
   socket = @socket
   (ending, count) = tasks.cancel_when(
-    () => tasks.limit_waits(time, () => net.write_counted(socket, @unwritten, forever)),
+    () => tasks.limit_waits(time, () => {
+      if @is_shortened {
+        write_shortened(socket, @unwritten)
+      } else {
+        net.write_counted(socket, @unwritten, forever)
+      }
+    }),
     () => discard_input(socket),
   )
   @bytes_written += count
   @unwritten.remove_range(0, count)
   ending
+}
+
+// Like `net.write_counted`, for the rest of a write that has lost its end. The runtime would go on
+// expecting that end, and reset the connection when it's closed, unless a `write_some` sends all of
+// its own. So that's how the last byte goes.
+fn write_shortened(socket: net.ConnId, bytes: [u8]) -> (Net.write, Int) {
+  (ending, count) = net.write_counted(socket, bytes[..bytes.size - 1], forever)
+  if ending is not :sent { return (ending, count) }
+  loop {
+    :sent(last) = Net.write_some(socket, bytes[count..]) else return (:closed, count)
+    if last > 0 { return (:sent, count + last) }
+    match tasks.sleep(room_poll) {
+      :woke => {}
+      :timed_out => return (:timed_out, count)
+      :canceled | :malformed => return (:canceled, count)
+    }
+  }
 }
 
 // Runs until it's canceled. A peer may stop reading while its own writes are stuck, and closing

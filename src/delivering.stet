@@ -32,6 +32,14 @@ const tries_if_overlong = 3
 // How many connections have broken on one copy, while it was the oldest that wasn't acknowledged.
 type Breaks { on: Queued? = none, count: Int = 0 }
 
+// A stop waits for the peers as long as there's one of these.
+unique type Write {} cleanup Shared.end_write()
+
+fn Write.begin() -> Write {
+  Shared.begin_write()
+  Write {}
+}
+
 // Runs until it's canceled, and then logs what each peer didn't get.
 pub fn serve_peers(peers: [Peer], dropped_at_start: Map<Text, Int>) {
   _ = tasks.map(peers, peer => {
@@ -40,11 +48,8 @@ pub fn serve_peers(peers: [Peer], dropped_at_start: Map<Text, Int>) {
 }
 
 // Gives the peers a last chance to take what's waiting, while `serve_peers` is still running.
-pub fn finish(peers: [Peer]) {
-  _ = exchange.outbox_shrunk.wait_until(
-    shutdown_grace,
-    () => not peers.any(peer => has_waiting(peer.name)),
-  )
+pub fn finish() {
+  _ = exchange.outbox_shrunk.wait_until(shutdown_grace, () => Shared.has_sent_all())
 }
 
 fn log_remainder(peer: Str, ending: Ending?) {
@@ -197,6 +202,7 @@ fn deliver(peer: Peer, socket: net.Conn, edit circuit: Circuit, edit failures: I
 
     // If the send fails, the batch is still in the outbox, and the next connection begins with it.
     patience = sweeping.pause(peer.name, batch[0])
+    _write = Write.begin()
     circuit.send(
       batch,
       patience,

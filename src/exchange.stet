@@ -22,6 +22,9 @@ pub shared port Shared = Exchange {
   needs_sweep,
   is_repeat,
   forward,
+  begin_write,
+  end_write,
+  has_sent_all,
   mark_written,
   settle,
   put_back,
@@ -43,6 +46,7 @@ pub type Exchange {
   memory: Memory,
   journal: Journal? = none,
   clock_lead: Duration = 0s,
+  writes_under_way: Size = 0,
 }
 
 pub fn Exchange.new(
@@ -312,6 +316,18 @@ fn offer(
   }
 
   missed_by
+}
+
+pub fn Exchange.begin_write(edit self) { @writes_under_way += 1 }
+
+pub fn Exchange.end_write(edit self) {
+  @writes_under_way -= 1
+  outbox_shrunk.wake_all()
+}
+
+// A write that outlasts a stale limit goes on after its bulletins have left the outbox.
+pub fn Exchange.has_sent_all(self) -> Bool {
+  @writes_under_way == 0 and @outboxes.all((_, outbox) => outbox.size() == 0)
 }
 
 pub fn Exchange.mark_written(edit self, peer: Str, count: Size) {

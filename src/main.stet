@@ -55,7 +55,7 @@ fn serve(address: net.Address, config: Configuration, report: restoring.Report) 
     with_background(
       () => {
         serve_senders(address, config, report.lines)
-        delivering.finish(config.peers)
+        delivering.finish()
       },
       () => delivering.serve_peers(config.peers, report.dropped_as_stale),
     )

@@ -471,8 +471,10 @@ const only_a = `
   `
 
 // Without the setting, the peer's last write is finished if it reads in the first 3.5 s of a stop.
+// With 65,537 bytes, that write has just one left.
 test "a stop ends between two bulletins for a peer that reads in time, however much is stale" {
-  (size, has_data) = each((1000, false), (1024, true), (10_000, true), (100_000, false))
+  (size, has_data) =
+    each((1000, false), (1024, true), (10_000, true), (100_000, false), (65_537, true))
   (time_stuck, delay) = (each(0s, 8s, 12s), each(0s, 1s, 3300ms))
   sent = reports(List.filled_by(300_000 / size, i => i), size: size)
   with_switch(only_a, has_data: has_data, scenario: since => {
