@@ -6,12 +6,12 @@ import net
 import tasks
 import ./rig { Setup, accept, open, read_exactly, received, send, stop, stream }
 
-fn check_peak(server: exec.Child, what: Str) {
+fn check_peak(server: exec.Child, megabytes: Int, what: Str) {
   status = io.read("/proc/{Exec.pid(server)}/status").utf8_lossy()
   peak = status.lines()
     .filter_map(line => line.strip_prefix("VmHWM:")?.trim_suffix("kB").trim().to_int())
   [kilobytes] = peak else panic("the switch died of {what}")
-  if kilobytes > 128 << 10 { panic("{what} took {kilobytes >> 10} MB") }
+  if kilobytes > megabytes << 10 { panic("{what} took {kilobytes >> 10} MB") }
 }
 
 fn check_resets(sent: Str, size: Size) {
@@ -26,7 +26,7 @@ fn check_resets(sent: Str, size: Size) {
 
   Net.close(door)
   _ = tasks.sleep(3s)
-  check_peak(first, "thirty resets")
+  check_peak(first, 128, "thirty resets")
   _ = exec.stop(first, :kill, 10s)
 
   // It saved what's in doubt, and what's waiting.
@@ -45,22 +45,29 @@ fn check_resets(sent: Str, size: Size) {
   stop(second)
 }
 
-fn check_new_stale_limit(sent: Str) {
-  setup = Setup { doors: List.filled(20, 1), memory: "128M", folder: "limited" }
+fn check_new_stale_limit(sent: Str, peer_count: Size, folder: Literal) {
+  setup = Setup { doors: List.filled(peer_count, 1), memory: "256M", folder }
   first = setup.start()
-  if send(sent) { panic("memory wasn't filled") }
-  _ = tasks.sleep(1s)
-  check_peak(first, "filling")
+
+  // A snapshot that's under way may turn the sender away early.
+  for _ in 0..3 {
+    if send(sent) { panic("memory wasn't filled") }
+    _ = tasks.sleep(1s)
+  }
+
+  check_peak(first, 256, "filling")
   _ = exec.stop(first, :kill, 10s)
 
   second = Setup { ..setup, stale_seconds: 3600 }.start()
   _ = tasks.sleep(2s)
-  check_peak(second, "a start with stale_seconds")
+  check_peak(second, 256, "a start with stale_seconds")
+  if not tasks.limit_waits(5s, () => send(sent[..55])) { panic("there's no room to read a repeat") }
   stop(second)
 }
 
 fn main() {
   sent = stream(0, 300_000, 55)
   check_resets(sent, 55)
-  check_new_stale_limit(sent)
+  check_new_stale_limit(sent, 20, "twenty")
+  check_new_stale_limit(sent, 12, "doubled")  // The last bulletin that fits doubles every list.
 }
