@@ -86,6 +86,10 @@ pub fn Backlogs.remove_copies(edit self, peer: Str, fingerprints: [Fingerprint])
   }
 }
 
+pub fn Backlogs.shrink_to_fit(edit self) {
+  for peer in @peers() { @queues[peer].shrink_to_fit() }
+}
+
 pub fn Backlogs.peers(self) -> List<Text> { @queues.keys().sorted() }
 
 // Oldest first.

@@ -95,13 +95,17 @@ pub fn Exchange.restored(
   }
 
   clock_lead = saved.time - Clock.monotonic()  // first, since filling the outboxes can take seconds
+
+  // Room was kept for the lists to double or for the outboxes to be indexed, and not for both.
   var filled = Map<Text, Outbox>()
   for peer in peers {
     var outbox = Outbox.new(stale_limits.get(peer))
     outbox.put_back(saved.backlogs.of_peer(peer))
+    outbox.shrink_to_fit()
     filled.put(peer, outbox)
   }
 
+  saved.backlogs.shrink_to_fit()
   Exchange {
     outboxes: filled,
     capacity,

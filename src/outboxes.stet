@@ -97,8 +97,6 @@ pub fn Outbox.add(edit self, take queued: Queued) {
 pub fn Outbox.put_back(edit self, copies: [Queued]) {
   claim @contents == copies + old @contents
 
-  // Doubling its way up to a whole backlog could leave the index twice the size that it needs.
-  if @stale_limit is not none { @copy_counts.reserve(copies.size) }
   for at in reverse 0..copies.size { @add_first(copies[at]) }
 }
 
@@ -258,12 +256,15 @@ fn Outbox.remove(edit self, place: Size) -> ignorable Queued {
   if @stale_limit is not none { adjust(edit @copy_counts, removed.bulletin.fingerprint, -1) }
   if place < @passed_over { @passed_over -= 1 }
   @contents = proof_only(@contents[..place] + @contents[place + 1..])
-  if @peak.has_fallen_to(@waiting.size()) {
-    @waiting.shrink_to_fit()
-    @copy_counts.shrink_to_fit()
-  }
-
+  if @peak.has_fallen_to(@waiting.size()) { @shrink_to_fit() }
   removed
+}
+
+pub fn Outbox.shrink_to_fit(edit self) {
+  claim @contents == old @contents and @passed_over == old @passed_over
+
+  @waiting.shrink_to_fit()
+  @copy_counts.shrink_to_fit()
 }
 
 fn adjust(edit counts: Map<Fingerprint, Int>, fingerprint: Fingerprint, change: Int) {
