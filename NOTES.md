@@ -59,7 +59,8 @@ None.
 - A connection that begins as HTTP, TLS or STUN does is closed, so a web page can't inject bulletins.
 - A binary or fax message's length is trusted, and the rest of it is awaited for two seconds. If it's
   later than that, doesn't end in CR CR LF ETX, or seems to run over another message, it's searched for
-  sound messages as damage is, and any that's found in its data is forwarded.
+  sound messages as damage is, and any that's found in its data is forwarded. The two seconds include the
+  time that the switch spends on other senders, so in a heavy burst that can happen to a prompt one too.
 - A text message inside a binary one's length is taken for data only if no ETX comes just before it,
   and no starting line after it. So a sound one is lost there only if the message before it has lost
   its end, the one after it has lost its start, and the binary length happens to fit.
@@ -76,8 +77,9 @@ None.
 - An outbox takes a bulletin as long as it's under its limit, so it can go over by one message, and
   by what's put back after a connection breaks.
 - A correction or amendment misses a peer whose reserve for them is full too, and that's logged.
-- At shutdown, a sender that's still sending is read for three and a half seconds, and then hung up on.
-  What it had written and the switch hadn't read is lost, and the log can't count it.
+- At shutdown, a sender is read only until the switch has caught up with it, and for three and a half
+  seconds at most, and is then hung up on. A half-sent bulletin is lost, as is what it had written and the
+  switch hadn't read, and the log can't count that.
 - After that, peers have three seconds to take what's waiting. The write that's then under way is
   finished, so that the circuit ends between two bulletins, and the number left unsent is logged.
 - If that write can't be finished in half a second, because the peer is stuck and the system won't
@@ -87,7 +89,8 @@ None.
 
 ### With `stale_seconds`
 - A copy's wait runs from when it was queued for that peer, and a break doesn't start it again. Once it
-  has waited that long it's dropped within a second, whether the peer is up or down.
+  has waited that long it's dropped within a second, whether the peer is up or down, up to the size that
+  README.md gives.
 - A correction or amendment waits as it would without the setting, through breaks and restarts. It keeps
   its place and its room, even if its original was dropped. Those ahead of it and behind it still go stale.
 - A dropped bulletin counts as missed, unless a later copy is waiting for that peer. A resend has a wait
