@@ -204,9 +204,6 @@ pub spec fn routine(copies: [Queued]) -> [Queued] {
 proof fn sweeping_keeps_revisions(copies: [Queued], end: Int) {
   require 0 <= end <= copies.size
   claim revisions(revisions(copies[..end]) + copies[end..]) == revisions(copies)
-
-  prove copies == copies[..end] + copies[end..]
-  prove revisions(revisions(copies[..end])) == revisions(copies[..end])
 }
 
 // Which of these bulletins have no copy waiting here. One that was sent can have, if it came again
