@@ -39,8 +39,18 @@ fn check_saving(sent: Str) {
   if restored.any(count => count < 150_000) { panic("it restored {restored}") }
 }
 
+// The large bulletins only fit if the lists that held the small ones have given their memory back.
+fn check_recovery(sent: Str) {
+  server = Setup { doors: ten_down, memory: "64M", stale_seconds: 3, remember_seconds: 3 }.start()
+  if send(sent) { panic("memory wasn't filled") }
+  _ = tasks.sleep(5s)
+  if not send(stream(0, 3000, 10_000)) { panic("the shortage didn't end") }
+  stop(server)
+}
+
 fn main() {
   sent = stream(0, 700_000)
   check_reset_by_a_healthy_peer(sent)
   check_saving(sent)
+  check_recovery(sent)
 }

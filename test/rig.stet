@@ -28,6 +28,7 @@ pub data Setup {
   memory: Literal = "16G",
   folder: Literal? = none,
   stale_seconds: Int? = none,
+  remember_seconds: Int = 86_400,
 }
 
 // Returns once the switch is listening.
@@ -38,7 +39,10 @@ pub fn Setup.start(self) -> exec.Child {
     "\{{setting} \"name\": \"{i}\", \"address\": \"{address}\", \"headings\": [\"*\"]}"
   })
 
-  io.save("switch.json", "\{\"peers\": [{peers.join(", ")}]}")
+  io.save(
+    "switch.json",
+    "\{\"remember_seconds\": {@remember_seconds}, \"peers\": [{peers.join(", ")}]}",
+  )
 
   var arguments: List<Text> = ["--listen", "127.0.0.1:{port_of(0)}", "--config", "switch.json"]
   if @folder is some(name) { arguments += ["--data", "./{name}"] }
