@@ -25,7 +25,14 @@ fn check_resets(sent: Str, size: Size) {
   for circuit in circuits { net.reset(circuit) }
 
   Net.close(door)
-  _ = tasks.sleep(3s)
+  tasks.limit_waits(
+    30s,
+    () => while rig.log().count("may not have been read") < 30 {
+      if tasks.sleep(100ms) is not :woke { panic("the resets weren't all logged") }
+    },
+  )
+
+  _ = tasks.sleep(4s)  // for the snapshot
   check_peak(first, 128, "thirty resets")
   _ = exec.stop(first, :kill, 10s)
 
