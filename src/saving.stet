@@ -20,7 +20,14 @@ const longest_try_at_stop = 30s
 // The folder may hold this much that's no longer needed, however little is.
 const slack = 1 << 20
 
-pub shared port Health = Status { has_gap, set_gap, set_failing, note_snapshot, has_shrunk }
+pub shared port Health = Status {
+  has_gap,
+  set_gap,
+  has_failed,
+  set_failing,
+  note_snapshot,
+  has_shrunk,
+}
 
 pub type Status {
   // The log lacks a record, so only a snapshot can bring it up to date.
@@ -32,6 +39,8 @@ pub type Status {
 fn Status.has_gap(self) -> Bool { @is_incomplete }
 
 fn Status.set_gap(edit self, has_gap: Bool) { @is_incomplete = has_gap }
+
+fn Status.has_failed(self) -> Bool { @is_failing }
 
 // Returns whether that's news.
 fn Status.set_failing(edit self, is_failing: Bool) -> Bool {
@@ -114,8 +123,9 @@ fn keep_writing() {
       next_idle_save = now + idle_save_interval
     }
 
-    // A snapshot of a large state is costly, so tries at one take a tenth of the time at most.
-    if Health.has_gap() and now >= next_retry {
+    // A snapshot of a large state is costly, so on a failing disk, tries at one take a tenth of the
+    // time at most.
+    if Health.has_gap() and (now >= next_retry or not Health.has_failed()) {
       close_gap()
       next_retry = Clock.monotonic() + max(retry_interval, (Clock.monotonic() - now) * 9)
     }
