@@ -1,15 +1,13 @@
 import fake_net { FakeNet, Network }
-import ./bulletins
-import ./samples { message, synop_heading }
+import ./fixtures { parsed }
+import ./samples { filler, message, synop_heading }
 
 with Network = fake_net.new_fake_network(fake_net.no_faults), Net = FakeNet {}
 
 // Several times what a connection holds.
-fn long_message() -> Text { message(synop_heading, "7".repeat(400_000)) }
+fn long_message() -> Text { message(synop_heading, filler(400_000)) }
 
-fn copy_of(sent: Str) -> Queued {
-  Queued { bulletin: Frozen.of(bulletins.parse(sent)), at: Clock.monotonic() }
-}
+fn copy_of(sent: Str) -> Queued { Queued { bulletin: parsed(sent), at: Clock.monotonic() } }
 
 // What a peer gets of a long message, if it does something else before it starts to read.
 fn received_after(count_interval: Duration = forever, first: fn(net.Conn)) -> List<u8> {
@@ -32,7 +30,7 @@ fn received_after(count_interval: Duration = forever, first: fn(net.Conn)) -> Li
 }
 
 test "a peer that writes a lot before it reads doesn't stall its circuit" {
-  expect received_after(each(forever, 100ms), peer => peer.add("7".repeat(2_000_000)))
+  expect received_after(each(forever, 100ms), peer => peer.add(filler(2_000_000)))
     == long_message().bytes
 }
 
@@ -51,7 +49,7 @@ test "bulletins are counted once as they're acknowledged, even while their own w
   door = net.listen("127.0.0.1", 9001)
   socket = net.connect("127.0.0.1", 9001)
   :ok(peer) = Net.accept(door) else panic("nobody dialed")
-  sent = message(synop_heading, "7".repeat(10_000))
+  sent = message(synop_heading, filler(10_000))
   batch = List.filled(20, copy_of(sent))
   var circuit = Circuit.new(socket.id(), 100ms), counts = List<Size>()
   (_, received) = tasks.all(

@@ -1,10 +1,10 @@
 import fake_net { FakeNet, Network }
 import settings
-import ./bulletins
 import ./exchange { Exchange, Recipients }
 import ./patterns { Selection }
 import ./outages { break_connections }
-import ./samples { message, synop_heading }
+import ./fixtures { parsed }
+import ./samples { filler, message, sized, synop_heading }
 
 with Network = fake_net.new_fake_network(fake_net.no_faults),
   Net = FakeNet {},
@@ -34,9 +34,7 @@ type Step = send(count: u8, size: u8) | read(kilobytes: u8) | hang_up
 type Steps = List<Step> where it.size <= 12
 
 fn queue(sent: Str) {
-  bulletin = Frozen.of(bulletins.parse(sent) catch _ { panic("a bad sample") })
-  now = Clock.monotonic()
-  _ = Shared.forward(bulletin, Recipients(peer_names), now)
+  _ = Shared.forward(parsed(sent), Recipients(peer_names), Clock.monotonic())
 }
 
 // Delivers to the archive for as long as `play` runs, which is given the archive's listener.
@@ -64,7 +62,7 @@ fn play_peer(door: net.Conn, steps: [Step]) {
   for step in steps + [:hang_up] {
     match step {
       :send(count, size) => for _ in 0..=count % 16 {
-        next = message(synop_heading, "{sent.size} ".pad_end(Int(size) * 55, '7'))
+        next = message(synop_heading, filler(Int(size) * 55, "{sent.size}"))
         queue(next)
         sent.add(next)
       }
@@ -106,7 +104,7 @@ fn received_after_breaks(door: net.Conn, count: Size) -> Text {
 }
 
 test "an overlong bulletin that a peer keeps hanging up on is given up at the third break" {
-  long = List.filled_by(2, i => message(synop_heading, "{i}".repeat(400_000)))
+  long = List.filled_by(2, i => message(synop_heading, filler(400_000, "{i}")))
   sent = long + [message("{synop_heading} CCA")]
   for bulletin in sent { queue(bulletin) }
 
@@ -117,7 +115,7 @@ test "an overlong bulletin that a peer keeps hanging up on is given up at the th
 }
 
 test "a new copy of a bulletin that was given up has three breaks of its own" {
-  long = message(synop_heading, "7".repeat(400_000))
+  long = message(synop_heading, filler(400_000))
   queue(long)
   breaks = each(0..=3)
   with_archive(door => {
@@ -131,7 +129,7 @@ test "a new copy of a bulletin that was given up has three breaks of its own" {
 test "a bulletin within the procedure's 15,000 bytes is never given up" {
   Network.set_faults(fake_net.Faults { ..fake_net.no_faults, buffer_bytes: 4096 })
   length = each(15_000, 15_001)
-  sent = message(synop_heading, "7".repeat(length - samples.body(synop_heading, "").size))
+  sent = sized(10 + length)  // The length leaves out the prefix.
   queue(sent)
   with_archive(door => {
     expect received_after_breaks(door, 10) == if length == 15_000 { sent } else { "" }
@@ -170,7 +168,7 @@ type Model {
 }
 
 fn Model.send(edit self, bulletin: Int) {
-  text = "{bulletin}".repeat(text_sizes[bulletin])
+  text = filler(text_sizes[bulletin], "{bulletin}")
   sent = message(synop_heading + markers[bulletin], text, @next_number.zero_pad(5))
   @next_number += 1
   queue(sent)

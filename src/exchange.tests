@@ -1,4 +1,4 @@
-import ./bulletins
+import ./fixtures { parsed }
 import ./samples { message, synop_heading }
 
 test "a million bulletins can be remembered" {
@@ -7,7 +7,7 @@ test "a million bulletins can be remembered" {
 
 test "a resend goes to just the recipients that haven't had it, even if they've changed" {
   var exchange = Exchange.new(["a", "b", "c"], 1000, 1h)
-  bulletin = Frozen.of(bulletins.parse(message(synop_heading)))
+  bulletin = parsed(message(synop_heading))
   now = Clock.monotonic()
   expect exchange.forward(bulletin, Recipients(["a"]), now) == :queued([])
   expect exchange.forward(bulletin, Recipients(["b"]), now) == :queued([])
@@ -18,7 +18,7 @@ test "a resend goes to just the recipients that haven't had it, even if they've 
 
 test "a bulletin is stale just when it has waited its peer's limit" {
   var exchange = Exchange.new(["a", "b"], 1000, 1h, Map.of_pairs([("a", 10s)]))
-  bulletin = Frozen.of(bulletins.parse(message(synop_heading)))
+  bulletin = parsed(message(synop_heading))
   now = Clock.monotonic()
   expect exchange.forward(bulletin, Recipients(["a", "b"]), now) == :queued([])
   expect exchange.drop_stale("a", now + each(-1h, 0s, 10s - 1us)) == 0
@@ -28,7 +28,7 @@ test "a bulletin is stale just when it has waited its peer's limit" {
 
 test "a stale bulletin isn't owed to a peer that has a later copy waiting" {
   var exchange = Exchange.new(["a"], 1000, 8s, Map.of_pairs([("a", 10s)]))
-  bulletin = Frozen.of(bulletins.parse(message(synop_heading)))
+  bulletin = parsed(message(synop_heading))
   now = Clock.monotonic()
   expect exchange.forward(bulletin, Recipients(["a"]), now) == :queued([])
   expect exchange.forward(bulletin, Recipients(["a"]), now + 9s) == :queued([])

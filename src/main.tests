@@ -5,7 +5,7 @@ import server/scenarios {
   checkpoint, close, listen_at, run_command, send_sigterm, wait, write_bytes,
 }
 import ./outages { break_connections }
-import ./samples { binary, message, synop_heading, with_length }
+import ./samples { binary, filler, message, synop_heading, with_length }
 
 with scenarios
 
@@ -54,7 +54,7 @@ fn logged_of(peer: Str, since: scenarios.Checkpoint) -> List<Text> {
 
 // Ten kilobytes each, and all different.
 fn large_metars(count: Size) -> List<Text> {
-  List.filled_by(count, i => message(metar_heading, "{i.zero_pad(5)}".repeat(2000)))
+  List.filled_by(count, i => message(metar_heading, filler(10_000, "{i}")))
 }
 
 test "bulletins go unchanged, and in order, to just the peers that ask for them" {
@@ -211,7 +211,7 @@ test "a peer that stops reading delays no other, and catches up later" {
 
 test "after a break in the middle of a message, the next connection begins with a whole one" {
   with_switch(scenario: () => {
-    long = message(metar_heading, "7".repeat(400_000))
+    long = message(metar_heading, filler(400_000))
     send("sender", long)
     close("airport")
     listen_at("airport", 9002)
@@ -247,7 +247,7 @@ test "a full outbox turns away routine bulletins, and still takes corrections an
 test "corrections have as much room again as routine bulletins, and no more" {
   with_lone_switch(`"outbox_bytes": 25000,`, () => {
     since = checkpoint()
-    corrections = List.filled_by(6, i => message("{metar_heading} CCA", "{i}".repeat(10_000)))
+    corrections = List.filled_by(6, i => message("{metar_heading} CCA", filler(10_000, "{i}")))
     send("sender", corrections.join(""))
     listen_at("airport", 9002)
     expect receive("airport", 6s) == corrections[..5].join("")
@@ -427,7 +427,7 @@ fn received_of_burst(streams: [Text]) -> Text {
 }
 
 fn synops(sender: Int, count: Size, size: Size) -> List<Text> {
-  List.filled_by(count, i => message(synop_heading, "{sender} {i} ".pad_end(size, '7')))
+  List.filled_by(count, i => message(synop_heading, filler(size, "{sender} {i}")))
 }
 
 test "a peer that keeps up misses nothing when twenty senders send at once" {

@@ -1,4 +1,4 @@
-import ./samples { binary, message, synop_heading, with_length }
+import ./samples { binary, filler, message, sized, synop_heading, with_length }
 
 fn first() -> Text { message(synop_heading) }
 
@@ -51,14 +51,12 @@ test "a message that's cut off anywhere isn't passed on" {
 }
 
 test "a cut message isn't completed by a next one that fills its length exactly" {
-  long = message(synop_heading, "9".repeat(200))
+  long = message(synop_heading, filler(200))
   expect found_in(long[..long.size - second().size] + second()) == [second()]
 }
 
 test "a message may be 500,000 bytes long, and no longer" {
-  room = 500_000 - samples.body(synop_heading, "").size
-  longest = message(synop_heading, "9".repeat(room))
-  too_long = message(synop_heading, "9".repeat(room + 1))
+  (longest, too_long) = (sized(500_010), sized(500_011))  // The length leaves out the prefix.
   expect found_in(too_long + longest, 65_536) == [longest]
 }
 

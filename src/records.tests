@@ -1,10 +1,8 @@
-import ./bulletins
 import ./exchange
+import ./fixtures { parsed }
 import ./samples { message, synop_heading }
 
-fn sample(text: Str) -> Frozen<Bulletin> {
-  Frozen.of(bulletins.parse(message(synop_heading, text)))
-}
+fn sample(text: Str) -> Frozen<Bulletin> { parsed(message(synop_heading, text)) }
 
 test "a copy's time is kept in a snapshot, and one that had none has that of the first start" {
   entries: List<Entry> = [
@@ -36,7 +34,7 @@ test "stale bulletins leave a backlog from behind those that are on their way" {
 }
 
 test "a skip leaves corrections in the backlog, and the rest are missed unless a copy is waiting" {
-  correction = Frozen.of(bulletins.parse(message("{synop_heading} CCA")))
+  correction = parsed(message("{synop_heading} CCA"))
   sent = [sample("on its way"), sample("1"), correction, sample("2"), sample("1")]
   var saved = exchange.nothing_saved(1h)
   for bulletin in sent {

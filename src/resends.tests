@@ -4,7 +4,7 @@ import net
 import tasks
 import server/scenarios { checkpoint, listen_at, send_sigterm, wait, write_bytes }
 import ./main
-import ./samples { message, synop_heading }
+import ./samples { corrections, filler, message, synop_heading }
 
 with scenarios
 
@@ -58,10 +58,6 @@ fn count_repeats(since: scenarios.Checkpoint) -> Int {
   since.log_lines().count(line => line.contains("dropped a repeat"))
 }
 
-fn corrections(number: Str) -> List<Text> {
-  List.filled_by(40, i => message("FTUK{(i + 1).zero_pad(2)} EGRR 061100 CCA", "NIL=", number))
-}
-
 test "a resend gives a peer that was reset what it hadn't read, once, and no other peer" {
   with_switch(scenario: door => {
     hung = next_circuit(door)
@@ -101,7 +97,7 @@ test "a shutdown with no data folder leaves nothing in doubt, even if it resets 
   with_switch(scenario: door => {
     _stuck = next_circuit(door)
     since = checkpoint()
-    send(corrections("001") + [message(synop_heading, "7".repeat(each(10, 400_000)))])
+    send(corrections("001") + [message(synop_heading, filler(each(10, 400_000)))])
     send_sigterm()
     expect since.exit_codes() == [0] and doubts(since) == []
   })
@@ -165,9 +161,7 @@ test "centers that resend at once give a peer that was reset one copy of each bu
   })
 }
 
-fn long_correction(number: Str) -> Text {
-  message("{synop_heading} CCA", "7".repeat(400_000), number)
-}
+fn long_correction(number: Str) -> Text { message("{synop_heading} CCA", filler(400_000), number) }
 
 fn hang_up_after_length(circuit: net.Conn) {
   var length = List<u8>()

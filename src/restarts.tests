@@ -7,7 +7,7 @@ import server/scenarios {
   wait, write_bytes, write_file,
 }
 import ./main
-import ./samples { message, synop_heading }
+import ./samples { corrections, filler, message, sized, synop_heading }
 import ./scenes { bring_up, received, send }
 
 with scenarios
@@ -70,7 +70,7 @@ fn received_by(name: Str) -> Text { write_bytes(name, "", 1s).bytes().utf8_lossy
 fn synops(count: Size, size: Size = 100, number: Str = "001") -> List<Text> {
   List.filled_by(count, i => {
     heading = if i % 25 == 24 { "{synop_heading} CCA" } else { "{synop_heading}" }
-    message(heading, "{i} ".pad_end(size - message(heading, "").size, '7'), number)
+    sized(size, "{i}", heading, number)
   })
 }
 
@@ -137,7 +137,7 @@ test "everything is kept through the snapshots that replace the log" {
   how = each(End.all)
   with_switch(configuration([peer("a", 9001), peer("c", 9003, "SA*")]), () => {
     sent = List.filled_by(30, i => {
-      message(if i % 3 == 0 { "SAUK31 EGRR 061200" } else { synop_heading }, "{i} ".repeat(100_000))
+      message(if i % 3 == 0 { "SAUK31 EGRR 061200" } else { synop_heading }, filler(300_000, "{i}"))
     })
 
     for bulletin in sent {
@@ -168,10 +168,6 @@ test "a second switch can't use the folder, and nor can any once it's damaged" {
       and third.stdout == ""
       and third.stderr.contains("the data folder data:")
   })
-}
-
-fn corrections(number: Str) -> List<Text> {
-  List.filled_by(40, i => message("FTUK{(i + 1).zero_pad(2)} EGRR 061100 CCA", "NIL=", number))
 }
 
 const doubt = "peer a: bulletins that may not have been read"

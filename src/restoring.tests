@@ -1,7 +1,7 @@
 import server/scenarios
-import ./bulletins
 import ./configuration
 import ./outboxes { Queued }
+import ./fixtures { parsed }
 import ./samples { message, synop_heading }
 
 with scenarios
@@ -26,10 +26,7 @@ fn check_start(bursts: [Burst]) {
   for burst in bursts {
     heading = if burst.is_correction { "{synop_heading} CCA" } else { "{synop_heading}" }
     for _ in 0..=Int(burst.size) * 5 {
-      bulletin = Frozen.of(bulletins.parse(message(heading, "{sent.size}")) catch _ {
-        panic("a bad sample")
-      })
-
+      bulletin = parsed(message(heading, "{sent.size}"))
       at = records.reading(saved.time)
       saved.apply(:seen(bulletin.fingerprint, Frozen.of(config.peer_names()), at))
       saved.apply(:queued_at(bulletin, config.peer_names(), at))

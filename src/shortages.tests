@@ -8,7 +8,7 @@ import server/scenarios {
 }
 import ./main
 import ./outages { break_connections }
-import ./samples { message, synop_heading }
+import ./samples { message, sized, synop_heading }
 import ./scenes { bring_up, received }
 
 with scenarios
@@ -33,9 +33,7 @@ fn with_switch(has_data: Bool, has_stale_limit: Bool, scenario: fn()) {
   )
 }
 
-fn synop(serial: Int) -> Text {
-  message(synop_heading, "{serial} ".pad_end(10_000 - message(synop_heading, "").size, '7'))
-}
+fn synop(serial: Int) -> Text { sized(10_000, "{serial}") }
 
 // Returns false if the switch hangs up.
 fn is_taken(bulletin: Str, sender: Str = "sender") -> Bool {

@@ -8,7 +8,7 @@ import server/scenarios {
 }
 import ./main
 import ./outages { break_connections }
-import ./samples { message }
+import ./samples { message, sized }
 import ./scenes { bring_up, received, send }
 
 with scenarios
@@ -67,8 +67,7 @@ fn wait_until(since: scenarios.Checkpoint, time: Duration) {
 }
 
 fn reports(which: [Int], number: Str = "001", size: Size = 1024) -> List<Text> {
-  heading = "SAUK31 EGRR 061200"
-  which.map(i => message(heading, "R{i} ".pad_end(size - message(heading, "").size, '7'), number))
+  which.map(i => sized(size, "R{i}", "SAUK31 EGRR 061200", number))
 }
 
 test "a peer that's down skips what has gone stale, and one without the setting keeps it all" {
@@ -402,9 +401,8 @@ test "thousands that go stale together are all dropped at once" {
   })
 }
 
-fn forecast(marker: Str = "", size: Size = 1024) -> Text {
-  heading = "FTUK31 EGRR 061100 {marker}".trim_end()
-  message(heading, "TAF".pad_end(size - message(heading, "").size, '7'))
+fn forecast(marker: Str = "") -> Text {
+  sized(1024, "TAF", "FTUK31 EGRR 061100 {marker}".trim_end())
 }
 
 test "a correction or amendment waits in its place while those around it go stale" {
