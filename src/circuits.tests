@@ -1,5 +1,6 @@
 import fake_net { FakeNet, Network }
 import ./fixtures { parsed }
+import ./peers { accept }
 import ./samples { filler, message, synop_heading }
 
 with Network = fake_net.new_fake_network(fake_net.no_faults), Net = FakeNet {}
@@ -13,7 +14,7 @@ fn copy_of(sent: Str) -> Queued { Queued { bulletin: parsed(sent), at: Clock.mon
 fn received_after(count_interval: Duration = forever, first: fn(net.Conn)) -> List<u8> {
   door = net.listen("127.0.0.1", 9001)
   socket = net.connect("127.0.0.1", 9001)
-  :ok(peer) = Net.accept(door) else panic("nobody dialed")
+  peer = accept(door)
   var received = List<u8>()
   _ = tasks.all(
     () => {
@@ -48,7 +49,7 @@ test "a peer that stops reading for a month isn't hung up on" {
 test "bulletins are counted once as they're acknowledged, even while their own write is waiting" {
   door = net.listen("127.0.0.1", 9001)
   socket = net.connect("127.0.0.1", 9001)
-  :ok(peer) = Net.accept(door) else panic("nobody dialed")
+  peer = accept(door)
   sent = message(synop_heading, filler(10_000))
   batch = List.filled(20, copy_of(sent))
   var circuit = Circuit.new(socket.id(), 100ms), counts = List<Size>()

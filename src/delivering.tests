@@ -2,7 +2,7 @@ import fake_net { FakeNet, Network }
 import settings
 import ./exchange { Exchange, Recipients }
 import ./patterns { Selection }
-import ./outages { break_connections }
+import ./peers { accept, break_connections, received }
 import ./fixtures { parsed }
 import ./samples { filler, message, sized, synop_heading }
 
@@ -43,22 +43,8 @@ fn with_archive(play: fn(net.Conn)) {
   tasks.cancel_when(() => play(door), () => { _ = serve_peer(archive()) })
 }
 
-fn next_circuit(door: net.Conn) -> net.Conn {
-  :ok(circuit) = tasks.limit_waits(6s, () => Net.accept(door)) else panic("nobody dialed")
-  circuit
-}
-
-// Reads until it has `size` bytes, or the switch has been silent for a second.
-fn read_up_to(circuit: net.Conn, size: Size) -> Text {
-  var bytes = List<u8>()
-  while bytes.size < size
-    and tasks.limit_waits(1s, () => Net.read(circuit, edit bytes, size - bytes.size)) is :ok(_) {}
-
-  bytes.utf8_lossy()
-}
-
 fn play_peer(door: net.Conn, steps: [Step]) {
-  var circuit = next_circuit(door), sent = "", position = 0
+  var circuit = accept(door), sent = "", position = 0
   for step in steps + [:hang_up] {
     match step {
       :send(count, size) => for _ in 0..=count % 16 {
@@ -68,21 +54,21 @@ fn play_peer(door: net.Conn, steps: [Step]) {
       }
       :read(kilobytes) => {
         expected = sent[position..].first_bytes(Int(kilobytes) * 1000)
-        expect read_up_to(circuit, expected.size) == expected
+        expect received(circuit, expected.size) == expected
         position += expected.size
       }
       :hang_up => {
         acknowledged = sent.first_bytes(position + peer_buffer)
         position = (acknowledged.find_last('\x03') else -1) + 1
         break_connections(9001)
-        circuit = next_circuit(door)
+        circuit = accept(door)
       }
     }
 
     _ = tasks.sleep(600ms)
   }
 
-  expect read_up_to(circuit, sent.size + 1) == sent[position..]
+  expect received(circuit, sent.size + 1) == sent[position..]
 }
 
 test "each connection goes on from the first bulletin that wasn't acknowledged" (steps: Steps) {
@@ -91,7 +77,7 @@ test "each connection goes on from the first bulletin that wasn't acknowledged" 
 
 fn hang_up_unread(door: net.Conn, count: Size) {
   for _ in 0..count {
-    _circuit = next_circuit(door)
+    _circuit = accept(door)
     _ = tasks.sleep(600ms)
     break_connections(9001)
   }
@@ -100,7 +86,7 @@ fn hang_up_unread(door: net.Conn, count: Size) {
 // Hangs up so many times without reading, and returns what's sent after that.
 fn received_after_breaks(door: net.Conn, count: Size) -> Text {
   hang_up_unread(door, count)
-  read_up_to(next_circuit(door), 1 << 20)
+  received(accept(door), 1 << 20)
 }
 
 test "an overlong bulletin that a peer keeps hanging up on is given up at the third break" {
@@ -219,27 +205,27 @@ fn Model.miss(edit self, lost: [Sending]) {
 }
 
 fn check_resends(door: net.Conn, moves: [Move], has_stale_limit: Bool = false) {
-  var circuit = next_circuit(door), model = Model {}
+  var circuit = accept(door), model = Model {}
   for move in moves + [:send(0, 5), :send(6, 1), :close] {
     _ = tasks.sleep(600ms)
     match move {
       :send(first, count) => for i in 0..=count % 6 { model.send((Int(first) + i) % 8) }
       :read(kilobytes) => {
         expected = copy model.unread().first_bytes(Int(kilobytes) * 1000)
-        expect read_up_to(circuit, expected.size) == expected
+        expect received(circuit, expected.size) == expected
         model.position += expected.size
       }
       :reset(times) => for _ in 0..=times % 3 {
         break_connections(9001)
         model.reset()
-        circuit = next_circuit(door)
+        circuit = accept(door)
         _ = tasks.sleep(600ms)
       }
       :close => {
-        expect read_up_to(circuit, 1 << 30) == model.unread()
+        expect received(circuit, 1 << 30) == model.unread()
         Net.close(circuit)
         (model.stream, model.position) = ([], 0)
-        circuit = next_circuit(door)
+        circuit = accept(door)
       }
       :let_memory_lapse => {
         _ = tasks.sleep(1h)

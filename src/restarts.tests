@@ -8,7 +8,8 @@ import server/scenarios {
 }
 import ./main
 import ./samples { corrections, filler, message, sized, synop_heading }
-import ./scenes { bring_up, received, send }
+import ./peers { received }
+import ./scenes { bring_up, send }
 
 with scenarios
 

@@ -3,50 +3,17 @@
 import net
 import runtime
 import tasks
-import server/scenarios {
-  checkpoint, close, kill, send_sigterm, start, wait, write_bytes, write_file,
-}
-import ./main
-import ./outages { break_connections }
+import server/scenarios { checkpoint, kill, start, wait }
+import ./peers { break_connections, received }
 import ./samples { message, sized, synop_heading }
-import ./scenes { bring_up, received }
+import ./scenes { Peer, Setup, bring_up, configure, is_taken, peer_a, stop, with_switch }
 
 with scenarios
 
 // Longer than all the steps take, apart from those that let time pass.
 const stale_limit = 100s
 
-fn configuration(has_stale_limit: Bool) -> Text {
-  setting = if has_stale_limit { "\"stale_seconds\": {stale_limit.seconds()}," } else { "" }
-  """
-    \{"peers": [\{{setting}"name": "a", "address": "127.0.0.1:9001", "headings": ["*"]}]}
-    """
-}
-
-fn with_switch(has_data: Bool, has_stale_limit: Bool, scenario: fn()) {
-  data = if has_data { " --data data" } else { "" }
-  scenarios.run(
-    main.main,
-    settings: "--listen 127.0.0.1:8090 --config switch.json{data}".words().list(),
-    files: [("switch.json", configuration(has_stale_limit))],
-    scenario,
-  )
-}
-
 fn synop(serial: Int) -> Text { sized(10_000, "{serial}") }
-
-// Returns false if the switch hangs up.
-fn is_taken(bulletin: Str, sender: Str = "sender") -> Bool {
-  reply = write_bytes(sender, bulletin, 100ms)
-  close(sender)
-  not reply.is_closed()
-}
-
-fn stop() {
-  since = checkpoint()
-  send_sigterm()
-  expect since.exit_codes() == [0]
-}
 
 type Step =
   | send(count: u8)
@@ -66,6 +33,11 @@ type Model {
   is_short: Bool = false,
   next_serial: Int = 0,
   waiting: List<Waiting> = [],
+}
+
+fn Model.setup(self) -> Setup {
+  stale_seconds: Text? = if @has_stale_limit { "{stale_limit.seconds()}" } else { none }
+  Setup { peers: [Peer { ..peer_a, stale_seconds }], has_data: @has_data }
 }
 
 fn Model.play(edit self, step: Step) {
@@ -99,7 +71,7 @@ fn Model.play(edit self, step: Step) {
     :restart(is_crash, has_stale_limit) => if @has_data {
       if is_crash { kill() } else { stop() }
       @has_stale_limit = has_stale_limit
-      write_file("switch.json", configuration(has_stale_limit))
+      configure(@setup())
       start([])
     }
   }
@@ -116,7 +88,7 @@ test "a shortage of memory turns away new bulletins, and changes nothing else" (
   set_time_limit(120s)
   var model = Model { has_data, has_stale_limit }
   (opening, ending): (List<Step>, List<Step>) = ([:send(7), :switch_shortage], [:deliver(false)])
-  with_switch(has_data, has_stale_limit, () => {
+  with_switch(model.setup(), () => {
     for step in opening + steps + ending { model.play(step) }
 
     stop()
@@ -124,7 +96,7 @@ test "a shortage of memory turns away new bulletins, and changes nothing else" (
 }
 
 test "a sender is reset for a new bulletin that doesn't fit, which is logged, but not for a repeat" {
-  with_switch(each(false, true), false, () => {
+  with_switch(Setup { has_data: each(false, true) }, () => {
     expect is_taken(synop(0))
     runtime.simulate_memory_shortage(true)
     since = checkpoint()
@@ -135,7 +107,7 @@ test "a sender is reset for a new bulletin that doesn't fit, which is logged, bu
 }
 
 test "senders that are turned away at once don't hold up their resends" {
-  with_switch(false, false, () => {
+  with_switch(Setup {}, () => {
     runtime.simulate_memory_shortage(true)
     taken = simulate(only: [], () => tasks.map_index(3, i => is_taken(synop(0), "center-{i}")))
     expect taken == [false, false, false]

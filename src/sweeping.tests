@@ -7,9 +7,9 @@ import server/scenarios {
   checkpoint, kill, move_clock, power_loss, send_sigterm, start, wait, write_file,
 }
 import ./main
-import ./outages { break_connections }
+import ./peers { break_connections, received }
 import ./samples { message, sized }
-import ./scenes { bring_up, received, send }
+import ./scenes { bring_up, send }
 
 with scenarios
 
