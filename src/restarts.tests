@@ -6,49 +6,28 @@ import server/scenarios {
   checkpoint, close, kill, listen_at, move_clock, power_loss, send_sigterm, set_disk_fault, start,
   wait, write_bytes, write_file,
 }
-import ./main
-import ./samples { corrections, filler, message, sized, synop_heading }
 import ./peers { received }
-import ./scenes { bring_up, send }
+import ./samples { corrections, filler, message, sized, synop_heading }
+import ./scenes {
+  Peer, Setup, bring_up, configure, peer_a, peer_b, received_by, send, stop, with_switch,
+}
 
 with scenarios
 
-const arguments = "--listen 127.0.0.1:8090 --config switch.json --data data"
-
-fn peer(name: Str, port: Int, heading: Str = "*") -> Text {
-  "\{\"name\": \"{name}\", \"address\": \"127.0.0.1:{port}\", \"headings\": [\"{heading}\"]}"
-}
-
-// The configuration, with b and these other peers. `extra` is more of it.
-fn configuration(others: [Text] = [peer("a", 9001)], extra: Str = "") -> Text {
-  "\{{extra}\"peers\": [{(others + [peer("b", 9002)]).join(", ")}]}"
-}
-
-fn with_switch(config: Str = configuration(), scenario: fn()) {
-  scenarios.run(
-    main.main,
-    settings: arguments.words().list(),
-    files: [("switch.json", config)],
-    () => {
-      listen_at("b", 9002)
-      expect received_by("b") == ""
-      scenario()
-    },
-  )
-}
+const usual = Setup { peers: [peer_a, peer_b], up: ["b"], has_data: true }
+const only_b = Setup { ..usual, peers: [peer_b] }
+const peer_c = Peer { name: "c", port: 9003 }
 
 type End = stop | crash | power_failure
 
 fn end_switch(how: End = :stop) {
-  since = checkpoint()
   if how is not :stop { wait(1s) }
   match how {
-    :stop => send_sigterm()
+    :stop => stop()
     :crash => kill()
     :power_failure => power_loss()
   }
 
-  if how is :stop { expect since.exit_codes() == [0] }
   close("b")
 }
 
@@ -65,8 +44,6 @@ fn restart(how: End = :stop) -> List<Text> {
   start_switch()
 }
 
-fn received_by(name: Str) -> Text { write_bytes(name, "", 1s).bytes().utf8_lossy() }
-
 // All different, and every 25th is a correction.
 fn synops(count: Size, size: Size = 100, number: Str = "001") -> List<Text> {
   List.filled_by(count, i => {
@@ -79,7 +56,7 @@ const fresh: List<Text> = [message(synop_heading, "NIL=")]
 
 test "the backlog and the repeats are kept through a stop, a crash or a power failure" {
   how = each(End.all)
-  with_switch(scenario: () => {
+  with_switch(usual, () => {
     send(synops(1000))
     expect received_by("b") == synops(1000).join("")
     expect restart(how) == ["peer a: bulletins restored: 1000"]
@@ -96,7 +73,7 @@ test "the backlog and the repeats are kept through a stop, a crash or a power fa
 
 test "after a crash, a peer is sent just what its system hadn't acknowledged" {
   (how, count) = (each(End.crash, End.power_failure), each(6, 50))
-  with_switch(scenario: () => {
+  with_switch(usual, () => {
     stuck = bring_up()
     sent = synops(count, 10_000)
     send(sent)
@@ -110,7 +87,7 @@ test "after a crash, a peer is sent just what its system hadn't acknowledged" {
 }
 
 test "a stop between two bulletins leaves the rest for the next start, however small the outbox" {
-  with_switch(scenario: () => {
+  with_switch(usual, () => {
     slow = bring_up()
     sent = synops(1000, 1024)
     send(sent)
@@ -127,7 +104,7 @@ test "a stop between two bulletins leaves the rest for the next start, however s
 
     count = before.size / 1024
     expect 0 < count < 1000 and before == sent[..count].join("")
-    write_file("switch.json", configuration(extra: `"outbox_bytes": 1024,`))
+    configure(Setup { ..usual, outbox_bytes: "1024" })
     expect start_switch() == ["peer a: bulletins restored: {1000 - count}"]
     send(fresh)
     expect received(bring_up()) == sent[count..].join("")
@@ -136,7 +113,8 @@ test "a stop between two bulletins leaves the rest for the next start, however s
 
 test "everything is kept through the snapshots that replace the log" {
   how = each(End.all)
-  with_switch(configuration([peer("a", 9001), peer("c", 9003, "SA*")]), () => {
+  peers: List<Peer> = [peer_a, Peer { ..peer_c, headings: `["SA*"]` }, peer_b]
+  with_switch(Setup { ..usual, peers }, () => {
     sent = List.filled_by(30, i => {
       message(if i % 3 == 0 { "SAUK31 EGRR 061200" } else { synop_heading }, filler(300_000, "{i}"))
     })
@@ -154,9 +132,9 @@ test "everything is kept through the snapshots that replace the log" {
 }
 
 test "a second switch can't use the folder, and nor can any once it's damaged" {
-  with_switch(scenario: () => {
+  with_switch(usual, () => {
     send(synops(3))
-    second = scenarios.run_command(arguments.replace("8090", "9090"))
+    second = scenarios.run_command(usual.arguments().replace("8090", "9090"))
     expect second.exit_code == 1 and second.stderr.contains("the data folder data:")
     send(fresh)
     expect received_by("b") == (synops(3) + fresh).join("")
@@ -164,7 +142,7 @@ test "a second switch can't use the folder, and nor can any once it's damaged" {
     end_switch()
     for name in ["0", "1", "end"] { write_file("data/switch.{name}", "x".repeat(4096)) }
 
-    third = scenarios.run_command(arguments)
+    third = scenarios.run_command(usual.arguments())
     expect third.exit_code == 1
       and third.stdout == ""
       and third.stderr.contains("the data folder data:")
@@ -175,7 +153,7 @@ const doubt = "peer a: bulletins that may not have been read"
 
 test "bulletins that a reset left in doubt are still missed after a restart" {
   how = each(End.all)
-  with_switch(scenario: () => {
+  with_switch(usual, () => {
     hung = bring_up()
     since = checkpoint()
     send(corrections("001"))
@@ -194,7 +172,7 @@ test "bulletins that a reset left in doubt are still missed after a restart" {
 
 test "a bulletin that found an outbox full is still missed after a restart" {
   how = each(End.all)
-  with_switch(configuration(extra: `"outbox_bytes": 1,`), () => {
+  with_switch(Setup { ..usual, outbox_bytes: "1" }, () => {
     sent = synops(2)
     for bulletin in sent {
       send([bulletin])
@@ -209,7 +187,7 @@ test "a bulletin that found an outbox full is still missed after a restart" {
   })
 }
 
-fn remembering(seconds: Int) -> Text { configuration([], "\"remember_seconds\": {seconds},") }
+fn remembering(seconds: Int) -> Setup { Setup { ..only_b, remember_seconds: "{seconds}" } }
 
 // Sends the same bulletin each time, and returns whether b got it.
 fn is_new() -> Bool {
@@ -264,11 +242,11 @@ test "a new remember_seconds applies to just the bulletins that are still rememb
     wait(running)
     end_switch(how)
     wait(stopped)
-    write_file("switch.json", remembering(seconds))
+    configure(remembering(seconds))
     expect start_switch() == [] and received_by("b") == ""
 
     // A later start with a long time brings nothing back.
-    write_file("switch.json", remembering(3600))
+    configure(remembering(3600))
     expect restart(how) == []
     wait(1m)
     expect is_new() == is_forgotten
@@ -276,7 +254,7 @@ test "a new remember_seconds applies to just the bulletins that are still rememb
 }
 
 test "by default a waiting bulletin never expires, and once it's forgotten its next copy is new" {
-  with_switch(scenario: () => {
+  with_switch(usual, () => {
     expect is_new()
     end_switch()
     move_clock(1000h)
@@ -286,7 +264,7 @@ test "by default a waiting bulletin never expires, and once it's forgotten its n
 }
 
 test "bulletins that may not arrive after a stop aren't sent again, but count as missed" {
-  with_switch(scenario: () => {
+  with_switch(usual, () => {
     _stuck = bring_up()
     sent = synops(6, 10_000)
     send(sent)
@@ -304,7 +282,7 @@ test "bulletins that may not arrive after a stop aren't sent again, but count as
 }
 
 test "a stop that resets a peer keeps what it hadn't acknowledged, and leaves the rest in doubt" {
-  with_switch(scenario: () => {
+  with_switch(usual, () => {
     _stuck = bring_up()
     sent = synops(50, 10_000)
     send(sent)
@@ -320,7 +298,7 @@ test "a stop that resets a peer keeps what it hadn't acknowledged, and leaves th
 
 test "a bulletin that was given up isn't restored, and is still missed" {
   how = each(End.all)
-  with_switch(scenario: () => {
+  with_switch(usual, () => {
     long = synops(1, 400_000)
     send(long + fresh)
     expect received_by("b") == (long + fresh).join("")
@@ -340,11 +318,13 @@ const mixed: List<Text> = [
 
 test "a backlog follows its peer's name, and a resend fills a new peer or a wider route" {
   how = each(End.all)
-  with_switch(configuration([peer("a", 9001), peer("c", 9003)]), () => {
+  with_switch(Setup { ..usual, peers: [peer_a, peer_c, peer_b] }, () => {
     send(mixed)
     expect received_by("b") == mixed.join("")
 
-    write_file("switch.json", configuration([peer("a", 9011, "SA*"), peer("d", 9004, "FT*")]))
+    moved_a = Peer { ..peer_a, port: 9011 }
+    peer_d = Peer { name: "d", port: 9004, headings: `["FT*"]` }
+    configure(Setup { ..usual, peers: [Peer { ..moved_a, headings: `["SA*"]` }, peer_d, peer_b] })
     expect restart(how) == [
       "peer a: bulletins restored: 1",
       "peer a: saved bulletins that it no longer asks for: 2",
@@ -355,7 +335,7 @@ test "a backlog follows its peer's name, and a resend fills a new peer or a wide
     send(mixed)
     expect received(d) == mixed[1..].join("") and received(a) == "" and received_by("b") == ""
 
-    write_file("switch.json", configuration([peer("a", 9011), peer("d", 9004, "FT*")]))
+    configure(Setup { ..usual, peers: [moved_a, peer_d, peer_b] })
     expect restart(how) == []
     (wider_a, same_d) = (bring_up(9011), bring_up(9004))
     send(mixed)
@@ -366,7 +346,7 @@ test "a backlog follows its peer's name, and a resend fills a new peer or a wide
 
 test "a peer that comes back is owed what was dropped, and not what it had" {
   how = each(End.all)
-  with_switch(scenario: () => {
+  with_switch(usual, () => {
     a = bring_up()
     send(mixed[..1])
     expect received(a) == mixed[0]
@@ -374,10 +354,10 @@ test "a peer that comes back is owed what was dropped, and not what it had" {
     send(mixed[1..])
     expect received_by("b") == mixed.join("")
 
-    write_file("switch.json", configuration([]))
+    configure(only_b)
     expect restart(how) == ["peer a: saved bulletins that it no longer asks for: 2"]
     expect received_by("b") == ""
-    write_file("switch.json", configuration())
+    configure(usual)
     expect restart(how) == []
     send(mixed + mixed)
     expect received(bring_up()) == mixed[1..].join("") and received_by("b") == ""
@@ -386,14 +366,14 @@ test "a peer that comes back is owed what was dropped, and not what it had" {
 
 test "a start that fails loses nothing, whatever its configuration" {
   how = each(End.all)
-  with_switch(scenario: () => {
+  with_switch(usual, () => {
     send(mixed)
     expect received_by("b") == mixed.join("")
     end_switch(how)
     wait(5s)
 
     _taken = net.listen("127.0.0.1", 9090)
-    write_file("other.json", remembering(1))
+    write_file("other.json", remembering(1).configuration())
     failed = scenarios.run_command("--listen 127.0.0.1:9090 --config other.json --data data")
     expect failed.exit_code == 1 and not failed.stderr.contains("peer a")
 
@@ -411,7 +391,7 @@ fn other_lines(since: scenarios.Checkpoint) -> List<Text> {
 
 test "a failure to save is logged once, forwarding goes on, and everything is saved later" {
   (fault, how) = (each(scenarios.DiskFault.full, scenarios.DiskFault.error), each(End.all))
-  with_switch(scenario: () => {
+  with_switch(usual, () => {
     sent = synops(30, 10_000)
     since = checkpoint()
     for third in 0..3 {
@@ -439,7 +419,7 @@ test "a failure to save is logged once, forwarding goes on, and everything is sa
 test "a stop exits with 1 if it can't save, and saves everything if it just can" {
   (fault, is_mended) =
     (each(scenarios.DiskFault.full, scenarios.DiskFault.error), each(false, true))
-  with_switch(configuration([]), () => {
+  with_switch(only_b, () => {
     sent = synops(20, 10_000)
     send(sent[..10])
     expect received_by("b") == sent[..10].join("")
@@ -465,7 +445,7 @@ test "a stop exits with 1 if it can't save, and saves everything if it just can"
 
 test "a switch that starts on a full disk forwards what was saved, and saves again later" {
   how = each(End.all)
-  with_switch(scenario: () => {
+  with_switch(usual, () => {
     send(mixed)
     expect received_by("b") == mixed.join("")
     end_switch(how)
@@ -486,7 +466,7 @@ fn folder_size() -> Int {
 }
 
 test "the folder doesn't grow with traffic that has been delivered" {
-  with_switch(configuration([]), () => {
+  with_switch(only_b, () => {
     for bulletin in synops(30, 400_000) {
       send([bulletin])
       expect received_by("b") == bulletin and folder_size() < 2 << 20
@@ -496,12 +476,12 @@ test "the folder doesn't grow with traffic that has been delivered" {
 
 test "the folder shrinks when a backlog is delivered, or dropped" {
   is_dropped = each(false, true)
-  with_switch(scenario: () => {
+  with_switch(usual, () => {
     sent = synops(12, 400_000)
     send(sent)
     expect received_by("b") == sent.join("") and folder_size() > 4 << 20
     if is_dropped {
-      write_file("switch.json", configuration([]))
+      configure(only_b)
       _ = restart()
       wait(1s)
     } else {
@@ -546,19 +526,16 @@ fn Model.asks_for(self, which: Int) -> Bool {
   }
 }
 
-fn Model.configuration(self) -> Text {
-  others: List<Text> = match @route {
-    :everything => [peer("a", 9001)]
-    :metars => [peer("a", 9001, "SA*")]
-    :forecasts => [peer("a", 9001, "FT*")]
-    :gone => []
+fn Model.setup(self) -> Setup {
+  a = Peer { ..peer_a, stale_seconds: if @has_stale_limit { "600" } else { none } }
+  peers: List<Peer> = match @route {
+    :everything => [a, peer_b]
+    :metars => [Peer { ..a, headings: `["SA*"]` }, peer_b]
+    :forecasts => [Peer { ..a, headings: `["FT*"]` }, peer_b]
+    :gone => [peer_b]
   }
 
-  setting = if @has_stale_limit { `"stale_seconds": 600,` } else { "" }
-  configuration(
-    others.map(entry => "\{{setting}{entry[1..]}"),
-    "\"remember_seconds\": 600, \"outbox_bytes\": {@outbox_bytes},",
-  )
+  Setup { ..usual, peers, remember_seconds: "600", outbox_bytes: "{@outbox_bytes}" }
 }
 
 fn Model.unsent(self) -> Text { @waiting.map(sent => sent.message).join("") }
@@ -584,7 +561,7 @@ fn Model.restart(edit self, how: End) {
     lines.push("peer a: saved bulletins that it no longer asks for: {dropped.size}")
   }
 
-  write_file("switch.json", @configuration())
+  configure(@setup())
   expect restart(how) == lines and received_by("b") == ""
   @drop_stale()
 }
@@ -609,7 +586,7 @@ fn check_restarts(steps: [Step]) {
     :deliver,
   ]
   with_switch(
-    model.configuration(),
+    model.setup(),
     () => for i, step in steps + ending {
       match step {
         :send(which) => model.send(which % 3, i)
@@ -654,7 +631,7 @@ test "a copy that's stale at the start isn't missed if a later one is waiting" {
 test "whatever fails, what was saved is kept, and a resend gives the peer each bulletin once" {
   set_time_limit(240s)
   (size, is_stopped) = each((100, false), (100, true), (300_000, false))
-  with_switch(configuration(), () => {
+  with_switch(usual, () => {
     send(mixed)
     wait(1s)
 
@@ -675,11 +652,11 @@ test "whatever fails, what was saved is kept, and a resend gives the peer each b
 }
 
 test "centers that resend at once after a restart give a new peer one copy of each bulletin" {
-  with_switch(configuration([]), () => {
+  with_switch(only_b, () => {
     sent = corrections("001").join("")
     send([sent])
     expect received_by("b") == sent
-    write_file("switch.json", configuration())
+    configure(usual)
     expect restart() == []
     _ = simulate(only: [], () => tasks.map_index(3, i => write_bytes("center-{i}", sent, 100ms)))
     expect received_by("b") == ""
@@ -688,7 +665,7 @@ test "centers that resend at once after a restart give a new peer one copy of ea
 }
 
 test "acknowledgments are saved even if the peer keeps writing back" {
-  with_switch(scenario: () => {
+  with_switch(usual, () => {
     chatty = bring_up()
     sent = synops(6, 10_000)
     send(sent)

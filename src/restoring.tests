@@ -3,17 +3,18 @@ import ./configuration
 import ./outboxes { Queued }
 import ./fixtures { parsed }
 import ./samples { message, synop_heading }
+import ./scenes { Peer, Setup, peer_a, peer_b }
 
 with scenarios
 
 // Peer c keeps everything.
-const peers = `
-  {"peers": [
-    {"name": "a", "address": "127.0.0.1:9001", "headings": ["*"], "stale_seconds": 10},
-    {"name": "b", "address": "127.0.0.1:9002", "headings": ["*"], "stale_seconds": 60},
-    {"name": "c", "address": "127.0.0.1:9003", "headings": ["*"]}
-  ]}
-  `
+const setup = Setup {
+  peers: [
+    Peer { ..peer_a, stale_seconds: "10" },
+    Peer { ..peer_b, stale_seconds: "60" },
+    Peer { name: "c", port: 9003 },
+  ],
+}
 
 // Bulletins that came together. Some are more than one sweep looks at.
 data Burst { size: u8, is_correction: Bool, seconds_to_next: u8 }
@@ -53,9 +54,9 @@ test "what's stale at the start is dropped and missed before the switch listens"
       0
     },
     autostart: false,
-    files: [("switch.json", peers)],
+    files: [("switch.json", setup.configuration())],
     () => {
-      expect scenarios.run_command("--listen 127.0.0.1:8090 --config switch.json").exit_code == 0
+      expect scenarios.run_command(setup.arguments()).exit_code == 0
     },
   )
 }

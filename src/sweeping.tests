@@ -3,28 +3,22 @@
 import codec
 import net
 import tasks
-import server/scenarios {
-  checkpoint, kill, move_clock, power_loss, send_sigterm, start, wait, write_file,
-}
-import ./main
+import server/scenarios { checkpoint, kill, move_clock, power_loss, start, wait, write_file }
 import ./peers { break_connections, received }
 import ./samples { message, sized }
-import ./scenes { bring_up, send }
+import ./scenes {
+  Peer, Setup, bring_up, configure, count_repeats, expect_mistake, peer_a, peer_b, send, stop,
+  with_switch,
+}
 
 with scenarios
 
-const arguments = "--listen 127.0.0.1:8090 --config switch.json"
-
-// `limit` is a's setting, and `extra` is more of the configuration.
-fn configuration(limit: Str? = "10", extra: Str = "") -> Text {
-  setting = if limit is some(seconds) { "\"stale_seconds\": {seconds}," } else { "" }
-  """
-    \{{extra}"peers": [
-      \{{setting}"name": "a", "address": "127.0.0.1:9001", "headings": ["*"]},
-      \{"name": "b", "address": "127.0.0.1:9002", "headings": ["*"]}
-    ]}
-    """
+fn stale_after(stale_seconds: Text?, has_data: Bool = false) -> Setup {
+  Setup { peers: [Peer { ..peer_a, stale_seconds }, peer_b], has_data }
 }
+
+const usual = stale_after("10")
+const saving = stale_after("10", has_data: true)
 
 // The count in each of a's lines.
 fn drops(since: scenarios.Checkpoint) -> List<Int> {
@@ -32,32 +26,15 @@ fn drops(since: scenarios.Checkpoint) -> List<Int> {
     .filter_map(line => line.strip_prefix("peer a: bulletins dropped as stale: ")?.to_int())
 }
 
-// Ends with a stop, after which a's lines have to add up to `dropped`.
-fn with_switch(
-  config: Str = configuration(),
-  has_data: Bool = false,
-  dropped: Int? = none,
-  scenario: fn(scenarios.Checkpoint),
-) {
-  settings = if has_data { "{arguments} --data data" } else { "{arguments}" }
-  scenarios.run(
-    main.main,
-    settings: settings.words().list(),
-    files: [("switch.json", config)],
-    () => {
-      since = checkpoint()
-      scenario(since)
-      stop()
-      if dropped is some(count) { expect drops(since).sum() == count }
-      expect not drops(since).has(0) and not since.was_logged("peer b: bulletins dropped as stale")
-    },
-  )
-}
-
-fn stop() {
-  since = checkpoint()
-  send_sigterm()
-  expect since.exit_codes() == [0]
+// Plays the scenario and then stops the switch, after which a's lines have to add up to `dropped`.
+fn check_drops(setup: Setup, dropped: Int? = none, scenario: fn(scenarios.Checkpoint)) {
+  with_switch(setup, () => {
+    since = checkpoint()
+    scenario(since)
+    stop()
+    if dropped is some(count) { expect drops(since).sum() == count }
+    expect not drops(since).has(0) and not since.was_logged("peer b: bulletins dropped as stale")
+  })
 }
 
 fn wait_until(since: scenarios.Checkpoint, time: Duration) {
@@ -71,7 +48,7 @@ fn reports(which: [Int], number: Str = "001", size: Size = 1024) -> List<Text> {
 }
 
 test "a peer that's down skips what has gone stale, and one without the setting keeps it all" {
-  with_switch(dropped: 3, scenario: since => {
+  check_drops(usual, dropped: 3, scenario: since => {
     send(reports([1, 2, 3]))
     wait_until(since, 12s)
     send(reports([4]))
@@ -81,7 +58,7 @@ test "a peer that's down skips what has gone stale, and one without the setting 
 }
 
 test "bulletins that arrived in time aren't dropped or missed" {
-  with_switch(dropped: 0, scenario: since => {
+  check_drops(usual, dropped: 0, scenario: since => {
     send(reports([1, 2, 3]))
     wait_until(since, 2s)
     a = bring_up()
@@ -93,7 +70,7 @@ test "bulletins that arrived in time aren't dropped or missed" {
 }
 
 test "a resend of a stale bulletin reaches just the peer that skipped it" {
-  with_switch(dropped: 2, scenario: _ => {
+  check_drops(usual, dropped: 2, scenario: _ => {
     b = bring_up(9002)
     send(reports([1, 2]))
     wait(12s)
@@ -104,7 +81,7 @@ test "a resend of a stale bulletin reaches just the peer that skipped it" {
 }
 
 test "a repeat doesn't start the wait again" {
-  with_switch(dropped: 1, scenario: since => {
+  check_drops(usual, dropped: 1, scenario: since => {
     send(reports([1]))
     wait_until(since, 8s)
     send(reports([1]))
@@ -115,7 +92,7 @@ test "a repeat doesn't start the wait again" {
 
 test "stale bulletins leave room for new ones within a second" {
   time = each(11s, 12s)
-  with_switch(configuration(extra: `"outbox_bytes": 2048,`), dropped: 2, scenario: since => {
+  check_drops(Setup { ..usual, outbox_bytes: "2048" }, dropped: 2, scenario: since => {
     send(reports([1, 2]))
     wait_until(since, time)
     send(reports([3, 4]))
@@ -125,8 +102,8 @@ test "stale bulletins leave room for new ones within a second" {
 }
 
 // Returns what was logged at once about the saved bulletins.
-fn start_with(config: Str = configuration()) -> List<Text> {
-  write_file("switch.json", config)
+fn start_with(stale_seconds: Text?) -> List<Text> {
+  configure(stale_after(stale_seconds))
   since = checkpoint()
   start([])
   wait(10ms)
@@ -134,12 +111,12 @@ fn start_with(config: Str = configuration()) -> List<Text> {
 }
 
 test "bulletins that go stale during a stop are restored, dropped for good, and missed" {
-  with_switch(has_data: true, dropped: 3, scenario: since => {
+  check_drops(saving, dropped: 3, scenario: since => {
     sent = reports([1, 2, 3])
     send(sent)
     stop()
     wait_until(since, 12s)
-    expect start_with() == [
+    expect start_with("10") == [
       "peer a: bulletins restored: 3",
       "peer b: bulletins restored: 3",
       "peer a: bulletins dropped as stale: 3",
@@ -147,37 +124,34 @@ test "bulletins that go stale during a stop are restored, dropped for good, and 
     expect received(bring_up()) == "" and received(bring_up(9002)) == sent.join("")
 
     stop()
-    expect start_with(configuration(none)) == []
+    expect start_with(none) == []
     send(sent)
     expect received(bring_up()) == sent.join("") and received(bring_up(9002)) == ""
   })
 }
 
 test "a new setting applies to what's already waiting" {
-  with_switch(configuration(none), has_data: true, dropped: 1, scenario: since => {
+  check_drops(stale_after(none, has_data: true), dropped: 1, scenario: since => {
     send(reports([1]))
     wait_until(since, 30s)
     send(reports([2]))
     stop()
-    _ = start_with(configuration("25"))
+    _ = start_with("25")
     expect received(bring_up()) == reports([2]).join("")
   })
 }
 
 test "stale_seconds is from 1 second to 27 days" {
-  with_switch(configuration(each("1", "2332800")), dropped: 0, scenario: _ => {})
+  check_drops(stale_after(each("1", "2332800")), dropped: 0, scenario: _ => {})
 }
 
 test "any other stale_seconds is a mistake" {
-  config = configuration(each("0", "-5", "2332801", `"soon"`, "0.999", "1e30", "null", `"10"`))
-  scenarios.run(main.main, autostart: false, files: [("switch.json", config)], () => {
-    outcome = scenarios.run_command(arguments)
-    expect outcome.exit_code == 2 and outcome.stderr.contains("stale_seconds")
-  })
+  setup = stale_after(each("0", "-5", "2332801", `"soon"`, "0.999", "1e30", "null", `"10"`))
+  expect_mistake(setup.configuration(), "stale_seconds")
 }
 
 test "drops are logged at once, then at most once a minute, and at a stop" {
-  with_switch(dropped: 6, scenario: since => {
+  check_drops(usual, dropped: 6, scenario: since => {
     for i in 0..3 {
       wait_until(since, 1s * i)
       send(reports([i]))
@@ -204,7 +178,7 @@ test "a stuck peer gets the rest of the bulletin that was being written, and ski
   (size, has_data) = (each(1000, 1024, 10_000, 100_000), each(false, true))
   sent = reports(List.filled_by(300_000 / size, i => i), size: size)
   reached = count_reached(size)
-  with_switch(has_data: has_data, dropped: sent.size - reached, scenario: since => {
+  check_drops(Setup { ..usual, has_data }, dropped: sent.size - reached, scenario: since => {
     stuck = bring_up()
     send(sent)
     wait(9s)
@@ -213,13 +187,13 @@ test "a stuck peer gets the rest of the bulletin that was being written, and ski
     expect drops(since) != []
 
     send(sent)
-    expect since.log_lines().count(line => line.contains("dropped a repeat")) == reached
+    expect count_repeats(since) == reached
     expect received(stuck) == sent.join("")
   })
 }
 
 test "a stuck write doesn't hold on to a peer's room" {
-  with_switch(configuration(extra: `"outbox_bytes": 2048,`), dropped: 0, scenario: _ => {
+  check_drops(Setup { ..usual, outbox_bytes: "2048" }, dropped: 0, scenario: _ => {
     stuck = bring_up()
     long = reports([1], size: 400_000)
     send(long)
@@ -230,7 +204,7 @@ test "a stuck write doesn't hold on to a peer's room" {
 }
 
 test "after a crash, what was on its way to a stuck peer is restored, and what it skipped isn't" {
-  with_switch(has_data: true, dropped: 13, scenario: _ => {
+  check_drops(saving, dropped: 13, scenario: _ => {
     _stuck = bring_up()
     sent = reports(List.filled_by(20, i => i), size: 10_000)
     send(sent)
@@ -240,7 +214,7 @@ test "after a crash, what was on its way to a stuck peer is restored, and what i
     kill()
 
     // Its system had acknowledged three, and the write had reached the seventh.
-    expect start_with(configuration(none)).has("peer a: bulletins restored: 5")
+    expect start_with(none).has("peer a: bulletins restored: 5")
     send(sent)
     expect received(bring_up()) == (sent[3..7] + reports([20]) + sent[7..]).join("")
   })
@@ -248,7 +222,7 @@ test "after a crash, what was on its way to a stuck peer is restored, and what i
 
 test "a broken connection doesn't start the wait again" {
   time = each(6s, 15s)
-  with_switch(dropped: 3, scenario: since => {
+  check_drops(usual, dropped: 3, scenario: since => {
     _stuck = bring_up()
     sent_at = checkpoint()
     sent = reports([1, 2, 3, 4, 5, 6], size: 10_000)
@@ -268,7 +242,7 @@ test "a broken connection doesn't start the wait again" {
 }
 
 test "breaks on an overlong bulletin that went stale don't count against the next" {
-  with_switch(configuration("20"), dropped: 1, scenario: _ => {
+  check_drops(stale_after("20"), dropped: 1, scenario: _ => {
     long = reports([1, 2], size: 400_000)
     for bulletin in long {
       wait(20s)
@@ -284,25 +258,25 @@ test "breaks on an overlong bulletin that went stale don't count against the nex
 }
 
 test "a stop that resets a stuck peer drops what had gone stale on its way" {
-  with_switch(has_data: true, dropped: 17, scenario: since => {
+  check_drops(saving, dropped: 17, scenario: since => {
     _stuck = bring_up()
     send(reports(List.filled_by(20, i => i), size: 10_000))
     wait(12s)
     stop()
     expect not since.was_logged("peer a: bulletins left unsent")
-    expect start_with(configuration(none)) == ["peer b: bulletins restored: 20"]
+    expect start_with(none) == ["peer b: bulletins restored: 20"]
   })
 }
 
 test "a wait goes on through a stop or a crash, whatever happens to the date" {
   (is_crash, change) = (each(false, true), each(0s, 24h, -24h))
-  with_switch(configuration("30"), has_data: true, dropped: 1, scenario: since => {
+  check_drops(stale_after("30", has_data: true), dropped: 1, scenario: since => {
     send(reports([1]))
     move_clock(change)
     wait(5s)
     if is_crash { power_loss() } else { stop() }
     wait(10s)
-    _ = start_with(configuration("30"))
+    _ = start_with("30")
     wait_until(since, 29_900ms + change)  // A checkpoint goes by the date.
     expect drops(since) == []
     wait(300ms)
@@ -311,19 +285,19 @@ test "a wait goes on through a stop or a crash, whatever happens to the date" {
 }
 
 test "a longer setting, or none, keeps what the old one would have dropped during the stop" {
-  with_switch(has_data: true, dropped: 0, scenario: _ => {
+  check_drops(saving, dropped: 0, scenario: _ => {
     send(reports([1]))
     stop()
     wait(1m)
     fail_to_start()
-    _ = start_with(each(configuration("100"), configuration(none)))
+    _ = start_with(each("100", none))
     expect received(bring_up()) == reports([1]).join("")
   })
 }
 
 fn fail_to_start() {
   _taken = net.listen("127.0.0.1", 8090)
-  failed = scenarios.run_command("{arguments} --data data")
+  failed = scenarios.run_command(saving.arguments())
   expect failed.exit_code == 1 and not failed.stderr.contains("peer a")
 }
 
@@ -340,7 +314,7 @@ const old_log = """
   """
 
 test "what an earlier version saved begins its wait at the first start, and not at the next" {
-  with_switch(has_data: true, dropped: 1, scenario: _ => {
+  check_drops(saving, dropped: 1, scenario: _ => {
     stop()
     write_file("data/switch.0", codec.from_base64(old_log) else panic("a bad sample"))
     write_file("data/switch.1", "\n{"-".repeat(62)}\n")
@@ -351,10 +325,10 @@ test "what an earlier version saved begins its wait at the first start, and not 
 
     first_start = checkpoint()
     restored: List<Text> = ["peer a: bulletins restored: 1", "peer b: bulletins restored: 1"]
-    expect start_with(each(configuration("30"), configuration(none))) == restored
+    expect start_with(each("30", none)) == restored
     wait(5s)
     if each(false, true) { power_loss() } else { stop() }
-    expect start_with(configuration("30")) == restored
+    expect start_with("30") == restored
     wait_until(first_start, 29_900ms)
     expect drops(first_start) == []
     wait(300ms)
@@ -364,7 +338,7 @@ test "what an earlier version saved begins its wait at the first start, and not 
 }
 
 test "centers that resend at once give a peer one copy of each bulletin that it skipped" {
-  with_switch(dropped: 3, scenario: _ => {
+  check_drops(usual, dropped: 3, scenario: _ => {
     sent = reports([1, 2, 3]).join("")
     send([sent])
     wait(11s)
@@ -378,11 +352,11 @@ test "centers that resend at once give a peer one copy of each bulletin that it 
 
 test "whatever fails while bulletins are dropped, a resend gives the peer each of them once" {
   set_time_limit(120s)
-  with_switch(configuration("2"), has_data: true, scenario: _ => {
+  check_drops(stale_after("2", has_data: true), scenario: _ => {
     sent = reports([1, 2, 3])
     send(sent)
     wait(1700ms)
-    write_file("switch.json", configuration(none))  // A start after a crash won't drop them again.
+    configure(stale_after(none))  // A start after a crash won't drop them again.
     simulate(() => wait(600ms))
 
     wait(30s)  // The log may take this long to try a failed disk again.
@@ -394,7 +368,7 @@ test "whatever fails while bulletins are dropped, a resend gives the peer each o
 }
 
 test "thousands that go stale together are all dropped at once" {
-  with_switch(dropped: 2500, scenario: since => {
+  check_drops(usual, dropped: 2500, scenario: since => {
     send(reports(List.filled_by(2500, i => i), size: 60))
     wait_until(since, 10_200ms)
     expect drops(since) == [2500]
@@ -406,7 +380,7 @@ fn forecast(marker: Str = "") -> Text {
 }
 
 test "a correction or amendment waits in its place while those around it go stale" {
-  with_switch(dropped: 3, scenario: _ => {
+  check_drops(usual, dropped: 3, scenario: _ => {
     first = bring_up()
     send([forecast()])
     expect received(first) == forecast()
@@ -424,18 +398,18 @@ test "a correction or amendment waits in its place while those around it go stal
 
 test "a correction outlasts its original through a stop or a crash" {
   is_crash = each(false, true)
-  with_switch(has_data: true, dropped: 2, scenario: _ => {
+  check_drops(saving, dropped: 2, scenario: _ => {
     send([forecast(), forecast("CCA")] + reports([1]))
     wait(2s)
     if is_crash { kill() } else { stop() }
     wait(12s)
-    expect start_with().has("peer a: bulletins restored: 3")
+    expect start_with("10").has("peer a: bulletins restored: 3")
     expect received(bring_up()) == forecast("CCA")
   })
 }
 
 test "an old correction keeps its room, and the stale bulletins behind it give up theirs" {
-  with_switch(configuration(extra: `"outbox_bytes": 3072,`), dropped: 2, scenario: since => {
+  check_drops(Setup { ..usual, outbox_bytes: "3072" }, dropped: 2, scenario: since => {
     send([forecast("CCA")] + reports([1, 2]))
     wait(12s)
     send(reports([3, 4, 5]))
@@ -452,21 +426,19 @@ test "thousands of old corrections hold up no drop, and come through a crash in 
     )
   })
 
-  with_switch(has_data: true, dropped: 1500, scenario: since => {
+  check_drops(saving, dropped: 1500, scenario: since => {
     send(sent)
     wait_until(since, 10_200ms)
     expect drops(since) == [1500]
     wait(1s)
     kill()
-    expect start_with().has("peer a: bulletins restored: 3000")
+    expect start_with("10").has("peer a: bulletins restored: 3000")
     expect received(bring_up()) == sent.filter(bulletin => bulletin.contains("CCA")).join("")
   })
 }
 
 // A backlog for b would keep a stop waiting.
-const only_a = `
-  {"peers": [{"name": "a", "address": "127.0.0.1:9001", "headings": ["*"], "stale_seconds": 10}]}
-  `
+const only_a = Setup { peers: [Peer { ..peer_a, stale_seconds: "10" }] }
 
 // Without the setting, the peer's last write is finished if it reads in the first 3.5 s of a stop.
 // With 65,537 bytes, that write has just one left.
@@ -475,7 +447,7 @@ test "a stop ends between two bulletins for a peer that reads in time, however m
     each((1000, false), (1024, true), (10_000, true), (100_000, false), (65_537, true))
   (time_stuck, delay) = (each(0s, 8s, 12s), each(0s, 1s, 3300ms))
   sent = reports(List.filled_by(300_000 / size, i => i), size: size)
-  with_switch(only_a, has_data: has_data, scenario: since => {
+  check_drops(Setup { ..only_a, has_data }, scenario: since => {
     slow = bring_up()
     send(sent)
     wait(time_stuck)
