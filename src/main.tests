@@ -1,10 +1,12 @@
 // These tests run the real main on a simulated network and clock.
 import fake_net { Network }
 import tasks
-import server/scenarios { checkpoint, close, listen_at, send_sigterm, wait, write_bytes }
+import server/scenarios {
+  checkpoint, close, listen_at, send_sigterm, start, wait, write_bytes, write_file,
+}
 import ./peers { break_connections }
 import ./samples { binary, filler, message, synop_heading, with_length }
-import ./scenes { Peer, Setup, expect_mistake, logged_of, received_by, send_on, with_switch }
+import ./scenes { Peer, Setup, expect_mistake, logged_of, received_by, send_on, stop, with_switch }
 
 with scenarios
 
@@ -33,6 +35,40 @@ test "bulletins go unchanged, and in order, to just the peers that ask for them"
     expect received_by("archive") == synop + metar
     expect received_by("airport") == metar
     expect since.was_logged(`no peer asks for "NOXX01 LSSW 061200"`)
+  })
+}
+
+const example_configuration: [u8] = embed "../switch.json"
+
+test "the example configuration routes as its patterns say" {
+  with_switch(both_down, () => {
+    stop()
+    write_file("switch.json", example_configuration)
+    start([])
+    listen_at("archive", 9001)
+    listen_at("airport", 9002)
+    expect received_by("archive") == "" and received_by("airport") == ""
+
+    since = checkpoint()
+    headings: List<Text> = [
+      "SMUK01 EGRR 061200",
+      "SAUK31 EGRR 061200",
+      "FTUK31 EGRR 061100",
+      "FTUK32 EGRR 061100",
+      "NOXX01 LSSW 061200",
+    ]
+    sent = headings.map(heading => message(heading))
+    send_on("sender", sent.join(""))
+    expect received_by("archive") == sent[..4].join("")
+    expect received_by("airport") == sent[1..3].join("")
+    expect since.was_logged(`no peer asks for "NOXX01 LSSW 061200"`)
+  })
+}
+
+test "a heading's day and time are only checked for their shape" {
+  with_switch(Setup { up: ["a"] }, () => {
+    send_on("sender", message("SAUK31 EGRR 329999"))
+    expect received_by("a") == message("SAUK31 EGRR 329999")
   })
 }
 
@@ -463,6 +499,16 @@ test "a web page can't post a bulletin through its visitor's browser" {
   })
 }
 
+test "a connection that begins as TLS does is closed, and its bulletin isn't remembered" {
+  with_switch(Setup { up: ["a"] }, () => {
+    hello: List<u8> = [0x16, 0x03, 0x01, 0x02, 0x00, 0x01, 0x00, 0x01, 0xfc, 0x03, 0x03]
+    expect write_bytes("browser", concat([hello, message("SAUK31 EGRR 061200")]), 1s).is_closed()
+    again = message("SAUK31 EGRR 061200", number: "002")
+    send_on("sender", again)
+    expect received_by("a") == again
+  })
+}
+
 test "a mistake in the configuration is named, and the switch doesn't start" {
   peer = `{"name": "a", "address": "127.0.0.1:9001", "headings": ["SA*"]}`
   (entries, complaint) = each(
@@ -483,6 +529,26 @@ test "a bulletin can be remembered for 1 second to 27 days" {
   } else {
     expect_mistake(setup.configuration(), "remember_seconds")
   }
+}
+
+test "an outbox can hold from 1 byte to a terabyte" {
+  with_switch(Setup { outbox_bytes: each("1", "1099511627776") }, stop)
+}
+
+test "any other outbox_bytes is a mistake" {
+  setup = Setup { outbox_bytes: each("0", "-1", "1.5", "1099511627777") }
+  expect_mistake(setup.configuration(), "outbox_bytes")
+}
+
+test "a shutdown drops a half-sent bulletin, and logs its size" {
+  with_switch(Setup { up: ["a"] }, () => {
+    (r1, r2) = (message("SAUK31 EGRR 061200", "R1="), message("SAUK31 EGRR 061200", "R2="))
+    since = checkpoint()
+    send_on("sender", r1 + r2[..20])
+    wait(1400ms)
+    stop()
+    expect received_by("a") == r1 and since.was_logged("ended with 20 bytes left over")
+  })
 }
 
 test "a shutdown doesn't wait for an idle sender" {

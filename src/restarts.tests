@@ -6,7 +6,7 @@ import server/scenarios {
   checkpoint, close, kill, listen_at, move_clock, power_loss, send_sigterm, set_disk_fault, start,
   wait, write_bytes, write_file,
 }
-import ./peers { received }
+import ./peers { accept, received }
 import ./samples { corrections, filler, message, sized, synop_heading }
 import ./scenes {
   Peer, Setup, bring_up, configure, peer_a, peer_b, received_by, send, stop, with_switch,
@@ -307,6 +307,30 @@ test "a bulletin that was given up isn't restored, and is still missed" {
     expect restart(how) == ["peer a: bulletins restored: 1"]
     send(long + fresh)
     expect received(bring_up()) == (fresh + long).join("") and received_by("b") == ""
+  })
+}
+
+fn reset_unread(times: Size) {
+  for _ in 0..times {
+    stuck = accept(net.listen("127.0.0.1", peer_a.port))
+    wait(1s)
+    net.reset(stuck)
+  }
+}
+
+test "the breaks on an overlong bulletin are counted afresh at each start" {
+  with_switch(Setup { has_data: true }, () => {
+    long = message(synop_heading, filler(400_000))
+    since = checkpoint()
+    send([long])
+    reset_unread(2)
+    stop()
+    start([])
+    reset_unread(2)
+    expect received(bring_up()) == long and not since.was_logged("gave up")
+
+    // The switch saw each of the four breaks.
+    expect since.log_lines().count(line => line.contains("to be sent again: 1")) == 4
   })
 }
 

@@ -396,6 +396,20 @@ test "a correction or amendment waits in its place while those around it go stal
   })
 }
 
+test "stale_seconds may have a fraction, and only markers that begin CC or AA outlast it" {
+  check_drops(
+    Setup { peers: [Peer { ..peer_a, stale_seconds: "10.5" }] },
+    dropped: 2,
+    scenario: since => {
+      send([forecast("PAA"), forecast("CCZ"), forecast("ACC"), forecast("AAX")])
+      wait_until(since, 10_200ms)
+      expect drops(since) == []
+      wait_until(since, 12s)
+      expect received(bring_up()) == forecast("CCZ") + forecast("AAX")
+    },
+  )
+}
+
 test "a correction outlasts its original through a stop or a crash" {
   is_crash = each(false, true)
   check_drops(saving, dropped: 2, scenario: _ => {
