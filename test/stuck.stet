@@ -1,19 +1,7 @@
 // Stops the built switch while a peer with `stale_seconds` is stuck. What the system does with a
 // write that was shortened only shows on real sockets.
-import net
 import tasks
-import ./rig { Setup, accept, open, send, stop, stream }
-
-fn read_to_close(circuit: net.Conn) -> Text {
-  var bytes = List<u8>()
-  loop {
-    match Net.read(circuit, edit bytes, 64 << 10) {
-      :ok(_) => {}
-      :closed => return bytes.utf8_lossy()
-      else => panic("the peer was reset after {bytes.size} bytes")
-    }
-  }
-}
+import ./rig { Setup, accept, open, read_to_end, send, stop, stream }
 
 fn check_stop(setup: Setup, size: Size, delay: Duration) {
   count = 2_000_000 / size
@@ -21,11 +9,11 @@ fn check_stop(setup: Setup, size: Size, delay: Duration) {
   door = open(1)
   server = setup.start()
   stuck = accept(door)
-  _ = send(sent)
+  send(sent)
   _ = tasks.sleep(delay)
   stop(server)
 
-  got = read_to_close(stuck)
+  got = read_to_end(stuck)
   if got.size % size != 0 or not sent.starts_with(got) { panic("the peer got part of a bulletin") }
   logged = setup.counts("bulletins dropped as stale")[0] + setup.counts("bulletins left unsent")[0]
   if got.size / size + logged != count {
@@ -34,12 +22,12 @@ fn check_stop(setup: Setup, size: Size, delay: Duration) {
 }
 
 fn main() {
-  check_stop(Setup { doors: [1], stale_seconds: 4 }, 1000, 7s)
+  check_stop(Setup { stale_seconds: 4 }, 1000, 7s)
 
   // The write may have reached the start, the middle or the end of a bulletin, and be shortened
   // before the stop or during it.
-  check_stop(Setup { doors: [1], stale_seconds: 2, folder: "data" }, 1024, 3s)
-  check_stop(Setup { doors: [1], stale_seconds: 2 }, 64, 0s)
-  check_stop(Setup { doors: [1], stale_seconds: 2 }, 15_010, 3s)
-  check_stop(Setup { doors: [1], stale_seconds: 2 }, 100_000, 3s)
+  check_stop(Setup { stale_seconds: 2, folder: "data" }, 1024, 3s)
+  check_stop(Setup { stale_seconds: 2 }, 64, 0s)
+  check_stop(Setup { stale_seconds: 2 }, 15_010, 3s)
+  check_stop(Setup { stale_seconds: 2 }, 100_000, 3s)
 }
