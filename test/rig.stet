@@ -1,8 +1,9 @@
-// Runs the built switch on real sockets, and plays its senders and peers.
+// Runs the built switch on real sockets for every script, and plays its senders and peers.
 import exec
 import io
 import net
 import settings
+import sockets { Sockets }
 import tasks
 
 const report_heading = "SAUK31 EGRR 061200"
@@ -111,7 +112,16 @@ pub fn send(bulletins: Str) {
   if not is_taken(bulletins) { panic("the sender was reset") }
 }
 
-pub fn open(door: Int) -> net.Conn { net.listen("127.0.0.1", port_of(door)) }
+// Linux doubles a `buffer` size.
+pub fn open(door: Int, buffer: Int? = none) -> net.Conn {
+  listener = net.listen("127.0.0.1", port_of(door))
+  if buffer is some(size) {
+    :done = Sockets.set_option(listener, :receive_buffer, :number(size))
+      else panic("the buffer's size wasn't set")
+  }
+
+  listener
+}
 
 pub fn accept(listener: net.Conn) -> net.Conn {
   :ok(circuit) = tasks.limit_waits(10s, () => Net.accept(listener))
@@ -130,6 +140,22 @@ pub fn read_exactly(circuit: net.Conn, size: Size) -> Text {
   }
 
   bytes.utf8_lossy()
+}
+
+// Reads until what the peer has had ends in `last`.
+pub fn read_through(circuit: net.Conn, last: Str) -> Text {
+  var bytes = List<u8>()
+  while not bytes.ends_with(last) {
+    bytes.extend(circuit.next() else panic("the switch hung up"))
+  }
+
+  bytes.utf8_lossy()
+}
+
+// Sends `bulletins` and then `last`, which has to be new, and returns what the peer gets before it.
+pub fn flush(circuit: net.Conn, bulletins: Str, last: Str) -> Text {
+  (_, got) = tasks.all(() => send(bulletins + last), () => read_through(circuit, last))
+  got[..got.size - last.size]
 }
 
 // Reads until the switch has been silent for two seconds.
