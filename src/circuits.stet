@@ -24,8 +24,8 @@ pub type Circuit {
   newly_acknowledged: Size = 0,
   bytes_written: Int = 0,
   on_their_way: Deque<Sent> = Deque(),  // oldest first, until they're acknowledged
-  unwritten: List<u8> = [],             // the rest of a batch whose write was interrupted
-  is_shortened: Bool = false,           // That batch has lost its end.
+  unwritten: List<u8> = [],             // the rest of the last batch, as writing.stet explains
+  is_shortened: Bool = false,           // `leave_unreached` has cut off that batch's end.
   receipts: Receipts = Receipts.new(),
 }
 
@@ -33,19 +33,15 @@ pub fn Circuit.new(socket: net.ConnId, count_interval: Duration) -> Circuit {
   Circuit { socket, count_interval }
 }
 
+pub type Writing = ended | out_of_time
+
 // Takes the batch, and keeps it until it's acknowledged, even if the write is cut short. But if the
-// write is cut short before any is written, it takes none, and fails. And if the write outlasts
-// `patience`, it takes them only as far as the one that it has reached, and goes on to finish that.
+// write is cut short before any is written, it takes none, and fails. If it outlasts `patience`,
+// it's left for `leave_unreached` and `send_rest`.
 //
-// `note_taken` is told how many were taken, once, as soon as that's known. While the write waits,
-// `report` is given what `count_newly_acknowledged` says, which may include some of this batch.
-pub fn Circuit.send(
-  edit self,
-  batch: [Queued],
-  patience: Duration,
-  report: fn(Size),
-  note_taken: fn(Size),
-) {
+// While the write waits, `report` is given what `count_newly_acknowledged` says, which may include
+// some of this batch.
+pub fn Circuit.send(edit self, batch: [Queued], patience: Duration, report: fn(Size)) -> Writing {
   start = @bytes_written
   var end = start
   for queued in batch {
@@ -54,23 +50,23 @@ pub fn Circuit.send(
   }
 
   (@unwritten, @is_shortened) = (joined(batch), false)
-  if @keep_writing(patience, report) is :out_of_time {
-    note_taken(batch.size - @leave_unreached())
-    _ = @keep_writing(forever, report)
-  } else if @bytes_written == start {
+  if @keep_writing(patience, report) is :out_of_time { return :out_of_time }
+  if @bytes_written == start {
     for _ in batch { _ = @on_their_way.pop_back() }
 
     @unwritten = []
-    note_taken(0)
     fail listener.EndReason.aborted
-  } else {
-    note_taken(batch.size)
   }
 
   @note_acknowledged()
+  :ended
 }
 
-type Writing = ended | out_of_time
+// Goes on with a write that ran out of time, for as long as that takes.
+pub fn Circuit.send_rest(edit self, report: fn(Size)) {
+  _ = @keep_writing(forever, report)
+  @note_acknowledged()
+}
 
 fn Circuit.keep_writing(edit self, time: Duration, report: fn(Size)) -> Writing {
   began_at = Clock.monotonic()
@@ -87,7 +83,7 @@ fn Circuit.keep_writing(edit self, time: Duration, report: fn(Size)) -> Writing 
 
 // Forgets the bulletins after the one that holds the next byte to write, and returns how many. That
 // one stays even if none of it is written, since closing after an unfinished write is a reset.
-fn Circuit.leave_unreached(edit self) -> Size {
+pub fn Circuit.leave_unreached(edit self) -> Size {
   var count = 0
   while @on_their_way.last()?.queued.bulletin.message.size is some(size)
       and size < @unwritten.size {

@@ -23,7 +23,7 @@ fn received_after(count_interval: Duration = forever, first: fn(net.Conn)) -> Li
     },
     () => {
       var circuit = Circuit.new(socket.id(), count_interval)
-      circuit.send([copy_of(long_message())], forever, _ => {}, _ => {})
+      expect circuit.send([copy_of(long_message())], forever, _ => {}) is :ended
       expect circuit.close() is :clean(_)
     },
   )
@@ -53,13 +53,8 @@ test "bulletins are counted once as they're acknowledged, even while their own w
   sent = message(synop_heading, filler(10_000))
   batch = List.filled(20, copy_of(sent))
   var circuit = Circuit.new(socket.id(), 100ms), counts = List<Size>()
-  (_, received) = tasks.all(
-    () => circuit.send(
-      batch,
-      forever,
-      count => counts.push(count),
-      taken => { expect taken == 20 },
-    ),
+  (writing, received) = tasks.all(
+    () => circuit.send(batch, forever, count => counts.push(count)),
     () => {
       _ = tasks.sleep(350ms)
       var bytes = List<u8>()
@@ -67,6 +62,8 @@ test "bulletins are counted once as they're acknowledged, even while their own w
       bytes
     },
   )
+
+  expect writing is :ended  // It took all twenty.
 
   // Its system had acknowledged 32 KB, which is three bulletins.
   expect counts == [3, 0, 0] and received == sent.repeat(20).bytes

@@ -11,6 +11,7 @@ import ./exchange { Shared }
 import ./framing
 import ./outboxes { Queued, batch_size }
 import ./sweeping { Sweeper }
+import ./writing { Writes }
 
 const first_redial_delay = 250ms
 const longest_redial_delay = 5s
@@ -32,14 +33,6 @@ const tries_if_overlong = 3
 // How many connections have broken on one copy, while it was the oldest that wasn't acknowledged.
 type Breaks { on: Queued? = none, count: Int = 0 }
 
-// A stop waits for the peers as long as there's one of these.
-unique type Write {} cleanup Shared.end_write()
-
-fn Write.begin() -> Write {
-  Shared.begin_write()
-  Write {}
-}
-
 // Runs until it's canceled, and then logs what each peer didn't get.
 pub fn serve_peers(peers: [Peer], dropped_at_start: Map<Text, Int>) {
   _ = tasks.map(peers, peer => {
@@ -49,7 +42,10 @@ pub fn serve_peers(peers: [Peer], dropped_at_start: Map<Text, Int>) {
 
 // Gives the peers a last chance to take what's waiting, while `serve_peers` is still running.
 pub fn finish() {
-  _ = exchange.outbox_shrunk.wait_until(shutdown_grace, () => Shared.has_sent_all())
+  _ = exchange.progress.wait_until(
+    shutdown_grace,
+    () => Writes.have_all_ended() and Shared.are_outboxes_empty(),
+  )
 }
 
 fn log_remainder(peer: Str, ending: Ending?) {
@@ -115,7 +111,7 @@ fn dial_and_deliver(peer: Peer, edit failures: Int, edit breaks: Breaks) -> Endi
       is_orderly = reason is :closed and circuit.has_closed_in_good_order()
       unacknowledged = circuit.unacknowledged()
       acknowledged = circuit.last_acknowledged()
-      settle(peer.name, circuit.count_newly_acknowledged())
+      Shared.settle(peer.name, circuit.count_newly_acknowledged())
       if not acknowledged.is_empty() { breaks = Breaks {} }
       send_again(peer.name, unacknowledged, edit breaks)
       if not is_orderly { doubt(peer.name, acknowledged) }
@@ -132,19 +128,15 @@ fn dial_and_deliver(peer: Peer, edit failures: Int, edit breaks: Breaks) -> Endi
 }
 
 fn prepare_for_restart(peer: Str, edit circuit: Circuit, ending: Ending) {
-  settle(peer, circuit.count_newly_acknowledged())
+  Shared.settle(peer, circuit.count_newly_acknowledged())
   match ending {
     :clean(unacknowledged) => {
-      settle(peer, unacknowledged.size)
+      Shared.settle(peer, unacknowledged.size)
       uncertain = unacknowledged.map(queued => queued.bulletin)
       Shared.mark_missed(peer, uncertain)
     }
     :reset(_) => doubt(peer, circuit.last_acknowledged())
   }
-}
-
-fn settle(peer: Str, count: Size) {
-  if count > 0 { Shared.settle(peer, count) }
 }
 
 // The peer may have had one whose acknowledgment was lost, but a second copy does less harm than a
@@ -159,7 +151,7 @@ fn send_again(peer: Str, copies: [Queued], edit breaks: Breaks) {
 
   Log.line("peer {peer}: gave up on overlong {first.heading} after {breaks.count} breaks")
   breaks = Breaks {}
-  settle(peer, 1)
+  Shared.settle(peer, 1)
   put_back(peer, copies[1..])
   Shared.mark_missed(peer, [first])
 }
@@ -192,31 +184,15 @@ fn deliver(peer: Peer, socket: net.Conn, edit circuit: Circuit, edit failures: I
   Log.line("peer {peer.name}: connected")
   while not tasks.is_canceled() {
     connection.skip(connection.buffered_size())  // A circuit is one-way, so its input is ignored.
-    settle(peer.name, circuit.count_newly_acknowledged())
+    Shared.settle(peer.name, circuit.count_newly_acknowledged())
     timeout = circuit.time_to_next_count()
     wake = connection.wait_for_more_input_or(news, timeout, () => has_waiting(peer.name))
     if wake is not :condition_met { circuit.note_acknowledged() }
     sweeping.sweep(peer.name)
     batch = Shared.next_batch(peer.name, batch_size)
     if batch.is_empty() { continue }
-
-    // If the send fails, the batch is still in the outbox, and the next connection begins with it.
-    patience = sweeping.pause(peer.name, batch[0])
-    _write = Write.begin()
-    circuit.send(
-      batch,
-      patience,
-      count => settle(peer.name, count),
-      count => end_batch(peer.name, count),
-    )
-    if circuit.is_cut_short() { fail listener.EndReason.aborted }
+    writing.write_batch(peer.name, edit circuit, batch, sweeping.patience(peer.name, batch[0]))
   }
-}
-
-fn end_batch(peer: Str, taken: Size) {
-  if taken > 0 { Shared.mark_written(peer, taken) }
-
-  Sweeper.resume()
 }
 
 fn has_waiting(peer: Str) -> Bool { Shared.count_waiting(peer) > 0 }

@@ -8,7 +8,8 @@ import ./samples { filler, message, sized, synop_heading }
 
 with Network = fake_net.new_fake_network(fake_net.no_faults),
   Net = FakeNet {},
-  Shared = Exchange.new(peer_names, 32 << 20, 1h)
+  Shared = Exchange.new(peer_names, 32 << 20, 1h),
+  Writes = writing.Stages.new()
 
 // Both get every bulletin. The airport is never dialed, so its outbox shows all that it was sent.
 const peer_names: List<Text> = ["archive", "airport"]

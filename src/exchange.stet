@@ -22,9 +22,7 @@ pub shared port Shared = Exchange {
   needs_sweep,
   is_repeat,
   forward,
-  begin_write,
-  end_write,
-  has_sent_all,
+  are_outboxes_empty,
   mark_written,
   settle,
   put_back,
@@ -35,7 +33,9 @@ pub shared port Shared = Exchange {
 const max_remembered = 1_000_000
 const max_swept_at_once = 1000  // Dropping a whole outbox would hold up the other peers.
 const outbox_filled = tasks.Notify.new()
-pub const outbox_shrunk = tasks.Notify.new()
+
+// Wakes a stop that's waiting for the peers, when an outbox shrinks or a write ends.
+pub const progress = tasks.Notify.new()
 
 // Wakes the task that writes to this peer.
 pub fn news_for(peer: Str) -> tasks.Notify { outbox_filled.derive_from_text(peer) }
@@ -46,7 +46,6 @@ pub type Exchange {
   memory: Memory,
   journal: Journal? = none,
   clock_lead: Duration = 0s,
-  writes_under_way: Size = 0,
 }
 
 pub fn Exchange.new(
@@ -322,16 +321,8 @@ fn offer(
   missed_by
 }
 
-pub fn Exchange.begin_write(edit self) { @writes_under_way += 1 }
-
-pub fn Exchange.end_write(edit self) {
-  @writes_under_way -= 1
-  outbox_shrunk.wake_all()
-}
-
-// A write that outlasts a stale limit goes on after its bulletins have left the outbox.
-pub fn Exchange.has_sent_all(self) -> Bool {
-  @writes_under_way == 0 and @outboxes.all((_, outbox) => outbox.size() == 0)
+pub fn Exchange.are_outboxes_empty(self) -> Bool {
+  @outboxes.all((_, outbox) => outbox.size() == 0)
 }
 
 pub fn Exchange.mark_written(edit self, peer: Str, count: Size) {
@@ -346,7 +337,7 @@ pub fn Exchange.mark_written(edit self, peer: Str, count: Size) {
   claim identical(@memory, old @memory)
 
   @outboxes[peer].remove_oldest(count)
-  outbox_shrunk.wake_all()
+  progress.wake_all()
 }
 
 // Notes that the oldest of the peer's bulletins that were written, or are being written, won't be
@@ -354,7 +345,7 @@ pub fn Exchange.mark_written(edit self, peer: Str, count: Size) {
 pub fn Exchange.settle(edit self, peer: Str, count: Size) {
   claim identical(@outboxes, old @outboxes) and identical(@memory, old @memory)
 
-  if edit @journal is some(journal) { journal.note_settled(peer, count) }
+  if count > 0 and edit @journal is some(journal) { journal.note_settled(peer, count) }
 }
 
 // Returns bulletins that were written and didn't arrive to the peer's outbox, even if it's full.
@@ -399,7 +390,7 @@ pub fn Exchange.mark_missed(edit self, peer: Str, bulletins: [Frozen<Bulletin>])
 }
 
 // Drops what has gone stale for the peer, and returns how many that was. It mustn't be called while
-// a batch is being written from that outbox.
+// a write holds that outbox.
 pub fn Exchange.drop_stale(edit self, peer: Str, now: MonotonicTime) -> Size {
   spec before = (old @outboxes)[peer]
 
@@ -454,6 +445,6 @@ pub fn Exchange.drop_stale(edit self, peer: Str, now: MonotonicTime) -> Size {
     })
   }
 
-  outbox_shrunk.wake_all()
+  progress.wake_all()
   stale.size
 }

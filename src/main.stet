@@ -14,6 +14,7 @@ import ./exchange { Exchange, Shared }
 import ./receiving { Turn }
 import ./restoring
 import ./saving
+import ./writing { Writes }
 
 const listening = tasks.Notify.new()
 
@@ -51,7 +52,7 @@ fn serve_and_save(address: net.Address, config: Configuration, folder: cli.File)
 }
 
 fn serve(address: net.Address, config: Configuration, report: restoring.Report) {
-  with Turn = semaphore.Semaphore.new(1) {
+  with Turn = semaphore.Semaphore.new(1), Writes = writing.Stages.new() {
     with_background(
       () => {
         serve_senders(address, config, report.lines)

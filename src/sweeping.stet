@@ -2,24 +2,15 @@
 import tasks
 import ./exchange { Exchange, Shared }
 import ./outboxes { Queued }
+import ./writing { Writes }
 
 const sweep_interval = 100ms
 const time_between_lines = 1m
 
 // Each peer has its own.
-pub shared port Sweeper = State { is_paused, pause, resume, note_dropped, take_due, take_unlogged }
+pub shared port Sweeper = State { note_dropped, take_due, take_unlogged }
 
-pub data State {
-  is_writing: Bool = false,  // The oldest bulletins in the outbox are in a batch, and have to stay.
-  unlogged: Int = 0,
-  next_line: MonotonicTime = MonotonicTime.distant_past(),
-}
-
-fn State.is_paused(self) -> Bool { @is_writing }
-
-fn State.pause(edit self) { @is_writing = true }
-
-fn State.resume(edit self) { @is_writing = false }
+pub data State { unlogged: Int = 0, next_line: MonotonicTime = MonotonicTime.distant_past() }
 
 fn State.note_dropped(edit self, count: Size) { @unlogged += count }
 
@@ -60,10 +51,8 @@ pub fn keep_sweeping(peer: Str) {
   while tasks.sleep(interval) is :woke { sweep(peer) }
 }
 
-// Stops the sweeps while a batch that begins with `oldest` is written. Returns how soon they have
-// to be resumed.
-pub fn pause(peer: Str, oldest: Queued) -> Duration {
-  Sweeper.pause()
+// How long a batch that begins with `oldest` may hold up the peer's sweeps.
+pub fn patience(peer: Str, oldest: Queued) -> Duration {
   limit = Shared.stale_limit(peer) else return forever
   waited = Shared.now() - oldest.at
   max(limit - waited, sweep_interval)
@@ -92,7 +81,7 @@ fn drop_stale(peer: Str) {
 }
 
 fn can_sweep(peer: Str, now: MonotonicTime) -> Bool {
-  not Sweeper.is_paused() and Shared.needs_sweep(peer, now)
+  not Writes.holds_outbox(peer) and Shared.needs_sweep(peer, now)
 }
 
 fn log(peer: Str, count: Int) {
