@@ -4,12 +4,11 @@ import backoff
 import net
 import tasks
 import server/listener
-import ./bulletins { Bulletin }
 import ./circuits { Circuit, Ending }
 import ./configuration { Peer }
+import ./endings { Breaks }
 import ./exchange { Shared }
-import ./framing
-import ./outboxes { Queued, batch_size }
+import ./outboxes { batch_size }
 import ./sweeping { Sweeper }
 import ./writing { Writes }
 
@@ -25,18 +24,10 @@ const count_interval = 100ms
 // which is longer than a round trip between continents.
 const settling_time = 500ms
 
-// A peer may hang up on a bulletin that's longer than the procedure allows text to be. It would
-// then never get the ones behind it, so it's only sent such a bulletin a few times.
-const standard_size = framing.prefix_size + 15_000
-const tries_if_overlong = 3
-
-// How many connections have broken on one copy, while it was the oldest that wasn't acknowledged.
-type Breaks { on: Queued? = none, count: Int = 0 }
-
 // Runs until it's canceled, and then logs what each peer didn't get.
 pub fn serve_peers(peers: [Peer], dropped_at_start: Map<Text, Int>) {
   _ = tasks.map(peers, peer => {
-    log_remainder(peer.name, serve_peer(peer, dropped_at_start.get(peer.name) else 0))
+    endings.log_remainder(peer.name, serve_peer(peer, dropped_at_start.get(peer.name) else 0))
   })
 }
 
@@ -46,20 +37,6 @@ pub fn finish() {
     shutdown_grace,
     () => Writes.have_all_ended() and Shared.are_outboxes_empty(),
   )
-}
-
-fn log_remainder(peer: Str, ending: Ending?) {
-  unsent = Shared.count_waiting(peer)
-  match ending {
-    some(:clean(unacknowledged)) => if not unacknowledged.is_empty() {
-      Log.line("peer {peer}: bulletins sent that may not arrive: {unacknowledged.size}")
-    }
-    some(:reset(_)) =>
-      Log.line("peer {peer}: reset in the middle of a write, and may lose what it hasn't read")
-    none => {}
-  }
-
-  if unsent > 0 { Log.line("peer {peer}: bulletins left unsent: {unsent}") }
 }
 
 // Returns how the peer's circuit ended at shutdown, if it had one.
@@ -102,75 +79,22 @@ fn redial_delay(failures: Int, since_last_dial: Duration) -> Duration {
   max(min(delay, longest_redial_delay - since_last_dial), first_redial_delay)
 }
 
-// Returns at shutdown, and fails if the connection does.
+// Returns at a stop, and fails if the connection does.
 fn dial_and_deliver(peer: Peer, edit failures: Int, edit breaks: Breaks) -> Ending {
   socket = net.connect(peer.address.host, peer.address.port)
   var circuit = Circuit.new(socket.id(), if Shared.is_saved() { count_interval } else { forever })
   deliver(peer, socket, edit circuit, edit failures) catch reason {
+    // A stop makes `deliver` fail too, but leaves a connection that has still to be closed.
     if not tasks.is_canceled() {
-      is_orderly = reason is :closed and circuit.has_closed_in_good_order()
-      unacknowledged = circuit.unacknowledged()
-      acknowledged = circuit.last_acknowledged()
-      Shared.settle(peer.name, circuit.count_newly_acknowledged())
-      if not acknowledged.is_empty() { breaks = Breaks {} }
-      send_again(peer.name, unacknowledged, edit breaks)
-      if not is_orderly { doubt(peer.name, acknowledged) }
-      Net.shutdown(socket)
+      endings.account_for_break(peer.name, edit circuit, reason, edit breaks)
+      Net.shutdown(socket)  // Just dropping the socket could reset it.
       fail reason
     }
   }
 
   ending = circuit.close()
-  if ending is :reset(discarded) { Shared.put_back(peer.name, discarded) }
-
-  if Shared.is_saved() { prepare_for_restart(peer.name, edit circuit, ending) }
+  endings.account_for_stop(peer.name, edit circuit, ending)
   ending
-}
-
-fn prepare_for_restart(peer: Str, edit circuit: Circuit, ending: Ending) {
-  Shared.settle(peer, circuit.count_newly_acknowledged())
-  match ending {
-    :clean(unacknowledged) => {
-      Shared.settle(peer, unacknowledged.size)
-      uncertain = unacknowledged.map(queued => queued.bulletin)
-      Shared.mark_missed(peer, uncertain)
-    }
-    :reset(_) => doubt(peer, circuit.last_acknowledged())
-  }
-}
-
-// The peer may have had one whose acknowledgment was lost, but a second copy does less harm than a
-// gap.
-fn send_again(peer: Str, copies: [Queued], edit breaks: Breaks) {
-  first = copies.first()?.bulletin else return
-  if breaks.on != copies[0] { breaks = Breaks { on: copies[0] } }  // The last may have gone stale.
-  breaks.count += 1
-  if breaks.count < tries_if_overlong or first.message.size <= standard_size {
-    return put_back(peer, copies)
-  }
-
-  Log.line("peer {peer}: gave up on overlong {first.heading} after {breaks.count} breaks")
-  breaks = Breaks {}
-  Shared.settle(peer, 1)
-  put_back(peer, copies[1..])
-  Shared.mark_missed(peer, [first])
-}
-
-fn put_back(peer: Str, copies: [Queued]) {
-  if copies.is_empty() { return }
-  Shared.put_back(peer, copies)
-  Log.line("peer {peer}: bulletins not acknowledged, to be sent again: {copies.size}")
-}
-
-// The peer has probably read most of these, so they're only sent again if a center resends them.
-// This comes after the unacknowledged ones are put back, so that those count as waiting.
-fn doubt(peer: Str, bulletins: [Frozen<Bulletin>]) {
-  if bulletins.is_empty() { return }
-  Shared.mark_missed(peer, bulletins)
-  (oldest, newest) = (bulletins[0].heading, bulletins[bulletins.size - 1].heading)
-  Log.line(
-    "peer {peer}: bulletins that may not have been read: {bulletins.size}, from {oldest} to {newest}"
-  )
 }
 
 fn deliver(peer: Peer, socket: net.Conn, edit circuit: Circuit, edit failures: Int) {
