@@ -137,7 +137,7 @@ type Move =
   | read(kilobytes: u8)
   | reset(times: u8)
   | close
-  | let_memory_lapse
+  | let_history_lapse
   | let_go_stale
 
 type Moves = List<Move> where it.size <= 16
@@ -228,7 +228,7 @@ fn check_resends(door: net.Conn, moves: [Move], has_stale_limit: Bool = false) {
         (model.stream, model.position) = ([], 0)
         circuit = accept(door)
       }
-      :let_memory_lapse => {
+      :let_history_lapse => {
         _ = tasks.sleep(1h)
         model.remembered.clear()
         if has_stale_limit { model.go_stale() }
@@ -261,11 +261,11 @@ test "a peer skips just what has gone stale, and a resend then reaches it" (move
 }
 
 test "a stale copy is missed even if one from before it was forgotten is on its way" {
-  check_stale([:send(1, 26), :let_memory_lapse, :send(0, 27), :let_go_stale])
+  check_stale([:send(1, 26), :let_history_lapse, :send(0, 27), :let_go_stale])
 }
 
 test "a bulletin in doubt isn't owed to a peer that has a later copy waiting" {
-  moves: List<Move> = [:send(0, 5), :let_memory_lapse, :send(0, 0), :reset(0)]
+  moves: List<Move> = [:send(0, 5), :let_history_lapse, :send(0, 0), :reset(0)]
   with_archive(door => check_resends(door, moves))
 }
 

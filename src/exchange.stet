@@ -6,7 +6,7 @@ import ./bulletins { Bulletin, Fingerprint }
 import ./journals { Journal }
 import ./outboxes { Capacity, Outbox, Queued, StaleLimit, has_copy, is_waiting, revisions, routine }
 import ./records { Entry, Record, Saved }
-import ./repeats { Memory, Window, has_no_duplicates }
+import ./repeats { History, Window, has_no_duplicates }
 
 pub shared port Shared = Exchange {
   now,
@@ -43,7 +43,7 @@ pub fn news_for(peer: Str) -> tasks.Notify { outbox_filled.derive_from_text(peer
 pub type Exchange {
   outboxes: Map<Text, Outbox>,
   capacity: Capacity,
-  memory: Memory,
+  history: History,
   journal: Journal? = none,
   clock_lead: Duration = 0s,
 }
@@ -60,19 +60,19 @@ pub fn Exchange.new(
       and outbox.stale_limit == stale_limits.get(peer)
   }
 
-  claim result.capacity == capacity and result.memory.window == window
-  claim every fingerprint: Fingerprint { not result.memory.sightings.has(fingerprint) }
+  claim result.capacity == capacity and result.history.window == window
+  claim every fingerprint: Fingerprint { not result.history.sightings.has(fingerprint) }
 
   var empty = Map<Text, Outbox>()
   for peer in peers { empty.put(peer, Outbox.new(stale_limits.get(peer))) }
 
-  Exchange { outboxes: empty, capacity, memory: Memory.new(window, max_remembered) }
+  Exchange { outboxes: empty, capacity, history: History.new(window, max_remembered) }
 }
 
 // What a new data folder holds.
 pub fn nothing_saved(window: Window) -> Saved {
-  memory = Memory.new(window, max_remembered)
-  Saved { backlogs: Backlogs.new(), memory, time: Clock.monotonic(), date: Clock.now() }
+  history = History.new(window, max_remembered)
+  Saved { backlogs: Backlogs.new(), history, time: Clock.monotonic(), date: Clock.now() }
 }
 
 // An exchange that goes on from `saved`, and has a journal. `changes` are those that this start has
@@ -84,7 +84,7 @@ pub fn Exchange.restored(
   take saved: Saved,
   changes: [Entry],
 ) -> Exchange {
-  claim result.capacity == capacity and identical(result.memory, (old saved).memory)
+  claim result.capacity == capacity and identical(result.history, (old saved).history)
 
   // Each peer's whole backlog is waiting, in order, however small the outboxes now are.
   claim every peer in peers {
@@ -108,7 +108,7 @@ pub fn Exchange.restored(
   Exchange {
     outboxes: filled,
     capacity,
-    memory: take saved.memory,
+    history: take saved.history,
     journal: Journal.new(take saved.backlogs, changes),
     clock_lead,
   }
@@ -119,11 +119,11 @@ pub fn Exchange.now(self) -> MonotonicTime { Clock.monotonic() + @clock_lead }
 
 pub fn Exchange.is_saved(self) -> Bool { @journal is not none }
 
-pub fn Exchange.forget_expired(edit self) { @memory.forget_expired(@now()) }
+pub fn Exchange.forget_expired(edit self) { @history.forget_expired(@now()) }
 
 // A rough measure, in bytes, of what's waiting and remembered.
 pub fn Exchange.weight(self) -> Int {
-  var total = @memory.sightings.size * records.sighting_size
+  var total = @history.sightings.size * records.sighting_size
   for _, outbox in @outboxes { total += outbox.bytes_waiting }
 
   total
@@ -131,7 +131,7 @@ pub fn Exchange.weight(self) -> Int {
 
 // The memory that it may take, beyond what's in use, to deliver, save and restore what's held.
 pub fn Exchange.working_room(self) -> Int {
-  var total = @memory.working_room(@is_saved()) + (@journal?.working_room() else 0)
+  var total = @history.working_room(@is_saved()) + (@journal?.working_room() else 0)
   for _, outbox in @outboxes { total += outbox.working_room(@is_saved()) }
 
   total
@@ -147,7 +147,7 @@ pub fn Exchange.take_record(edit self) -> Record? {
 // This copies the lists, and shares the bulletins.
 pub fn Exchange.snapshot(self) -> Saved {
   journal = @journal else panic("only an exchange with a journal is saved")
-  Saved { backlogs: journal.backlogs, memory: @memory, time: @now(), date: Clock.now() }
+  Saved { backlogs: journal.backlogs, history: @history, time: @now(), date: Clock.now() }
 }
 
 pub fn Exchange.count_waiting(self, peer: Str) -> Int { @outboxes[peer].size() }
@@ -178,7 +178,7 @@ pub fn Exchange.is_repeat(
   recipients: [Text],
   now: MonotonicTime,
 ) -> Bool {
-  @memory.recall(bulletin.fingerprint, now) is some(seen)
+  @history.recall(bulletin.fingerprint, now) is some(seen)
     and recipients.all(peer => seen.had_by.has(peer))
 }
 
@@ -222,14 +222,14 @@ pub fn Exchange.forward(
   recipients: Recipients,
   now: MonotonicTime,
 ) -> Outcome {
-  spec earlier = (old @memory).recall(bulletin.fingerprint, now)
+  spec earlier = (old @history).recall(bulletin.fingerprint, now)
 
   // A bulletin is owed to its recipients, except those that are remembered to have had it.
   spec had_it = if earlier is some(seen) { seen.had_by[..] } else { [] }
   spec owed_to = recipients.names.filter(peer => not had_it.has(peer))
 
   // The operator's settings stay as they were.
-  claim @capacity == old @capacity and @memory.window == old @memory.window
+  claim @capacity == old @capacity and @history.window == old @history.window
 
   // A bulletin is dropped just when it's remembered and all of its recipients have had it.
   claim (result is :repeat)
@@ -247,7 +247,7 @@ pub fn Exchange.forward(
   }
 
   // Afterward it's remembered from its first arrival, along with just the peers that have had it.
-  claim @memory.recall(bulletin.fingerprint, now) is some(seen)
+  claim @history.recall(bulletin.fingerprint, now) is some(seen)
     and seen.at == (earlier?.at else now)
     and every peer: Text {
       seen.had_by.has(peer)
@@ -256,15 +256,15 @@ pub fn Exchange.forward(
             and not lacks_room(old @outboxes, peer, bulletin, @capacity)))
     }
 
-  // What's remembered of other bulletins stays as it was, unless the memory is full.
+  // What's remembered of other bulletins stays as it was, unless the history is full.
   claim every other: Fingerprint {
-    if other != bulletin.fingerprint and not (old @memory).is_full() {
-      @memory.recall(other, now) == (old @memory).recall(other, now)
+    if other != bulletin.fingerprint and not (old @history).is_full() {
+      @history.recall(other, now) == (old @history).recall(other, now)
     }
   }
 
   var had_by = List<Text>(), owed: List<Text> = copy recipients.names
-  if @memory.recall(bulletin.fingerprint, now) is some(sighting) {
+  if @history.recall(bulletin.fingerprint, now) is some(sighting) {
     // This is the usual case, and a quick one.
     if sighting.had_by.value == recipients.names { return :repeat }
     owed.retain(peer => not sighting.had_by.has(peer))
@@ -275,9 +275,9 @@ pub fn Exchange.forward(
   queued = Queued { bulletin, at: now }
   missed_by = offer(edit @outboxes, queued, owed, @capacity)
   owed.retain(peer => not missed_by.has(peer))
-  @memory.record(bulletin.fingerprint, if had_by.is_empty() { owed } else { had_by + owed }, now)
+  @history.record(bulletin.fingerprint, if had_by.is_empty() { owed } else { had_by + owed }, now)
   if edit @journal is some(journal) {
-    journal.note_seen(bulletin.fingerprint, @memory.sightings[bulletin.fingerprint].had_by, now)
+    journal.note_seen(bulletin.fingerprint, @history.sightings[bulletin.fingerprint].had_by, now)
     journal.note_queued(queued, owed)
   }
 
@@ -334,7 +334,7 @@ pub fn Exchange.mark_written(edit self, peer: Str, count: Size) {
     if other != peer { identical(@outboxes.get(other), (old @outboxes).get(other)) }
   }
 
-  claim identical(@memory, old @memory)
+  claim identical(@history, old @history)
 
   @outboxes[peer].remove_oldest(count)
   progress.wake_all()
@@ -343,7 +343,7 @@ pub fn Exchange.mark_written(edit self, peer: Str, count: Size) {
 // Notes that the oldest of the peer's bulletins that were written, or are being written, won't be
 // put back. They were acknowledged, given up, or left to the system at a stop.
 pub fn Exchange.settle(edit self, peer: Str, count: Size) {
-  claim identical(@outboxes, old @outboxes) and identical(@memory, old @memory)
+  claim identical(@outboxes, old @outboxes) and identical(@history, old @history)
 
   if count > 0 and edit @journal is some(journal) { journal.note_settled(peer, count) }
 }
@@ -358,7 +358,7 @@ pub fn Exchange.put_back(edit self, peer: Str, copies: [Queued]) {
     if other != peer { identical(@outboxes.get(other), (old @outboxes).get(other)) }
   }
 
-  claim identical(@memory, old @memory)
+  claim identical(@history, old @history)
 
   @outboxes[peer].put_back(copies)
 }
@@ -367,25 +367,25 @@ pub fn Exchange.put_back(edit self, peer: Str, copies: [Queued]) {
 pub fn Exchange.mark_missed(edit self, peer: Str, bulletins: [Frozen<Bulletin>]) {
   // Nothing is sent again by itself, and the operator's settings stay as they were.
   claim identical(@outboxes, old @outboxes)
-  claim @capacity == old @capacity and @memory.window == old @memory.window
+  claim @capacity == old @capacity and @history.window == old @history.window
 
   // No bulletin is remembered for any more or less time.
   claim every fingerprint: Fingerprint {
-    @memory.sightings.get(fingerprint)?.at == (old @memory).sightings.get(fingerprint)?.at
+    @history.sightings.get(fingerprint)?.at == (old @history).sightings.get(fingerprint)?.at
   }
 
   // That peer alone comes to be owed them, except for any that it has a copy of waiting.
   claim @outboxes.get(peer) is some(outbox) and every fingerprint: Fingerprint, name: Text {
-    @memory.is_owed(fingerprint, name)
-      == ((old @memory).is_owed(fingerprint, name)
+    @history.is_owed(fingerprint, name)
+      == ((old @history).is_owed(fingerprint, name)
         or (name == peer
-          and @memory.sightings.has(fingerprint)
+          and @history.sightings.has(fingerprint)
           and has_copy(bulletins, fingerprint)
           and not is_waiting(outbox.contents, fingerprint)))
   }
 
   lost = @outboxes[peer].lacking(bulletins).keys()
-  @memory.mark_missed(lost, peer)
+  @history.mark_missed(lost, peer)
   if edit @journal is some(journal) { journal.note_missed(peer, lost) }
 }
 
@@ -423,10 +423,10 @@ pub fn Exchange.drop_stale(edit self, peer: Str, now: MonotonicTime) -> Size {
 
   // That peer alone comes to be owed them, except for any that it has a later copy of waiting.
   claim @outboxes.get(peer) is some(after) and every fingerprint: Fingerprint, name: Text {
-    @memory.is_owed(fingerprint, name)
-      == ((old @memory).is_owed(fingerprint, name)
+    @history.is_owed(fingerprint, name)
+      == ((old @history).is_owed(fingerprint, name)
         or (name == peer
-          and @memory.sightings.has(fingerprint)
+          and @history.sightings.has(fingerprint)
           and is_waiting(routine(before.contents[..after.passed_over + result]), fingerprint)
           and not is_waiting(after.contents, fingerprint)))
   }
@@ -435,7 +435,7 @@ pub fn Exchange.drop_stale(edit self, peer: Str, now: MonotonicTime) -> Size {
   start = outbox.passed_over
   stale = outbox.drop_stale(now, max_swept_at_once).map(queued => queued.bulletin)
   lost = outbox.lacking(stale)
-  @memory.mark_missed(lost.keys(), peer)
+  @history.mark_missed(lost.keys(), peer)
   if not stale.is_empty() and edit @journal is some(journal) {
     journal.note_skipped(records.Skip {
       peer,

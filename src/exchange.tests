@@ -2,7 +2,7 @@ import ./fixtures { parsed }
 import ./samples { message, synop_heading }
 
 test "a million bulletins can be remembered" {
-  expect Exchange.new([], 1, 1h).memory.max_size == 1_000_000
+  expect Exchange.new([], 1, 1h).history.max_size == 1_000_000
 }
 
 test "a resend goes to just the recipients that haven't had it, even if they've changed" {

@@ -3,7 +3,7 @@ import bytes { Bytes }
 import ./backlogs { Backlogs }
 import ./bulletins { Bulletin, Fingerprint }
 import ./outboxes { Queued }
-import ./repeats { Memory, Window }
+import ./repeats { History, Window }
 
 // A snapshot is written in records of about this size, so that other tasks can run between them.
 const part_size = 256 << 10
@@ -51,7 +51,7 @@ pub fn Entry.rough_size(self) -> Int {
 pub data Record is Bytes { entries: List<Entry>, time: Reading, date: Moment }
 
 // The switch as it stood at this time by its own clock, and this date by the system's.
-pub data Saved { backlogs: Backlogs, memory: Memory, time: MonotonicTime, date: Moment }
+pub data Saved { backlogs: Backlogs, history: History, time: MonotonicTime, date: Moment }
 
 // Returns false if these bytes aren't a record that could follow the ones so far.
 pub fn Saved.replay(edit self, encoded: [u8]) -> Bool {
@@ -83,15 +83,15 @@ pub fn Saved.apply(edit self, entry: Entry) {
     :skipped(skip) => {
       stale = @backlogs.remove_routine(skip.peer, skip.count, skip.left)
       still_waiting = Set.of(skip.still_waiting)
-      @memory.mark_missed(stale.filter(key => not still_waiting.has(key)), skip.peer)
+      @history.mark_missed(stale.filter(key => not still_waiting.has(key)), skip.peer)
     }
-    :seen(fingerprint, had_by, at) => @memory.record(fingerprint, had_by.value, time_of(at))
-    :missed(peer, fingerprints) => @memory.mark_missed(fingerprints, peer)
+    :seen(fingerprint, had_by, at) => @history.record(fingerprint, had_by.value, time_of(at))
+    :missed(peer, fingerprints) => @history.mark_missed(fingerprints, peer)
     :dropped(peer, fingerprints) => {
       @backlogs.remove_copies(peer, fingerprints)
-      @memory.mark_missed(fingerprints, peer)
+      @history.mark_missed(fingerprints, peer)
     }
-    :window_set(window, at) => @memory.set_window(window, time_of(at))
+    :window_set(window, at) => @history.set_window(window, time_of(at))
   }
 }
 
@@ -111,8 +111,8 @@ pub fn Saved.each_record<E>(self, put: fn(Record) fails E) fails E {
 }
 
 fn Saved.each_entry<E>(self, visit: fn(Entry) fails E) fails E {
-  visit(:window_set(@memory.window, reading(@time)))
-  @memory.each((fingerprint, seen) => visit(:seen(fingerprint, seen.had_by, reading(seen.at))))
+  visit(:window_set(@history.window, reading(@time)))
+  @history.each((fingerprint, seen) => visit(:seen(fingerprint, seen.had_by, reading(seen.at))))
   @backlogs.each_copy(
     (queued, peers) => visit(:queued_at(queued.bulletin, peers, reading(queued.at)))
   )

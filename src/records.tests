@@ -47,7 +47,7 @@ test "a skip leaves corrections in the backlog, and the rest are missed unless a
   expect saved.replay(bytes.encode(record))
   expect saved.backlogs.of_peer("a").map(queued => queued.bulletin)
     == [sent[0], correction, sent[4]]
-  expect sent.filter(bulletin => saved.memory.sightings[bulletin.fingerprint].had_by.is_empty())
+  expect sent.filter(bulletin => saved.history.sightings[bulletin.fingerprint].had_by.is_empty())
     == [sample("2")]
 
   // It names more than are left.

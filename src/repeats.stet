@@ -33,7 +33,8 @@ fn Groups.share(edit self, peers: [Text]) -> Frozen<List<Text>> {
   kept
 }
 
-pub type Memory {
+// The bulletins that are remembered, and who has had each.
+pub type History {
   pub readonly sightings: Map<Fingerprint, Sighting> = Map(),
   pub readonly window: Window,
   pub readonly max_size: Size,
@@ -44,10 +45,10 @@ pub type Memory {
   peak: Peak = Peak.new(),
 }
 
-pub fn Memory.new(window: Window, max_size: Size) -> Memory { Memory { window, max_size } }
+pub fn History.new(window: Window, max_size: Size) -> History { History { window, max_size } }
 
 // The earlier sighting that makes this bulletin a repeat, if there is one.
-pub fn Memory.recall(self, fingerprint: Fingerprint, now: MonotonicTime) -> read Sighting? {
+pub fn History.recall(self, fingerprint: Fingerprint, now: MonotonicTime) -> read Sighting? {
   claim (result is not none)
     == (@sightings.get(fingerprint) is some(seen) and now - seen.at < @window)
 
@@ -57,7 +58,7 @@ pub fn Memory.recall(self, fingerprint: Fingerprint, now: MonotonicTime) -> read
 
 // A repeat doesn't restart the window, or a bulletin that's sent every hour would never be let
 // through again.
-pub fn Memory.record(edit self, fingerprint: Fingerprint, had_by: [Text], now: MonotonicTime) {
+pub fn History.record(edit self, fingerprint: Fingerprint, had_by: [Text], now: MonotonicTime) {
   claim @recall(fingerprint, now) is some(seen)
     and seen.had_by.value == had_by
     and seen.at == ((old self).recall(fingerprint, now)?.at else now)
@@ -91,12 +92,12 @@ pub fn Memory.record(edit self, fingerprint: Fingerprint, had_by: [Text], now: M
 }
 
 // Whether the peer would be given a resend of this remembered bulletin, if it asked for it.
-pub spec fn Memory.is_owed(self, fingerprint: Fingerprint, peer: Text) -> Bool {
+pub spec fn History.is_owed(self, fingerprint: Fingerprint, peer: Text) -> Bool {
   @sightings.get(fingerprint) is some(seen) and not seen.had_by.has(peer)
 }
 
 // A bulletin that has been forgotten needs no mark, since its next copy is new to every peer.
-pub fn Memory.mark_missed(edit self, lost: [Fingerprint], peer: Str) {
+pub fn History.mark_missed(edit self, lost: [Fingerprint], peer: Str) {
   claim was_marked(old self, self, lost, peer)
 
   for at, fingerprint in lost {
@@ -109,7 +110,7 @@ pub fn Memory.mark_missed(edit self, lost: [Fingerprint], peer: Str) {
 }
 
 // Whether the peer came to be owed those of `lost` that are remembered, and nothing else changed.
-spec fn was_marked(earlier: Memory, later: Memory, lost: [Fingerprint], peer: Str) -> Bool {
+spec fn was_marked(earlier: History, later: History, lost: [Fingerprint], peer: Str) -> Bool {
   later.window == earlier.window
     and (every fingerprint: Fingerprint {
       later.sightings.get(fingerprint)?.at == earlier.sightings.get(fingerprint)?.at
@@ -122,21 +123,21 @@ spec fn was_marked(earlier: Memory, later: Memory, lost: [Fingerprint], peer: St
 }
 
 // The new window applies only to bulletins that the old one still covers.
-pub fn Memory.set_window(edit self, window: Window, now: MonotonicTime) {
+pub fn History.set_window(edit self, window: Window, now: MonotonicTime) {
   claim @window == window
 
   @forget_expired(now)
   @window = window
 }
 
-pub fn Memory.forget_expired(edit self, now: MonotonicTime) {
+pub fn History.forget_expired(edit self, now: MonotonicTime) {
   while @arrivals.first() is some((_, at)) and now - at >= @window {
     @forget_oldest(now, is_forced: false)
   }
 }
 
 // Oldest first.
-pub fn Memory.each<E>(self, visit: fn(Fingerprint, Sighting) fails E) fails E {
+pub fn History.each<E>(self, visit: fn(Fingerprint, Sighting) fails E) fails E {
   for (fingerprint, at) in @arrivals {
     if @sightings.get(fingerprint) is some(sighting) and sighting.at == at {
       visit(fingerprint, sighting)
@@ -145,14 +146,14 @@ pub fn Memory.each<E>(self, visit: fn(Fingerprint, Sighting) fails E) fails E {
 }
 
 // The memory that it takes for `arrivals` to double, and for a snapshot, as measured.
-pub fn Memory.working_room(self, is_saved: Bool) -> Int {
+pub fn History.working_room(self, is_saved: Bool) -> Int {
   size = @arrivals.size
   48 * min(size, @max_size - size) + if is_saved { 112 * size } else { 0 }
 }
 
-pub fn Memory.is_full(self) -> Bool { @arrivals.size >= @max_size }
+pub fn History.is_full(self) -> Bool { @arrivals.size >= @max_size }
 
-fn Memory.forget_oldest(edit self, now: MonotonicTime, is_forced: Bool) {
+fn History.forget_oldest(edit self, now: MonotonicTime, is_forced: Bool) {
   (fingerprint, at) = @arrivals.first() else return
   if now - at < @window and not is_forced { return }
   if @sightings.get(fingerprint)?.at == at { @sightings.swap_remove(fingerprint) }
