@@ -2,6 +2,7 @@
 // changes panic when memory is short. In a peer's task or the saver's, that would end the switch.
 import tasks
 import ./backlogs { Backlogs }
+import ./budget
 import ./bulletins { Bulletin, Fingerprint }
 import ./journals { Journal }
 import ./outboxes { Capacity, Outbox, Queued, StaleLimit, has_copy, is_waiting, revisions, routine }
@@ -95,7 +96,7 @@ pub fn Exchange.restored(
 
   clock_lead = saved.time - Clock.monotonic()  // first, since filling the outboxes can take seconds
 
-  // Room was kept for the lists to double or for the outboxes to be indexed, and not for both.
+  // Each list is trimmed to what it holds, since budget.stet leaves a start no room for more.
   var filled = Map<Text, Outbox>()
   for peer in peers {
     var outbox = Outbox.new(stale_limits.get(peer))
@@ -129,13 +130,7 @@ pub fn Exchange.weight(self) -> Int {
   total
 }
 
-// The memory that it may take, beyond what's in use, to deliver, save and restore what's held.
-pub fn Exchange.working_room(self) -> Int {
-  var total = @history.working_room(@is_saved()) + (@journal?.working_room() else 0)
-  for _, outbox in @outboxes { total += outbox.working_room(@is_saved()) }
-
-  total
-}
+pub fn Exchange.working_room(self) -> Int { budget.working_room(@outboxes, @history, @journal) }
 
 // What has happened since this was last called, or none if there was no room to note it all.
 pub fn Exchange.take_record(edit self) -> Record? {

@@ -2,7 +2,7 @@
 import tasks
 import ./backlogs { Backlogs }
 import ./bulletins { Fingerprint }
-import ./headroom
+import ./budget
 import ./outboxes { Queued }
 import ./records { Entry, Skip }
 
@@ -13,7 +13,7 @@ const size_worth_saving = 1 << 20
 pub type Journal {
   pub readonly backlogs: Backlogs,
   unsaved: List<Entry> = [],
-  unsaved_size: Int = 0,
+  pub readonly unsaved_size: Int = 0,
   is_complete: Bool = true,  // None of the unsaved entries has been thrown away.
 }
 
@@ -29,10 +29,6 @@ fn Journal.note(edit self, take entry: Entry) {
   @unsaved.push(entry)
   if @unsaved_size >= size_worth_saving { filled.wake_all() }
 }
-
-// The memory that it takes to encode what's unsaved, and for the log to hold that until it's
-// synced.
-pub fn Journal.working_room(self) -> Int { 3 * @unsaved_size }
 
 pub fn Journal.note_queued(edit self, queued: Queued, peers: [Text]) {
   if peers.is_empty() { return }
@@ -63,7 +59,7 @@ pub fn Journal.note_seen(
 // to save all that they've missed, it's left to a snapshot, for which room is always kept.
 pub fn Journal.note_missed(edit self, peer: Str, fingerprints: [Fingerprint]) {
   @note(:missed(peer, fingerprints))
-  if @unsaved_size >= size_worth_saving and not headroom.can_borrow(@working_room()) {
+  if @unsaved_size >= size_worth_saving and not budget.has_room_to_save(@unsaved_size) {
     (@unsaved, @unsaved_size, @is_complete) = ([], 0, false)
   }
 }

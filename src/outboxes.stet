@@ -1,7 +1,7 @@
 // The bulletins that one peer has yet to be sent, oldest first.
 import ./bulletins { Bulletin, Fingerprint }
 import ./gap_queues { GapQueue }
-import ./headroom { Peak }
+import ./shrinking
 
 pub const batch_size = 64 << 10
 
@@ -24,8 +24,8 @@ pub type Outbox {
   // How many copies of each bulletin are waiting. It's only kept if there's a stale limit, since
   // `lacking` is then asked too often to search them all.
   copy_counts: Map<Fingerprint, Int> = Map(),
-  peak: Peak = Peak.new(),
-  largest_message: Size = 0,
+  peak: shrinking.Peak = shrinking.Peak.new(),
+  pub readonly largest_message: Size = 0,
   pub readonly bytes_waiting: Int = 0,
   pub readonly contents: ProofOnly<List<Queued>> = proof_only([]),  // `waiting`, in order
 }
@@ -55,20 +55,6 @@ pub fn Outbox.size(self) -> Int {
   claim result == @contents.size
 
   @waiting.size()
-}
-
-// The memory that it may yet take to grow, to write a batch, and to be saved and restored.
-pub fn Outbox.working_room(self, is_saved: Bool) -> Int {
-  batch = min(@bytes_waiting, batch_size + @largest_message)
-  batch + @size() * room_per_copy(is_saved, @stale_limit is not none)
-}
-
-// In bytes, as measured. A list doubles as it grows, and a snapshot copies it. A saved outbox with
-// no stale limit may start again with one, and then needs `copy_counts`.
-table room_per_copy(is_saved: Bool, has_stale_limit: Bool) -> Int {
-  false | _     => 24
-  true  | true  => 56
-  true  | false => 76
 }
 
 // Corrections and amendments have as much room again, which routine bulletins can't use up.

@@ -5,7 +5,7 @@ import server/listener
 import ./bulletins { Bulletin, Heading }
 import ./configuration { Configuration }
 import ./exchange { Recipients, Shared }
-import ./headroom
+import ./budget
 import ./reader { Event, Reader }
 
 // A lock, which a sender holds while it queues the bulletins of one read.
@@ -99,19 +99,14 @@ fn forward(sender: Str, bulletin: Frozen<Bulletin>, config: Configuration) {
   }
 
   now = Shared.now()
-  if not has_room() and not Shared.is_repeat(bulletin, recipients, now) { fail NoRoom { heading } }
+  if not budget.has_room_for_new_bulletin() and not Shared.is_repeat(bulletin, recipients, now) {
+    fail NoRoom { heading }
+  }
+
   match Shared.forward(bulletin, Recipients(recipients), now) {
     :repeat => Log.line("sender {sender}: dropped a repeat of {heading}")
     :queued(missed_by) => for peer in missed_by {
       Log.line("peer {peer}: outbox full, so it missed {heading}")
     }
   }
-}
-
-fn has_room() -> Bool {
-  if headroom.can_grow(Shared.working_room()) { return true }
-
-  // It's new bulletins that clear the old ones away, so they could be shut out for ever.
-  Shared.forget_expired()
-  headroom.can_grow(Shared.working_room())
 }

@@ -1,6 +1,6 @@
 // Remembers which bulletins have been forwarded, so that a repeat can be dropped.
 import ./bulletins { Fingerprint }
-import ./headroom { Peak }
+import ./shrinking
 
 // A heading names a day of the month, so from 28 days on it may belong to a new bulletin.
 pub type Window = Duration where 1s <= it <= 648h
@@ -42,7 +42,7 @@ pub type History {
   // Oldest first. A bulletin that came again after its window is here once for each time.
   arrivals: Deque<(Fingerprint, MonotonicTime)> = Deque(),
   groups: Groups = Groups {},
-  peak: Peak = Peak.new(),
+  peak: shrinking.Peak = shrinking.Peak.new(),
 }
 
 pub fn History.new(window: Window, max_size: Size) -> History { History { window, max_size } }
@@ -145,11 +145,8 @@ pub fn History.each<E>(self, visit: fn(Fingerprint, Sighting) fails E) fails E {
   }
 }
 
-// The memory that it takes for `arrivals` to double, and for a snapshot, as measured.
-pub fn History.working_room(self, is_saved: Bool) -> Int {
-  size = @arrivals.size
-  48 * min(size, @max_size - size) + if is_saved { 112 * size } else { 0 }
-}
+// This includes those whose time has run out, until they're cleared away.
+pub fn History.size(self) -> Size { @arrivals.size }
 
 pub fn History.is_full(self) -> Bool { @arrivals.size >= @max_size }
 
