@@ -1,11 +1,10 @@
 // What each peer would be sent after a crash: all that was queued for it and isn't settled, whether
 // that's still in its outbox or on its way.
-import ./bulletins { Fingerprint }
+import ./bulletins { Bulletin, Fingerprint }
 import ./gap_queues { GapQueue }
 import ./outboxes { Queued }
 
-// The time of a copy that was saved without one, until `begin_waits`.
-pub const not_yet = MonotonicTime.distant_future()
+part old_backlogs
 
 // A copy has the same serial number in every backlog that holds it.
 type Held { serial: Int, queued: Queued }
@@ -21,24 +20,6 @@ pub fn Backlogs.add(edit self, queued: Queued, peers: [Text]) {
   @next_serial += 1
 }
 
-// The copies that have no time yet are older than any that have one.
-pub fn Backlogs.begin_waits(edit self, now: MonotonicTime) {
-  var begun = Map<Int, Frozen<Held>>()  // by serial number, so that backlogs still share them
-  for peer in @peers() {
-    edit queue = @queues[peer]
-    var place = 0
-    while edit queue.get(place) is some(held) and held.queued.at == not_yet {
-      timed = Held {
-        serial: held.serial,
-        queued: Queued { bulletin: held.queued.bulletin, at: now },
-      }
-
-      held = copy begun.get_or_insert(timed.serial, Frozen.of(timed))
-      place += 1
-    }
-  }
-}
-
 pub fn Backlogs.size(self, peer: Str) -> Size { @queues.get(peer)?.size() else 0 }
 
 pub fn Backlogs.remove_oldest(edit self, peer: Str, count: Size) {
@@ -47,28 +28,15 @@ pub fn Backlogs.remove_oldest(edit self, peer: Str, count: Size) {
   for _ in 0..count { @queues[peer].remove(0) }
 }
 
-// Removes the `count` copies that come just before the peer's `newest`. Any that are older still
-// are on their way to it, and stay.
-pub fn Backlogs.remove_before_newest(edit self, peer: Str, count: Size, newest: Size) {
-  require count + newest <= @size(peer)
-
-  edit queue = @queues.get(peer) else return
-  place = queue.size() - newest - count
-  for _ in 0..count { queue.remove(place) }
-}
-
-// The same, but corrections and amendments stay too. Returns those that it removes.
-pub fn Backlogs.remove_routine(
-  edit self,
-  peer: Str,
-  count: Size,
-  newest: Size,
-) -> List<Fingerprint> {
-  require count + newest <= @size(peer)
+// Of the `count` copies that have `left` newer ones behind them, removes and returns all but the
+// corrections and amendments. Any that are older still stay too, as they're on their way to the
+// peer or were passed over before.
+pub fn Backlogs.remove_routine(edit self, peer: Str, count: Size, left: Size) -> List<Fingerprint> {
+  require count + left <= @size(peer)
 
   edit queue = @queues.get(peer) else return []
-  var removed = List<Fingerprint>(), place = queue.size() - newest - count
-  while place < queue.size() - newest and queue.get(place) is some(held) {
+  var removed = List<Fingerprint>(), place = queue.size() - left - count
+  while place < queue.size() - left and queue.get(place) is some(held) {
     if held.queued.bulletin.heading.is_revision() {
       place += 1
     } else {

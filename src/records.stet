@@ -19,18 +19,25 @@ pub fn reading(time: MonotonicTime) -> Reading { time - MonotonicTime.distant_pa
 fn time_of(saved: Reading) -> MonotonicTime { MonotonicTime.distant_past() + saved }
 
 pub type Entry =
-  | queued(bulletin: Frozen<Bulletin>, peers: List<Text>)  // Only earlier versions wrote this.
-  | settled(peer: Text, count: Size)  // Its oldest bulletins won't be sent again by themselves.
   | seen(fingerprint: Fingerprint, had_by: Frozen<List<Text>>, at: Reading)
+  | queued_at(bulletin: Frozen<Bulletin>, peers: List<Text>, at: Reading)
+  | settled(peer: Text, count: Size)  // Its oldest bulletins won't be sent again by themselves.
   | missed(peer: Text, fingerprints: List<Fingerprint>)
+  | skipped(Skip)
   | dropped(peer: Text, fingerprints: List<Fingerprint>)  // It no longer asks for these.
   | window_set(window: Window, at: Reading)
-  | queued_at(bulletin: Frozen<Bulletin>, peers: List<Text>, at: Reading)
-  | started(at: Reading)  // What was saved as `queued` begins its wait at the first of these.
-  | went_stale(peer: Text, count: Size, left: Size)  // Earlier versions dropped corrections too.
-  | skipped(Skip)
+  // The rest serve the folders of earlier versions. Before `stale_seconds`, a copy had no time.
+  | old_queued(bulletin: Frozen<Bulletin>, peers: List<Text>)
+  | old_waits_begun(at: Reading)  // Each start still writes this, to give any such copies its time.
+  // The first version with `stale_seconds` dropped corrections too, and wrote this for `skipped`.
+  | old_went_stale(peer: Text, count: Size, left: Size)
 
-// Of the `count` copies that came just before the peer's newest `left`, the routine ones went
+// These are their names on disk.
+pub Entry is Bytes {
+  old_queued as "queued", old_waits_begun as "started", old_went_stale as "went_stale"
+}
+
+// Of the peer's `count` copies that have `left` newer ones behind them, the routine ones went
 // stale. It has missed them, except those that it had later copies of. Naming all of the missed
 // ones would take hundreds of megabytes for a few large backlogs.
 pub data Skip { peer: Text, count: Size, left: Size, still_waiting: List<Fingerprint> }
@@ -57,15 +64,7 @@ pub data Saved { backlogs: Backlogs, history: History, time: MonotonicTime, date
 pub fn Saved.replay(edit self, encoded: [u8]) -> Bool {
   record = bytes.try_decode<Record>(encoded) else return false
   for entry in record.entries {
-    if entry is :settled(peer, count) and count > @backlogs.size(peer) { return false }
-    if entry is :went_stale(peer, count, left) and count + left > @backlogs.size(peer) {
-      return false
-    }
-
-    if entry is :skipped(skip) and skip.count + skip.left > @backlogs.size(skip.peer) {
-      return false
-    }
-
+    if not @can_apply(entry) { return false }
     @apply(entry)
   }
 
@@ -73,25 +72,36 @@ pub fn Saved.replay(edit self, encoded: [u8]) -> Bool {
   true
 }
 
+// An entry that removes copies by their place can't name more than the peer has.
+fn Saved.can_apply(self, entry: Entry) -> Bool {
+  match entry {
+    :settled(peer, count) => count <= @backlogs.size(peer)
+    :skipped(Skip { peer, count, left, .. }) | :old_went_stale(peer, count, left) =>
+      count + left <= @backlogs.size(peer)
+    :seen(..) | :queued_at(..) | :missed(..) | :dropped(..) | :window_set(..) => true
+    :old_queued(..) | :old_waits_begun(_) => true
+  }
+}
+
 pub fn Saved.apply(edit self, entry: Entry) {
   match entry {
-    :queued(bulletin, peers) => @backlogs.add(Queued { bulletin, at: backlogs.not_yet }, peers)
+    :seen(fingerprint, had_by, at) => @history.record(fingerprint, had_by.value, time_of(at))
     :queued_at(bulletin, peers, at) => @backlogs.add(Queued { bulletin, at: time_of(at) }, peers)
-    :started(at) => @backlogs.begin_waits(time_of(at))
     :settled(peer, count) => @backlogs.remove_oldest(peer, count)
-    :went_stale(peer, count, left) => @backlogs.remove_before_newest(peer, count, left)
+    :missed(peer, fingerprints) => @history.mark_missed(fingerprints, peer)
     :skipped(skip) => {
       stale = @backlogs.remove_routine(skip.peer, skip.count, skip.left)
       still_waiting = Set.of(skip.still_waiting)
       @history.mark_missed(stale.filter(key => not still_waiting.has(key)), skip.peer)
     }
-    :seen(fingerprint, had_by, at) => @history.record(fingerprint, had_by.value, time_of(at))
-    :missed(peer, fingerprints) => @history.mark_missed(fingerprints, peer)
     :dropped(peer, fingerprints) => {
       @backlogs.remove_copies(peer, fingerprints)
       @history.mark_missed(fingerprints, peer)
     }
     :window_set(window, at) => @history.set_window(window, time_of(at))
+    :old_queued(bulletin, peers) => @backlogs.add_untimed(bulletin, peers)
+    :old_waits_begun(at) => @backlogs.begin_waits(time_of(at))
+    :old_went_stale(peer, count, left) => @backlogs.remove_run(peer, count, left)
   }
 }
 

@@ -12,7 +12,7 @@ pub data Report { lines: List<LogLine> = [], dropped_as_stale: Map<Text, Int> = 
 pub fn restore(take saved: Saved, config: Configuration) -> (Exchange, Report) {
   saved.time += time_stopped(saved.date, Clock.now())
   now = records.reading(saved.time)
-  var changes: List<Entry> = [:started(now), :window_set(config.repeat_window, now)]
+  var changes: List<Entry> = [:old_waits_begun(now), :window_set(config.repeat_window, now)]
   var lines = List<LogLine>()
   for peer in saved.backlogs.peers() {
     backlog = saved.backlogs.of_peer(peer).map(queued => queued.bulletin)
