@@ -21,18 +21,17 @@ pub data Options is cli.Cli {
   data: cli.File?,      // the folder that keeps the backlog and the repeats through a restart
 }
 
-pub data Peer { name: Text, address: settings.Peer, selection: Selection }
+pub data Peer { name: Text, address: settings.Peer, selection: Selection, stale_limit: StaleLimit? }
 
 pub type Configuration {
   pub readonly senders: List<addr.Net>,
   pub readonly peers: List<Peer>,
   pub readonly outbox_bytes: Capacity,
   pub readonly repeat_window: Window,
-  pub readonly stale_limits: Map<Text, StaleLimit>,  // for the peers that have one
 }
   claim has_distinct_names(@peers)
 
-spec fn has_distinct_names(peers: [Peer]) -> Bool {
+pub spec fn has_distinct_names(peers: [Peer]) -> Bool {
   every j in 0..peers.size {
     every i in 0..j { peers[i].name != peers[j].name }
   }
@@ -48,6 +47,21 @@ data PeerEntry {
 
 PeerEntry is Json { null_is_none = false }
 
+fn PeerEntry.peer(self) -> Peer {
+  claim if succeeds { result.name == @name }
+
+  address = settings.parse_peer(@address)
+    else fail settings.invalid("peers", "the address of {@name} must be HOST:PORT")
+  stale_limit = @stale_seconds.map(
+    seconds => StaleLimit.of(seconds) else fail settings.invalid(
+      "peers",
+      "the stale_seconds of {@name} must be from 1 second to 27 days",
+    )
+  )
+  selection = Selection { headings: @headings, exceptions: @except }
+  Peer { name: @name, address, selection, stale_limit }
+}
+
 data File is Json {
   senders: List<addr.Net> = this_machine,
   peers: List<PeerEntry>,
@@ -62,37 +76,20 @@ pub fn load() -> Configuration {
       fail settings.invalid("peers", "there has to be at least one")
     }
 
-    var peers = List<Peer>(), stale_limits = Map<Text, StaleLimit>()
+    var peers = List<Peer>()
     for entry in file.peers {
       if peers.any(peer => peer.name == entry.name) {
         fail settings.invalid("peers", "two are named {entry.name}")
       }
 
-      address = settings.parse_peer(entry.address)
-        else fail settings.invalid("peers", "the address of {entry.name} must be HOST:PORT")
-      selection = Selection { headings: entry.headings, exceptions: entry.except }
-      peers.push(Peer { name: entry.name, address, selection })
-      if entry.stale_seconds is some(seconds) {
-        stale_limits[entry.name] = StaleLimit.of(seconds) else fail settings.invalid(
-          "peers",
-          "the stale_seconds of {entry.name} must be from 1 second to 27 days",
-        )
-      }
+      peers.push(entry.peer())
     }
 
     repeat_window = Window.of(file.remember_seconds)
       else fail settings.invalid("remember_seconds", "must be from 1 second to 27 days")
-    Configuration {
-      senders: file.senders,
-      peers,
-      outbox_bytes: file.outbox_bytes,
-      repeat_window,
-      stale_limits,
-    }
+    Configuration { senders: file.senders, peers, outbox_bytes: file.outbox_bytes, repeat_window }
   })
 }
-
-pub fn Configuration.peer_names(self) -> List<Text> { @peers.map(peer => peer.name) }
 
 // The names of the peers that ask for bulletins with this heading.
 pub fn Configuration.recipients(self, heading: Heading) -> List<Text> {

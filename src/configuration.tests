@@ -10,7 +10,6 @@ test "by default, only this machine may send" {
     peers: [],
     outbox_bytes: 1,
     repeat_window: 1s,
-    stale_limits: Map(),
   }
 
   expect config.admits(address(each("127.0.0.1", "127.9.9.9", "::1")))

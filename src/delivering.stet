@@ -42,7 +42,7 @@ pub fn finish() {
 // Returns how the peer's circuit ended at shutdown, if it had one.
 fn serve_peer(peer: Peer, dropped_at_start: Int = 0) -> Ending? {
   with Sweeper = sweeping.State { unlogged: dropped_at_start } {
-    ending = tasks.cancel_when(() => keep_dialing(peer), () => sweeping.keep_sweeping(peer.name))
+    ending = tasks.cancel_when(() => keep_dialing(peer), () => sweeping.keep_sweeping(peer))
     sweeping.finish(peer.name)
     ending
   }
@@ -115,7 +115,7 @@ fn deliver(peer: Peer, socket: net.Conn, edit circuit: Circuit, edit failures: I
     sweeping.sweep(peer.name)
     batch = Shared.next_batch(peer.name, batch_size)
     if batch.is_empty() { continue }
-    writing.write_batch(peer.name, edit circuit, batch, sweeping.patience(peer.name, batch[0]))
+    writing.write_batch(peer.name, edit circuit, batch, sweeping.patience(peer, batch[0]))
   }
 }
 

@@ -1,28 +1,25 @@
 import fake_net { FakeNet, Network }
-import settings
 import ./exchange { Exchange, Recipients }
-import ./patterns { Selection }
 import ./peers { accept, break_connections, received }
-import ./fixtures { parsed }
+import ./fixtures { parsed, peer_named }
 import ./samples { filler, message, sized, synop_heading }
 
 with Network = fake_net.new_fake_network(fake_net.no_faults),
   Net = FakeNet {},
-  Shared = Exchange.new(peer_names, 32 << 20, 1h),
+  Shared = exchange_with(peer_named("archive")),
   Writes = writing.Stages.new()
 
 // Both get every bulletin. The airport is never dialed, so its outbox shows all that it was sent.
 const peer_names: List<Text> = ["archive", "airport"]
 
-fn archive() -> Peer {
-  address = settings.parse_peer("127.0.0.1:9001") else panic("a bad address")
-  Peer { name: "archive", address, selection: Selection { headings: [], exceptions: [] } }
+fn exchange_with(archive: Peer) -> Exchange {
+  Exchange.new([archive, peer_named("airport")], 32 << 20, 1h)
 }
 
 test "a dial that gets no answer for ten seconds is followed by another at once" {
   Network.set_recording(true)
   Network.dials(9001, 0, [:silent])
-  _ = tasks.limit_waits(3m, () => serve_peer(archive()))
+  _ = tasks.limit_waits(3m, () => serve_peer(peer_named("archive")))
   dials = Network.recorded_events().filter(event => event.kind is :silent)
   expect dials.size >= 17
   for i in 1..dials.size { expect dials[i].at - dials[i - 1].at <= 10_300 }
@@ -39,9 +36,9 @@ fn queue(sent: Str) {
 }
 
 // Delivers to the archive for as long as `play` runs, which is given the archive's listener.
-fn with_archive(play: fn(net.Conn)) {
+fn with_archive(archive: Peer = peer_named("archive"), play: fn(net.Conn)) {
   door = net.listen("127.0.0.1", 9001)
-  tasks.cancel_when(() => play(door), () => { _ = serve_peer(archive()) })
+  tasks.cancel_when(() => play(door), () => { _ = serve_peer(archive) })
 }
 
 fn play_peer(door: net.Conn, steps: [Step]) {
@@ -73,7 +70,7 @@ fn play_peer(door: net.Conn, steps: [Step]) {
 }
 
 test "each connection goes on from the first bulletin that wasn't acknowledged" (steps: Steps) {
-  with_archive(door => play_peer(door, steps))
+  with_archive(play: door => play_peer(door, steps))
 }
 
 fn hang_up_unread(door: net.Conn, count: Size) {
@@ -96,7 +93,7 @@ test "an overlong bulletin that a peer keeps hanging up on is given up at the th
   for bulletin in sent { queue(bulletin) }
 
   breaks = each(1..=6)
-  with_archive(door => {
+  with_archive(play: door => {
     expect received_after_breaks(door, breaks) == sent[breaks / 3..].join("")
   })
 }
@@ -105,7 +102,7 @@ test "a new copy of a bulletin that was given up has three breaks of its own" {
   long = message(synop_heading, filler(400_000))
   queue(long)
   breaks = each(0..=3)
-  with_archive(door => {
+  with_archive(play: door => {
     hang_up_unread(door, 3)
     _ = tasks.sleep(100ms)
     queue(long)
@@ -118,7 +115,7 @@ test "a bulletin within the procedure's 15,000 bytes is never given up" {
   length = each(15_000, 15_001)
   sent = sized(10 + length)  // The length leaves out the prefix.
   queue(sent)
-  with_archive(door => {
+  with_archive(play: door => {
     expect received_after_breaks(door, 10) == if length == 15_000 { sent } else { "" }
   })
 }
@@ -245,13 +242,13 @@ fn check_resends(door: net.Conn, moves: [Move], has_stale_limit: Bool = false) {
 }
 
 test "a resend reaches a peer just when it may have lost that bulletin" (moves: Moves) {
-  with_archive(door => check_resends(door, moves))
+  with_archive(play: door => check_resends(door, moves))
 }
 
 fn check_stale(moves: [Move]) {
-  limited = Exchange.new(peer_names, 32 << 20, 1h, Map.of_pairs([("archive", stale_limit)]))
-  with Shared = limited {
-    with_archive(door => check_resends(door, moves, has_stale_limit: true))
+  archive = peer_named("archive", stale_limit)
+  with Shared = exchange_with(archive) {
+    with_archive(archive, door => check_resends(door, moves, has_stale_limit: true))
   }
 }
 
@@ -266,10 +263,10 @@ test "a stale copy is missed even if one from before it was forgotten is on its 
 
 test "a bulletin in doubt isn't owed to a peer that has a later copy waiting" {
   moves: List<Move> = [:send(0, 5), :let_history_lapse, :send(0, 0), :reset(0)]
-  with_archive(door => check_resends(door, moves))
+  with_archive(play: door => check_resends(door, moves))
 }
 
 test "breaks on a copy that was then acknowledged don't count against the next copy" {
   moves: List<Move> = [:send(5, 0), :reset(1), :read(255), :reset(0), :send(5, 0), :reset(1)]
-  with_archive(door => check_resends(door, moves))
+  with_archive(play: door => check_resends(door, moves))
 }

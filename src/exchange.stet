@@ -4,8 +4,9 @@ import tasks
 import ./backlogs { Backlogs }
 import ./budget
 import ./bulletins { Bulletin, Fingerprint }
+import ./configuration { Peer, has_distinct_names }
 import ./journals { Journal }
-import ./outboxes { Capacity, Outbox, Queued, StaleLimit, has_copy, is_waiting, revisions, routine }
+import ./outboxes { Capacity, Outbox, Queued, has_copy, is_waiting, revisions, routine }
 import ./records { Entry, Record, Saved }
 import ./repeats { History, Window, has_no_duplicates }
 
@@ -19,7 +20,6 @@ pub shared port Shared = Exchange {
   snapshot,
   count_waiting,
   next_batch,
-  stale_limit,
   needs_sweep,
   is_repeat,
   forward,
@@ -49,23 +49,19 @@ pub type Exchange {
   clock_lead: Duration = 0s,
 }
 
-pub fn Exchange.new(
-  peers: [Text],
-  capacity: Capacity,
-  window: Window,
-  stale_limits: Map<Text, StaleLimit> = Map(),
-) -> Exchange {
+pub fn Exchange.new(peers: [Peer], capacity: Capacity, window: Window) -> Exchange {
+  proved require has_distinct_names(peers)
   claim every peer in peers {
-    result.outboxes.get(peer) is some(outbox)
+    result.outboxes.get(peer.name) is some(outbox)
       and outbox.contents.is_empty()
-      and outbox.stale_limit == stale_limits.get(peer)
+      and outbox.stale_limit == peer.stale_limit
   }
 
   claim result.capacity == capacity and result.history.window == window
   claim every fingerprint: Fingerprint { not result.history.sightings.has(fingerprint) }
 
   var empty = Map<Text, Outbox>()
-  for peer in peers { empty.put(peer, Outbox.new(stale_limits.get(peer))) }
+  for peer in peers { empty.put(peer.name, Outbox.new(peer.stale_limit)) }
 
   Exchange { outboxes: empty, capacity, history: History.new(window, max_remembered) }
 }
@@ -79,19 +75,19 @@ pub fn nothing_saved(window: Window) -> Saved {
 // An exchange that goes on from `saved`, and has a journal. `changes` are those that this start has
 // made to `saved`, and that aren't in the folder yet.
 pub fn Exchange.restored(
-  peers: [Text],
+  peers: [Peer],
   capacity: Capacity,
-  stale_limits: Map<Text, StaleLimit>,
   take saved: Saved,
   changes: [Entry],
 ) -> Exchange {
+  proved require has_distinct_names(peers)
   claim result.capacity == capacity and identical(result.history, (old saved).history)
 
   // Each peer's whole backlog is waiting, in order, however small the outboxes now are.
   claim every peer in peers {
-    result.outboxes.get(peer) is some(outbox)
-      and outbox.contents == (old saved).backlogs.of_peer(peer)
-      and outbox.stale_limit == stale_limits.get(peer)
+    result.outboxes.get(peer.name) is some(outbox)
+      and outbox.contents == (old saved).backlogs.of_peer(peer.name)
+      and outbox.stale_limit == peer.stale_limit
   }
 
   clock_lead = saved.time - Clock.monotonic()  // first, since filling the outboxes can take seconds
@@ -99,10 +95,10 @@ pub fn Exchange.restored(
   // Each list is trimmed to what it holds, since budget.stet leaves a start no room for more.
   var filled = Map<Text, Outbox>()
   for peer in peers {
-    var outbox = Outbox.new(stale_limits.get(peer))
-    outbox.put_back(saved.backlogs.of_peer(peer))
+    var outbox = Outbox.new(peer.stale_limit)
+    outbox.put_back(saved.backlogs.of_peer(peer.name))
     outbox.shrink_to_fit()
-    filled.put(peer, outbox)
+    filled.put(peer.name, outbox)
   }
 
   saved.backlogs.shrink_to_fit()
@@ -150,8 +146,6 @@ pub fn Exchange.count_waiting(self, peer: Str) -> Int { @outboxes[peer].size() }
 pub fn Exchange.next_batch(self, peer: Str, size: Size) -> List<Queued> {
   @outboxes[peer].next_batch(size)
 }
-
-pub fn Exchange.stale_limit(self, peer: Str) -> StaleLimit? { @outboxes[peer].stale_limit }
 
 pub fn Exchange.needs_sweep(self, peer: Str, now: MonotonicTime) -> Bool {
   @outboxes[peer].needs_sweep(now)

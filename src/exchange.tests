@@ -1,4 +1,4 @@
-import ./fixtures { parsed }
+import ./fixtures { parsed, peer_named }
 import ./samples { message, synop_heading }
 
 test "a million bulletins can be remembered" {
@@ -6,7 +6,7 @@ test "a million bulletins can be remembered" {
 }
 
 test "a resend goes to just the recipients that haven't had it, even if they've changed" {
-  var exchange = Exchange.new(["a", "b", "c"], 1000, 1h)
+  var exchange = Exchange.new([peer_named("a"), peer_named("b"), peer_named("c")], 1000, 1h)
   bulletin = parsed(message(synop_heading))
   now = Clock.monotonic()
   expect exchange.forward(bulletin, Recipients(["a"]), now) == :queued([])
@@ -17,7 +17,7 @@ test "a resend goes to just the recipients that haven't had it, even if they've 
 }
 
 test "a bulletin is stale just when it has waited its peer's limit" {
-  var exchange = Exchange.new(["a", "b"], 1000, 1h, Map.of_pairs([("a", 10s)]))
+  var exchange = Exchange.new([peer_named("a", 10s), peer_named("b")], 1000, 1h)
   bulletin = parsed(message(synop_heading))
   now = Clock.monotonic()
   expect exchange.forward(bulletin, Recipients(["a", "b"]), now) == :queued([])
@@ -27,7 +27,7 @@ test "a bulletin is stale just when it has waited its peer's limit" {
 }
 
 test "a stale bulletin isn't owed to a peer that has a later copy waiting" {
-  var exchange = Exchange.new(["a"], 1000, 8s, Map.of_pairs([("a", 10s)]))
+  var exchange = Exchange.new([peer_named("a", 10s)], 1000, 8s)
   bulletin = parsed(message(synop_heading))
   now = Clock.monotonic()
   expect exchange.forward(bulletin, Recipients(["a"]), now) == :queued([])

@@ -24,12 +24,7 @@ fn main() -> u8 {
   config = configuration.load()
   if options.data is some(folder) { return serve_and_save(options.listen, config, folder) }
 
-  empty = Exchange.new(
-    config.peer_names(),
-    config.outbox_bytes,
-    config.repeat_window,
-    config.stale_limits,
-  )
+  empty = Exchange.new(config.peers, config.outbox_bytes, config.repeat_window)
   with Shared = empty { serve(options.listen, config, restoring.Report {}) }
   0
 }

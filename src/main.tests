@@ -6,14 +6,16 @@ import server/scenarios {
 }
 import ./peers { break_connections }
 import ./samples { binary, filler, message, synop_heading, with_length }
-import ./scenes { Peer, Setup, expect_mistake, logged_of, received_by, send_on, stop, with_switch }
+import ./scenes {
+  PeerSetup, Setup, expect_mistake, logged_of, received_by, send_on, stop, with_switch,
+}
 
 with scenarios
 
 const both_down = Setup {
   peers: [
-    Peer { name: "archive", port: 9001, except: `["N*"]` },
-    Peer { name: "airport", port: 9002, headings: `["SA*", "FT* EG*", "* EGGY"]` },
+    PeerSetup { name: "archive", port: 9001, except: `["N*"]` },
+    PeerSetup { name: "airport", port: 9002, headings: `["SA*", "FT* EG*", "* EGGY"]` },
   ],
 }
 

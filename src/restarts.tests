@@ -9,14 +9,14 @@ import server/scenarios {
 import ./peers { accept, received }
 import ./samples { corrections, filler, message, sized, synop_heading }
 import ./scenes {
-  Peer, Setup, bring_up, configure, peer_a, peer_b, received_by, send, stop, with_switch,
+  PeerSetup, Setup, bring_up, configure, peer_a, peer_b, received_by, send, stop, with_switch,
 }
 
 with scenarios
 
 const usual = Setup { peers: [peer_a, peer_b], up: ["b"], has_data: true }
 const only_b = Setup { ..usual, peers: [peer_b] }
-const peer_c = Peer { name: "c", port: 9003 }
+const peer_c = PeerSetup { name: "c", port: 9003 }
 
 type End = stop | crash | power_failure
 
@@ -113,7 +113,7 @@ test "a stop between two bulletins leaves the rest for the next start, however s
 
 test "everything is kept through the snapshots that replace the log" {
   how = each(End.all)
-  peers: List<Peer> = [peer_a, Peer { ..peer_c, headings: `["SA*"]` }, peer_b]
+  peers: List<PeerSetup> = [peer_a, PeerSetup { ..peer_c, headings: `["SA*"]` }, peer_b]
   with_switch(Setup { ..usual, peers }, () => {
     sent = List.filled_by(30, i => {
       message(if i % 3 == 0 { "SAUK31 EGRR 061200" } else { synop_heading }, filler(300_000, "{i}"))
@@ -346,9 +346,13 @@ test "a backlog follows its peer's name, and a resend fills a new peer or a wide
     send(mixed)
     expect received_by("b") == mixed.join("")
 
-    moved_a = Peer { ..peer_a, port: 9011 }
-    peer_d = Peer { name: "d", port: 9004, headings: `["FT*"]` }
-    configure(Setup { ..usual, peers: [Peer { ..moved_a, headings: `["SA*"]` }, peer_d, peer_b] })
+    moved_a = PeerSetup { ..peer_a, port: 9011 }
+    peer_d = PeerSetup { name: "d", port: 9004, headings: `["FT*"]` }
+    configure(Setup {
+      ..usual,
+      peers: [PeerSetup { ..moved_a, headings: `["SA*"]` }, peer_d, peer_b],
+    })
+
     expect restart(how) == [
       "peer a: bulletins restored: 1",
       "peer a: saved bulletins that it no longer asks for: 2",
@@ -551,11 +555,11 @@ fn Model.asks_for(self, which: Int) -> Bool {
 }
 
 fn Model.setup(self) -> Setup {
-  a = Peer { ..peer_a, stale_seconds: if @has_stale_limit { "600" } else { none } }
-  peers: List<Peer> = match @route {
+  a = PeerSetup { ..peer_a, stale_seconds: if @has_stale_limit { "600" } else { none } }
+  peers: List<PeerSetup> = match @route {
     :everything => [a, peer_b]
-    :metars => [Peer { ..a, headings: `["SA*"]` }, peer_b]
-    :forecasts => [Peer { ..a, headings: `["FT*"]` }, peer_b]
+    :metars => [PeerSetup { ..a, headings: `["SA*"]` }, peer_b]
+    :forecasts => [PeerSetup { ..a, headings: `["FT*"]` }, peer_b]
     :gone => [peer_b]
   }
 

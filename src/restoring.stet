@@ -27,9 +27,8 @@ pub fn restore(take saved: Saved, config: Configuration) -> (Exchange, Report) {
 
   for change in changes { saved.apply(change) }
 
-  peers = config.peer_names()
-  var restored = Exchange.restored(peers, config.outbox_bytes, config.stale_limits, saved, changes)
-  dropped_as_stale = sweeping.catch_up(edit restored, peers)
+  var restored = Exchange.restored(config.peers, config.outbox_bytes, saved, changes)
+  dropped_as_stale = sweeping.catch_up(edit restored, config.peers)
   (restored, Report { lines, dropped_as_stale })
 }
 

@@ -3,16 +3,16 @@ import ./configuration
 import ./outboxes { Queued }
 import ./fixtures { parsed }
 import ./samples { message, synop_heading }
-import ./scenes { Peer, Setup, peer_a, peer_b }
+import ./scenes { PeerSetup, Setup, peer_a, peer_b }
 
 with scenarios
 
 // Peer c keeps everything.
 const setup = Setup {
   peers: [
-    Peer { ..peer_a, stale_seconds: "10" },
-    Peer { ..peer_b, stale_seconds: "60" },
-    Peer { name: "c", port: 9003 },
+    PeerSetup { ..peer_a, stale_seconds: "10" },
+    PeerSetup { ..peer_b, stale_seconds: "60" },
+    PeerSetup { name: "c", port: 9003 },
   ],
 }
 
@@ -23,14 +23,15 @@ type Bursts = List<Burst> where it.size <= 5
 
 fn check_start(bursts: [Burst]) {
   config = configuration.load()
+  names = config.peers.map(peer => peer.name)
   var saved = exchange.nothing_saved(config.repeat_window), sent = List<Queued>()
   for burst in bursts {
     heading = if burst.is_correction { "{synop_heading} CCA" } else { "{synop_heading}" }
     for _ in 0..=Int(burst.size) * 5 {
       bulletin = parsed(message(heading, "{sent.size}"))
       at = records.reading(saved.time)
-      saved.apply(:seen(bulletin.fingerprint, Frozen.of(config.peer_names()), at))
-      saved.apply(:queued_at(bulletin, config.peer_names(), at))
+      saved.apply(:seen(bulletin.fingerprint, Frozen.of(names), at))
+      saved.apply(:queued_at(bulletin, names, at))
       sent.push(Queued { bulletin, at: saved.time })
     }
 

@@ -8,7 +8,7 @@ import ./main
 import ./peers { accept }
 
 // Here and in `Setup`, a setting is written as its JSON, so that a test can give a wrong one.
-pub data Peer {
+pub data PeerSetup {
   name: Text,
   port: net.Port,
   headings: Text = `["*"]`,
@@ -16,11 +16,11 @@ pub data Peer {
   stale_seconds: Text? = none,
 }
 
-pub const peer_a = Peer { name: "a", port: 9001 }
-pub const peer_b = Peer { name: "b", port: 9002 }
+pub const peer_a = PeerSetup { name: "a", port: 9001 }
+pub const peer_b = PeerSetup { name: "b", port: 9002 }
 
 pub data Setup {
-  peers: List<Peer> = [peer_a],
+  peers: List<PeerSetup> = [peer_a],
   up: List<Text> = [],  // These peers listen from the start, and are read by `received_by`.
   has_data: Bool = false,
   senders: Text? = none,
@@ -33,7 +33,7 @@ fn json_object(fields: [(Str, Text?)]) -> Text {
   "\{{given.join(", ")}}"
 }
 
-fn Peer.entry(self) -> Text {
+fn PeerSetup.entry(self) -> Text {
   json_object([
     ("name", "\"{@name}\""),
     ("address", "\"127.0.0.1:{@port}\""),

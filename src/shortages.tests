@@ -6,7 +6,7 @@ import tasks
 import server/scenarios { checkpoint, kill, start, wait }
 import ./peers { break_connections, received }
 import ./samples { message, sized, synop_heading }
-import ./scenes { Peer, Setup, bring_up, configure, is_taken, peer_a, stop, with_switch }
+import ./scenes { PeerSetup, Setup, bring_up, configure, is_taken, peer_a, stop, with_switch }
 
 with scenarios
 
@@ -37,7 +37,7 @@ type Model {
 
 fn Model.setup(self) -> Setup {
   stale_seconds: Text? = if @has_stale_limit { "{stale_limit.seconds()}" } else { none }
-  Setup { peers: [Peer { ..peer_a, stale_seconds }], has_data: @has_data }
+  Setup { peers: [PeerSetup { ..peer_a, stale_seconds }], has_data: @has_data }
 }
 
 fn Model.play(edit self, step: Step) {

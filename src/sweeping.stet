@@ -1,5 +1,6 @@
 // Drops one peer's stale bulletins, whether it's up or down, and logs how many.
 import tasks
+import ./configuration { Peer }
 import ./exchange { Exchange, Shared }
 import ./outboxes { Queued }
 import ./writing { Writes }
@@ -29,13 +30,13 @@ fn State.take_unlogged(edit self) -> Int { replace(edit @unlogged, 0) }
 // Drops all that's stale at the start, and returns each peer's count. This comes before the switch
 // listens, as it can take seconds, in which a resend would be taken for a repeat and new bulletins
 // would go stale behind the old.
-pub fn catch_up(edit restored: Exchange, peers: [Text]) -> Map<Text, Int> {
+pub fn catch_up(edit restored: Exchange, peers: [Peer]) -> Map<Text, Int> {
   var dropped = Map<Text, Int>()
   loop {
     now = restored.now()
     for peer in peers {
-      while restored.needs_sweep(peer, now) {
-        dropped.get_or_insert(peer, 0) += restored.drop_stale(peer, now)
+      while restored.needs_sweep(peer.name, now) {
+        dropped.get_or_insert(peer.name, 0) += restored.drop_stale(peer.name, now)
       }
     }
 
@@ -45,15 +46,15 @@ pub fn catch_up(edit restored: Exchange, peers: [Text]) -> Map<Text, Int> {
 }
 
 // Runs until it's canceled.
-pub fn keep_sweeping(peer: Str) {
-  interval = if Shared.stale_limit(peer) is none { forever } else { sweep_interval }
-  sweep(peer)
-  while tasks.sleep(interval) is :woke { sweep(peer) }
+pub fn keep_sweeping(peer: Peer) {
+  interval = if peer.stale_limit is none { forever } else { sweep_interval }
+  sweep(peer.name)
+  while tasks.sleep(interval) is :woke { sweep(peer.name) }
 }
 
 // How long a batch that begins with `oldest` may hold up the peer's sweeps.
-pub fn patience(peer: Str, oldest: Queued) -> Duration {
-  limit = Shared.stale_limit(peer) else return forever
+pub fn patience(peer: Peer, oldest: Queued) -> Duration {
+  limit = peer.stale_limit else return forever
   waited = Shared.now() - oldest.at
   max(limit - waited, sweep_interval)
 }

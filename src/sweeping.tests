@@ -7,14 +7,14 @@ import server/scenarios { checkpoint, kill, move_clock, power_loss, start, wait,
 import ./peers { break_connections, received }
 import ./samples { message, sized }
 import ./scenes {
-  Peer, Setup, bring_up, configure, count_repeats, expect_mistake, peer_a, peer_b, send, stop,
+  PeerSetup, Setup, bring_up, configure, count_repeats, expect_mistake, peer_a, peer_b, send, stop,
   with_switch,
 }
 
 with scenarios
 
 fn stale_after(stale_seconds: Text?, has_data: Bool = false) -> Setup {
-  Setup { peers: [Peer { ..peer_a, stale_seconds }, peer_b], has_data }
+  Setup { peers: [PeerSetup { ..peer_a, stale_seconds }, peer_b], has_data }
 }
 
 const usual = stale_after("10")
@@ -398,7 +398,7 @@ test "a correction or amendment waits in its place while those around it go stal
 
 test "stale_seconds may have a fraction, and only markers that begin CC or AA outlast it" {
   check_drops(
-    Setup { peers: [Peer { ..peer_a, stale_seconds: "10.5" }] },
+    Setup { peers: [PeerSetup { ..peer_a, stale_seconds: "10.5" }] },
     dropped: 2,
     scenario: since => {
       send([forecast("PAA"), forecast("CCZ"), forecast("ACC"), forecast("AAX")])
@@ -452,7 +452,7 @@ test "thousands of old corrections hold up no drop, and come through a crash in 
 }
 
 // A backlog for b would keep a stop waiting.
-const only_a = Setup { peers: [Peer { ..peer_a, stale_seconds: "10" }] }
+const only_a = Setup { peers: [PeerSetup { ..peer_a, stale_seconds: "10" }] }
 
 // Without the setting, the peer's last write is finished if it reads in the first 3.5 s of a stop.
 // With 65,537 bytes, that write has just one left.
