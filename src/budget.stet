@@ -45,7 +45,7 @@ fn room_for_history(history: History, is_saved: Bool) -> Int {
 
 // A batch is copied to be written, and can go over its size by one message.
 fn room_for_outbox(outbox: Outbox, is_saved: Bool) -> Int {
-  batch = min(outbox.bytes_waiting, batch_size + outbox.largest_message)
+  batch = min(outbox.tally.bytes, batch_size + outbox.tally.largest_message)
   batch + outbox.size() * room_per_copy(is_saved, outbox.stale_limit is not none)
 }
 

@@ -121,7 +121,7 @@ pub fn Exchange.forget_expired(edit self) { @history.forget_expired(@now()) }
 // A rough measure, in bytes, of what's waiting and remembered.
 pub fn Exchange.weight(self) -> Int {
   var total = @history.sightings.size * records.sighting_size
-  for _, outbox in @outboxes { total += outbox.bytes_waiting }
+  for _, outbox in @outboxes { total += outbox.tally.bytes }
 
   total
 }

@@ -1,7 +1,8 @@
 // The bulletins that one peer has yet to be sent, oldest first.
 import ./bulletins { Bulletin, Fingerprint }
 import ./gap_queues { GapQueue }
-import ./shrinking
+import ./shrinking { Peak }
+import ./tallies { Tally }
 
 pub const batch_size = 64 << 10
 
@@ -21,12 +22,8 @@ pub type Outbox {
   // How many of the oldest are corrections and amendments that `drop_stale` needn't look at again.
   pub readonly passed_over: Size = 0,
 
-  // How many copies of each bulletin are waiting. It's only kept if there's a stale limit, since
-  // `lacking` is then asked too often to search them all.
-  copy_counts: Map<Fingerprint, Int> = Map(),
-  peak: shrinking.Peak = shrinking.Peak.new(),
-  pub readonly largest_message: Size = 0,
-  pub readonly bytes_waiting: Int = 0,
+  pub readonly tally: Tally,
+  peak: Peak = Peak.new(),
   pub readonly contents: ProofOnly<List<Queued>> = proof_only([]),  // `waiting`, in order
 }
   claim @waiting.items() == @contents
@@ -34,11 +31,14 @@ pub type Outbox {
     and every place in 0..@passed_over { @contents[place].bulletin.heading.is_revision() }
 
   // The count of bytes can't drift, so an outbox that has been written out has room again.
-  claim @bytes_waiting == @contents.sum(queued => queued.bulletin.message.size)
+  claim @tally.bytes == @contents.sum(queued => queued.bulletin.message.size)
 
-  claim if @stale_limit is not none {
+  // Copies are only counted if there's a stale limit, since `lacking` is then asked too often to
+  // search them all.
+  claim (@tally.copies is none) == (@stale_limit is none)
+  claim if @tally.copies is some(counts) {
     every fingerprint: Fingerprint {
-      (@copy_counts.get(fingerprint) else 0)
+      (counts.get(fingerprint) else 0)
         == @contents.count(queued => queued.bulletin.fingerprint == fingerprint)
     }
   }
@@ -48,7 +48,7 @@ pub type Outbox {
 pub fn Outbox.new(stale_limit: StaleLimit?) -> Outbox {
   claim result.contents.is_empty() and result.stale_limit == stale_limit
 
-  Outbox { stale_limit }
+  Outbox { stale_limit, tally: Tally.new(counts_copies: stale_limit is not none) }
 }
 
 pub fn Outbox.size(self) -> Int {
@@ -59,24 +59,22 @@ pub fn Outbox.size(self) -> Int {
 
 // Corrections and amendments have as much room again, which routine bulletins can't use up.
 pub fn Outbox.has_room_for(self, bulletin: Bulletin, capacity: Capacity) -> Bool {
-  claim if @bytes_waiting < capacity { result }
-  claim if bulletin.heading.is_revision() and @bytes_waiting < 2 * capacity { result }
-  claim if not bulletin.heading.is_revision() and @bytes_waiting >= capacity { not result }
-  claim if @bytes_waiting >= 2 * capacity { not result }
+  claim if @tally.bytes < capacity { result }
+  claim if bulletin.heading.is_revision() and @tally.bytes < 2 * capacity { result }
+  claim if not bulletin.heading.is_revision() and @tally.bytes >= capacity { not result }
+  claim if @tally.bytes >= 2 * capacity { not result }
 
   // A peer that's up to date can be sent a bulletin of any size.
   claim if @contents.is_empty() { result }
 
-  @bytes_waiting < if bulletin.heading.is_revision() { 2 * capacity } else { capacity }
+  @tally.bytes < if bulletin.heading.is_revision() { 2 * capacity } else { capacity }
 }
 
 pub fn Outbox.add(edit self, take queued: Queued) {
   claim @contents == old @contents + [old queued]
 
   @contents = proof_only(@contents + [queued])
-  @bytes_waiting += queued.bulletin.message.size
-  @largest_message = max(@largest_message, queued.bulletin.message.size)
-  if @stale_limit is not none { adjust(edit @copy_counts, queued.bulletin.fingerprint, 1) }
+  @tally.add(queued.bulletin)
   @waiting.push_back(queued)
 }
 
@@ -90,9 +88,7 @@ fn Outbox.add_first(edit self, take queued: Queued) {
   claim @contents == [old queued] + old @contents
 
   @contents = proof_only([queued] + @contents)
-  @bytes_waiting += queued.bulletin.message.size
-  @largest_message = max(@largest_message, queued.bulletin.message.size)
-  if @stale_limit is not none { adjust(edit @copy_counts, queued.bulletin.fingerprint, 1) }
+  @tally.add(queued.bulletin)
   @waiting.push_front(queued)
   @passed_over = 0
 }
@@ -201,8 +197,8 @@ pub fn Outbox.lacking(self, bulletins: [Frozen<Bulletin>]) -> Set<Fingerprint> {
   }
 
   var absent = Set.of(bulletins.map(bulletin => bulletin.fingerprint))
-  if @stale_limit is not none {
-    absent.retain(fingerprint => (@copy_counts.get(fingerprint) else 0) == 0)
+  if @tally.copies is some(counts) {
+    absent.retain(fingerprint => (counts.get(fingerprint) else 0) == 0)
     return absent
   }
 
@@ -235,8 +231,7 @@ fn Outbox.remove(edit self, place: Size) -> ignorable Queued {
   claim @passed_over == old @passed_over - if place < old @passed_over { 1 } else { 0 }
 
   removed = @waiting.remove(place)
-  @bytes_waiting -= removed.bulletin.message.size
-  if @stale_limit is not none { adjust(edit @copy_counts, removed.bulletin.fingerprint, -1) }
+  @tally.remove(removed.bulletin)
   if place < @passed_over { @passed_over -= 1 }
   @contents = proof_only(@contents[..place] + @contents[place + 1..])
   if @peak.has_fallen_to(@waiting.size()) { @shrink_to_fit() }
@@ -247,10 +242,5 @@ pub fn Outbox.shrink_to_fit(edit self) {
   claim @contents == old @contents and @passed_over == old @passed_over
 
   @waiting.shrink_to_fit()
-  @copy_counts.shrink_to_fit()
-}
-
-fn adjust(edit counts: Map<Fingerprint, Int>, fingerprint: Fingerprint, change: Int) {
-  count = (counts.get(fingerprint) else 0) + change
-  if count == 0 { counts.swap_remove(fingerprint) } else { counts.put(fingerprint, count) }
+  @tally.shrink_to_fit()
 }

@@ -1,6 +1,6 @@
 // Remembers which bulletins have been forwarded, so that a repeat can be dropped.
 import ./bulletins { Fingerprint }
-import ./shrinking
+import ./shrinking { Peak }
 
 // A heading names a day of the month, so from 28 days on it may belong to a new bulletin.
 pub type Window = Duration where 1s <= it <= 648h
@@ -42,7 +42,7 @@ pub type History {
   // Oldest first. A bulletin that came again after its window is here once for each time.
   arrivals: Deque<(Fingerprint, MonotonicTime)> = Deque(),
   groups: Groups = Groups {},
-  peak: shrinking.Peak = shrinking.Peak.new(),
+  peak: Peak = Peak.new(),
 }
 
 pub fn History.new(window: Window, max_size: Size) -> History { History { window, max_size } }
