@@ -9,7 +9,7 @@ import ./configuration { Peer }
 import ./endings { Breaks }
 import ./exchange { Shared }
 import ./outboxes { batch_size }
-import ./sweeping { Sweeper }
+import ./sweeping
 import ./writing { Writes }
 
 const first_redial_delay = 250ms
@@ -25,10 +25,8 @@ const count_interval = 100ms
 const settling_time = 500ms
 
 // Runs until it's canceled, and then logs what each peer didn't get.
-pub fn serve_peers(peers: [Peer], dropped_at_start: Map<Text, Int>) {
-  _ = tasks.map(peers, peer => {
-    endings.log_remainder(peer.name, serve_peer(peer, dropped_at_start.get(peer.name) else 0))
-  })
+pub fn serve_peers(peers: [Peer]) {
+  _ = tasks.map(peers, peer => endings.log_remainder(peer.name, serve_peer(peer)))
 }
 
 // Gives the peers a last chance to take what's waiting, while `serve_peers` is still running.
@@ -40,12 +38,10 @@ pub fn finish() {
 }
 
 // Returns how the peer's circuit ended at shutdown, if it had one.
-fn serve_peer(peer: Peer, dropped_at_start: Int = 0) -> Ending? {
-  with Sweeper = sweeping.State { unlogged: dropped_at_start } {
-    ending = tasks.cancel_when(() => keep_dialing(peer), () => sweeping.keep_sweeping(peer))
-    sweeping.finish(peer.name)
-    ending
-  }
+fn serve_peer(peer: Peer) -> Ending? {
+  ending = tasks.cancel_when(() => keep_dialing(peer), () => sweeping.keep_sweeping(peer))
+  sweeping.finish(peer.name)
+  ending
 }
 
 fn keep_dialing(peer: Peer) -> Ending? {

@@ -7,7 +7,8 @@ import ./samples { filler, message, sized, synop_heading }
 with Network = fake_net.new_fake_network(fake_net.no_faults),
   Net = FakeNet {},
   Shared = exchange_with(peer_named("archive")),
-  Writes = writing.Stages.new()
+  Writes = writing.Stages.new(),
+  sweeping.Drops = sweeping.DropLog.new()
 
 // Both get every bulletin. The airport is never dialed, so its outbox shows all that it was sent.
 const peer_names: List<Text> = ["archive", "airport"]

@@ -422,7 +422,7 @@ pub fn Exchange.drop_stale(edit self, peer: Str, now: MonotonicTime) -> Size {
 
   edit outbox = @outboxes[peer]
   start = outbox.passed_over
-  stale = outbox.drop_stale(now, max_swept_at_once).map(queued => queued.bulletin)
+  stale = outbox.remove_stale(now, max_swept_at_once).map(queued => queued.bulletin)
   lost = outbox.lacking(stale)
   @history.mark_missed(lost.keys(), peer)
   if not stale.is_empty() and edit @journal is some(journal) {

@@ -14,6 +14,7 @@ import ./exchange { Exchange, Shared }
 import ./receiving { Turn }
 import ./restoring
 import ./saving
+import ./sweeping { Drops }
 import ./writing { Writes }
 
 const listening = tasks.Notify.new()
@@ -22,23 +23,25 @@ const listening = tasks.Notify.new()
 fn main() -> u8 {
   options = cli.read<configuration.Options>("switch")
   config = configuration.load()
-  if options.data is some(folder) { return serve_and_save(options.listen, config, folder) }
+  with Drops = sweeping.DropLog.new() {
+    if options.data is some(folder) { return serve_and_save(options.listen, config, folder) }
 
-  empty = Exchange.new(config.peers, config.outbox_bytes, config.repeat_window)
-  with Shared = empty { serve(options.listen, config, restoring.Report {}) }
-  0
+    empty = Exchange.new(config.peers, config.outbox_bytes, config.repeat_window)
+    with Shared = empty { serve(options.listen, config, first_lines: []) }
+    0
+  }
 }
 
 fn serve_and_save(address: net.Address, config: Configuration, folder: cli.File) -> u8 {
   var saved = exchange.nothing_saved(config.repeat_window)
   (log, status) = saving.open(folder, edit saved) else return 1
-  (restored, report) = restoring.restore(saved, config)
+  (restored, first_lines) = restoring.restore(saved, config)
   with Log = saving.LogFilter {},
       Shared = restored,
       wal.Wal = take log,
       saving.Health = take status {
     is_saved = with_background(() => {
-      with_background(() => serve(address, config, report), saving.keep_saving)
+      with_background(() => serve(address, config, first_lines), saving.keep_saving)
       saving.finish()
     }, saving.run_log)
 
@@ -46,14 +49,14 @@ fn serve_and_save(address: net.Address, config: Configuration, folder: cli.File)
   }
 }
 
-fn serve(address: net.Address, config: Configuration, report: restoring.Report) {
+fn serve(address: net.Address, config: Configuration, first_lines: [LogLine]) {
   with Turn = semaphore.Semaphore.new(1), Writes = writing.Stages.new() {
     with_background(
       () => {
-        serve_senders(address, config, report.lines)
+        serve_senders(address, config, first_lines)
         delivering.finish()
       },
-      () => delivering.serve_peers(config.peers, report.dropped_as_stale),
+      () => delivering.serve_peers(config.peers),
     )
   }
 }

@@ -19,7 +19,8 @@ pub type Outbox {
   waiting: GapQueue<Queued> = GapQueue.new(),
   pub readonly stale_limit: StaleLimit?,
 
-  // How many of the oldest are corrections and amendments that `drop_stale` needn't look at again.
+  // How many of the oldest are corrections and amendments that `remove_stale` needn't look at
+  // again.
   pub readonly passed_over: Size = 0,
 
   pub readonly tally: Tally,
@@ -112,7 +113,7 @@ pub spec fn Outbox.is_overdue(self, queued: Queued, now: MonotonicTime) -> Bool 
   @stale_limit is some(limit) and now - queued.at >= limit
 }
 
-// Whether `drop_stale` has anything to look at.
+// Whether `remove_stale` has anything to look at.
 pub fn Outbox.needs_sweep(self, now: MonotonicTime) -> Bool {
   claim result == (@contents.get(@passed_over) is some(next) and @is_overdue(next, now))
 
@@ -127,7 +128,7 @@ fn Outbox.next_overdue(self, now: MonotonicTime) -> read Queued? {
 
 // Looks at the next bulletins, up to the first that isn't overdue, and `max_count` at most. Removes
 // and returns the stale ones, and passes over the rest.
-pub fn Outbox.drop_stale(edit self, now: MonotonicTime, max_count: Size) -> List<Queued> {
+pub fn Outbox.remove_stale(edit self, now: MonotonicTime, max_count: Size) -> List<Queued> {
   claim was_swept(old self, self, result, now)
   claim revisions(@contents) == revisions(old @contents) by {
     sweeping_keeps_revisions(old @contents, @passed_over + result.size)

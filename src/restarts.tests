@@ -591,10 +591,10 @@ fn Model.restart(edit self, how: End) {
 
   configure(@setup())
   expect restart(how) == lines and received_by("b") == ""
-  @drop_stale()
+  @go_stale()
 }
 
-fn Model.drop_stale(edit self) {
+fn Model.go_stale(edit self) {
   if not @has_stale_limit { return }
   stale = @waiting.filter(sent => sent.is_stale())
   @waiting.retain(sent => not sent.is_stale())
@@ -630,7 +630,7 @@ fn check_restarts(steps: [Step]) {
           (model.remembered, model.had) = (Set(), Set())
           for edit sent in model.waiting { sent.is_old = true }
 
-          model.drop_stale()
+          model.go_stale()
         }
         :restart(how, route, is_small, has_stale_limit) => {
           model.has_stale_limit = has_stale_limit

@@ -6,10 +6,8 @@ import ./exchange { Exchange }
 import ./records { Entry, Saved }
 import ./sweeping
 
-// What to log once the start has succeeded.
-pub data Report { lines: List<LogLine> = [], dropped_as_stale: Map<Text, Int> = Map() }
-
-pub fn restore(take saved: Saved, config: Configuration) -> (Exchange, Report) {
+// Returns the exchange, and what to log once the start has succeeded.
+pub fn restore(take saved: Saved, config: Configuration) -> (Exchange, List<LogLine>) {
   saved.time += time_stopped(saved.date, Clock.now())
   now = records.reading(saved.time)
   var changes: List<Entry> = [:old_waits_begun(now), :window_set(config.repeat_window, now)]
@@ -28,8 +26,8 @@ pub fn restore(take saved: Saved, config: Configuration) -> (Exchange, Report) {
   for change in changes { saved.apply(change) }
 
   var restored = Exchange.restored(config.peers, config.outbox_bytes, saved, changes)
-  dropped_as_stale = sweeping.catch_up(edit restored, config.peers)
-  (restored, Report { lines, dropped_as_stale })
+  sweeping.catch_up(edit restored, config.peers)
+  (restored, lines)
 }
 
 // The bulletins that this peer no longer asks for, which is all of them if it's gone.

@@ -51,7 +51,7 @@ fn check_start(bursts: [Burst]) {
 test "what's stale at the start is dropped and missed before the switch listens" (bursts: Bursts) {
   scenarios.run(
     () => {
-      check_start(bursts)
+      with sweeping.Drops = sweeping.DropLog.new() { check_start(bursts) }
       0
     },
     autostart: false,

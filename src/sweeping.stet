@@ -1,4 +1,4 @@
-// Drops one peer's stale bulletins, whether it's up or down, and logs how many.
+// Drops the peers' stale bulletins, whether they're up or down, and logs how many.
 import tasks
 import ./configuration { Peer }
 import ./exchange { Exchange, Shared }
@@ -8,15 +8,31 @@ import ./writing { Writes }
 const sweep_interval = 100ms
 const time_between_lines = 1m
 
-// Each peer has its own.
-pub shared port Sweeper = State { note_dropped, take_due, take_unlogged }
+pub shared port Drops = DropLog { note, take_due, take_unlogged }
 
-pub data State { unlogged: Int = 0, next_line: MonotonicTime = MonotonicTime.distant_past() }
+// The drops that have yet to be logged. Those of a start wait here until the switch is listening.
+pub type DropLog { by_peer: Map<Text, PeerDrops> = Map() }
 
-fn State.note_dropped(edit self, count: Size) { @unlogged += count }
+type PeerDrops { unlogged: Int = 0, next_line: MonotonicTime = MonotonicTime.distant_past() }
+
+pub fn DropLog.new() -> DropLog { DropLog {} }
+
+fn DropLog.note(edit self, peer: Str, count: Size) {
+  @by_peer.get_or_insert(peer, PeerDrops {}).unlogged += count
+}
+
+fn DropLog.take_due(edit self, peer: Str, now: MonotonicTime) -> Int {
+  edit drops = @by_peer.get(peer) else return 0
+  drops.take_due(now)
+}
+
+fn DropLog.take_unlogged(edit self, peer: Str) -> Int {
+  edit drops = @by_peer.get(peer) else return 0
+  drops.take_unlogged()
+}
 
 // The count to log now, which is 0 if it's too soon for another line.
-fn State.take_due(edit self, now: MonotonicTime) -> Int {
+fn PeerDrops.take_due(edit self, now: MonotonicTime) -> Int {
   // Each drop is logged once.
   claim result + @unlogged == old @unlogged
 
@@ -25,23 +41,22 @@ fn State.take_due(edit self, now: MonotonicTime) -> Int {
   @take_unlogged()
 }
 
-fn State.take_unlogged(edit self) -> Int { replace(edit @unlogged, 0) }
+fn PeerDrops.take_unlogged(edit self) -> Int { replace(edit @unlogged, 0) }
 
-// Drops all that's stale at the start, and returns each peer's count. This comes before the switch
-// listens, as it can take seconds, in which a resend would be taken for a repeat and new bulletins
-// would go stale behind the old.
-pub fn catch_up(edit restored: Exchange, peers: [Peer]) -> Map<Text, Int> {
-  var dropped = Map<Text, Int>()
+// Drops all that's stale at the start. This comes before the switch listens, as it can take
+// seconds, in which a resend would be taken for a repeat and new bulletins would go stale behind
+// the old.
+pub fn catch_up(edit restored: Exchange, peers: [Peer]) {
   loop {
     now = restored.now()
     for peer in peers {
       while restored.needs_sweep(peer.name, now) {
-        dropped.get_or_insert(peer.name, 0) += restored.drop_stale(peer.name, now)
+        Drops.note(peer.name, restored.drop_stale(peer.name, now))
       }
     }
 
     // More may have gone stale meanwhile.
-    if restored.now() - now < sweep_interval { return dropped }
+    if restored.now() - now < sweep_interval { return }
   }
 }
 
@@ -60,23 +75,22 @@ pub fn patience(peer: Peer, oldest: Queued) -> Duration {
 }
 
 pub fn sweep(peer: Str) {
-  drop_stale(peer)
-  log(peer, Sweeper.take_due(Clock.monotonic()))
+  drop_in_portions(peer)
+  log(peer, Drops.take_due(peer, Clock.monotonic()))
 }
 
 // The last sweep, at a stop.
 pub fn finish(peer: Str) {
-  tasks.uncanceled(forever, () => drop_stale(peer))
-  log(peer, Sweeper.take_unlogged())
+  tasks.uncanceled(forever, () => drop_in_portions(peer))
+  log(peer, Drops.take_unlogged(peer))
 }
 
 // Other tasks run between the portions, but not after the last.
-fn drop_stale(peer: Str) {
+fn drop_in_portions(peer: Str) {
   loop {
     now = Shared.now()
     if not can_sweep(peer, now) { return }
-    count = Shared.drop_stale(peer, now)
-    Sweeper.note_dropped(count)
+    Drops.note(peer, Shared.drop_stale(peer, now))
     if not can_sweep(peer, now) or tasks.sleep(0s) is not :woke { return }
   }
 }
