@@ -1,7 +1,6 @@
 // The state that senders and peers share. It's edited in place, and isn't a shared_state, whose
 // changes panic when memory is short. In a peer's task or the saver's, that would end the switch.
 import tasks
-import ./backlogs { Backlogs }
 import ./budget
 import ./bulletins { Bulletin, Fingerprint }
 import ./configuration { Peer, has_distinct_names }
@@ -31,7 +30,6 @@ pub shared port Shared = Exchange {
   drop_stale,
 }
 
-const max_remembered = 1_000_000
 const max_swept_at_once = 1000  // Dropping a whole outbox would hold up the other peers.
 const outbox_filled = tasks.Notify.new()
 
@@ -63,13 +61,7 @@ pub fn Exchange.new(peers: [Peer], capacity: Capacity, window: Window) -> Exchan
   var empty = Map<Text, Outbox>()
   for peer in peers { empty.put(peer.name, Outbox.new(peer.stale_limit)) }
 
-  Exchange { outboxes: empty, capacity, history: History.new(window, max_remembered) }
-}
-
-// What a new data folder holds.
-pub fn nothing_saved(window: Window) -> Saved {
-  history = History.new(window, max_remembered)
-  Saved { backlogs: Backlogs.new(), history, time: Clock.monotonic(), date: Clock.now() }
+  Exchange { outboxes: empty, capacity, history: History.new(window) }
 }
 
 // An exchange that goes on from `saved`, and has a journal. `changes` are those that this start has
@@ -167,8 +159,7 @@ pub fn Exchange.is_repeat(
   recipients: [Text],
   now: MonotonicTime,
 ) -> Bool {
-  @history.recall(bulletin.fingerprint, now) is some(seen)
-    and recipients.all(peer => seen.had_by.has(peer))
+  repeats.is_repeat(@history.recall(bulletin.fingerprint, now), recipients)
 }
 
 pub type Outcome = repeat | queued(missed_by: List<Text>)
@@ -252,12 +243,12 @@ pub fn Exchange.forward(
     }
   }
 
+  recalled = @history.recall(bulletin.fingerprint, now)
+  if repeats.is_repeat(recalled, recipients.names) { return :repeat }
+
   var had_by = List<Text>(), owed: List<Text> = copy recipients.names
-  if @history.recall(bulletin.fingerprint, now) is some(sighting) {
-    // This is the usual case, and a quick one.
-    if sighting.had_by.value == recipients.names { return :repeat }
+  if recalled is some(sighting) {
     owed.retain(peer => not sighting.had_by.has(peer))
-    if owed.is_empty() { return :repeat }
     had_by = sighting.had_by.value
   }
 
@@ -421,19 +412,11 @@ pub fn Exchange.drop_stale(edit self, peer: Str, now: MonotonicTime) -> Size {
   }
 
   edit outbox = @outboxes[peer]
-  start = outbox.passed_over
-  stale = outbox.remove_stale(now, max_swept_at_once).map(queued => queued.bulletin)
+  sweep = outbox.remove_stale(now, max_swept_at_once)
+  stale = sweep.stale.map(queued => queued.bulletin)
   lost = outbox.lacking(stale)
   @history.mark_missed(lost.keys(), peer)
-  if not stale.is_empty() and edit @journal is some(journal) {
-    journal.note_skipped(records.Skip {
-      peer,
-      count: outbox.passed_over - start + stale.size,
-      left: outbox.size() - outbox.passed_over,
-      still_waiting: stale.map(bulletin => bulletin.fingerprint).filter(key => not lost.has(key)),
-    })
-  }
-
+  if edit @journal is some(journal) { journal.note_sweep(peer, sweep, lost) }
   progress.wake_all()
   stale.size
 }

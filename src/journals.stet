@@ -3,7 +3,7 @@ import tasks
 import ./backlogs { Backlogs }
 import ./bulletins { Fingerprint }
 import ./budget
-import ./outboxes { Queued }
+import ./outboxes { Queued, Sweep }
 import ./records { Entry, Skip }
 
 // Wakes the saver early, since a tenth of a second's traffic can be a lot of memory.
@@ -41,9 +41,13 @@ pub fn Journal.note_settled(edit self, peer: Str, count: Size) {
   @note(:settled(peer, count))
 }
 
-pub fn Journal.note_skipped(edit self, take skip: Skip) {
-  _ = @backlogs.remove_routine(skip.peer, skip.count, skip.left)
-  @note(:skipped(skip))
+// `lost` is those of the stale bulletins that the peer has no later copy of.
+pub fn Journal.note_sweep(edit self, peer: Str, sweep: Sweep, lost: Set<Fingerprint>) {
+  if sweep.stale.is_empty() { return }
+  still_waiting =
+    sweep.stale.map(queued => queued.bulletin.fingerprint).filter(key => not lost.has(key))
+  _ = @backlogs.remove_routine(peer, sweep.looked_at, sweep.left)
+  @note(:skipped(Skip { peer, count: sweep.looked_at, left: sweep.left, still_waiting }))
 }
 
 pub fn Journal.note_seen(

@@ -12,6 +12,7 @@ import ./configuration { Configuration }
 import ./delivering
 import ./exchange { Exchange, Shared }
 import ./receiving { Turn }
+import ./records { Saved }
 import ./restoring
 import ./saving
 import ./sweeping { Drops }
@@ -33,7 +34,7 @@ fn main() -> u8 {
 }
 
 fn serve_and_save(address: net.Address, config: Configuration, folder: cli.File) -> u8 {
-  var saved = exchange.nothing_saved(config.repeat_window)
+  var saved = Saved.empty(config.repeat_window)
   (log, status) = saving.open(folder, edit saved) else return 1
   (restored, first_lines) = restoring.restore(saved, config)
   with Log = saving.LogFilter {},

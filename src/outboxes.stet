@@ -126,16 +126,24 @@ fn Outbox.next_overdue(self, now: MonotonicTime) -> read Queued? {
   if now - queued.at >= limit { queued } else { none }
 }
 
+// What one call of `remove_stale` did.
+pub data Sweep {
+  stale: List<Queued>,
+  looked_at: Size,  // those, and the corrections and amendments that it passed over
+  left: Size,       // how many are behind the last of them
+}
+
 // Looks at the next bulletins, up to the first that isn't overdue, and `max_count` at most. Removes
-// and returns the stale ones, and passes over the rest.
-pub fn Outbox.remove_stale(edit self, now: MonotonicTime, max_count: Size) -> List<Queued> {
-  claim was_swept(old self, self, result, now)
+// the stale ones, and passes over the rest.
+pub fn Outbox.remove_stale(edit self, now: MonotonicTime, max_count: Size) -> Sweep {
+  claim was_swept(old self, self, result.stale, now)
   claim revisions(@contents) == revisions(old @contents) by {
-    sweeping_keeps_revisions(old @contents, @passed_over + result.size)
+    sweeping_keeps_revisions(old @contents, @passed_over + result.stale.size)
   }
 
-  claim if @passed_over + result.size < old @passed_over + max_count { not @needs_sweep(now) }
+  claim if @passed_over + result.stale.size < old @passed_over + max_count { not @needs_sweep(now) }
 
+  start = @passed_over
   var dropped = List<Queued>()
   for seen in 0..max_count {
     invariant was_swept(old self, self, dropped, now)
@@ -149,7 +157,8 @@ pub fn Outbox.remove_stale(edit self, now: MonotonicTime, max_count: Size) -> Li
     }
   }
 
-  dropped
+  looked_at = @passed_over - start + dropped.size
+  Sweep { stale: dropped, looked_at, left: @size() - @passed_over }
 }
 
 // Whether a run of the oldest bulletins has lost just its routine ones, which were all overdue.

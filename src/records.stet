@@ -60,6 +60,16 @@ pub data Record is Bytes { entries: List<Entry>, time: Reading, date: Moment }
 // The switch as it stood at this time by its own clock, and this date by the system's.
 pub data Saved { backlogs: Backlogs, history: History, time: MonotonicTime, date: Moment }
 
+// What a new data folder holds.
+pub fn Saved.empty(window: Window) -> Saved {
+  Saved {
+    backlogs: Backlogs.new(),
+    history: History.new(window),
+    time: Clock.monotonic(),
+    date: Clock.now(),
+  }
+}
+
 // Returns false if these bytes aren't a record that could follow the ones so far.
 pub fn Saved.replay(edit self, encoded: [u8]) -> Bool {
   record = bytes.try_decode<Record>(encoded) else return false

@@ -1,5 +1,4 @@
 import codec
-import ./exchange
 import ./fixtures { parsed }
 import ./samples { message, synop_heading }
 
@@ -13,7 +12,7 @@ test "a copy's time is kept in a snapshot, and one that had none has that of the
     :queued_at(sample("3"), ["a", "b"], 15s),
     :old_waits_begun(20s),
   ]
-  var saved = exchange.nothing_saved(1h), read_back = exchange.nothing_saved(1h)
+  var saved = Saved.empty(1h), read_back = Saved.empty(1h)
   for entry in entries { saved.apply(entry) }
 
   saved.each_record(record => { expect read_back.replay(bytes.encode(record)) })
@@ -22,7 +21,7 @@ test "a copy's time is kept in a snapshot, and one that had none has that of the
 }
 
 test "an earlier version's stale bulletins leave a backlog from behind those that are on their way" {
-  var saved = exchange.nothing_saved(1h)
+  var saved = Saved.empty(1h)
   for i in 0..7 { saved.apply(:queued_at(sample("{i}"), ["a", "b"], 1s * i)) }
 
   record = Record { entries: [:old_went_stale("a", 3, 2)], time: 10s, date: Clock.now() }
@@ -37,7 +36,7 @@ test "an earlier version's stale bulletins leave a backlog from behind those tha
 test "a skip leaves corrections in the backlog, and the rest are missed unless a copy is waiting" {
   correction = parsed(message("{synop_heading} CCA"))
   sent = [sample("on its way"), sample("1"), correction, sample("2"), sample("1")]
-  var saved = exchange.nothing_saved(1h)
+  var saved = Saved.empty(1h)
   for bulletin in sent {
     saved.apply(:seen(bulletin.fingerprint, Frozen.of<List<Text>>(["a"]), 1s))
     saved.apply(:queued_at(bulletin, ["a"], 1s))
@@ -56,7 +55,7 @@ test "a skip leaves corrections in the backlog, and the rest are missed unless a
 }
 
 test "a record can't settle more than a peer has" {
-  var saved = exchange.nothing_saved(1h)
+  var saved = Saved.empty(1h)
   saved.apply(:queued_at(sample("1"), ["a"], 1s))
   (peer, count) = each(("a", 1), ("a", 2), ("b", 1))
   record = Record { entries: [:settled(peer, count)], time: 10s, date: Clock.now() }

@@ -5,6 +5,8 @@ import ./shrinking { Peak }
 // A heading names a day of the month, so from 28 days on it may belong to a new bulletin.
 pub type Window = Duration where 1s <= it <= 648h
 
+const max_remembered = 1_000_000
+
 pub spec fn has_no_duplicates(peers: [Text]) -> Bool {
   every j in 0..peers.size {
     every i in 0..j { peers[i] != peers[j] }
@@ -45,15 +47,28 @@ pub type History {
   peak: Peak = Peak.new(),
 }
 
-pub fn History.new(window: Window, max_size: Size) -> History { History { window, max_size } }
+pub fn History.new(window: Window, max_size: Size = max_remembered) -> History {
+  History { window, max_size }
+}
 
-// The earlier sighting that makes this bulletin a repeat, if there is one.
+// The bulletin's earlier sighting, if that's still remembered.
 pub fn History.recall(self, fingerprint: Fingerprint, now: MonotonicTime) -> read Sighting? {
   claim (result is not none)
     == (@sightings.get(fingerprint) is some(seen) and now - seen.at < @window)
 
   sighting = try @sightings.get(fingerprint)
   if now - sighting.at < @window { sighting } else { none }
+}
+
+// A repeat is a bulletin that's remembered, and that all of its recipients have had. `earlier` is
+// what `recall` gives.
+pub fn is_repeat(earlier: read Sighting?, recipients: [Text]) -> Bool {
+  claim result == (earlier is some(seen) and every peer in recipients { seen.had_by.has(peer) })
+
+  sighting = earlier else return false
+
+  // The lists are usually the same, which is quick to see.
+  sighting.had_by.value == recipients or recipients.all(peer => sighting.had_by.has(peer))
 }
 
 // A repeat doesn't restart the window, or a bulletin that's sent every hour would never be let

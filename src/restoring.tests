@@ -24,7 +24,7 @@ type Bursts = List<Burst> where it.size <= 5
 fn check_start(bursts: [Burst]) {
   config = configuration.load()
   names = config.peers.map(peer => peer.name)
-  var saved = exchange.nothing_saved(config.repeat_window), sent = List<Queued>()
+  var saved = Saved.empty(config.repeat_window), sent = List<Queued>()
   for burst in bursts {
     heading = if burst.is_correction { "{synop_heading} CCA" } else { "{synop_heading}" }
     for _ in 0..=Int(burst.size) * 5 {
