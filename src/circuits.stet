@@ -4,7 +4,6 @@
 import net
 import sockets { Sockets }
 import tasks
-import server/listener
 import ./bulletins { Bulletin }
 import ./outboxes { Queued }
 import ./receipts { Receipts }
@@ -33,15 +32,15 @@ pub fn Circuit.new(socket: net.ConnId, count_interval: Duration) -> Circuit {
   Circuit { socket, count_interval }
 }
 
-pub type Writing = ended | out_of_time
+pub type Sending = taken | refused | out_of_time
 
 // Takes the batch, and keeps it until it's acknowledged, even if the write is cut short. But if the
-// write is cut short before any is written, it takes none, and fails. If it outlasts `patience`,
+// write is cut short before any is written, it takes none. If it outlasts `patience`,
 // it's left for `leave_unreached` and `send_rest`.
 //
 // While the write waits, `report` is given what `count_newly_acknowledged` says, which may include
 // some of this batch.
-pub fn Circuit.send(edit self, batch: [Queued], patience: Duration, report: fn(Size)) -> Writing {
+pub fn Circuit.send(edit self, batch: [Queued], patience: Duration, report: fn(Size)) -> Sending {
   start = @bytes_written
   var end = start
   for queued in batch {
@@ -55,11 +54,11 @@ pub fn Circuit.send(edit self, batch: [Queued], patience: Duration, report: fn(S
     for _ in batch { _ = @on_their_way.pop_back() }
 
     @unwritten = []
-    fail listener.EndReason.aborted
+    return :refused
   }
 
   @note_acknowledged()
-  :ended
+  :taken
 }
 
 // Goes on with a write that ran out of time, for as long as that takes.
@@ -67,6 +66,8 @@ pub fn Circuit.send_rest(edit self, report: fn(Size)) {
   _ = @keep_writing(forever, report)
   @note_acknowledged()
 }
+
+type Writing = ended | out_of_time
 
 fn Circuit.keep_writing(edit self, time: Duration, report: fn(Size)) -> Writing {
   began_at = Clock.monotonic()

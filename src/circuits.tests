@@ -23,7 +23,7 @@ fn received_after(count_interval: Duration = forever, first: fn(net.Conn)) -> Li
     },
     () => {
       var circuit = Circuit.new(socket.id(), count_interval)
-      expect circuit.send([copy_of(long_message())], forever, _ => {}) is :ended
+      expect circuit.send([copy_of(long_message())], forever, _ => {}) is :taken
       expect circuit.close() is :clean(_)
     },
   )
@@ -53,7 +53,7 @@ test "bulletins are counted once as they're acknowledged, even while their own w
   sent = message(synop_heading, filler(10_000))
   batch = List.filled(20, copy_of(sent))
   var circuit = Circuit.new(socket.id(), 100ms), counts = List<Size>()
-  (writing, received) = tasks.all(
+  (sending, received) = tasks.all(
     () => circuit.send(batch, forever, count => counts.push(count)),
     () => {
       _ = tasks.sleep(350ms)
@@ -63,7 +63,7 @@ test "bulletins are counted once as they're acknowledged, even while their own w
     },
   )
 
-  expect writing is :ended  // It took all twenty.
+  expect sending is :taken
 
   // Its system had acknowledged 32 KB, which is three bulletins.
   expect counts == [3, 0, 0] and received == sent.repeat(20).bytes

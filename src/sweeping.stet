@@ -96,7 +96,7 @@ fn drop_in_portions(peer: Str) {
 }
 
 fn can_sweep(peer: Str, now: MonotonicTime) -> Bool {
-  not Writes.holds_outbox(peer) and Shared.needs_sweep(peer, now)
+  Shared.needs_sweep(peer, now) and not Writes.holds_outbox(peer)
 }
 
 fn log(peer: Str, count: Int) {

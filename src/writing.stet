@@ -15,52 +15,38 @@ import ./circuits { Circuit }
 import ./exchange { Shared }
 import ./outboxes { Queued }
 
-pub shared port Writes = Stages { begin, note_taken, end, holds_outbox, have_all_ended }
+pub shared port Writes = Stages { set, holds_outbox, have_all_ended }
 
 // These are before step 1, between steps 1 and 2, and after step 2.
-type Stage = offered | taken | ended
+pub type Stage = offered | finishing | ended
 
 pub type Stages { by_peer: Map<Text, Stage> = Map() }
 
 pub fn Stages.new() -> Stages { Stages {} }
 
-fn Stages.begin(edit self, peer: Str) { @by_peer[peer] = :offered }
-
-fn Stages.note_taken(edit self, peer: Str) { @by_peer[peer] = :taken }
-
-fn Stages.end(edit self, peer: Str) {
-  @by_peer[peer] = :ended
-  exchange.progress.wake_all()
-}
+fn Stages.set(edit self, peer: Str, stage: Stage) { @by_peer.get_or_insert(peer, stage) = stage }
 
 // Whether the oldest bulletins in the peer's outbox are in a batch, and have to stay.
 fn Stages.holds_outbox(self, peer: Str) -> Bool { @by_peer.get(peer) is some(:offered) }
 
 fn Stages.have_all_ended(self) -> Bool { @by_peer.all((_, stage) => stage is :ended) }
 
-unique type Write { peer: Text } cleanup Writes.end(peer)
-
-fn Write.begin(peer: Str) -> Write {
-  Writes.begin(peer)
-  Write { peer }
-}
-
 // `batch` is the oldest of the peer's bulletins, and step 1 comes within `patience`. This fails if
 // a break or a stop cuts the write short.
 pub fn write_batch(peer: Str, edit circuit: Circuit, batch: [Queued], patience: Duration) {
-  _write = Write.begin(peer)
-  match circuit.send(batch, patience, count => Shared.settle(peer, count)) {
-    :ended => note_taken(peer, batch.size)
+  Writes.set(peer, :offered)
+  sending = circuit.send(batch, patience, count => Shared.settle(peer, count))
+  match sending {
+    :taken => Shared.mark_written(peer, batch.size)
+    :refused => {}
     :out_of_time => {
-      note_taken(peer, batch.size - circuit.leave_unreached())
+      Shared.mark_written(peer, batch.size - circuit.leave_unreached())
+      Writes.set(peer, :finishing)
       circuit.send_rest(count => Shared.settle(peer, count))
     }
   }
 
-  if circuit.is_cut_short() { fail listener.EndReason.aborted }
-}
-
-fn note_taken(peer: Str, count: Size) {
-  Shared.mark_written(peer, count)
-  Writes.note_taken(peer)
+  Writes.set(peer, :ended)
+  exchange.progress.wake_all()
+  if sending is :refused or circuit.is_cut_short() { fail listener.EndReason.aborted }
 }
