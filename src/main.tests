@@ -434,20 +434,20 @@ fn received_of_burst(streams: [Text]) -> Text {
   received
 }
 
-fn synops(sender: Int, count: Size, size: Size) -> List<Text> {
+fn burst_of(sender: Int, count: Size, size: Size) -> List<Text> {
   List.filled_by(count, i => message(synop_heading, filler(size, "{sender} {i}")))
 }
 
 test "a peer that keeps up misses nothing when twenty senders send at once" {
   with_switch(Setup { ..both_up, outbox_bytes: "500000" }, () => {
-    streams = List.filled_by(20, sender => synops(sender, 100, 1000).join(""))
+    streams = List.filled_by(20, sender => burst_of(sender, 100, 1000).join(""))
     expect received_of_burst(streams).count("\x03") == 2000
   })
 }
 
 test "a peer that keeps up misses nothing of a burst that's larger than its outbox" {
   with_switch(Setup { ..both_up, outbox_bytes: "25000" }, () => {
-    expect received_of_burst([synops(0, 50, 1000).join("")]).count("\x03") == 50
+    expect received_of_burst([burst_of(0, 50, 1000).join("")]).count("\x03") == 50
   })
 }
 
@@ -455,7 +455,7 @@ test "a peer that keeps up misses nothing when many senders each send a little a
   with_switch(Setup { ..both_up, outbox_bytes: "2000" }, () => {
     for sender in 0..50 { send_on("sender-{sender}", "") }
 
-    streams = List.filled_by(50, sender => synops(sender, 1, 1000).join(""))
+    streams = List.filled_by(50, sender => burst_of(sender, 1, 1000).join(""))
     expect received_of_burst(streams).count("\x03") == 50
   })
 }
@@ -470,7 +470,7 @@ test "a peer that keeps up gets each sender's bulletins in order, whatever its o
 ) {
   with_switch(Setup { ..both_up, outbox_bytes: "{Int(outbox_bytes) + 1}" }, () => {
     sent =
-      List.filled_by(bursts.size, i => synops(i, bursts[i].count % 32, Int(bursts[i].size) * 16))
+      List.filled_by(bursts.size, i => burst_of(i, bursts[i].count % 32, Int(bursts[i].size) * 16))
     hold_up = with_length(binary("GRIB7777"), 400_000)
     streams = List.filled_by(
       sent.size,
